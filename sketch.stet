@@ -1,0 +1,90 @@
+// What a caller provides: meanings, the links between them, roots and affixes.
+
+import unicode
+
+// The raw material of a language.
+pub data Sketch {
+  meanings: List<Meaning>,
+  links: List<Link> = [],
+  roots: List<Text> = [],
+  affixes: List<Affix> = [],
+}
+
+// A frequency is a count on any scale, such as uses in a million words. The vocabulary grows
+// outward from the basic meanings.
+pub data Meaning { name: Text, frequency: Int, is_basic: Bool = false }
+
+pub fn Meaning.new(name: Str, frequency: Int) -> Meaning { Meaning { name, frequency } }
+
+pub fn Meaning.basic(name: Str, frequency: Int) -> Meaning {
+  Meaning { name, frequency, is_basic: true }
+}
+
+// Reads as a sentence: Link("tear", :kind_of, "water") says that a tear is a kind of water. The
+// word for `from` may then be made from the word for `to`.
+pub data Link { from: Text, kind: LinkKind, to: Text }
+
+pub fn Link.new(from: Str, take kind: LinkKind, to: Str) -> Link { Link { from, kind, to } }
+
+pub type LinkKind =
+  | kind_of          // `to` can be the head of a compound, as "water" is in "eye-water".
+  | related_to       // `to` can be the modifier of a compound, as "eye" is in "eye-water".
+  | derived(Text)    // `to` can take an affix that has this role, as in "hunt-AGENT".
+  | extension_of     // The word for `to` can be stretched to cover `from` too.
+  | confusable_with  // The two must never have the same form. This one works both ways.
+
+// The role is what `derived` links ask for, and what a gloss shows. Several affixes may have one.
+pub data Affix { role: Text, form: Text, side: Side }
+pub type Side = prefix | suffix
+
+pub fn Affix.prefix(role: Str, form: Str) -> Affix { Affix { role, form, side: :prefix } }
+
+pub fn Affix.suffix(role: Str, form: Str) -> Affix { Affix { role, form, side: :suffix } }
+
+// Why a sketch was refused. A number is a position in one of its lists, counted from 0.
+pub type Problem =
+  | blank_meaning(Int)
+  | repeated_meaning(Text)
+  | negative_frequency(Text)
+  | unknown_meaning(Text)
+  | link_to_itself(Text)
+  | blank_root(Int)
+  | blank_affix(Int)
+
+Problem is Shown {
+  fn text(self) -> Text {
+    match self {
+      :blank_meaning(at) => "meanings[{at}] has no name"
+      :repeated_meaning(name) => "the meaning \"{name}\" is listed twice"
+      :negative_frequency(name) => "the meaning \"{name}\" has a negative frequency"
+      :unknown_meaning(name) => "a link names \"{name}\", which isn't among the meanings"
+      :link_to_itself(name) => "the meaning \"{name}\" is linked to itself"
+      :blank_root(at) => "roots[{at}] is blank"
+      :blank_affix(at) => "affixes[{at}] has a blank role or form"
+    }
+  }
+}
+
+// Fails with the first mistake that it finds.
+pub fn Sketch.check(self) fails Problem {
+  var names = Set<Text>()
+  for at, meaning in @meanings {
+    if is_blank(meaning.name) { fail :blank_meaning(at) }
+    if names.has(meaning.name) { fail :repeated_meaning(meaning.name) }
+    if meaning.frequency < 0 { fail :negative_frequency(meaning.name) }
+    names.add(meaning.name)
+  }
+
+  for link in @links {
+    if not names.has(link.from) { fail :unknown_meaning(link.from) }
+    if not names.has(link.to) { fail :unknown_meaning(link.to) }
+    if link.from == link.to { fail :link_to_itself(link.from) }
+  }
+
+  if @roots.find_where(root => is_blank(root)) is some(at) { fail :blank_root(at) }
+  if @affixes.find_where(affix => is_blank(affix.role) or is_blank(affix.form)) is some(at) {
+    fail :blank_affix(at)
+  }
+}
+
+fn is_blank(text: Str) -> Bool { unicode.trim(text).is_empty() }
