@@ -2,7 +2,14 @@
 
 pub module
 
+import ./dictionary
+import ./entry
+import ./growth { Growth }
+import ./network { Network }
+import ./options
+import ./roots { sorted_roots }
 import ./sketch
+import ./spelling
 
 pub type Sketch = sketch.Sketch
 pub type Meaning = sketch.Meaning
@@ -11,3 +18,34 @@ pub type LinkKind = sketch.LinkKind
 pub type Affix = sketch.Affix
 pub type Side = sketch.Side
 pub type Problem = sketch.Problem
+
+pub type Options = options.Options
+pub type Length = options.Length
+
+pub type Dictionary = dictionary.Dictionary
+pub type Entry = entry.Entry
+pub type Origin = entry.Origin
+pub type RootReason = entry.RootReason
+pub type Unreachable = entry.Unreachable
+
+// Gives each meaning a word, or lists it as unreachable. The same input always gives the same
+// dictionary. It fails only if the sketch has a mistake, and not for want of roots.
+pub fn grow(sketch: Sketch, options: Options = Options {}) -> Dictionary fails Problem {
+  sketch.check()
+  network = Network.of(sketch)
+  roots = sorted_roots(sketch.roots)
+  growth = Growth.run(network, roots.filter(root => spelling.length(root) <= options.max_length))
+
+  var unreachable = Map<Text, Unreachable>()
+  for meaning in sketch.meanings {
+    if growth.lexicon.entries.has(meaning.name) { continue }
+    unreachable[meaning.name] = if network.has(meaning.name) {
+      :out_of_roots(growth.wanting[meaning.name])
+    } else {
+      :not_connected
+    }
+  }
+
+  unused_roots = roots.filter(root => not growth.lexicon.has_form(root))
+  Dictionary(growth.lexicon.entries, unreachable, unused_roots)
+}
