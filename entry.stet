@@ -7,12 +7,20 @@ pub data Entry {
   origin: Origin,
 }
 
-pub type Origin = root(RootReason)
+pub type Origin = root(RootReason) | built(Recipe)
+
+// How a word is made from the words of other meanings, which it names.
+pub type Recipe = shared(Text)
 
 // Why a meaning called for a root of its own.
 pub type RootReason =
   | basic
-  | no_sources  // Its links offer nothing to make a word from.
+  | no_sources  // Its links offered nothing to build on, or only meanings that had no word yet.
+  | blocked(Obstacle)  // A word could be built for it, but not used.
+
+// Why a form can't be given to a meaning.
+pub type Obstacle =
+  | confusable_with(Text)  // This meaning has the form, and the two are marked as confusable.
 
 // Why a meaning has no word.
 pub type Unreachable =

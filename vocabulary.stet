@@ -5,6 +5,7 @@ pub module
 import ./dictionary
 import ./entry
 import ./growth { Growth }
+import ./lexicon { Lexicon }
 import ./network { Network }
 import ./options
 import ./roots { sorted_roots }
@@ -25,7 +26,9 @@ pub type Length = options.Length
 pub type Dictionary = dictionary.Dictionary
 pub type Entry = entry.Entry
 pub type Origin = entry.Origin
+pub type Recipe = entry.Recipe
 pub type RootReason = entry.RootReason
+pub type Obstacle = entry.Obstacle
 pub type Unreachable = entry.Unreachable
 
 // Gives each meaning a word, or lists it as unreachable. The same input always gives the same
@@ -34,12 +37,13 @@ pub fn grow(sketch: Sketch, options: Options = Options {}) -> Dictionary fails P
   sketch.check()
   network = Network.of(sketch)
   roots = sorted_roots(sketch.roots)
-  growth = Growth.run(network, roots.filter(root => spelling.length(root) <= options.max_length))
+  usable_roots = roots.filter(root => spelling.length(root) <= options.max_length)
+  growth = Growth.run(network, usable_roots, Lexicon(sketch.links))
 
   var unreachable = Map<Text, Unreachable>()
   for meaning in sketch.meanings {
     if growth.lexicon.entries.has(meaning.name) { continue }
-    unreachable[meaning.name] = if network.has(meaning.name) {
+    unreachable[meaning.name] = if network.meanings.has(meaning.name) {
       :out_of_roots(growth.wanting[meaning.name])
     } else {
       :not_connected
