@@ -1,8 +1,11 @@
 // What a dictionary says about one meaning.
 
+import ./sketch { Affix }
+
 pub data Entry {
   form: Text,
-  // What the word literally says. For a root, that's the meaning that it was coined for.
+  // What the word literally says, such as "eye-water" or "hunt-AGENT". For a root, that's the
+  // meaning that it was coined for.
   gloss: Text,
   origin: Origin,
 }
@@ -10,7 +13,10 @@ pub data Entry {
 pub type Origin = root(RootReason) | built(Recipe)
 
 // How a word is made from the words of other meanings, which it names.
-pub type Recipe = shared(Text)
+pub type Recipe =
+  | shared(Text)
+  | derived(Text, Affix)
+  | compound(Text, Text)  // The modifier and then the head, whichever is written first.
 
 // Why a meaning called for a root of its own.
 pub type RootReason =
@@ -21,6 +27,7 @@ pub type RootReason =
 // Why a form can't be given to a meaning.
 pub type Obstacle =
   | confusable_with(Text)  // This meaning has the form, and the two are marked as confusable.
+  | form_taken(Text)       // By chance, the form is already the word for this other meaning.
 
 // Why a meaning has no word.
 pub type Unreachable =

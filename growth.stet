@@ -4,6 +4,7 @@ import ./building { Attempt }
 import ./entry { Entry, RootReason }
 import ./lexicon { Lexicon }
 import ./network { Network }
+import ./options { Options }
 import ./roots { RootSupply }
 import ./sketch { Meaning }
 
@@ -12,13 +13,19 @@ pub type Growth {
   // The meanings that called for a root when none was left.
   pub readonly wanting: Map<Text, RootReason>,
   supply: RootSupply,
+  options: Options,
 }
 
 // The roots have to be different from each other, within the length limit, and shortest first.
-pub fn Growth.run(network: Network, roots: [Text], take lexicon: Lexicon) -> Growth {
+pub fn Growth.run(
+  network: Network,
+  roots: [Text],
+  take lexicon: Lexicon,
+  options: Options,
+) -> Growth {
   founders = founders_of(network, roots.size)
   supply = RootSupply(roots, founders.map(founder => founder.name))
-  var growth = Growth { lexicon, wanting: Map(), supply }
+  var growth = Growth { lexicon, wanting: Map(), supply, options }
   for founder in founders { growth.give_root(founder, :no_sources) }
   for group in network.outward_groups(name => growth.has_word(name)) {
     growth.settle(network, group)
@@ -79,7 +86,7 @@ fn Growth.waiting_on(self, network: Network, members: Set<Text>, sources: [Text]
 
 fn Growth.attempt(self, network: Network, meaning: Str) -> Attempt {
   sources = network.sources.get(meaning) else return :failed(:no_sources)
-  building.attempt(@lexicon, meaning, sources.recipes(name => @has_word(name)))
+  building.attempt(@lexicon, meaning, sources.recipes(name => @has_word(name)), @options)
 }
 
 fn Growth.give_root(edit self, meaning: Meaning, why_not_built: RootReason) {

@@ -25,10 +25,13 @@ pub fn Lexicon.new(links: [Link]) -> Lexicon {
 
 pub fn Lexicon.has_form(self, form: Str) -> Bool { @first_meanings.has(form) }
 
+pub fn Lexicon.first_meaning(self, form: Str) -> Str? { try @first_meanings.get(form) }
+
 // Returns what stands in the way of giving this entry to a meaning, if anything does.
 pub fn Lexicon.obstacle(self, meaning: Str, entry: Entry) -> Obstacle? {
   if @rival_with_form(meaning, entry.form) is some(rival) { return :confusable_with(rival) }
-  none
+  if entry.origin is :built(:shared(_)) { return none }
+  :form_taken(try @first_meaning(entry.form))
 }
 
 fn Lexicon.rival_with_form(self, meaning: Str, form: Str) -> Text? {

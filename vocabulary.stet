@@ -22,6 +22,7 @@ pub type Problem = sketch.Problem
 
 pub type Options = options.Options
 pub type Length = options.Length
+pub type CompoundOrder = options.CompoundOrder
 
 pub type Dictionary = dictionary.Dictionary
 pub type Entry = entry.Entry
@@ -38,7 +39,7 @@ pub fn grow(sketch: Sketch, options: Options = Options {}) -> Dictionary fails P
   network = Network.of(sketch)
   roots = sorted_roots(sketch.roots)
   usable_roots = roots.filter(root => spelling.length(root) <= options.max_length)
-  growth = Growth.run(network, usable_roots, Lexicon(sketch.links))
+  growth = Growth.run(network, usable_roots, Lexicon(sketch.links), options)
 
   var unreachable = Map<Text, Unreachable>()
   for meaning in sketch.meanings {
