@@ -1,6 +1,6 @@
 // Makes a word out of older ones.
 
-import ./entry { Entry, Recipe, RootReason }
+import ./entry { Entry, Obstacle, Recipe, RootReason }
 import ./lexicon { Lexicon }
 import ./options { CompoundOrder, Options }
 import ./spelling
@@ -8,28 +8,61 @@ import ./spelling
 // What came of trying to build a word: one that can be used, or else why a root is called for.
 pub type Attempt = built(Entry) | failed(RootReason)
 
-// Chooses the shortest word that the recipes give and the lexicon allows. Ties go to the earlier
-// recipe.
+// Chooses the shortest word that the recipes give and the lexicon allows, with ties going to the
+// earlier recipe. Only if there's none does it shorten one that's too long.
 pub fn attempt(lexicon: Lexicon, meaning: Str, recipes: [Recipe], options: Options) -> Attempt {
-  var words = recipes.map(recipe => spell(lexicon, recipe, options.compound_order))
-  words.sort_by_int(word => spelling.length(word.form))
-  for word in words {
-    if lexicon.obstacle(meaning, word) is none { return :built(word) }
+  var drafts = recipes.map(recipe => draft(lexicon, recipe, options.compound_order))
+  drafts.sort_by_int(candidate => spelling.length(candidate.word.form))
+
+  var obstacles = List<Obstacle>()
+  for candidate in drafts {
+    obstacles.push(lexicon.obstacle(meaning, candidate.word) else return :built(candidate.word))
   }
 
-  obstacles = words.filter_map(word => lexicon.obstacle(meaning, word))
-  :failed(if obstacles.first() is some(obstacle) { :blocked(obstacle) } else { :no_sources })
+  for at, candidate in drafts {
+    if obstacles[at] is not :too_long(_) { continue }
+    if shorten(lexicon, meaning, candidate, options.vowels) is some(word) { return :built(word) }
+  }
+
+  // The length limit is named ahead of other obstacles, since that choice has to be recorded.
+  obstacle = obstacles.min_by(obstacle => obstacle is not :too_long(_))
+  :failed(if obstacle is some(found) { :blocked(found) } else { :no_sources })
 }
 
-fn spell(lexicon: Lexicon, recipe: Recipe, order: CompoundOrder) -> Entry {
+// A word in full, and its parts in the order that they're written.
+data Draft { word: Entry, parts: List<Part> }
+data Part { form: Text, gloss: Text, is_affix: Bool = false }
+
+fn draft(lexicon: Lexicon, recipe: Recipe, order: CompoundOrder) -> Draft {
   parts = parts_of(lexicon, recipe, order)
-  form = spelling.join(parts.map(part => part.form))
-  Entry { form, gloss: parts.map(part => part.gloss).join("-"), origin: :built(recipe) }
+  gloss = parts.map(part => part.gloss).join("-")
+  Draft { word: Entry { form: spell(parts), gloss, origin: :built(recipe) }, parts }
 }
 
-data Part { form: Text, gloss: Text }
+fn spell(parts: [Part]) -> Text { spelling.join(parts.map(part => part.form)) }
 
-// A word's parts, in the order that they're written.
+// Clips the longest stem, again and again, until the lexicon allows the word.
+fn shorten(lexicon: Lexicon, meaning: Str, full: Draft, vowels: Str) -> Entry? {
+  var parts = copy full.parts
+  while clip_longest_stem(edit parts, vowels) {
+    word = Entry { ..full.word, form: spell(parts), shortened_from: full.word.form }
+    if lexicon.obstacle(meaning, word) is none { return word }
+  }
+
+  none
+}
+
+// Returns false if no stem can be cut any further. An affix is always kept whole.
+fn clip_longest_stem(edit parts: [Part], vowels: Str) -> Bool {
+  positions = List.filled_by(parts.size, at => at).filter(at => not parts[at].is_affix)
+  for at in positions.sorted_by(at => -spelling.length(parts[at].form)) {
+    parts[at].form = spelling.clip(parts[at].form, vowels) else continue
+    return true
+  }
+
+  false
+}
+
 fn parts_of(lexicon: Lexicon, recipe: Recipe, order: CompoundOrder) -> List<Part> {
   match recipe {
     :shared(source) => {
@@ -37,7 +70,7 @@ fn parts_of(lexicon: Lexicon, recipe: Recipe, order: CompoundOrder) -> List<Part
       [Part { form: word.form, gloss: word.gloss }]
     }
     :derived(base, affix) => {
-      added = Part { form: affix.form, gloss: affix.role }
+      added = Part { form: affix.form, gloss: affix.role, is_affix: true }
       match affix.side {
         :prefix => [added, stem(lexicon, base)]
         :suffix => [stem(lexicon, base), added]

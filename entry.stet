@@ -8,6 +8,8 @@ pub data Entry {
   // meaning that it was coined for.
   gloss: Text,
   origin: Origin,
+  // The form that the recipe gave, if that was over the length limit and had to be cut.
+  shortened_from: Text? = none,
 }
 
 pub type Origin = root(RootReason) | built(Recipe)
@@ -26,6 +28,7 @@ pub type RootReason =
 
 // Why a form can't be given to a meaning.
 pub type Obstacle =
+  | too_long(Text)         // This form is over the length limit.
   | confusable_with(Text)  // This meaning has the form, and the two are marked as confusable.
   | form_taken(Text)       // By chance, the form is already the word for this other meaning.
 
@@ -36,4 +39,13 @@ pub type Unreachable =
 
 pub fn Entry.root(meaning: Str, form: Str, take reason: RootReason) -> Entry {
   Entry { form, gloss: meaning, origin: :root(reason) }
+}
+
+// What was done about a word that was over the length limit. Each case holds that word.
+pub type LengthChoice = shortened(Text) | replaced(Text)
+
+// Returns none if the limit forced no choice for this meaning.
+pub fn Entry.length_choice(self) -> LengthChoice? {
+  if @origin is :root(:blocked(:too_long(full))) { return :replaced(full) }
+  :shortened(try @shortened_from)
 }

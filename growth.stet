@@ -68,7 +68,7 @@ fn Growth.build_outward(edit self, network: Network, members: Set<Text>, first: 
     var coined = List<Text>()
     for name in wave {
       if not @has_word(name) and @attempt(network, name) is :built(word) {
-        @lexicon.add(name, word)
+        @adopt(name, word)
         coined.push(name)
       }
     }
@@ -89,9 +89,24 @@ fn Growth.attempt(self, network: Network, meaning: Str) -> Attempt {
   building.attempt(@lexicon, meaning, sources.recipes(name => @has_word(name)), @options)
 }
 
+// Gives a meaning the word that was built for it, unless a root is preferred and one is left.
+fn Growth.adopt(edit self, meaning: Str, take word: Entry) {
+  if word.shortened_from is some(full)
+      and @options.remedy is :replace
+      and @root_on_offer(meaning) is some(root) {
+    @lexicon.add(meaning, Entry.root(meaning, root, :blocked(:too_long(full))))
+  } else {
+    @lexicon.add(meaning, word)
+  }
+}
+
+fn Growth.root_on_offer(edit self, meaning: Str) -> Text? {
+  @supply.offer(meaning, form => @lexicon.has_form(form))
+}
+
 fn Growth.give_root(edit self, meaning: Meaning, why_not_built: RootReason) {
   reason: RootReason = if meaning.is_basic { :basic } else { why_not_built }
-  if @supply.offer(meaning.name, form => @lexicon.has_form(form)) is some(root) {
+  if @root_on_offer(meaning.name) is some(root) {
     @lexicon.add(meaning.name, Entry.root(meaning.name, root, reason))
   } else {
     @wanting[meaning.name] = reason

@@ -2,6 +2,7 @@
 
 import ./entry { Entry, Obstacle }
 import ./sketch { Link }
+import ./spelling
 
 pub type Lexicon {
   // By meaning, in the order that they were coined.
@@ -10,9 +11,10 @@ pub type Lexicon {
   first_meanings: Map<Text, Text> = Map(),
   // For each meaning, those that it's confusable with.
   rivals: Map<Text, List<Text>>,
+  max_length: Int,
 }
 
-pub fn Lexicon.new(links: [Link]) -> Lexicon {
+pub fn Lexicon.new(links: [Link], max_length: Int) -> Lexicon {
   var rivals = Map<Text, List<Text>>()
   for link in links {
     if link.kind is not :confusable_with { continue }
@@ -20,7 +22,7 @@ pub fn Lexicon.new(links: [Link]) -> Lexicon {
     rivals.get_or_insert(link.to, []).push(link.from)
   }
 
-  Lexicon { rivals }
+  Lexicon { rivals, max_length }
 }
 
 pub fn Lexicon.has_form(self, form: Str) -> Bool { @first_meanings.has(form) }
@@ -29,6 +31,7 @@ pub fn Lexicon.first_meaning(self, form: Str) -> Str? { try @first_meanings.get(
 
 // Returns what stands in the way of giving this entry to a meaning, if anything does.
 pub fn Lexicon.obstacle(self, meaning: Str, entry: Entry) -> Obstacle? {
+  if spelling.length(entry.form) > @max_length { return :too_long(entry.form) }
   if @rival_with_form(meaning, entry.form) is some(rival) { return :confusable_with(rival) }
   if entry.origin is :built(:shared(_)) { return none }
   :form_taken(try @first_meaning(entry.form))

@@ -3,8 +3,15 @@ pub type Length = Int where it >= 1
 // Whether "tear" is "eye-water" or "water-eye".
 pub type CompoundOrder = head_last | head_first
 
+// What to do about a word that would be over the length limit.
+pub type Remedy = shorten | replace
+
 pub data Options {
   // The most letters that a word may have. A root that has more is never used.
   max_length: Length = 10,
+  // The remedy to try first. If it can't be done, the other is tried.
+  remedy: Remedy = :shorten,
+  // A stem is shortened by cutting it just after one of these, whatever its case or accents.
+  vowels: Text = "aeiouæøœɑɐɒɛəɜɪɨɔɵɤʊʉɯʌ",
   compound_order: CompoundOrder = :head_last,
 }

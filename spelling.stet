@@ -10,3 +10,24 @@ pub fn length(form: Str) -> Int { unicode.grapheme_count(form) }
 
 // The result is normalized again, since a part may begin with an accent, as a tone suffix does.
 pub fn join(parts: [Text]) -> Text { normal(parts.join("")) }
+
+// Cuts a form back to just after an earlier vowel, so "tokoro" gives "toko" and "selun" gives
+// "selu". Cutting there never splits a pair such as "sh", or runs two stems' consonants together.
+// A form with no known vowel loses one letter. Returns none if there's nothing more to cut.
+pub fn clip(form: Str, vowels: Str) -> Text? {
+  letters = unicode.graphemes(form).list()
+  if letters.size <= 1 { return none }
+
+  known = base_chars(vowels)
+  is_vowel = letters.map(letter => known.has(base_chars(letter)[0]))
+  last_kept = if is_vowel.has(true) {
+    try is_vowel[..letters.size - 1].find_last_where(it_is => it_is)
+  } else {
+    letters.size - 2
+  }
+
+  letters[..last_kept + 1].join("")
+}
+
+// Puts each letter's accents after it, so that its first character is the same for "a" and "Á".
+fn base_chars(text: Str) -> List<Char> { unicode.nfd(unicode.lower(text)).char_list() }

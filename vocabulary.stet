@@ -22,6 +22,7 @@ pub type Problem = sketch.Problem
 
 pub type Options = options.Options
 pub type Length = options.Length
+pub type Remedy = options.Remedy
 pub type CompoundOrder = options.CompoundOrder
 
 pub type Dictionary = dictionary.Dictionary
@@ -30,6 +31,7 @@ pub type Origin = entry.Origin
 pub type Recipe = entry.Recipe
 pub type RootReason = entry.RootReason
 pub type Obstacle = entry.Obstacle
+pub type LengthChoice = entry.LengthChoice
 pub type Unreachable = entry.Unreachable
 
 // Gives each meaning a word, or lists it as unreachable. The same input always gives the same
@@ -39,7 +41,7 @@ pub fn grow(sketch: Sketch, options: Options = Options {}) -> Dictionary fails P
   network = Network.of(sketch)
   roots = sorted_roots(sketch.roots)
   usable_roots = roots.filter(root => spelling.length(root) <= options.max_length)
-  growth = Growth.run(network, usable_roots, Lexicon(sketch.links), options)
+  growth = Growth.run(network, usable_roots, Lexicon(sketch.links, options.max_length), options)
 
   var unreachable = Map<Text, Unreachable>()
   for meaning in sketch.meanings {

@@ -1,0 +1,19 @@
+test "a form is cut back to just after an earlier vowel" {
+  (form, clipped) = each(
+    ("tokoro", "toko"),
+    ("selun", "selu"),
+    ("masht", "ma"),
+    ("kai", "ka"),
+    ("KÁTO", "KÁ"),
+    ("ŋɔ\u{303}ta", "ŋɔ\u{303}"),
+  )
+
+  expect clip(form, "aeiouɔ") == clipped
+}
+
+test "a form keeps its first vowel" { expect clip(each("stra", "a", "k", ""), "aeiou") is none }
+
+test "a form with no known vowel loses a letter at a time" {
+  expect clip("вода", "aeiou") == "вод" and clip("вода", "ао") == "во"
+  expect clip("눈물", "aeiou") == "눈"
+}

@@ -1,0 +1,79 @@
+import vocabulary { Affix, Entry, Link, Meaning, Options, Sketch, grow }
+
+// In full, a tear is "mikanwatero".
+fn tears() -> Sketch {
+  Sketch {
+    meanings: [Meaning.basic("eye", 90), Meaning.basic("water", 80), Meaning("tear", 3)],
+    links: [Link("tear", :kind_of, "water"), Link("tear", :related_to, "eye")],
+    roots: ["mikan", "watero", "lakrim"],
+  }
+}
+
+test "a compound that just fits is left alone" {
+  tear = grow(tears(), Options { max_length: 11, remedy: each(:shorten, :replace) }).entries["tear"]
+  expect tear.form == "mikanwatero" and tear.length_choice() is none
+}
+
+test "a compound that's too long loses the end of its longest stem, until it fits" {
+  (max_length, form) = each((10, "mikanwate"), (8, "mikawate"), (7, "miwate"))
+  tear = grow(tears(), Options { max_length }).entries["tear"]
+  expect tear.form == form and tear.gloss == "eye-water"
+  expect tear.origin == :built(:compound("eye", "water"))
+  expect tear.length_choice() == :shortened("mikanwatero")
+}
+
+test "the caller can prefer a fresh root, and then it's shortened only if none is left" {
+  options = Options { remedy: :replace }
+  tear = grow(tears(), options).entries["tear"]
+  expect tear.form == "lakrim" and tear.length_choice() == :replaced("mikanwatero")
+
+  scarce = Sketch { ..tears(), roots: ["mikan", "watero"] }
+  expect grow(scarce, options).entries["tear"].length_choice() == :shortened("mikanwatero")
+}
+
+test "a compound that can't be cut enough is replaced, or else listed as unreachable" {
+  options = Options { max_length: 4 }
+  tear = grow(Sketch { ..tears(), roots: ["mi", "stra", "lakr"] }, options).entries["tear"]
+  expect tear == Entry { form: "lakr", gloss: "tear", origin: :root(:blocked(:too_long("mistra"))) }
+  expect tear.length_choice() == :replaced("mistra")
+
+  expect grow(Sketch { ..tears(), roots: ["mi", "stra"] }, options).unreachable["tear"]
+    == :out_of_roots(:blocked(:too_long("mistra")))
+}
+
+test "shortening goes on past a form that a confusable meaning has" {
+  var sketch = tears()
+  sketch.meanings.push(Meaning("eye drops", 1))
+  sketch.links += [
+    Link("eye drops", :kind_of, "water"),
+    Link("eye drops", :related_to, "eye"),
+    Link("eye drops", :confusable_with, "tear"),
+  ]
+
+  expect grow(sketch).form("tear") == "mikanwate" and grow(sketch).form("eye drops") == "mikawate"
+}
+
+test "an affix is kept whole" {
+  sketch = Sketch {
+    ..tears(),
+    links: [Link("tear", :derived("SMALL"), "eye")],
+    affixes: [Affix.suffix("SMALL", "kinetto")],
+  }
+
+  expect grow(sketch).form("tear") == "mikinetto"
+}
+
+test "a recipe that fits is used before another is shortened" {
+  var sketch = tears()
+  sketch.links.push(Link("tear", :derived("SMALL"), "water"))
+  sketch.affixes.push(Affix.suffix("SMALL", "kine"))
+  tear = grow(sketch).entries["tear"]
+  expect tear.form == "waterokine" and tear.length_choice() is none
+}
+
+test "a replaced compound is recorded even if a shorter word was passed over too" {
+  var sketch = Sketch { ..tears(), roots: ["mi", "stra", "lakr"] }
+  sketch.links += [Link("tear", :extension_of, "eye"), Link("tear", :confusable_with, "eye")]
+  tear = grow(sketch, Options { max_length: 4 }).entries["tear"]
+  expect tear.length_choice() == :replaced("mistra")
+}
