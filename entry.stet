@@ -23,6 +23,7 @@ pub type Recipe =
 // Why a meaning called for a root of its own.
 pub type RootReason =
   | basic
+  | common  // A word could be built for it, but a root was spare and is shorter.
   | no_sources  // Its links offered nothing to build on, or only meanings that had no word yet.
   | blocked(Obstacle)  // A word could be built for it, but not used.
 

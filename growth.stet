@@ -5,43 +5,42 @@ import ./entry { Entry, RootReason }
 import ./lexicon { Lexicon }
 import ./network { Network }
 import ./options { Options }
+import ./plan { Plan }
 import ./roots { RootSupply }
 import ./sketch { Meaning }
+import ./spelling
 
 pub type Growth {
   pub readonly lexicon: Lexicon,
   // The meanings that called for a root when none was left.
-  pub readonly wanting: Map<Text, RootReason>,
+  pub readonly wanting: Map<Text, RootReason> = Map(),
   supply: RootSupply,
+  favored: Set<Text>,
+  replacements_left: Size,
   options: Options,
 }
 
-// The roots have to be different from each other, within the length limit, and shortest first.
 pub fn Growth.run(
   network: Network,
+  plan: Plan,
   roots: [Text],
   take lexicon: Lexicon,
   options: Options,
 ) -> Growth {
-  founders = founders_of(network, roots.size)
-  supply = RootSupply(roots, founders.map(founder => founder.name))
-  var growth = Growth { lexicon, wanting: Map(), supply, options }
-  for founder in founders { growth.give_root(founder, :no_sources) }
+  var growth = Growth {
+    lexicon,
+    supply: RootSupply(roots, plan.holders),
+    favored: plan.favored,
+    replacements_left: plan.replacements,
+    options,
+  }
+
+  for name in plan.founders { growth.give_root(network.meanings[name], :no_sources) }
   for group in network.outward_groups(name => growth.has_word(name)) {
     growth.settle(network, group)
   }
 
   growth
-}
-
-// Returns the meanings that get a root before any word is built, most frequent first. Those are the
-// basic ones and then, while roots last, any others that have nothing to be built from.
-fn founders_of(network: Network, root_count: Size) -> List<Meaning> {
-  meanings = network.meanings.values()
-  needy = meanings.filter(meaning => meaning.is_basic or not network.sources.has(meaning.name))
-  by_need = needy.sorted_by(meaning => not meaning.is_basic)
-  chosen = Set.of(by_need.first_items(root_count).map(meaning => meaning.name))
-  needy.filter(meaning => chosen.has(meaning.name))
 }
 
 fn Growth.has_word(self, meaning: Str) -> Bool { @lexicon.entries.has(meaning) }
@@ -89,14 +88,22 @@ fn Growth.attempt(self, network: Network, meaning: Str) -> Attempt {
   building.attempt(@lexicon, meaning, sources.recipes(name => @has_word(name)), @options)
 }
 
-// Gives a meaning the word that was built for it, unless a root is preferred and one is left.
+// Gives a meaning the word that was built for it, unless the plan has a root for it that's better.
 fn Growth.adopt(edit self, meaning: Str, take word: Entry) {
-  if word.shortened_from is some(full)
-      and @options.remedy is :replace
-      and @root_on_offer(meaning) is some(root) {
-    @lexicon.add(meaning, Entry.root(meaning, root, :blocked(:too_long(full))))
+  if @root_on_offer(meaning) is some(root) and @prefers_root(meaning, word, root) {
+    if not @supply.has_reserved(meaning) { @replacements_left -= 1 }
+    reason = word.shortened_from.map(full => RootReason.blocked(:too_long(full))) else :common
+    @lexicon.add(meaning, Entry.root(meaning, root, reason))
   } else {
     @lexicon.add(meaning, word)
+  }
+}
+
+fn Growth.prefers_root(self, meaning: Str, word: Entry, root: Str) -> Bool {
+  if word.shortened_from is not none and @options.remedy is :replace {
+    @supply.has_reserved(meaning) or @replacements_left > 0
+  } else {
+    @favored.has(meaning) and spelling.length(root) < spelling.length(word.form)
   }
 }
 

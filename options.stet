@@ -9,9 +9,12 @@ pub type Remedy = shorten | replace
 pub data Options {
   // The most letters that a word may have. A root that has more is never used.
   max_length: Length = 10,
-  // The remedy to try first. If it can't be done, the other is tried.
+  // The remedy to try first. If it can't be done, or no root can be spared, the other is tried.
   remedy: Remedy = :shorten,
   // A stem is shortened by cutting it just after one of these, whatever its case or accents.
   vowels: Text = "aeiouæøœɑɐɒɛəɜɪɨɔɵɤʊʉɯʌ",
+  // A meaning that's at least this frequent gets a spare root, if that makes its word shorter. With
+  // none, that goes for the meanings that are more frequent than the average.
+  common_frequency: Int? = none,
   compound_order: CompoundOrder = :head_last,
 }

@@ -16,6 +16,8 @@ pub fn RootSupply.new(roots: [Text], holders: [Text]) -> RootSupply {
   RootSupply { reserved, free }
 }
 
+pub fn RootSupply.has_reserved(self, meaning: Str) -> Bool { @reserved.has(meaning) }
+
 // Returns the root that a meaning would get, which is its reserved one or else the shortest free
 // one. A root stays on offer until some word has its form.
 pub fn RootSupply.offer(edit self, meaning: Str, is_taken: fn(Str) -> Bool) -> Text? {

@@ -4,11 +4,11 @@ pub module
 
 import ./dictionary
 import ./entry
-import ./growth { Growth }
 import ./lexicon { Lexicon }
 import ./network { Network }
 import ./options
 import ./roots { sorted_roots }
+import ./search { best_growth }
 import ./sketch
 import ./spelling
 
@@ -41,7 +41,7 @@ pub fn grow(sketch: Sketch, options: Options = Options {}) -> Dictionary fails P
   network = Network.of(sketch)
   roots = sorted_roots(sketch.roots)
   usable_roots = roots.filter(root => spelling.length(root) <= options.max_length)
-  growth = Growth.run(network, usable_roots, Lexicon(sketch.links, options.max_length), options)
+  growth = best_growth(network, usable_roots, Lexicon(sketch.links, options.max_length), options)
 
   var unreachable = Map<Text, Unreachable>()
   for meaning in sketch.meanings {
