@@ -1,9 +1,12 @@
 // What a caller gets back.
 
+import graph
+import unicode
 import ./entry { Entry, Unreachable }
+import ./spelling
 
 pub type Dictionary {
-  // By meaning, in the order that they were coined.
+  // By meaning, in the order that they were coined, so each comes after those it was made from.
   pub readonly entries: Map<Text, Entry>,
   // The meanings that have no word, in the sketch's order.
   pub readonly unreachable: Map<Text, Unreachable>,
@@ -12,6 +15,10 @@ pub type Dictionary {
 }
 
 pub Dictionary is Equal
+
+// A root, and the meanings whose words come from it, nearest first. The first member is the one
+// that the root was coined for.
+pub data Family { root: Text, members: List<Text> }
 
 internal fn Dictionary.new(
   take entries: Map<Text, Entry>,
@@ -23,3 +30,45 @@ internal fn Dictionary.new(
 
 // Returns a meaning's word, if it has one.
 pub fn Dictionary.form(self, meaning: Str) -> Str? { (try @entries.get(meaning)).form }
+
+// Returns all that a word means, oldest first. It looks through the whole dictionary.
+pub fn Dictionary.meanings_of(self, form: Str) -> List<Text> {
+  wanted = spelling.normal(form)
+  @entries.filter_map((meaning, entry) => if entry.form == wanted { some(meaning) } else { none })
+}
+
+// Returns a family for each root that's in use. A compound is in the families of both its parts.
+pub fn Dictionary.families(self) -> List<Family> {
+  var children = Map<Text, List<Text>>()
+  for meaning, entry in @entries {
+    for source in entry.sources() { children.get_or_insert(source, []).push(meaning) }
+  }
+
+  var families = List<Family>()
+  for meaning, entry in @entries {
+    if entry.origin is not :root(_) { continue }
+    members = graph.reachable([copy meaning], name => children.get(name) else []).keys()
+    families.push(Family { root: entry.form, members })
+  }
+
+  families
+}
+
+// Returns the meanings that a meaning's word comes from, nearest first and back to the roots, or
+// none if it has no word.
+pub fn Dictionary.ancestors(self, meaning: Str) -> List<Text>? {
+  graph.reachable((try @entries.get(meaning)).sources(), name => @entries[name].sources()).keys()
+}
+
+// A table with a line for each meaning: its word, the literal gloss and how it came about.
+pub Dictionary is Shown {
+  fn text(self) -> Text {
+    var rows = List<List<Text>>()
+    for meaning, entry in @entries {
+      rows.push([meaning, entry.form, "'{entry.gloss}'", entry.history()])
+    }
+
+    for meaning, reason in @unreachable { rows.push([meaning, "-", "-", "unreachable: {reason}"]) }
+    unicode.format_table(rows, [])
+  }
+}

@@ -50,3 +50,46 @@ pub fn Entry.length_choice(self) -> LengthChoice? {
   if @origin is :root(:blocked(:too_long(full))) { return :replaced(full) }
   :shortened(try @shortened_from)
 }
+
+// The meanings whose words this one was made from.
+pub fn Entry.sources(self) -> List<Text> {
+  match @origin {
+    :root(_) => []
+    :built(:shared(source)) | :built(:derived(source, _)) => [source]
+    :built(:compound(modifier, head)) => [modifier, head]
+  }
+}
+
+// Says in a few words how the word came about.
+pub fn Entry.history(self) -> Text {
+  how: Text = match @origin {
+    :root(reason) => "root ({reason})"
+    :built(:shared(source)) => "shared with {source}"
+    :built(:derived(base, _)) => "derived from {base}"
+    :built(:compound(modifier, head)) => "compound of {modifier} and {head}"
+  }
+
+  if @shortened_from is some(full) { "{how}, shortened from {full}" } else { how }
+}
+
+pub RootReason is Shown {
+  fn text(self) -> Text {
+    match self {
+      :basic => "basic"
+      :common => "common"
+      :no_sources => "nothing to build on"
+      :blocked(:too_long(form)) => "{form} is too long"
+      :blocked(:confusable_with(rival)) => "kept apart from {rival}"
+      :blocked(:form_taken(owner)) => "would sound like {owner}"
+    }
+  }
+}
+
+pub Unreachable is Shown {
+  fn text(self) -> Text {
+    match self {
+      :not_connected => "not linked to a basic meaning"
+      :out_of_roots(reason) => "no root left ({reason})"
+    }
+  }
+}

@@ -26,6 +26,7 @@ pub type Remedy = options.Remedy
 pub type CompoundOrder = options.CompoundOrder
 
 pub type Dictionary = dictionary.Dictionary
+pub type Family = dictionary.Family
 pub type Entry = entry.Entry
 pub type Origin = entry.Origin
 pub type Recipe = entry.Recipe

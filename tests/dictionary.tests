@@ -1,0 +1,60 @@
+import vocabulary { Affix, Dictionary, Family, Link, Meaning, Options, Sketch, grow }
+
+fn sample() -> Dictionary {
+  sketch = Sketch {
+    meanings: [
+      Meaning.basic("water", 90),
+      Meaning.basic("eye", 80),
+      Meaning("tear", 5),
+      Meaning("grief", 4),
+      Meaning("mourner", 3),
+      Meaning("sight", 2),
+      Meaning("vision", 1),
+      Meaning("quark", 1),
+    ],
+    links: [
+      Link("tear", :kind_of, "water"),
+      Link("tear", :related_to, "eye"),
+      Link("grief", :extension_of, "tear"),
+      Link("mourner", :derived("AGENT"), "grief"),
+      Link("sight", :extension_of, "eye"),
+      Link("sight", :confusable_with, "eye"),
+      Link("vision", :kind_of, "sight"),
+    ],
+    roots: ["wa", "mi", "sé"],
+    affixes: [Affix.suffix("AGENT", "ri")],
+  }
+
+  grow(sketch, Options { max_length: 5 })
+}
+
+test "a compound and all that comes from it are in the families of both its roots" {
+  expect sample().families() == [
+    Family { root: "wa", members: ["water", "tear", "grief", "mourner"] },
+    Family { root: "mi", members: ["eye", "tear", "grief", "mourner"] },
+    Family { root: "sé", members: ["vision"] },
+  ]
+}
+
+test "a word's ancestors go back to its roots" {
+  expect sample().ancestors("mourner") == some(["grief", "tear", "eye", "water"])
+  expect sample().ancestors("eye") == some([]) and sample().ancestors("quark") is none
+}
+
+test "a word can be looked up by its form" {
+  expect sample().meanings_of("miwa") == ["tear", "grief"]
+  expect sample().meanings_of("se\u{301}") == ["vision"] and sample().meanings_of("m").is_empty()
+}
+
+test "a dictionary prints as a table" {
+  expect "{sample()}".lines() == [
+    "water    wa    'water'       root (basic)",
+    "eye      mi    'eye'         root (basic)",
+    "vision   sé    'vision'      root (nothing to build on)",
+    "tear     miwa  'eye-water'   compound of eye and water",
+    "grief    miwa  'eye-water'   shared with tear",
+    "mourner  miri  'tear-AGENT'  derived from grief, shortened from miwari",
+    "sight    -     -             unreachable: no root left (kept apart from eye)",
+    "quark    -     -             unreachable: not linked to a basic meaning",
+  ]
+}
