@@ -1,0 +1,232 @@
+// Grows tangled little languages, and holds each to the rules. The checks work from the sketch and
+// the dictionary alone, in the plainest way, and call none of the package's helpers.
+
+import random
+import vocabulary {
+  Affix, Dictionary, Link, LinkKind, Meaning, Options, Recipe, Side, Sketch, grow,
+}
+
+data Case { sketch: Sketch, options: Options }
+
+// There are few letters, so that forms often collide. They're ASCII, so a size is a length.
+fn random_case(seed: u32) -> Case {
+  var rng = random.new(seed), sketch = Sketch { meanings: [] }
+  count = 2 + rng.below(12)
+  for n in 0..count {
+    frequency = 60 / (1 + rng.below(12)) - 5
+    sketch.meanings.push(Meaning { name: "m{n}", frequency, is_basic: rng.below(4) == 0 })
+  }
+
+  kinds: List<LinkKind> = [
+    :kind_of,
+    :kind_of,
+    :related_to,
+    :related_to,
+    :derived("A"),
+    :derived("B"),
+    :extension_of,
+    :confusable_with,
+  ]
+
+  for _ in 0..rng.below(5 * count) {
+    from = rng.below(count)
+    to = (from + 1 + rng.below(count - 1)) % count
+    sketch.links.push(Link("m{from}", kinds[rng.below(kinds.size)], "m{to}"))
+  }
+
+  for _ in 0..rng.below(2 * count) { sketch.roots.push(random_form(edit rng, 4)) }
+  for _ in 0..rng.below(4) {
+    role = ["A", "B"][rng.below(2)]
+    form = random_form(edit rng, 2)
+    sketch.affixes.push(Affix { role, form, side: [Side.prefix, Side.suffix][rng.below(2)] })
+  }
+
+  options = Options {
+    max_length: 1 + rng.below(7),
+    remedy: if rng.below(2) == 0 { :shorten } else { :replace },
+    compound_order: if rng.below(2) == 0 { :head_last } else { :head_first },
+    common_frequency: if rng.below(2) == 0 { none } else { some(rng.below(20)) },
+  }
+
+  Case { sketch, options }
+}
+
+fn random_form(edit rng: random.Rng, most: Int) -> Text {
+  var form = ""
+  for _ in 0..=rng.below(most) { form.add(["k", "t", "a", "i"][rng.below(4)]) }
+  form
+}
+
+fn connected(sketch: Sketch) -> Set<Text> {
+  var found = Set.of(sketch.meanings.filter(each => each.is_basic).map(each => each.name))
+  for _ in sketch.meanings {
+    for link in sketch.links {
+      if link.kind is not :confusable_with and (found.has(link.from) or found.has(link.to)) {
+        found.extend([link.from, link.to])
+      }
+    }
+  }
+
+  found
+}
+
+// Every word that the links give a meaning from these older words, before any shortening.
+fn possible_words(case: Case, meaning: Str, older: Map<Text, Text>) -> List<(Recipe, Text)> {
+  links = case.sketch.links.filter(link => link.from == meaning and older.has(link.to))
+  var words = List<(Recipe, Text)>()
+  for link in links {
+    form = older[link.to]
+    if link.kind is :extension_of { words.push((:shared(link.to), form)) }
+    for affix in case.sketch.affixes.filter(affix => link.kind == :derived(affix.role)) {
+      joined = if affix.side is :prefix { affix.form + form } else { form + affix.form }
+      words.push((:derived(link.to, affix), joined))
+    }
+
+    for head in links.filter(head => link.kind is :related_to and head.kind is :kind_of) {
+      is_last = case.options.compound_order is :head_last
+      joined = if is_last { form + older[head.to] } else { older[head.to] + form }
+      words.push((:compound(link.to, head.to), joined))
+    }
+  }
+
+  words
+}
+
+// Those of the possible words that could be used as they stand.
+fn usable_forms(case: Case, meaning: Str, older: Map<Text, Text>) -> List<Text> {
+  possible_words(case, meaning, older)
+    .filter(((recipe, form)) => {
+      owners = older.filter((_, other) => other == form).keys()
+      form.size <= case.options.max_length
+        and (recipe is :shared(_) or owners.is_empty())
+        and not owners.any(owner => are_confusable(case.sketch, meaning, owner))
+    })
+    .map(((_, form)) => form)
+}
+
+fn are_confusable(sketch: Sketch, a: Str, b: Str) -> Bool {
+  sketch.links.has(Link(a, :confusable_with, b)) or sketch.links.has(Link(b, :confusable_with, a))
+}
+
+// Replays the entries in order. Each may use only older ones, so none derives from itself.
+fn check_entries(case: Case, dictionary: Dictionary) {
+  var older = Map<Text, Text>()
+  for meaning, entry in dictionary.entries {
+    possible = possible_words(case, meaning, older)
+    usable = usable_forms(case, meaning, older)
+    overlong = possible.map(((_, form)) => form).filter(form => form.size > case.options.max_length)
+    expect 1 <= entry.form.size <= case.options.max_length
+    expect older.values().has(entry.form) == (entry.origin is :built(:shared(_)))
+    expect not older.any(
+      (other, form) => form == entry.form and are_confusable(case.sketch, meaning, other)
+    )
+
+    match entry.origin {
+      :built(recipe) => {
+        expect possible.has((recipe, entry.shortened_from else entry.form))
+        expect usable.all(form => form.size >= entry.form.size)
+      }
+      :root(reason) => {
+        expect case.sketch.roots.has(entry.form)
+        if reason is :common { expect usable.all(form => form.size > entry.form.size) }
+        if reason is :no_sources { expect possible.is_empty() }
+        if reason is :blocked(_) { expect usable.is_empty() }
+      }
+    }
+
+    was_forced = usable.is_empty() and not overlong.is_empty() and entry.origin != :root(:basic)
+    match entry.length_choice() {
+      some(:shortened(full)) | some(:replaced(full)) => expect was_forced and overlong.has(full)
+      none => expect not was_forced
+    }
+
+    older[meaning] = entry.form
+  }
+}
+
+fn check_coverage(case: Case, dictionary: Dictionary) {
+  expect dictionary.entries.size + dictionary.unreachable.size == case.sketch.meanings.size
+  linked = connected(case.sketch)
+  forms = Map.of_pairs(dictionary.entries.map((meaning, entry) => (meaning, entry.form)))
+  unused = case.sketch.roots.filter(root => not forms.values().has(root))
+  expect Set.of(dictionary.unused_roots) == Set.of(unused)
+  for meaning in case.sketch.meanings {
+    reason = dictionary.unreachable.get(meaning.name)
+    expect dictionary.entries.has(meaning.name) == (reason is none)
+    expect (reason == :not_connected) == not linked.has(meaning.name)
+    if reason is some(:out_of_roots(_)) {
+      expect unused.all(root => root.size > case.options.max_length)
+      expect usable_forms(case, meaning.name, forms).is_empty()
+    }
+  }
+}
+
+// Compares the dictionary with the one that results if nothing counts as common.
+fn check_frequencies(case: Case, dictionary: Dictionary) {
+  plain = grow(case.sketch, Options { ..case.options, common_frequency: 999, remedy: :shorten })
+  expect plain.entries.all((meaning, _) => dictionary.entries.has(meaning))
+
+  basics = case.sketch.meanings.filter(
+    meaning => dictionary.entries.get(meaning.name)?.origin == :root(:basic)
+  )
+
+  for a in basics {
+    for b in basics.filter(b => b.frequency < a.frequency) {
+      expect dictionary.entries[a.name].form.size <= dictionary.entries[b.name].form.size
+    }
+  }
+}
+
+fn check_families(dictionary: Dictionary) {
+  families = dictionary.families()
+  expect families.size == dictionary.entries.count((_, entry) => entry.origin is :root(_))
+  for meaning, _ in dictionary.entries {
+    ancestors = dictionary.ancestors(meaning) else panic("it has a word")
+    expect not ancestors.has(meaning) and families.any(family => family.members.has(meaning))
+    for family in families {
+      founder = family.members[0]
+      expect family.members.has(meaning) == (founder == meaning or ancestors.has(founder))
+    }
+  }
+}
+
+fn check_rules(seed: u32) {
+  case = random_case(seed)
+  dictionary = grow(case.sketch, case.options)
+  check_entries(case, dictionary)
+  check_coverage(case, dictionary)
+  check_frequencies(case, dictionary)
+  check_families(dictionary)
+}
+
+test "any language keeps the rules" (seed: u32) { check_rules(seed) }
+
+test "the same two thousand languages keep the rules" {
+  set_time_limit(120s)
+  for seed in 0..2000 { check_rules(u32(seed)) }
+}
+
+test "the random languages reach every outcome" {
+  var text = ""
+  for seed in 0..500 {
+    case = random_case(u32(seed))
+    text.add("{grow(case.sketch, case.options)}")
+  }
+
+  expect text.count(
+    each(
+      "root (basic)",
+      "root (common)",
+      "root (nothing to build on)",
+      "is too long",
+      "kept apart from",
+      "would sound like",
+      "shared with",
+      "derived from",
+      "compound of",
+      "shortened from",
+      "not linked",
+      "no root left",
+    )
+  ) >= 5
+}
