@@ -1,0 +1,74 @@
+// Grows dictionaries of 100,000 meanings, in the shapes most likely to be slow, and times them.
+
+import random
+import vocabulary { Affix, Link, LinkKind, Meaning, Sketch, grow }
+
+const size = 100_000
+
+// Frequencies fall off as in real speech, and there's a root for every fourth meaning.
+fn unlinked() -> Sketch {
+  Sketch {
+    meanings: List.filled_by(size, n => Meaning {
+      name: "m{n}",
+      frequency: 1_000_000 / (n + 1),
+      is_basic: n < 200,
+    }),
+    roots: List.filled_by(size / 4, n => syllables(n)),
+    affixes: [Affix.suffix("A", "ri"), Affix.prefix("B", "an")],
+  }
+}
+
+fn syllables(number: Int) -> Text {
+  var form = "", rest = number
+  loop {
+    form.add("{Char("ptkbdgmnslrvzh"[rest % 14])}{Char("aeiou"[rest / 14 % 5])}")
+    rest /= 70
+    if rest == 0 { return form }
+  }
+}
+
+// Gives each meaning a compound and two more links, to the meanings that `pick` chooses for it.
+fn linked(pick: fn(Int) -> Int) -> Sketch {
+  extras: List<LinkKind> = [:derived("A"), :derived("B"), :extension_of, :related_to]
+  var sketch = unlinked()
+  for n in 200..size {
+    for kind in [LinkKind.kind_of, LinkKind.related_to, LinkKind.confusable_with, extras[n % 4]] {
+      to = pick(n)
+      if to != n { sketch.links.push(Link("m{n}", kind, "m{to}")) }
+    }
+  }
+
+  sketch
+}
+
+// Every meaning stretches one word, apart from the last, which is confusable with all the others.
+fn hub() -> Sketch {
+  var sketch = unlinked()
+  for n in 200..size {
+    sketch.links.push(Link("m{n}", :extension_of, "m0"))
+    if n < size - 1 {
+      sketch.links.push(Link("m{n}", :confusable_with, "m{size - 1}"))
+    }
+  }
+
+  sketch
+}
+
+fn covers(shape: Str, sketch: Sketch) -> Bool {
+  start = Clock.monotonic()
+  dictionary = grow(sketch) catch e { panic("{e}") }
+  Console.print("{shape}: {dictionary.entries.size} words in {Clock.monotonic() - start}")
+  dictionary.entries.size == size
+}
+
+fn main() -> u8 {
+  var rng = random.new(1)
+  results = [
+    covers("layers", linked(n => rng.below(n))),
+    covers("one tangle", linked(_ => rng.below(size))),
+    covers("a long chain", linked(n => n - 1 - rng.below(3))),
+    covers("a hub", hub()),
+  ]
+
+  if results.has(false) { 1 } else { 0 }
+}
