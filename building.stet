@@ -11,6 +11,10 @@ pub type Attempt = built(Entry) | failed(RootReason)
 // Chooses the shortest word that the recipes give and the lexicon allows, with ties going to the
 // earlier recipe. Only if there's none does it shorten one that's too long.
 pub fn attempt(lexicon: Lexicon, meaning: Str, recipes: [Recipe], options: Options) -> Attempt {
+  claim if result is :built(word) {
+    lexicon.permits(meaning, word.form) and lexicon.has_sources(word)
+  }
+
   var drafts = recipes.map(recipe => draft(lexicon, recipe, options.compound_order))
   drafts.sort_by_int(candidate => spelling.length(candidate.word.form))
 
@@ -34,6 +38,8 @@ data Draft { word: Entry, parts: List<Part> }
 data Part { form: Text, gloss: Text, is_affix: Bool = false }
 
 fn draft(lexicon: Lexicon, recipe: Recipe, order: CompoundOrder) -> Draft {
+  claim lexicon.has_sources(result.word)
+
   parts = parts_of(lexicon, recipe, order)
   gloss = parts.map(part => part.gloss).join("-")
   Draft { word: Entry { form: spell(parts), gloss, origin: :built(recipe) }, parts }
@@ -43,6 +49,10 @@ fn spell(parts: [Part]) -> Text { spelling.join(parts.map(part => part.form)) }
 
 // Clips the longest stem, again and again, until the lexicon allows the word.
 fn shorten(lexicon: Lexicon, meaning: Str, full: Draft, vowels: Str) -> Entry? {
+  claim if result is some(word) {
+    lexicon.permits(meaning, word.form) and word.origin == full.word.origin
+  }
+
   var parts = copy full.parts
   while clip_longest_stem(edit parts, vowels) {
     word = Entry { ..full.word, form: spell(parts), shortened_from: full.word.form }

@@ -2,12 +2,11 @@
 
 import ./building { Attempt }
 import ./entry { Entry, RootReason }
-import ./lexicon { Lexicon }
+import ./lexicon { Lexicon, Rules }
 import ./network { Network }
 import ./options { Options }
 import ./plan { Plan }
 import ./roots { RootSupply }
-import ./sketch { Meaning }
 import ./spelling
 
 pub type Growth {
@@ -19,23 +18,33 @@ pub type Growth {
   replacements_left: Size,
   options: Options,
 }
+  claim every method { identical(@lexicon.rules, (old self).lexicon.rules) }
 
 pub fn Growth.run(
   network: Network,
   plan: Plan,
   roots: [Text],
-  take lexicon: Lexicon,
+  rules: Rules,
   options: Options,
 ) -> Growth {
+  claim identical(result.lexicon.rules, rules)
+
   var growth = Growth {
-    lexicon,
+    lexicon: Lexicon(rules),
     supply: RootSupply(roots, plan.holders),
     favored: plan.favored,
     replacements_left: plan.replacements,
     options,
   }
 
-  for name in plan.founders { growth.give_root(network.meanings[name], :no_sources) }
+  for name in plan.founders {
+    invariant every later: Text {
+      if _rest.has(later) { not growth.has_word(later) }
+    }
+
+    growth.give_root(network, name, :no_sources)
+  }
+
   for group in network.outward_groups(name => growth.has_word(name)) {
     growth.settle(network, group)
   }
@@ -52,7 +61,7 @@ fn Growth.settle(edit self, network: Network, group: [Text]) {
   @build_outward(network, members, group)
   for name in group {
     if not @has_word(name) and @attempt(network, name) is :failed(reason) {
-      @give_root(network.meanings[name], reason)
+      @give_root(network, name, reason)
       if @has_word(name) {
         @build_outward(network, members, @waiting_on(network, members, [name]))
       }
@@ -90,6 +99,10 @@ fn Growth.attempt(self, network: Network, meaning: Str) -> Attempt {
 
 // Gives a meaning the word that was built for it, unless the plan has a root for it that's better.
 fn Growth.adopt(edit self, meaning: Str, take word: Entry) {
+  proved require not @has_word(meaning),
+    @lexicon.permits(meaning, word.form),
+    @lexicon.has_sources(word)
+
   if @root_on_offer(meaning) is some(root) and @prefers_root(meaning, word, root) {
     if not @supply.has_reserved(meaning) { @replacements_left -= 1 }
     reason = word.shortened_from.map(full => RootReason.blocked(:too_long(full))) else :common
@@ -108,14 +121,19 @@ fn Growth.prefers_root(self, meaning: Str, word: Entry, root: Str) -> Bool {
 }
 
 fn Growth.root_on_offer(edit self, meaning: Str) -> Text? {
-  @supply.offer(meaning, form => @lexicon.has_form(form))
+  @supply.offer(meaning, form => @lexicon.is_fresh(form))
 }
 
-fn Growth.give_root(edit self, meaning: Meaning, why_not_built: RootReason) {
-  reason: RootReason = if meaning.is_basic { :basic } else { why_not_built }
-  if @root_on_offer(meaning.name) is some(root) {
-    @lexicon.add(meaning.name, Entry.root(meaning.name, root, reason))
+fn Growth.give_root(edit self, network: Network, meaning: Str, why_not_built: RootReason) {
+  proved require not @has_word(meaning)
+  claim every other: Text {
+    other == meaning or @has_word(other) == (old self).has_word(other)
+  }
+
+  reason: RootReason = if network.meanings[meaning].is_basic { :basic } else { why_not_built }
+  if @root_on_offer(meaning) is some(root) {
+    @lexicon.add(meaning, Entry.root(meaning, root, reason))
   } else {
-    @wanting[meaning.name] = reason
+    @wanting[meaning] = reason
   }
 }

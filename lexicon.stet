@@ -9,44 +9,123 @@ pub type Lexicon {
   pub readonly entries: Map<Text, Entry> = Map(),
   // The meaning that each form was coined for.
   first_meanings: Map<Text, Text> = Map(),
-  // For each meaning, those that it's confusable with.
-  rivals: Map<Text, List<Text>>,
-  max_length: Int,
+  pub readonly rules: Rules,
 }
-
-pub fn Lexicon.new(links: [Link], max_length: Int) -> Lexicon {
-  var rivals = Map<Text, List<Text>>()
-  for link in links {
-    if link.kind is not :confusable_with { continue }
-    rivals.get_or_insert(link.from, []).push(link.to)
-    rivals.get_or_insert(link.to, []).push(link.from)
+  claim every _, entry in @entries { @first_meanings.has(entry.form) }
+  claim every _, entry in @entries { spelling.length(entry.form) <= @rules.max_length }
+  claim sources_come_first(@entries)
+  claim every a, first in @entries {
+    every b, second in @entries {
+      if a != b and @rules.are_rivals(a, b) { first.form != second.form }
+    }
   }
 
-  Lexicon { rivals, max_length }
+pub type Rules {
+  pub readonly max_length: Int,
+  // For each meaning, those that it's confusable with.
+  rivals: Map<Text, List<Text>>,
 }
+  claim every a: Text {
+    every b: Text { @are_rivals(a, b) == @are_rivals(b, a) }
+  }
+
+pub fn Rules.new(links: [Link], max_length: Int) -> Rules {
+  claim result.max_length == max_length
+  claim every link in links {
+    if link.kind is :confusable_with { result.are_rivals(link.from, link.to) }
+  }
+
+  var rules = Rules { max_length, rivals: Map() }
+  for link in links {
+    if link.kind is :confusable_with { rules.add_rivals(link.from, link.to) }
+  }
+
+  rules
+}
+
+fn Rules.add_rivals(edit self, one: Str, other: Str) {
+  claim every a: Text {
+    every b: Text {
+      @are_rivals(a, b)
+        == ((old self).are_rivals(a, b) or (a == one and b == other) or (a == other and b == one))
+    }
+  }
+
+  @rivals.get_or_insert(one, []).push(other)
+  @rivals.get_or_insert(other, []).push(one)
+}
+
+pub spec fn Rules.are_rivals(self, a: Str, b: Str) -> Bool {
+  @rivals.get(a) is some(rivals) and any rival in rivals { rival == b }
+}
+
+// Each word is made only from words that were coined before it, so none can derive from itself.
+pub spec fn sources_come_first(entries: Map<Text, Entry>) -> Bool {
+  every meaning, entry in entries {
+    match entry.origin {
+      :root(_) => true
+      :built(:shared(source)) | :built(:derived(source, _)) => is_older(entries, source, meaning)
+      :built(:compound(modifier, head)) =>
+        is_older(entries, modifier, meaning) and is_older(entries, head, meaning)
+    }
+  }
+}
+
+spec fn is_older(entries: Map<Text, Entry>, a: Str, b: Str) -> Bool {
+  entries.position(a) is some(earlier) and entries.position(b) is some(later) and earlier < later
+}
+
+pub fn Lexicon.new(take rules: Rules) -> Lexicon { Lexicon { rules } }
 
 pub fn Lexicon.has_form(self, form: Str) -> Bool { @first_meanings.has(form) }
 
 pub fn Lexicon.first_meaning(self, form: Str) -> Str? { try @first_meanings.get(form) }
 
+// Whether a form could be a new root.
+pub fn Lexicon.is_fresh(self, form: Str) -> Bool {
+  not @has_form(form) and spelling.length(form) <= @rules.max_length
+}
+
 // Returns what stands in the way of giving this entry to a meaning, if anything does.
 pub fn Lexicon.obstacle(self, meaning: Str, entry: Entry) -> Obstacle? {
-  if spelling.length(entry.form) > @max_length { return :too_long(entry.form) }
+  claim if result is none { @permits(meaning, entry.form) }
+
+  if spelling.length(entry.form) > @rules.max_length { return :too_long(entry.form) }
   if @rival_with_form(meaning, entry.form) is some(rival) { return :confusable_with(rival) }
   if entry.origin is :built(:shared(_)) { return none }
   :form_taken(try @first_meaning(entry.form))
 }
 
 fn Lexicon.rival_with_form(self, meaning: Str, form: Str) -> Text? {
-  for rival in try @rivals.get(meaning) {
+  claim if result is none { @no_rival_has(meaning, form) }
+
+  for rival in try @rules.rivals.get(meaning) {
     if @entries.get(rival) is some(entry) and entry.form == form { return rival }
   }
 
   none
 }
 
+pub spec fn Lexicon.permits(self, meaning: Str, form: Str) -> Bool {
+  spelling.length(form) <= @rules.max_length and @no_rival_has(meaning, form)
+}
+
+spec fn Lexicon.no_rival_has(self, meaning: Str, form: Str) -> Bool {
+  every other, entry in @entries {
+    if @rules.are_rivals(meaning, other) { entry.form != form }
+  }
+}
+
+pub spec fn Lexicon.has_sources(self, entry: Entry) -> Bool {
+  every source in entry.sources() { @entries.has(source) }
+}
+
 pub fn Lexicon.add(edit self, meaning: Str, take entry: Entry) {
-  require not @entries.has(meaning), @obstacle(meaning, entry) is none
+  proved require not @entries.has(meaning), @permits(meaning, entry.form), @has_sources(entry)
+  claim identical(@rules, old @rules)
+  claim every name: Text {
+    @entries.has(name) == (name == meaning or (old @entries).has(name))
+  }
 
   if not @has_form(entry.form) { @first_meanings[entry.form] = meaning }
   @entries[meaning] = entry

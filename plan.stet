@@ -7,7 +7,7 @@ import ./spelling
 
 pub data Plan {
   // They get their roots before any word is built.
-  founders: List<Text>,
+  founders: Set<Text>,
   // Each has a root set aside in case it takes one. They're most frequent first, as the roots are
   // shortest first, and they include the founders.
   holders: List<Text>,
@@ -26,8 +26,8 @@ pub fn Plan.thrifty(network: Network, root_count: Size) -> Plan {
   needy = meanings.filter(meaning => meaning.is_basic or not network.sources.has(meaning.name))
   by_need = needy.sorted_by(meaning => not meaning.is_basic)
   chosen = Set.of(by_need.first_items(root_count).map(meaning => meaning.name))
-  founders = needy.map(meaning => meaning.name).filter(name => chosen.has(name))
-  Plan { founders, holders: founders }
+  holders = needy.map(meaning => meaning.name).filter(name => chosen.has(name))
+  Plan { founders: Set.of(holders), holders }
 }
 
 // Improves on a thrifty plan, given the entries that it led to, which have to cover the network.

@@ -19,13 +19,15 @@ pub fn RootSupply.new(roots: [Text], holders: [Text]) -> RootSupply {
 pub fn RootSupply.has_reserved(self, meaning: Str) -> Bool { @reserved.has(meaning) }
 
 // Returns the root that a meaning would get, which is its reserved one or else the shortest free
-// one. A root stays on offer until some word has its form.
-pub fn RootSupply.offer(edit self, meaning: Str, is_taken: fn(Str) -> Bool) -> Text? {
-  if @reserved.get(meaning) is some(root) and not is_taken(root) { return root }
+// one. A root stays on offer for as long as it's fresh.
+pub fn RootSupply.offer(edit self, meaning: Str, is_fresh: fn(Str) -> Bool) -> Text? {
+  claim if result is some(root) { is_fresh(root) }
+
+  if @reserved.get(meaning) is some(root) and is_fresh(root) { return root }
   while @free.first() is some(root) {
     decreases @free.size
 
-    if not is_taken(root) { return root }
+    if is_fresh(root) { return root }
     @free.pop_front()
   }
 

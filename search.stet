@@ -1,7 +1,7 @@
 // Finds out how many roots can be spared, and spends them.
 
 import ./growth { Growth }
-import ./lexicon { Lexicon }
+import ./lexicon { Rules }
 import ./network { Network }
 import ./options { Options }
 import ./plan { Plan }
@@ -12,9 +12,11 @@ import ./spelling
 // A new root changes every word that's built on it, and so which words collide or run long. Only
 // another pass can show whether the roots still go around, so this tries smaller and smaller
 // budgets, and falls back on the thrifty pass.
-pub fn best_growth(network: Network, roots: [Text], empty: Lexicon, options: Options) -> Growth {
+pub fn best_growth(network: Network, roots: [Text], rules: Rules, options: Options) -> Growth {
+  claim identical(result.lexicon.rules, rules)
+
   thrifty_plan = Plan.thrifty(network, roots.size)
-  thrifty = Growth.run(network, thrifty_plan, roots, empty, options)
+  thrifty = Growth.run(network, thrifty_plan, roots, rules, options)
   if not is_complete(network, thrifty) { return thrifty }
 
   var budget = min(roots.count(root => not thrifty.lexicon.has_form(root)), network.meanings.size)
@@ -23,7 +25,7 @@ pub fn best_growth(network: Network, roots: [Text], empty: Lexicon, options: Opt
     decreases budget
 
     plan = thrifty_plan.generous(network, thrifty.lexicon.entries, roots, budget, options)
-    generous = Growth.run(network, plan, roots, empty, options)
+    generous = Growth.run(network, plan, roots, rules, options)
     if is_acceptable(network, generous, thrifty, options) { return generous }
     if plan.extra_roots == 0 { return thrifty }
 

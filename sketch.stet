@@ -67,8 +67,14 @@ Problem is Shown {
 
 // Fails with the first mistake that it finds.
 pub fn Sketch.check(self) fails Problem {
+  claim succeeds == @is_sound()
+
   var names = Set<Text>()
   for at, meaning in @meanings {
+    invariant every name: Text {
+      names.has(name) == any i in 0..at { @meanings[i].name == name }
+    }
+
     if is_blank(meaning.name) { fail :blank_meaning(at) }
     if names.has(meaning.name) { fail :repeated_meaning(meaning.name) }
     if meaning.frequency < 0 { fail :negative_frequency(meaning.name) }
@@ -85,6 +91,22 @@ pub fn Sketch.check(self) fails Problem {
   if @affixes.find_where(affix => is_blank(affix.role) or is_blank(affix.form)) is some(at) {
     fail :blank_affix(at)
   }
+}
+
+pub spec fn Sketch.is_sound(self) -> Bool {
+  (every meaning in @meanings { not is_blank(meaning.name) and meaning.frequency >= 0 })
+    and (every i in 0..@meanings.size {
+      every j in 0..i { @meanings[i].name != @meanings[j].name }
+    })
+    and (every link in @links {
+      @lists(link.from) and @lists(link.to) and link.from != link.to
+    })
+    and (every root in @roots { not is_blank(root) })
+    and every affix in @affixes { not is_blank(affix.role) and not is_blank(affix.form) }
+}
+
+spec fn Sketch.lists(self, name: Str) -> Bool {
+  any meaning in @meanings { meaning.name == name }
 }
 
 fn is_blank(text: Str) -> Bool { unicode.trim(text).is_empty() }

@@ -2,9 +2,10 @@
 
 pub module
 
+import unicode
 import ./dictionary
 import ./entry
-import ./lexicon { Lexicon }
+import ./lexicon { Rules }
 import ./network { Network }
 import ./options
 import ./roots { sorted_roots }
@@ -38,11 +39,37 @@ pub type Unreachable = entry.Unreachable
 // Gives each meaning a word, or lists it as unreachable. The same input always gives the same
 // dictionary. It fails only if the sketch has a mistake, and not for want of roots.
 pub fn grow(sketch: Sketch, options: Options = Options {}) -> Dictionary fails Problem {
+  claim succeeds == sketch.is_sound()
+
+  // Every meaning gets a word or is listed as unreachable, and never both.
+  claim if succeeds {
+    every meaning in sketch.meanings {
+      result.entries.has(meaning.name) != result.unreachable.has(meaning.name)
+    }
+  }
+
+  // No word derives from itself.
+  claim if succeeds { lexicon.sources_come_first(result.entries) }
+
+  // Confusable meanings never share a form.
+  claim if succeeds {
+    every link in sketch.links {
+      if link.kind is :confusable_with and result.form(link.from) is some(form) {
+        result.form(link.to) != form
+      }
+    }
+  }
+
+  // No word is over the length limit.
+  claim if succeeds {
+    every _, word in result.entries { unicode.grapheme_count(word.form) <= options.max_length }
+  }
+
   sketch.check()
   network = Network.of(sketch)
   roots = sorted_roots(sketch.roots)
   usable_roots = roots.filter(root => spelling.length(root) <= options.max_length)
-  growth = best_growth(network, usable_roots, Lexicon(sketch.links, options.max_length), options)
+  growth = best_growth(network, usable_roots, Rules(sketch.links, options.max_length), options)
 
   var unreachable = Map<Text, Unreachable>()
   for meaning in sketch.meanings {
