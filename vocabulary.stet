@@ -54,8 +54,10 @@ pub fn grow(sketch: Sketch, options: Options = Options {}) -> Dictionary fails P
   // Confusable meanings never share a form.
   claim if succeeds {
     every link in sketch.links {
-      if link.kind is :confusable_with and result.form(link.from) is some(form) {
-        result.form(link.to) != form
+      if link.kind is :confusable_with
+          and result.entries.has(link.from)
+          and result.entries.has(link.to) {
+        result.entries[link.from].form != result.entries[link.to].form
       }
     }
   }
