@@ -19,3 +19,23 @@
    root, and its entry says which.
 5. A meaning that's linked to a basic one never goes without a word while a usable root is left.
 6. Giving short roots to common meanings never costs another meaning its word.
+
+## Other rules
+- The same sketch and options always give the same dictionary. Ties go by the order of the lists.
+- Between recipes of one length, sharing comes first, then an affix, and then a compound.
+- If two meanings want one form, it goes to the one that's fewer steps from the roots, and then to
+  the more frequent.
+- In a circle of links, whatever can be built is built. When nothing can, the most frequent member
+  that's left gets a root.
+- If roots run short, the basic meanings get them first. One that gets none may still be built.
+- A compound that's too long isn't recorded if another recipe gave a word that could be used.
+- Shortening clips the longest stem again and again, until the word fits and its form is free. A
+  stem keeps its first vowel, one with no known vowel loses a letter at a time, and an affix stays
+  whole. A derived word that's too long is treated as a compound is.
+- Spare roots are held back if spending them would lengthen speech on the whole, counting each word
+  as often as it occurs. That test is skipped when the caller prefers replacing to shortening.
+- A gloss goes back one step, and names each stem by its word's first meaning. A shared word keeps
+  its gloss.
+- A `derived` link whose role has no affix connects its meanings, but offers no word.
+- Forms are put in Unicode's NFC, and a letter with its accents counts as one. Case matters. A root
+  that's listed twice counts once. Names and roles have to match exactly.
