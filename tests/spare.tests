@@ -1,0 +1,126 @@
+// Who gets the roots that no meaning needs.
+
+import vocabulary { Affix, Dictionary, Entry, Family, Link, Meaning, Options, Sketch, grow }
+
+const replacing = Options { max_length: 6, remedy: :replace }
+
+fn compound(meaning: Str, modifier: Str, head: Str) -> List<Link> {
+  [Link(meaning, :related_to, modifier), Link(meaning, :kind_of, head)]
+}
+
+// A tear is eye-water, and rain is sky-water.
+fn waters(others: [Meaning], links: [Link], roots: [Text]) -> Sketch {
+  basic = [Meaning.basic("water", 600), Meaning.basic("eye", 250), Meaning.basic("sky", 140)]
+  Sketch {
+    meanings: basic + others,
+    links: compound("tear", "eye", "water") + compound("rain", "sky", "water") + links,
+    roots,
+    affixes: [Affix.suffix("AGENT", "ri")],
+  }
+}
+
+fn weepers(others: [Meaning] = [], links: [Link] = []) -> Sketch {
+  waters(
+    [Meaning("tear", 25), Meaning("weeper", 10), Meaning("rain", 5)] + others,
+    [Link("weeper", :derived("AGENT"), "tear")] + links,
+    ["wata", "mira", "soli", "lumo", "keni"],
+  )
+}
+
+fn griefs(last_root: Str) -> Dictionary {
+  sketch = waters(
+    [Meaning("tear", 50), Meaning("grief", 40), Meaning("rain", 30)],
+    [Link("grief", :extension_of, "tear")],
+    ["wa", "mi", "so", "lu", last_root],
+  )
+
+  grow(sketch, Options { common_frequency: 10 })
+}
+
+// Each meaning's word and how it came about.
+fn histories(dictionary: Dictionary) -> Set<Text> {
+  Set.of(dictionary.entries.map((meaning, entry) => "{meaning}: {entry.form}, {entry.history()}"))
+}
+
+const with_tear_replaced: List<Text> = [
+  "water: wata, root (basic)",
+  "eye: mira, root (basic)",
+  "sky: soli, root (basic)",
+  "tear: lumo, root (mirawata is too long)",
+  "weeper: lumori, derived from tear",
+]
+
+const with_tear_common: List<Text> = [
+  "water: wa, root (basic)",
+  "eye: mi, root (basic)",
+  "sky: so, root (basic)",
+  "tear: lu, root (common)",
+  "grief: lu, shared with tear",
+]
+
+test "a root that one long word turns out not to need replaces another" {
+  dictionary = grow(weepers(), replacing)
+  expect histories(dictionary)
+    == Set.of(with_tear_replaced + ["rain: keni, root (soliwata is too long)"])
+
+  expect dictionary.entries["rain"].length_choice() == :replaced("soliwata")
+  expect dictionary.entries["rain"].gloss == "rain" and dictionary.unused_roots.is_empty()
+  expect dictionary.families().has(Family { root: "keni", members: ["rain"] })
+}
+
+test "of two long words, the more frequent is replaced" {
+  dictionary = grow(weepers([Meaning("cloud", 2)], compound("cloud", "water", "sky")), replacing)
+  expect histories(dictionary) == Set.of(
+    with_tear_replaced + [
+      "rain: keni, root (soliwata is too long)",
+      "cloud: wasoli, compound of water and sky, shortened from watasoli",
+    ]
+  )
+}
+
+test "a meaning with no other way to get a word comes before a long word" {
+  links = [Link("sob", :extension_of, "tear"), Link("sob", :confusable_with, "tear")]
+  dictionary = grow(weepers([Meaning("sob", 1)], links), replacing)
+  expect histories(dictionary) == Set.of(
+    with_tear_replaced + [
+      "sob: keni, root (kept apart from tear)",
+      "rain: sowata, compound of sky and water, shortened from soliwata",
+    ]
+  )
+}
+
+test "a rare word stays shortened if the caller prefers that" {
+  dictionary = grow(weepers(), Options { max_length: 6 })
+  expect histories(dictionary).has_all(Set.of([
+    "tear: miwata, compound of eye and water, shortened from mirawata",
+    "weeper: miwari, derived from tear, shortened from miwatari",
+    "rain: sowata, compound of sky and water, shortened from soliwata",
+  ]))
+
+  expect dictionary.unused_roots == ["lumo", "keni"]
+}
+
+test "a root that one common meaning turns out not to need goes to another" {
+  expect histories(griefs("ke")) == Set.of(with_tear_common + ["rain: ke, root (common)"])
+  expect griefs("ke").unused_roots.is_empty()
+}
+
+test "a root that's no shorter than a common meaning's word stays unused" {
+  expect histories(griefs("keni"))
+    == Set.of(with_tear_common + ["rain: sowa, compound of sky and water"])
+
+  expect griefs("keni").unused_roots == ["keni"]
+}
+
+test "a common meaning that can't have the shortest root gets the one that's left" {
+  sketch = Sketch {
+    meanings: [Meaning.basic("water", 5), Meaning("sea", 5), Meaning("wave", 50)],
+    links: compound("sea", "water", "water") + compound("wave", "sea", "water"),
+    roots: ["u", "ko"],
+  }
+
+  dictionary = grow(sketch, Options { max_length: 3 })
+  expect dictionary.form("water") == "u" and dictionary.form("sea") == "uu"
+  expect dictionary.entries["wave"] == Entry { form: "ko", gloss: "wave", origin: :root(:common) }
+  expect dictionary.unused_roots.is_empty()
+}
