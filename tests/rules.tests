@@ -3,7 +3,7 @@
 
 import random
 import vocabulary {
-  Affix, Dictionary, Link, LinkKind, Meaning, Options, Recipe, Side, Sketch, grow,
+  Affix, Dictionary, Entry, Link, LinkKind, Meaning, Options, Recipe, Remedy, Side, Sketch, grow,
 }
 
 data Case { sketch: Sketch, options: Options }
@@ -55,6 +55,34 @@ fn random_form(edit rng: random.Rng, most: Int) -> Text {
   var form = ""
   for _ in 0..=rng.below(most) { form.add(["k", "t", "a", "i"][rng.below(4)]) }
   form
+}
+
+// 130 meanings, each made from earlier ones, and 60 roots of one or two syllables.
+fn everyday_case(seed: u32) -> Case {
+  var rng = random.new(seed)
+  var sketch = Sketch { meanings: [], affixes: [Affix.suffix("A", "ri")] }
+  for n in 0..130 {
+    frequency = 3000 / (1 + n + rng.below(40))
+    sketch.meanings.push(Meaning { name: "m{n}", frequency, is_basic: n < 25 })
+    if n < 25 { continue }
+
+    recipes: List<List<LinkKind>> = [[:kind_of, :related_to], [:derived("A")], [:extension_of]]
+    for kind in recipes[max(rng.below(5) - 2, 0)] {
+      sketch.links.push(Link("m{n}", kind, "m{rng.below(n)}"))
+    }
+  }
+
+  for _ in 0..60 {
+    syllables = List.filled_by(
+      1 + min(rng.below(4), 1),
+      _ => "{Char("ptkmnslw"[rng.below(8)])}{Char("aeiou"[rng.below(5)])}",
+    )
+
+    sketch.roots.push(syllables.join(""))
+  }
+
+  remedy = [Remedy.replace, Remedy.shorten][seed % 2]
+  Case { sketch, options: Options { max_length: 6, remedy } }
 }
 
 fn connected(sketch: Sketch) -> Set<Text> {
@@ -177,6 +205,50 @@ fn check_frequencies(case: Case, dictionary: Dictionary) {
   }
 }
 
+// The built words that no other is made from, and whose form no other meaning had to pass over.
+fn free_words(case: Case, dictionary: Dictionary) -> Map<Text, Entry> {
+  var older = Map<Text, Text>(), tied = Set<Text>()
+  for meaning, entry in dictionary.entries {
+    tied.extend(entry.sources())
+    usable = usable_forms(case, meaning, older)
+    for (recipe, form) in possible_words(case, meaning, older) {
+      if entry.origin == :root(:basic) or usable.any(other => other.size < form.size) { continue }
+      for owner in older.filter((_, other) => other == form).keys() {
+        if recipe is not :shared(_) or are_confusable(case.sketch, meaning, owner) {
+          tied.add(owner)
+        }
+      }
+    }
+
+    older[meaning] = entry.form
+  }
+
+  dictionary.entries.filter((meaning, entry) => entry.origin is :built(_) and not tied.has(meaning))
+}
+
+fn frequency_of(case: Case, name: Str) -> Int {
+  case.sketch.meanings.filter(meaning => meaning.name == name)[0].frequency
+}
+
+fn is_common(case: Case, name: Str) -> Bool {
+  if case.options.common_frequency is some(least) { return frequency_of(case, name) >= least }
+  reached = connected(case.sketch).keys()
+  frequency_of(case, name) * reached.size > reached.sum(other => frequency_of(case, other))
+}
+
+// Whether a built word should give way to this root, if the root can be spared.
+fn calls_for(case: Case, meaning: Str, word: Entry, root: Str) -> Bool {
+  would_replace = case.options.remedy is :replace and word.shortened_from is not none
+  root.size <= case.options.max_length
+    and (would_replace or (root.size < word.form.size and is_common(case, meaning)))
+}
+
+fn check_unused_roots(case: Case, dictionary: Dictionary) {
+  for meaning, word in free_words(case, dictionary) {
+    expect not dictionary.unused_roots.any(root => calls_for(case, meaning, word, root))
+  }
+}
+
 fn check_families(dictionary: Dictionary) {
   families = dictionary.families()
   expect families.size == dictionary.entries.count((_, entry) => entry.origin is :root(_))
@@ -190,20 +262,25 @@ fn check_families(dictionary: Dictionary) {
   }
 }
 
-fn check_rules(seed: u32) {
-  case = random_case(seed)
+fn check_rules(case: Case) {
   dictionary = grow(case.sketch, case.options)
   check_entries(case, dictionary)
   check_coverage(case, dictionary)
   check_frequencies(case, dictionary)
+  check_unused_roots(case, dictionary)
   check_families(dictionary)
 }
 
-test "any language keeps the rules" (seed: u32) { check_rules(seed) }
+test "any language keeps the rules" (seed: u32) { check_rules(random_case(seed)) }
 
 test "the same two thousand languages keep the rules" {
   set_time_limit(120s)
-  for seed in 0..2000 { check_rules(u32(seed)) }
+  for seed in 0..2000 { check_rules(random_case(u32(seed))) }
+}
+
+test "fifty languages of an everyday size keep the rules" {
+  set_time_limit(120s)
+  for seed in 0..50 { check_rules(everyday_case(u32(seed))) }
 }
 
 test "the random languages reach every outcome" {
