@@ -31,7 +31,7 @@ pub fn Growth.run(
 
   var growth = Growth {
     lexicon: Lexicon(rules),
-    supply: RootSupply(roots, plan.holders),
+    supply: RootSupply(roots, plan.reserved),
     favored: plan.favored,
     replacements_left: plan.replacements,
     options,

@@ -9,11 +9,9 @@ pub fn sorted_roots(roots: [Text]) -> List<Text> {
 
 pub type RootSupply { reserved: Map<Text, Text>, free: Deque<Text> }
 
-// Sets aside the first root for the first holder, the second for the second, and so on.
-pub fn RootSupply.new(roots: [Text], holders: [Text]) -> RootSupply {
-  var free = Deque.of(copy roots), reserved = Map<Text, Text>()
-  for holder in holders { reserved[holder] = free.pop_front() else break }
-  RootSupply { reserved, free }
+pub fn RootSupply.new(roots: [Text], reserved: Map<Text, Text>) -> RootSupply {
+  set_aside = Set.of(reserved.values())
+  RootSupply { reserved, free: Deque.of(roots.filter(root => not set_aside.has(root))) }
 }
 
 pub fn RootSupply.has_reserved(self, meaning: Str) -> Bool { @reserved.has(meaning) }

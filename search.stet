@@ -1,5 +1,6 @@
 // Finds out how many roots can be spared, and spends them.
 
+import ./demand { Demand }
 import ./growth { Growth }
 import ./lexicon { Rules }
 import ./network { Network }
@@ -15,16 +16,17 @@ import ./spelling
 pub fn best_growth(network: Network, roots: [Text], rules: Rules, options: Options) -> Growth {
   claim identical(result.lexicon.rules, rules)
 
-  thrifty_plan = Plan.thrifty(network, roots.size)
+  thrifty_plan = Plan.thrifty(network, roots)
   thrifty = Growth.run(network, thrifty_plan, roots, rules, options)
   if not is_complete(network, thrifty) { return thrifty }
 
+  demand = Demand.of(network, options)
   var budget = min(roots.count(root => not thrifty.lexicon.has_form(root)), network.meanings.size)
   var cut = 0
   loop {
     decreases budget
 
-    plan = thrifty_plan.generous(network, thrifty.lexicon.entries, roots, budget, options)
+    plan = thrifty_plan.generous(network, thrifty.lexicon.entries, roots, budget, demand, options)
     generous = Growth.run(network, plan, roots, rules, options)
     if is_acceptable(network, generous, thrifty, options) { return generous }
     if plan.extra_roots == 0 { return thrifty }
