@@ -59,6 +59,22 @@ pub fn Plan.generous(
   Plan { ..self, reserved, favored, replacements, extra_roots: budget - left + replacements }
 }
 
+// Leaves each root that these entries have with its meaning, and sets aside those on offer too.
+pub fn Plan.topped_up(
+  self,
+  entries: Map<Text, Entry>,
+  offers: Map<Text, Text>,
+  demand: Demand,
+) -> Plan {
+  var reserved = copy offers
+  for name, entry in entries {
+    if entry.origin is :root(_) { reserved[name] = entry.form }
+  }
+
+  favored = demand.common.filter(name => reserved.has(name))
+  Plan { founders: @founders, reserved, favored }
+}
+
 // The holders come most frequent first, and the roots shortest first.
 fn reserve(holders: [Text], roots: [Text]) -> Map<Text, Text> {
   var reserved = Map<Text, Text>()

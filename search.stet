@@ -1,4 +1,7 @@
 // Finds out how many roots can be spared, and spends them.
+//
+// A new root changes every word that's built on it, and so which words collide or run long. Only
+// another pass can show whether the roots still go around.
 
 import ./demand { Demand }
 import ./growth { Growth }
@@ -8,27 +11,47 @@ import ./options { Options }
 import ./plan { Plan }
 import ./spelling
 
+// What all the passes have in common.
+type Search {
+  network: read Network,
+  roots: [Text],
+  rules: read Rules,
+  options: read Options,
+  demand: read Demand,
+  thrifty_plan: Plan,
+  thrifty_effort: i128,
+}
+
 // The roots have to be different from each other, within the length limit, and shortest first.
-//
-// A new root changes every word that's built on it, and so which words collide or run long. Only
-// another pass can show whether the roots still go around, so this tries smaller and smaller
-// budgets, and falls back on the thrifty pass.
-pub fn best_growth(network: Network, roots: [Text], rules: Rules, options: Options) -> Growth {
+pub fn best_growth(
+  network: Network,
+  roots: [Text],
+  rules: Rules,
+  demand: Demand,
+  options: Options,
+) -> Growth {
   claim identical(result.lexicon.rules, rules)
 
   thrifty_plan = Plan.thrifty(network, roots)
   thrifty = Growth.run(network, thrifty_plan, roots, rules, options)
   if not is_complete(network, thrifty) { return thrifty }
 
-  demand = Demand.of(network, options)
-  var budget = min(roots.count(root => not thrifty.lexicon.has_form(root)), network.meanings.size)
-  var cut = 0
+  thrifty_effort = effort(network, thrifty)
+  search = Search { network, roots, rules, options, demand, thrifty_plan, thrifty_effort }
+  search.top_up(search.generous(thrifty))
+}
+
+// Deals all the roots again, with the spare ones among them. It tries smaller and smaller budgets,
+// and falls back on the thrifty pass.
+fn Search.generous(self, take thrifty: Growth) -> Growth {
+  var budget = min(@unused_roots(thrifty).size, @network.meanings.size), cut = 0
   loop {
     decreases budget
 
-    plan = thrifty_plan.generous(network, thrifty.lexicon.entries, roots, budget, demand, options)
-    generous = Growth.run(network, plan, roots, rules, options)
-    if is_acceptable(network, generous, thrifty, options) { return generous }
+    entries = thrifty.lexicon.entries
+    plan = @thrifty_plan.generous(@network, entries, @roots, budget, @demand, @options)
+    generous = @run(plan)
+    if @is_acceptable(generous) { return generous }
     if plan.extra_roots == 0 { return thrifty }
 
     // The cut starts small and doubles, so there are at most six of these passes.
@@ -37,14 +60,60 @@ pub fn best_growth(network: Network, roots: [Text], rules: Rules, options: Optio
   }
 }
 
-fn is_complete(network: Network, growth: Growth) -> Bool {
-  network.meanings.all((name, _) => growth.lexicon.entries.has(name))
+// Offers the roots that are still unused, while the others stay where they are. If a pass goes
+// wrong, it offers half as many, until it finds the meaning that has to be passed over.
+fn Search.top_up(self, take start: Growth) -> Growth {
+  var growth = start, passed_over = Set<Text>(), most = @roots.size
+  for _ in 0..top_up_passes(@network.meanings.size) {
+    offers = @offers(growth, passed_over, most)
+    if offers.is_empty() { break }
+
+    next = @run(@thrifty_plan.topped_up(growth.lexicon.entries, offers, @demand))
+    if @is_acceptable(next)
+        and offers.any((name, root) => next.lexicon.entries[name].form == root) {
+      growth = next
+      most = 2 * offers.size
+    } else if offers.size > 1 {
+      most = offers.size / 2
+    } else {
+      passed_over.extend(offers.keys())
+    }
+  }
+
+  growth
+}
+
+// A pass takes time in proportion to the network, so a large one gets fewer.
+fn top_up_passes(meaning_count: Size) -> Int { min(100_000 / (meaning_count + 1), 100) + 1 }
+
+// Pairs the unused roots, shortest first, with the most frequent meanings that would gain by them.
+fn Search.offers(self, growth: Growth, passed_over: Set<Text>, most: Int) -> Map<Text, Text> {
+  unused = @unused_roots(growth)
+  var offers = Map<Text, Text>()
+  for name, _ in @network.meanings {
+    root = unused.first_items(most).get(offers.size) else break
+    if not passed_over.has(name) and @demand.wants(name, growth.lexicon.entries[name], root) {
+      offers[name] = root
+    }
+  }
+
+  offers
+}
+
+fn Search.run(self, plan: Plan) -> Growth { Growth.run(@network, plan, @roots, @rules, @options) }
+
+fn Search.unused_roots(self, growth: Growth) -> List<Text> {
+  @roots.filter(root => not growth.lexicon.has_form(root))
 }
 
 // A caller who prefers roots to shortened words has accepted that those may be longer.
-fn is_acceptable(network: Network, generous: Growth, thrifty: Growth, options: Options) -> Bool {
-  is_complete(network, generous)
-    and (options.remedy is :replace or effort(network, generous) <= effort(network, thrifty))
+fn Search.is_acceptable(self, growth: Growth) -> Bool {
+  is_complete(@network, growth)
+    and (@options.remedy is :replace or effort(@network, growth) <= @thrifty_effort)
+}
+
+fn is_complete(network: Network, growth: Growth) -> Bool {
+  network.meanings.all((name, _) => growth.lexicon.entries.has(name))
 }
 
 // The letters that it takes to say every meaning as often as it occurs.

@@ -3,6 +3,7 @@
 pub module
 
 import unicode
+import ./demand { Demand }
 import ./dictionary
 import ./entry
 import ./lexicon { Rules }
@@ -71,7 +72,9 @@ pub fn grow(sketch: Sketch, options: Options = Options {}) -> Dictionary fails P
   network = Network.of(sketch)
   roots = sorted_roots(sketch.roots)
   usable_roots = roots.filter(root => spelling.length(root) <= options.max_length)
-  growth = best_growth(network, usable_roots, Rules(sketch.links, options.max_length), options)
+  rules = Rules(sketch.links, options.max_length)
+  demand = Demand.of(network, options)
+  growth = best_growth(network, usable_roots, rules, demand, options)
 
   var unreachable = Map<Text, Unreachable>()
   for meaning in sketch.meanings {

@@ -226,26 +226,28 @@ fn free_words(case: Case, dictionary: Dictionary) -> Map<Text, Entry> {
   dictionary.entries.filter((meaning, entry) => entry.origin is :built(_) and not tied.has(meaning))
 }
 
-fn frequency_of(case: Case, name: Str) -> Int {
-  case.sketch.meanings.filter(meaning => meaning.name == name)[0].frequency
-}
+fn common_meanings(case: Case) -> Set<Text> {
+  linked = connected(case.sketch)
+  reached = case.sketch.meanings.filter(meaning => linked.has(meaning.name))
+  common = reached.filter(meaning => match case.options.common_frequency {
+    some(least) => meaning.frequency >= least
+    none => meaning.frequency * reached.size > reached.sum(other => other.frequency)
+  })
 
-fn is_common(case: Case, name: Str) -> Bool {
-  if case.options.common_frequency is some(least) { return frequency_of(case, name) >= least }
-  reached = connected(case.sketch).keys()
-  frequency_of(case, name) * reached.size > reached.sum(other => frequency_of(case, other))
+  Set.of(common.map(meaning => meaning.name))
 }
 
 // Whether a built word should give way to this root, if the root can be spared.
-fn calls_for(case: Case, meaning: Str, word: Entry, root: Str) -> Bool {
+fn calls_for(case: Case, word: Entry, is_common: Bool, root: Str) -> Bool {
   would_replace = case.options.remedy is :replace and word.shortened_from is not none
   root.size <= case.options.max_length
-    and (would_replace or (root.size < word.form.size and is_common(case, meaning)))
+    and (would_replace or (is_common and root.size < word.form.size))
 }
 
 fn check_unused_roots(case: Case, dictionary: Dictionary) {
+  common = common_meanings(case)
   for meaning, word in free_words(case, dictionary) {
-    expect not dictionary.unused_roots.any(root => calls_for(case, meaning, word, root))
+    expect not dictionary.unused_roots.any(root => calls_for(case, word, common.has(meaning), root))
   }
 }
 

@@ -112,15 +112,25 @@ test "a root that's no shorter than a common meaning's word stays unused" {
   expect griefs("keni").unused_roots == ["keni"]
 }
 
-test "a common meaning that can't have the shortest root gets the one that's left" {
+// If the wave took "u", the sea would be "koko", which can't be cut to three letters.
+fn waves(others: [Meaning] = [], links: [Link] = []) -> Dictionary {
   sketch = Sketch {
-    meanings: [Meaning.basic("water", 5), Meaning("sea", 5), Meaning("wave", 50)],
-    links: compound("sea", "water", "water") + compound("wave", "sea", "water"),
+    meanings: [Meaning.basic("water", 5), Meaning("sea", 5), Meaning("wave", 50)] + others,
+    links: compound("sea", "water", "water") + compound("wave", "sea", "water") + links,
     roots: ["u", "ko"],
   }
 
-  dictionary = grow(sketch, Options { max_length: 3 })
+  grow(sketch, Options { max_length: 3 })
+}
+
+test "a common meaning that can't have the shortest root gets the one that's left" {
+  dictionary = waves()
   expect dictionary.form("water") == "u" and dictionary.form("sea") == "uu"
   expect dictionary.entries["wave"] == Entry { form: "ko", gloss: "wave", origin: :root(:common) }
   expect dictionary.unused_roots.is_empty()
+}
+
+test "a word that another is made from gets the root that's left too, and the other follows it" {
+  dictionary = waves([Meaning("surge", 1)], [Link("surge", :extension_of, "wave")])
+  expect dictionary.meanings_of("ko") == ["wave", "surge"]
 }
