@@ -9,8 +9,15 @@ import ./spelling
 pub type Attempt = built(Entry) | failed(RootReason)
 
 // Chooses the shortest word that the recipes give and the lexicon allows, with ties going to the
-// earlier recipe. Only if there's none does it shorten one that's too long.
-pub fn attempt(lexicon: Lexicon, meaning: Str, recipes: [Recipe], options: Options) -> Attempt {
+// earlier recipe. Only if there's none does it shorten one that's too long. The meanings whose
+// forms stood in the way of a recipe are added to `passed_over`.
+pub fn attempt(
+  lexicon: Lexicon,
+  meaning: Str,
+  recipes: [Recipe],
+  options: Options,
+  edit passed_over: List<Text>,
+) -> Attempt {
   claim if result is :built(word) {
     lexicon.permits(meaning, word.form) and lexicon.has_sources(word)
   }
@@ -20,7 +27,9 @@ pub fn attempt(lexicon: Lexicon, meaning: Str, recipes: [Recipe], options: Optio
 
   var obstacles = List<Obstacle>()
   for candidate in drafts {
-    obstacles.push(lexicon.obstacle(meaning, candidate.word) else return :built(candidate.word))
+    obstacle = lexicon.obstacle(meaning, candidate.word) else return :built(candidate.word)
+    if obstacle is :confusable_with(owner) | :form_taken(owner) { passed_over.push(owner) }
+    obstacles.push(obstacle)
   }
 
   for at, candidate in drafts {

@@ -42,6 +42,11 @@ pub fn Entry.root(meaning: Str, form: Str, take reason: RootReason) -> Entry {
   Entry { form, gloss: meaning, origin: :root(reason) }
 }
 
+// Why a root that could be spared takes the place of this built word.
+internal fn Entry.reason_for_spare_root(self) -> RootReason {
+  @shortened_from.map(full => RootReason.blocked(:too_long(full))) else :common
+}
+
 // What was done about a word that was over the length limit. Each case holds that word.
 pub type LengthChoice = shortened(Text) | replaced(Text)
 

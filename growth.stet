@@ -13,6 +13,8 @@ pub type Growth {
   pub readonly lexicon: Lexicon,
   // The meanings that called for a root when none was left.
   pub readonly wanting: Map<Text, RootReason> = Map(),
+  // For each meaning that had to pass over a form, the meanings that have those forms.
+  pub readonly passed_over: Map<Text, List<Text>> = Map(),
   supply: RootSupply,
   favored: Set<Text>,
   replacements_left: Size,
@@ -92,9 +94,13 @@ fn Growth.waiting_on(self, network: Network, members: Set<Text>, sources: [Text]
   network.most_frequent_first(Set.of(waiting).keys())
 }
 
-fn Growth.attempt(self, network: Network, meaning: Str) -> Attempt {
+fn Growth.attempt(edit self, network: Network, meaning: Str) -> Attempt {
   sources = network.sources.get(meaning) else return :failed(:no_sources)
-  building.attempt(@lexicon, meaning, sources.recipes(name => @has_word(name)), @options)
+  recipes = sources.recipes(name => @has_word(name))
+  var owners = List<Text>()
+  outcome = building.attempt(@lexicon, meaning, recipes, @options, edit owners)
+  if owners.is_empty() { @passed_over.swap_remove(meaning) } else { @passed_over[meaning] = owners }
+  outcome
 }
 
 // Gives a meaning the word that was built for it, unless the plan has a root for it that's better.
@@ -105,8 +111,7 @@ fn Growth.adopt(edit self, meaning: Str, take word: Entry) {
 
   if @root_on_offer(meaning) is some(root) and @prefers_root(meaning, word, root) {
     if not @supply.has_reserved(meaning) { @replacements_left -= 1 }
-    reason = word.shortened_from.map(full => RootReason.blocked(:too_long(full))) else :common
-    @lexicon.add(meaning, Entry.root(meaning, root, reason))
+    @lexicon.add(meaning, Entry.root(meaning, root, word.reason_for_spare_root()))
   } else {
     @lexicon.add(meaning, word)
   }

@@ -1,17 +1,19 @@
 // The words that have been coined so far, and the rules for adding another.
 
-import ./entry { Entry, Obstacle }
+import ./entry { Entry, Obstacle, RootReason }
 import ./sketch { Link }
 import ./spelling
 
 pub type Lexicon {
   // By meaning, in the order that they were coined.
   pub readonly entries: Map<Text, Entry> = Map(),
-  // The meaning that each form was coined for.
-  first_meanings: Map<Text, Text> = Map(),
+  // The meanings that have each form, beginning with the one that it was coined for.
+  meanings: Map<Text, Set<Text>> = Map(),
   pub readonly rules: Rules,
 }
-  claim every _, entry in @entries { @first_meanings.has(entry.form) }
+  claim every name, entry in @entries {
+    @meanings.has(entry.form) and @meanings[entry.form].has(name)
+  }
   claim every _, entry in @entries { spelling.length(entry.form) <= @rules.max_length }
   claim sources_come_first(@entries)
   claim every a, first in @entries {
@@ -77,9 +79,9 @@ spec fn is_older(entries: Map<Text, Entry>, a: Str, b: Str) -> Bool {
 
 pub fn Lexicon.new(take rules: Rules) -> Lexicon { Lexicon { rules } }
 
-pub fn Lexicon.has_form(self, form: Str) -> Bool { @first_meanings.has(form) }
+pub fn Lexicon.has_form(self, form: Str) -> Bool { @meanings.has(form) }
 
-pub fn Lexicon.first_meaning(self, form: Str) -> Str? { try @first_meanings.get(form) }
+pub fn Lexicon.first_meaning(self, form: Str) -> Str? { (try @meanings.get(form)).key_at(0) }
 
 // Whether a form could be a new root.
 pub fn Lexicon.is_fresh(self, form: Str) -> Bool {
@@ -127,6 +129,20 @@ pub fn Lexicon.add(edit self, meaning: Str, take entry: Entry) {
     @entries.has(name) == (name == meaning or (old @entries).has(name))
   }
 
-  if not @has_form(entry.form) { @first_meanings[entry.form] = meaning }
+  @meanings.get_or_insert(entry.form, Set()).add(meaning)
   @entries[meaning] = entry
+}
+
+// Gives a meaning a root in place of its word. It's for a word that no other is made from.
+pub fn Lexicon.replace_with_root(edit self, meaning: Str, root: Str, take reason: RootReason) {
+  require @entries.has(meaning)
+  proved require @is_fresh(root)
+  claim identical(@rules, old @rules)
+  claim every name: Text { @entries.has(name) == (old @entries).has(name) }
+
+  former = copy @entries[meaning].form
+  @meanings[former].swap_remove(meaning)
+  if @meanings[former].is_empty() { @meanings.swap_remove(former) }
+  @meanings.get_or_insert(root, Set()).add(meaning)
+  @entries[meaning] = Entry.root(meaning, root, reason)
 }

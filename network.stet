@@ -44,7 +44,8 @@ pub fn Network.most_frequent_first(self, names: [Text]) -> List<Text> {
   names.sorted_by(name => @rank(name))
 }
 
-fn Network.rank(self, name: Str) -> Int {
+// The most frequent meaning has rank 0.
+pub fn Network.rank(self, name: Str) -> Int {
   @meanings.position(name) else panic("only reached meanings are ranked")
 }
 

@@ -6,6 +6,7 @@ import unicode
 import ./demand { Demand }
 import ./dictionary
 import ./entry
+import ./leftovers { Leftovers }
 import ./lexicon { Rules }
 import ./network { Network }
 import ./options
@@ -75,10 +76,11 @@ pub fn grow(sketch: Sketch, options: Options = Options {}) -> Dictionary fails P
   rules = Rules(sketch.links, options.max_length)
   demand = Demand.of(network, options)
   growth = best_growth(network, usable_roots, rules, demand, options)
+  words = Leftovers.hand_out(growth, network, usable_roots, demand).lexicon
 
   var unreachable = Map<Text, Unreachable>()
   for meaning in sketch.meanings {
-    if growth.lexicon.entries.has(meaning.name) { continue }
+    if words.entries.has(meaning.name) { continue }
     unreachable[meaning.name] = if network.meanings.has(meaning.name) {
       :out_of_roots(growth.wanting[meaning.name])
     } else {
@@ -86,6 +88,6 @@ pub fn grow(sketch: Sketch, options: Options = Options {}) -> Dictionary fails P
     }
   }
 
-  unused_roots = roots.filter(root => not growth.lexicon.has_form(root))
-  Dictionary(growth.lexicon.entries, unreachable, unused_roots)
+  unused_roots = roots.filter(root => not words.has_form(root))
+  Dictionary(words.entries, unreachable, unused_roots)
 }

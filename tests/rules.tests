@@ -1,11 +1,13 @@
 // Grows tangled little languages, and holds each to the rules. The checks work from the sketch and
-// the dictionary alone, in the plainest way, and call none of the package's helpers.
+// the entries alone, in the plainest way, and call none of the package's helpers.
 
 import random
 import vocabulary {
   Affix, Dictionary, Entry, Link, LinkKind, Meaning, Options, Recipe, Remedy, Side, Sketch, grow,
 }
+import ../stages { coined_entries, thrifty_stages }
 
+type Entries = Map<Text, Entry>
 data Case { sketch: Sketch, options: Options }
 
 // There are few letters, so that forms often collide. They're ASCII, so a size is a length.
@@ -137,9 +139,9 @@ fn are_confusable(sketch: Sketch, a: Str, b: Str) -> Bool {
 }
 
 // Replays the entries in order. Each may use only older ones, so none derives from itself.
-fn check_entries(case: Case, dictionary: Dictionary) {
+fn check_entries(case: Case, entries: Entries) {
   var older = Map<Text, Text>()
-  for meaning, entry in dictionary.entries {
+  for meaning, entry in entries {
     possible = possible_words(case, meaning, older)
     usable = usable_forms(case, meaning, older)
     overlong = possible.map(((_, form)) => form).filter(form => form.size > case.options.max_length)
@@ -205,17 +207,16 @@ fn check_frequencies(case: Case, dictionary: Dictionary) {
   }
 }
 
-// The built words that no other is made from, and whose form no other meaning had to pass over.
-fn free_words(case: Case, dictionary: Dictionary) -> Map<Text, Entry> {
-  var older = Map<Text, Text>(), tied = Set<Text>()
-  for meaning, entry in dictionary.entries {
-    tied.extend(entry.sources())
+// The meanings whose form another had to pass over.
+fn passed_over(case: Case, entries: Entries) -> Set<Text> {
+  var older = Map<Text, Text>(), owners = Set<Text>()
+  for meaning, entry in entries {
     usable = usable_forms(case, meaning, older)
     for (recipe, form) in possible_words(case, meaning, older) {
       if entry.origin == :root(:basic) or usable.any(other => other.size < form.size) { continue }
       for owner in older.filter((_, other) => other == form).keys() {
         if recipe is not :shared(_) or are_confusable(case.sketch, meaning, owner) {
-          tied.add(owner)
+          owners.add(owner)
         }
       }
     }
@@ -223,7 +224,14 @@ fn free_words(case: Case, dictionary: Dictionary) -> Map<Text, Entry> {
     older[meaning] = entry.form
   }
 
-  dictionary.entries.filter((meaning, entry) => entry.origin is :built(_) and not tied.has(meaning))
+  owners
+}
+
+// The built words that no other is made from, and whose form no other meaning had to pass over.
+fn free_words(case: Case, coined: Entries, entries: Entries) -> Entries {
+  var held = passed_over(case, coined)
+  for _, entry in entries { held.extend(entry.sources()) }
+  entries.filter((meaning, entry) => entry.origin is :built(_) and not held.has(meaning))
 }
 
 fn common_meanings(case: Case) -> Set<Text> {
@@ -244,10 +252,34 @@ fn calls_for(case: Case, word: Entry, is_common: Bool, root: Str) -> Bool {
     and (would_replace or (is_common and root.size < word.form.size))
 }
 
-fn check_unused_roots(case: Case, dictionary: Dictionary) {
+fn check_unused_roots(case: Case, coined: Entries, entries: Entries) {
   common = common_meanings(case)
-  for meaning, word in free_words(case, dictionary) {
-    expect not dictionary.unused_roots.any(root => calls_for(case, word, common.has(meaning), root))
+  forms = Set.of(entries.map((_, entry) => entry.form))
+  unused = case.sketch.roots.filter(root => not forms.has(root))
+  for meaning, word in free_words(case, coined, entries) {
+    expect not unused.any(root => calls_for(case, word, common.has(meaning), root))
+  }
+}
+
+// All that the last step may do is give a word that nothing is made from a root that it calls for.
+fn check_last_step(case: Case, coined: Entries, entries: Entries) {
+  expect entries.keys() == coined.keys()
+  common = common_meanings(case)
+  for meaning, entry in entries.filter((meaning, entry) => entry != coined[meaning]) {
+    word = coined[meaning]
+    expect word.origin is :built(_) and calls_for(case, word, common.has(meaning), entry.form)
+    expect not entries.any((_, other) => other.sources().has(meaning))
+    expect case.sketch.roots.has(entry.form) and entry.gloss == meaning
+    expect entries.count((_, other) => other.form == entry.form) == 1
+    expect not entries.any((_, other) => match other.origin {
+      :root(:blocked(:form_taken(owner) | :confusable_with(owner))) => owner == meaning
+      else => false
+    })
+
+    match word.shortened_from {
+      some(full) => expect entry.length_choice() == :replaced(full)
+      none => expect entry.origin == :root(:common)
+    }
   }
 }
 
@@ -266,10 +298,12 @@ fn check_families(dictionary: Dictionary) {
 
 fn check_rules(case: Case) {
   dictionary = grow(case.sketch, case.options)
-  check_entries(case, dictionary)
+  coined = coined_entries(case.sketch, case.options)
+  check_entries(case, coined)
+  check_last_step(case, coined, dictionary.entries)
   check_coverage(case, dictionary)
   check_frequencies(case, dictionary)
-  check_unused_roots(case, dictionary)
+  check_unused_roots(case, coined, dictionary.entries)
   check_families(dictionary)
 }
 
@@ -283,6 +317,25 @@ test "the same two thousand languages keep the rules" {
 test "fifty languages of an everyday size keep the rules" {
   set_time_limit(120s)
   for seed in 0..50 { check_rules(everyday_case(u32(seed))) }
+}
+
+test "the two thousand leave the last step nothing to do, so their entries replay as they stand" {
+  set_time_limit(120s)
+  for seed in 0..2000 {
+    case = random_case(u32(seed))
+    expect grow(case.sketch, case.options).entries == coined_entries(case.sketch, case.options)
+  }
+}
+
+// Only a large language leaves the last step much to do, so this gives it every spare root.
+test "the last step keeps the rules by itself" {
+  set_time_limit(120s)
+  for case in List.filled_by(2000, n => random_case(u32(n)))
+      + List.filled_by(10, n => everyday_case(u32(n))) {
+    (coined, entries) = thrifty_stages(case.sketch, case.options)
+    check_last_step(case, coined, entries)
+    check_unused_roots(case, coined, entries)
+  }
 }
 
 test "the random languages reach every outcome" {
@@ -308,4 +361,8 @@ test "the random languages reach every outcome" {
       "no root left",
     )
   ) >= 5
+}
+
+test "languages whose passes leave a free word without its root keep the rules" {
+  check_rules(random_case(each(70420, 81626, 141868, 180060, 197776, 198419)))
 }

@@ -113,11 +113,12 @@ test "a root that's no shorter than a common meaning's word stays unused" {
 }
 
 // If the wave took "u", the sea would be "koko", which can't be cut to three letters.
-fn waves(others: [Meaning] = [], links: [Link] = []) -> Dictionary {
+fn waves(others: [Meaning] = [], links: [Link] = [], affixes: [Affix] = []) -> Dictionary {
   sketch = Sketch {
     meanings: [Meaning.basic("water", 5), Meaning("sea", 5), Meaning("wave", 50)] + others,
     links: compound("sea", "water", "water") + compound("wave", "sea", "water") + links,
     roots: ["u", "ko"],
+    affixes,
   }
 
   grow(sketch, Options { max_length: 3 })
@@ -133,4 +134,25 @@ test "a common meaning that can't have the shortest root gets the one that's lef
 test "a word that another is made from gets the root that's left too, and the other follows it" {
   dictionary = waves([Meaning("surge", 1)], [Link("surge", :extension_of, "wave")])
   expect dictionary.meanings_of("ko") == ["wave", "surge"]
+}
+
+test "a free word gets its root even if building on that would cost a meaning its word" {
+  // A ripple would be "kos" if it could be made from "ko", and then foam couldn't be cut to fit.
+  links = [
+    Link("ripple", :derived("SMALL"), "wave"),
+    Link("ripple", :derived("MOVING"), "water"),
+    Link("foam", :derived("STUFF"), "ripple"),
+  ]
+
+  affixes = [Affix.suffix("SMALL", "s"), Affix.suffix("MOVING", "ii"), Affix.suffix("STUFF", "ee")]
+  dictionary = waves([Meaning("ripple", 1), Meaning("foam", 1)], links, affixes)
+  expect dictionary.entries["wave"] == Entry { form: "ko", gloss: "wave", origin: :root(:common) }
+  expect dictionary.form("ripple") == "uii" and dictionary.form("foam") == "uee"
+}
+
+test "a word that isn't free is passed over if its root would cost a meaning its word" {
+  links = [Link("foam", :derived("STUFF"), "wave")]
+  dictionary = waves([Meaning("foam", 1)], links, [Affix.suffix("STUFF", "ee")])
+  expect dictionary.form("wave") == "uuu" and dictionary.form("foam") == "uee"
+  expect dictionary.unused_roots == ["ko"]
 }

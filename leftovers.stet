@@ -1,0 +1,81 @@
+// The last step, which gives the roots that the passes left unused to words that are free to
+// change. It touches no other entry, so unlike a pass it can't cost a meaning its word.
+
+import ./demand { Demand }
+import ./growth { Growth }
+import ./lexicon { Lexicon }
+import ./network { Network }
+import ./spelling
+
+pub type Leftovers {
+  pub readonly lexicon: Lexicon,
+  // For each word, how often another is made from it or had to pass over its form. At 0, it's free.
+  holds: Map<Text, Size>,
+  // The ranks of the free words that want a root, by the longest root that each would take.
+  waiting: Map<Int, Heap<Int>> = Map(),
+}
+
+// The roots have to be different from each other, within the length limit, and shortest first.
+pub fn Leftovers.hand_out(
+  growth: Growth,
+  network: Network,
+  roots: [Text],
+  demand: Demand,
+) -> Leftovers {
+  claim identical(result.lexicon.rules, growth.lexicon.rules)
+  claim every name: Text {
+    result.lexicon.entries.has(name) == growth.lexicon.entries.has(name)
+  }
+
+  var leftovers = Leftovers { lexicon: growth.lexicon, holds: count_holds(growth) }
+  for name, _ in growth.lexicon.entries { leftovers.line_up(name, network, demand) }
+
+  // A word that's given up may have been spelled like a root, which is then unused again.
+  places = Set.of(roots)
+  var unused = Heap.of(List.filled_by(roots.size, at => at), is_less)
+  while unused.pop(is_less) is some(at) {
+    if not leftovers.lexicon.is_fresh(roots[at]) { continue }
+    name = network.meanings.key_at(leftovers.next_in_line(roots[at]) else break)
+    word = copy leftovers.lexicon.entries[name]
+    leftovers.lexicon.replace_with_root(name, roots[at], word.reason_for_spare_root())
+    if places.position(word.form) is some(place) { unused.push(place, is_less) }
+    for source in word.sources() {
+      leftovers.holds[source] -= 1
+      leftovers.line_up(source, network, demand)
+    }
+  }
+
+  leftovers
+}
+
+fn count_holds(growth: Growth) -> Map<Text, Size> {
+  var holds = Map<Text, Size>()
+  for name, entry in growth.lexicon.entries {
+    for source in entry.sources() { holds.get_or_insert(source, 0) += 1 }
+    for owner in growth.passed_over.get(name) else [] { holds.get_or_insert(owner, 0) += 1 }
+  }
+
+  holds
+}
+
+// Adds a meaning to those that are waiting, if its word is free to change and would gain by a root.
+fn Leftovers.line_up(edit self, meaning: Str, network: Network, demand: Demand) {
+  if @holds.get(meaning) is some(count) and count > 0 { return }
+  longest = demand.longest_root(meaning, @lexicon.entries[meaning])
+  if longest > 0 {
+    @waiting.get_or_insert(longest, Heap()).push(network.rank(meaning), is_less)
+  }
+}
+
+// Removes the most frequent of the waiting meanings that would take this root, and returns its
+// rank.
+fn Leftovers.next_in_line(edit self, root: Str) -> Int? {
+  firsts = @waiting.filter_map((longest, ranks) => {
+    if longest < spelling.length(root) { none } else { some((try ranks.peek(), longest)) }
+  })
+
+  (_, longest) = try firsts.min()
+  @waiting[longest].pop(is_less)
+}
+
+fn is_less(a: Int, b: Int) -> Bool { a < b }
