@@ -156,3 +156,33 @@ test "a word that isn't free is passed over if its root would cost a meaning its
   expect dictionary.form("wave") == "uuu" and dictionary.form("foam") == "uee"
   expect dictionary.unused_roots == ["ko"]
 }
+
+test "a common meaning isn't left with a longer word so that a less frequent one can have a root" {
+  // If foam took "u", water would be "ko", and so would the sea.
+  sketch = Sketch {
+    meanings: [Meaning.basic("water", 5), Meaning("sea", 50), Meaning("foam", 40)],
+    links: [Link("sea", :extension_of, "water"), Link("foam", :derived("STUFF"), "water")],
+    roots: ["u", "ko"],
+    affixes: [Affix.suffix("STUFF", "mena")],
+  }
+
+  expect grow(sketch).form("sea") == "u" and grow(sketch).form("foam") == "ko"
+}
+
+test "a word isn't left shortened so that a less frequent one can be replaced" {
+  // If rain took "mir", the eye would be "lumo", and a tear too long.
+  sketch = Sketch {
+    meanings: [
+      Meaning.basic("water", 600),
+      Meaning("tear", 25),
+      Meaning("rain", 20),
+      Meaning.basic("eye", 10),
+    ],
+    links: compound("tear", "eye", "water") + [Link("rain", :derived("FALLING"), "water")],
+    roots: ["wat", "mir", "lumo"],
+    affixes: [Affix.suffix("FALLING", "kini")],
+  }
+
+  dictionary = grow(sketch, replacing)
+  expect dictionary.form("tear") == "mirwat" and dictionary.form("rain") == "lumo"
+}
