@@ -261,6 +261,46 @@ fn check_unused_roots(case: Case, coined: Entries, entries: Entries) {
   }
 }
 
+// Whether a meaning has a root although it could have had a word, if only by clipping each stem
+// back to its first vowel.
+fn has_spare_root(case: Case, entries: Entries, meaning: Str) -> Bool {
+  origin = entries[meaning].origin
+  if origin is not :root(:blocked(:too_long(_))) { return origin == :root(:common) }
+
+  older = entries.keys().first_items(entries.position(meaning) else panic("it has a word"))
+  whole = Map.of(older, name => (name, entries[name].form))
+  clipped = Map.of(older, name => (name, first_syllable(whole[name])))
+  drafts = possible_words(case, meaning, whole)
+  possible_words(case, meaning, clipped).any(((recipe, form)) => {
+    drafts.any(((other, full)) => other == recipe and full.size > case.options.max_length)
+      and form.size <= case.options.max_length
+      and not whole.values().has(form)
+  })
+}
+
+fn first_syllable(form: Str) -> Text { form[..(form.find_in(ascii_set("aeiou")) else 0) + 1] }
+
+// No meaning has a spare root that a free word ahead of it calls for. But the last step can't take
+// back a root that it has given, for a word that only became free on the way.
+fn check_turns(case: Case, coined: Entries, entries: Entries) {
+  common = common_meanings(case)
+  free = free_words(case, coined, entries)
+  free_all_along = free_words(case, coined, coined)
+  var ahead = List<Text>()
+  for meaning in case.sketch.meanings.sorted_by(each => -each.frequency) {
+    entry = entries.get(meaning.name) else continue
+    if free.has(meaning.name) { ahead.push(meaning.name) }
+    if entry.origin is not :root(_) { continue }
+
+    callers = ahead.filter(name => calls_for(case, free[name], common.has(name), entry.form))
+    if entry == coined[meaning.name] {
+      expect callers.is_empty() or not has_spare_root(case, coined, meaning.name)
+    } else {
+      expect not callers.any(name => free_all_along.has(name))
+    }
+  }
+}
+
 // All that the last step may do is give a word that nothing is made from a root that it calls for.
 fn check_last_step(case: Case, coined: Entries, entries: Entries) {
   expect entries.keys() == coined.keys()
@@ -304,6 +344,7 @@ fn check_rules(case: Case) {
   check_coverage(case, dictionary)
   check_frequencies(case, dictionary)
   check_unused_roots(case, coined, dictionary.entries)
+  check_turns(case, coined, dictionary.entries)
   check_families(dictionary)
 }
 
@@ -335,6 +376,7 @@ test "the last step keeps the rules by itself" {
     (coined, entries) = thrifty_stages(case.sketch, case.options)
     check_last_step(case, coined, entries)
     check_unused_roots(case, coined, entries)
+    check_turns(case, coined, entries)
   }
 }
 
