@@ -5,7 +5,7 @@ import ./network { Network }
 import ./options { Options }
 import ./spelling
 
-pub type Demand { pub readonly common: Set<Text>, options: Options }
+pub type Demand { common: Set<Text>, options: Options }
 
 pub fn Demand.of(network: Network, options: Options) -> Demand {
   var total: i128 = 0

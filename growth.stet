@@ -1,13 +1,13 @@
 // One pass over a network, which gives a word to every meaning that it can.
 
 import ./building { Attempt }
+import ./demand { Demand }
 import ./entry { Entry, RootReason }
 import ./lexicon { Lexicon, Rules }
 import ./network { Network }
 import ./options { Options }
 import ./plan { Plan }
 import ./roots { RootSupply }
-import ./spelling
 
 pub type Growth {
   pub readonly lexicon: Lexicon,
@@ -15,9 +15,12 @@ pub type Growth {
   pub readonly wanting: Map<Text, RootReason> = Map(),
   // For each meaning that had to pass over a form, the meanings that have those forms.
   pub readonly passed_over: Map<Text, List<Text>> = Map(),
+  // The meanings that took a root although a word could be built for them.
+  pub readonly spared: Set<Text> = Set(),
   supply: RootSupply,
   favored: Set<Text>,
   replacements_left: Size,
+  demand: Demand,
   options: Options,
 }
   claim every method { identical(@lexicon.rules, (old self).lexicon.rules) }
@@ -27,6 +30,7 @@ pub fn Growth.run(
   plan: Plan,
   roots: [Text],
   rules: Rules,
+  demand: Demand,
   options: Options,
 ) -> Growth {
   claim identical(result.lexicon.rules, rules)
@@ -36,6 +40,7 @@ pub fn Growth.run(
     supply: RootSupply(roots, plan.reserved),
     favored: plan.favored,
     replacements_left: plan.replacements,
+    demand,
     options,
   }
 
@@ -110,19 +115,18 @@ fn Growth.adopt(edit self, meaning: Str, take word: Entry) {
     @lexicon.has_sources(word)
 
   if @root_on_offer(meaning) is some(root) and @prefers_root(meaning, word, root) {
-    if not @supply.has_reserved(meaning) { @replacements_left -= 1 }
+    if not @favored.has(meaning) { @replacements_left -= 1 }
     @lexicon.add(meaning, Entry.root(meaning, root, word.reason_for_spare_root()))
+    @spared.add(meaning)
   } else {
     @lexicon.add(meaning, word)
   }
 }
 
 fn Growth.prefers_root(self, meaning: Str, word: Entry, root: Str) -> Bool {
-  if word.shortened_from is not none and @options.remedy is :replace {
-    @supply.has_reserved(meaning) or @replacements_left > 0
-  } else {
-    @favored.has(meaning) and spelling.length(root) < spelling.length(word.form)
-  }
+  may_have_one =
+    @favored.has(meaning) or (word.shortened_from is not none and @replacements_left > 0)
+  may_have_one and @demand.wants(meaning, word, root)
 }
 
 fn Growth.root_on_offer(edit self, meaning: Str) -> Text? {

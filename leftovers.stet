@@ -48,6 +48,16 @@ pub fn Leftovers.hand_out(
   leftovers
 }
 
+// Whether no meaning is still waiting for a root that the pass spent on a less frequent one.
+pub fn Leftovers.went_in_turn(self, growth: Growth, network: Network) -> Bool {
+  @waiting.all((longest, ranks) => {
+    first = ranks.peek() else return true
+    growth.spared.all(
+      name => network.rank(name) < first or spelling.length(@lexicon.entries[name].form) > longest
+    )
+  })
+}
+
 fn count_holds(growth: Growth) -> Map<Text, Size> {
   var holds = Map<Text, Size>()
   for name, entry in growth.lexicon.entries {

@@ -10,7 +10,7 @@ pub data Plan {
   founders: Set<Text>,
   // The root that's set aside for each holder in case it takes one. The founders are among them.
   reserved: Map<Text, Text>,
-  // The holders that take their root whenever it's shorter than the word they could build.
+  // The holders that take their root whenever it's better than the word they could build.
   favored: Set<Text> = Set(),
   // How many other meanings may replace a long word that could have been shortened.
   replacements: Size = 0,
@@ -54,25 +54,25 @@ pub fn Plan.generous(
   }
 
   replacements = if options.remedy is :replace { left } else { 0 }
-  favored = Set.of(holders.filter(name => demand.common.has(name)))
+  favored = Set.of(holders)
   reserved = reserve(holders, roots)
   Plan { ..self, reserved, favored, replacements, extra_roots: budget - left + replacements }
 }
 
 // Leaves each root that these entries have with its meaning, and sets aside those on offer too.
+// A meaning that needed its root, and so isn't among the `spared`, keeps it only if it still does.
 pub fn Plan.topped_up(
   self,
   entries: Map<Text, Entry>,
+  spared: Set<Text>,
   offers: Map<Text, Text>,
-  demand: Demand,
 ) -> Plan {
   var reserved = copy offers
   for name, entry in entries {
     if entry.origin is :root(_) { reserved[name] = entry.form }
   }
 
-  favored = demand.common.filter(name => reserved.has(name))
-  Plan { founders: @founders, reserved, favored }
+  Plan { founders: @founders, reserved, favored: Set.of(offers.keys()).union(spared) }
 }
 
 // The holders come most frequent first, and the roots shortest first.

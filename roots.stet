@@ -14,8 +14,6 @@ pub fn RootSupply.new(roots: [Text], reserved: Map<Text, Text>) -> RootSupply {
   RootSupply { reserved, free: Deque.of(roots.filter(root => not set_aside.has(root))) }
 }
 
-pub fn RootSupply.has_reserved(self, meaning: Str) -> Bool { @reserved.has(meaning) }
-
 // Returns the root that a meaning would get, which is its reserved one or else the shortest free
 // one. A root stays on offer for as long as it's fresh.
 pub fn RootSupply.offer(edit self, meaning: Str, is_fresh: fn(Str) -> Bool) -> Text? {

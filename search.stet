@@ -5,6 +5,7 @@
 
 import ./demand { Demand }
 import ./growth { Growth }
+import ./leftovers { Leftovers }
 import ./lexicon { Rules }
 import ./network { Network }
 import ./options { Options }
@@ -33,7 +34,7 @@ pub fn best_growth(
   claim identical(result.lexicon.rules, rules)
 
   thrifty_plan = Plan.thrifty(network, roots)
-  thrifty = Growth.run(network, thrifty_plan, roots, rules, options)
+  thrifty = Growth.run(network, thrifty_plan, roots, rules, demand, options)
   if not is_complete(network, thrifty) { return thrifty }
 
   thrifty_effort = effort(network, thrifty)
@@ -51,7 +52,7 @@ fn Search.generous(self, take thrifty: Growth) -> Growth {
     entries = thrifty.lexicon.entries
     plan = @thrifty_plan.generous(@network, entries, @roots, budget, @demand, @options)
     generous = @run(plan)
-    if @is_acceptable(generous) { return generous }
+    if @is_affordable(generous) and @is_in_turn(generous) { return generous }
     if plan.extra_roots == 0 { return thrifty }
 
     // The cut starts small and doubles, so there are at most six of these passes.
@@ -60,39 +61,57 @@ fn Search.generous(self, take thrifty: Growth) -> Growth {
   }
 }
 
-// Offers the roots that are still unused, while the others stay where they are. If a pass goes
-// wrong, it offers half as many, until it finds the meaning that has to be passed over.
+// Offers the roots that are still unused, while the others stay where they are. If that goes wrong,
+// it offers half as many, until it finds the meaning that has to be passed over.
 fn Search.top_up(self, take start: Growth) -> Growth {
-  var growth = start, passed_over = Set<Text>(), most = @roots.size
-  for _ in 0..top_up_passes(@network.meanings.size) {
-    offers = @offers(growth, passed_over, most)
+  var growth = start, refused = Set<Text>(), most = @roots.size
+  var passes_left = top_up_passes(@network.meanings.size)
+  while passes_left > 0 {
+    offers = @offers(growth, refused, most)
     if offers.is_empty() { break }
 
-    next = @run(@thrifty_plan.topped_up(growth.lexicon.entries, offers, @demand))
-    if @is_acceptable(next)
-        and offers.any((name, root) => next.lexicon.entries[name].form == root) {
+    if @after_offers(growth, offers, refused, edit passes_left) is some(next) {
       growth = next
       most = 2 * offers.size
     } else if offers.size > 1 {
       most = offers.size / 2
     } else {
-      passed_over.extend(offers.keys())
+      refused.extend(offers.keys())
     }
   }
 
   growth
 }
 
+// Returns none if no offer is taken, or the result won't do. An offer can make a more frequent word
+// want a root, and then it stands only if further offers serve that word too.
+fn Search.after_offers(
+  self,
+  growth: Growth,
+  offers: Map<Text, Text>,
+  refused: Set<Text>,
+  edit passes_left: Size,
+) -> Growth? {
+  decreases passes_left
+
+  if offers.is_empty() or passes_left == 0 { return none }
+  passes_left -= 1
+  next = @run(@thrifty_plan.topped_up(growth.lexicon.entries, growth.spared, offers))
+  if not @is_affordable(next) or not offers.any((name, _) => next.spared.has(name)) { return none }
+  if @is_in_turn(next) { return next }
+  @after_offers(next, @offers(next, refused, @roots.size), refused, edit passes_left)
+}
+
 // A pass takes time in proportion to the network, so a large one gets fewer.
-fn top_up_passes(meaning_count: Size) -> Int { min(100_000 / (meaning_count + 1), 100) + 1 }
+fn top_up_passes(meaning_count: Size) -> Size { min(100_000 / (meaning_count + 1), 100) + 1 }
 
 // Pairs the unused roots, shortest first, with the most frequent meanings that would gain by them.
-fn Search.offers(self, growth: Growth, passed_over: Set<Text>, most: Int) -> Map<Text, Text> {
+fn Search.offers(self, growth: Growth, refused: Set<Text>, most: Int) -> Map<Text, Text> {
   unused = @unused_roots(growth)
   var offers = Map<Text, Text>()
   for name, _ in @network.meanings {
     root = unused.first_items(most).get(offers.size) else break
-    if not passed_over.has(name) and @demand.wants(name, growth.lexicon.entries[name], root) {
+    if not refused.has(name) and @demand.wants(name, growth.lexicon.entries[name], root) {
       offers[name] = root
     }
   }
@@ -100,16 +119,23 @@ fn Search.offers(self, growth: Growth, passed_over: Set<Text>, most: Int) -> Map
   offers
 }
 
-fn Search.run(self, plan: Plan) -> Growth { Growth.run(@network, plan, @roots, @rules, @options) }
+fn Search.run(self, plan: Plan) -> Growth {
+  Growth.run(@network, plan, @roots, @rules, @demand, @options)
+}
 
 fn Search.unused_roots(self, growth: Growth) -> List<Text> {
   @roots.filter(root => not growth.lexicon.has_form(root))
 }
 
 // A caller who prefers roots to shortened words has accepted that those may be longer.
-fn Search.is_acceptable(self, growth: Growth) -> Bool {
+fn Search.is_affordable(self, growth: Growth) -> Bool {
   is_complete(@network, growth)
     and (@options.remedy is :replace or effort(@network, growth) <= @thrifty_effort)
+}
+
+// Whether the last step could serve each free word that's ahead of a meaning with a spare root.
+fn Search.is_in_turn(self, growth: Growth) -> Bool {
+  Leftovers.hand_out(growth, @network, @roots, @demand).went_in_turn(growth, @network)
 }
 
 fn is_complete(network: Network, growth: Growth) -> Bool {

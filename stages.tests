@@ -24,8 +24,9 @@ pub fn thrifty_stages(sketch: Sketch, options: Options) -> (Map<Text, Entry>, Ma
   network = Network.of(sketch)
   rules = Rules(sketch.links, options.max_length)
   roots = usable_roots(sketch, options)
-  growth = Growth.run(network, Plan.thrifty(network, roots), roots, rules, options)
-  leftovers = Leftovers.hand_out(growth, network, roots, Demand.of(network, options))
+  demand = Demand.of(network, options)
+  growth = Growth.run(network, Plan.thrifty(network, roots), roots, rules, demand, options)
+  leftovers = Leftovers.hand_out(growth, network, roots, demand)
   (growth.lexicon.entries, leftovers.lexicon.entries)
 }
 

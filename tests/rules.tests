@@ -405,6 +405,6 @@ test "the random languages reach every outcome" {
   ) >= 5
 }
 
-test "languages whose passes leave a free word without its root keep the rules" {
-  check_rules(random_case(each(70420, 81626, 141868, 180060, 197776, 198419)))
+test "rare languages, in which a pass can't give some free word its root, keep the rules" {
+  check_rules(random_case(each(3607, 16222, 70420, 81626, 141868, 180060, 197776, 198419)))
 }
