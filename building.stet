@@ -10,7 +10,7 @@ pub type Attempt = built(Entry) | failed(RootReason)
 
 // Chooses the shortest word that the recipes give and the lexicon allows, with ties going to the
 // earlier recipe. Only if there's none does it shorten one that's too long. The meanings whose
-// forms stood in the way of a recipe are added to `passed_over`.
+// forms stood in the way are added to `passed_over`.
 pub fn attempt(
   lexicon: Lexicon,
   meaning: Str,
@@ -28,13 +28,14 @@ pub fn attempt(
   var obstacles = List<Obstacle>()
   for candidate in drafts {
     obstacle = lexicon.obstacle(meaning, candidate.word) else return :built(candidate.word)
-    if obstacle is :confusable_with(owner) | :form_taken(owner) { passed_over.push(owner) }
+    if obstacle.owner() is some(owner) { passed_over.push(owner) }
     obstacles.push(obstacle)
   }
 
   for at, candidate in drafts {
     if obstacles[at] is not :too_long(_) { continue }
-    if shorten(lexicon, meaning, candidate, options.vowels) is some(word) { return :built(word) }
+    word = shorten(lexicon, meaning, candidate, options.vowels, edit passed_over) else continue
+    return :built(word)
   }
 
   // The length limit is named ahead of other obstacles, since that choice has to be recorded.
@@ -57,7 +58,13 @@ fn draft(lexicon: Lexicon, recipe: Recipe, order: CompoundOrder) -> Draft {
 fn spell(parts: [Part]) -> Text { spelling.join(parts.map(part => part.form)) }
 
 // Clips the longest stem, again and again, until the lexicon allows the word.
-fn shorten(lexicon: Lexicon, meaning: Str, full: Draft, vowels: Str) -> Entry? {
+fn shorten(
+  lexicon: Lexicon,
+  meaning: Str,
+  full: Draft,
+  vowels: Str,
+  edit passed_over: List<Text>,
+) -> Entry? {
   claim if result is some(word) {
     lexicon.permits(meaning, word.form) and word.origin == full.word.origin
   }
@@ -65,7 +72,8 @@ fn shorten(lexicon: Lexicon, meaning: Str, full: Draft, vowels: Str) -> Entry? {
   var parts = copy full.parts
   while clip_longest_stem(edit parts, vowels) {
     word = Entry { ..full.word, form: spell(parts), shortened_from: full.word.form }
-    if lexicon.obstacle(meaning, word) is none { return word }
+    obstacle = lexicon.obstacle(meaning, word) else return word
+    if obstacle.owner() is some(owner) { passed_over.push(owner) }
   }
 
   none

@@ -33,6 +33,14 @@ pub type Obstacle =
   | confusable_with(Text)  // This meaning has the form, and the two are marked as confusable.
   | form_taken(Text)       // By chance, the form is already the word for this other meaning.
 
+// The meaning that has the form, if that's what stands in the way.
+internal fn Obstacle.owner(self) -> Text? {
+  match self {
+    :confusable_with(meaning) | :form_taken(meaning) => meaning
+    :too_long(_) => none
+  }
+}
+
 // Why a meaning has no word.
 pub type Unreachable =
   | not_connected             // No chain of links joins it to a basic meaning.

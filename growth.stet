@@ -13,7 +13,8 @@ pub type Growth {
   pub readonly lexicon: Lexicon,
   // The meanings that called for a root when none was left.
   pub readonly wanting: Map<Text, RootReason> = Map(),
-  // For each meaning that had to pass over a form, the meanings that have those forms.
+  // For each meaning that had to pass over a form, the meanings that have those forms. One that
+  // took a spare root has no use for them, and is left out.
   pub readonly passed_over: Map<Text, List<Text>> = Map(),
   // The meanings that took a root although a word could be built for them.
   pub readonly spared: Set<Text> = Set(),
@@ -118,6 +119,7 @@ fn Growth.adopt(edit self, meaning: Str, take word: Entry) {
     if not @favored.has(meaning) { @replacements_left -= 1 }
     @lexicon.add(meaning, Entry.root(meaning, root, word.reason_for_spare_root()))
     @spared.add(meaning)
+    @passed_over.swap_remove(meaning)
   } else {
     @lexicon.add(meaning, word)
   }

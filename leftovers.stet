@@ -39,9 +39,9 @@ pub fn Leftovers.hand_out(
     word = copy leftovers.lexicon.entries[name]
     leftovers.lexicon.replace_with_root(name, roots[at], word.reason_for_spare_root())
     if places.position(word.form) is some(place) { unused.push(place, is_less) }
-    for source in word.sources() {
-      leftovers.holds[source] -= 1
-      leftovers.line_up(source, network, demand)
+    for other in held_by(growth, name) {
+      leftovers.holds[other] -= 1
+      leftovers.line_up(other, network, demand)
     }
   }
 
@@ -60,12 +60,16 @@ pub fn Leftovers.went_in_turn(self, growth: Growth, network: Network) -> Bool {
 
 fn count_holds(growth: Growth) -> Map<Text, Size> {
   var holds = Map<Text, Size>()
-  for name, entry in growth.lexicon.entries {
-    for source in entry.sources() { holds.get_or_insert(source, 0) += 1 }
-    for owner in growth.passed_over.get(name) else [] { holds.get_or_insert(owner, 0) += 1 }
+  for name, _ in growth.lexicon.entries {
+    for other in held_by(growth, name) { holds.get_or_insert(other, 0) += 1 }
   }
 
   holds
+}
+
+// The meanings whose words can't change for as long as this one keeps its word.
+fn held_by(growth: Growth, meaning: Str) -> List<Text> {
+  growth.lexicon.entries[meaning].sources() + (growth.passed_over.get(meaning) else [])
 }
 
 // Adds a meaning to those that are waiting, if its word is free to change and would gain by a root.

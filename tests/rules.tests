@@ -214,6 +214,10 @@ fn passed_over(case: Case, entries: Entries) -> Set<Text> {
     usable = usable_forms(case, meaning, older)
     for (recipe, form) in possible_words(case, meaning, older) {
       if entry.origin == :root(:basic) or usable.any(other => other.size < form.size) { continue }
+      if form.size > case.options.max_length and not has_spare_root(case, entries, meaning) {
+        owners.extend(older.filter((_, other) => could_be_clipped_to(form, other)).keys())
+      }
+
       for owner in older.filter((_, other) => other == form).keys() {
         if recipe is not :shared(_) or are_confusable(case.sketch, meaning, owner) {
           owners.add(owner)
@@ -225,6 +229,15 @@ fn passed_over(case: Case, entries: Entries) -> Set<Text> {
   }
 
   owners
+}
+
+// Clipping keeps the start of each of a word's two parts.
+fn could_be_clipped_to(full: Str, form: Str) -> Bool {
+  for cut in 1..form.size {
+    if full.starts_with(form[..cut]) and full[cut..].contains(form[cut..]) { return true }
+  }
+
+  false
 }
 
 // The built words that no other is made from, and whose form no other meaning had to pass over.
