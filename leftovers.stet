@@ -48,14 +48,18 @@ pub fn Leftovers.hand_out(
   leftovers
 }
 
-// Whether no meaning is still waiting for a root that the pass spent on a less frequent one.
-pub fn Leftovers.went_in_turn(self, growth: Growth, network: Network) -> Bool {
-  @waiting.all((longest, ranks) => {
-    first = ranks.peek() else return true
-    growth.spared.all(
-      name => network.rank(name) < first or spelling.length(@lexicon.entries[name].form) > longest
-    )
-  })
+// The meanings that are still waiting for a root that the pass spent on a less frequent one.
+pub fn Leftovers.overtaken(self, growth: Growth, network: Network) -> Set<Text> {
+  var found = Set<Text>()
+  for longest, ranks in @waiting {
+    takers = growth.spared.filter(name => spelling.length(@lexicon.entries[name].form) <= longest)
+    last = takers.map(name => network.rank(name)).max() else continue
+    for rank in ranks.unordered() {
+      if rank < last { found.add(network.meanings.key_at(rank)) }
+    }
+  }
+
+  found
 }
 
 fn count_holds(growth: Growth) -> Map<Text, Size> {

@@ -30,7 +30,8 @@ pub fn Plan.thrifty(network: Network, roots: [Text]) -> Plan {
 }
 
 // Improves on a thrifty plan, given the entries that it led to, which have to cover the network.
-// Up to `budget` more roots go to the most frequent of the meanings that would gain by one.
+// Up to `budget` more roots go to the most frequent of the meanings that would gain by one. The
+// `overtaken` count among those, since dealing the roots afresh has made their words worse before.
 pub fn Plan.generous(
   self,
   network: Network,
@@ -38,23 +39,26 @@ pub fn Plan.generous(
   roots: [Text],
   budget: Size,
   demand: Demand,
+  overtaken: Set<Text>,
   options: Options,
 ) -> Plan {
-  var holders = List<Text>(), left = budget
+  var holders = List<Text>(), favored = Set<Text>(), left = budget
   for name, _ in network.meanings {
     entry = entries[name]
     if entry.origin is :root(_) {
+      // Past the end of the budget, keeping a root that's no longer needed may overtake others.
+      if left > 0 or overtaken.is_empty() { favored.add(name) }
       holders.push(name)
     } else if left > 0
         and roots.get(holders.size) is some(root)
-        and demand.wants(name, entry, root) {
+        and (overtaken.has(name) or demand.wants(name, entry, root)) {
+      favored.add(name)
       holders.push(name)
       left -= 1
     }
   }
 
   replacements = if options.remedy is :replace { left } else { 0 }
-  favored = Set.of(holders)
   reserved = reserve(holders, roots)
   Plan { ..self, reserved, favored, replacements, extra_roots: budget - left + replacements }
 }

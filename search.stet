@@ -46,13 +46,23 @@ pub fn best_growth(
 // and falls back on the thrifty pass.
 fn Search.generous(self, take thrifty: Growth) -> Growth {
   var budget = min(@unused_roots(thrifty).size, @network.meanings.size), cut = 0
+  var overtaken = Set<Text>(), to_deal = copy @roots
   loop {
     decreases budget
 
     entries = thrifty.lexicon.entries
-    plan = @thrifty_plan.generous(@network, entries, @roots, budget, @demand, @options)
+    plan = @thrifty_plan.generous(@network, entries, to_deal, budget, @demand, overtaken, @options)
     generous = @run(plan)
-    if @is_affordable(generous) and @is_in_turn(generous) { return generous }
+    if @is_affordable(generous) {
+      found = @overtaken(generous)
+      if found.is_empty() { return generous }
+      overtaken.add_all(found)
+
+      // If one of them had a root set aside, an earlier word came to be spelled like that root.
+      spoiled = Set.of(found.filter_map(name => plan.reserved.get(name)))
+      to_deal.retain(root => not spoiled.has(root))
+    }
+
     if plan.extra_roots == 0 { return thrifty }
 
     // The cut starts small and doubles, so there are at most six of these passes.
@@ -98,7 +108,7 @@ fn Search.after_offers(
   passes_left -= 1
   next = @run(@thrifty_plan.topped_up(growth.lexicon.entries, growth.spared, offers))
   if not @is_affordable(next) or not offers.any((name, _) => next.spared.has(name)) { return none }
-  if @is_in_turn(next) { return next }
+  if @overtaken(next).is_empty() { return next }
   @after_offers(next, @offers(next, refused, @roots.size), refused, edit passes_left)
 }
 
@@ -133,9 +143,9 @@ fn Search.is_affordable(self, growth: Growth) -> Bool {
     and (@options.remedy is :replace or effort(@network, growth) <= @thrifty_effort)
 }
 
-// Whether the last step could serve each free word that's ahead of a meaning with a spare root.
-fn Search.is_in_turn(self, growth: Growth) -> Bool {
-  Leftovers.hand_out(growth, @network, @roots, @demand).went_in_turn(growth, @network)
+// The free words that would lose a root to a less frequent meaning, if this pass were the last.
+fn Search.overtaken(self, growth: Growth) -> Set<Text> {
+  Leftovers.hand_out(growth, @network, @roots, @demand).overtaken(growth, @network)
 }
 
 fn is_complete(network: Network, growth: Growth) -> Bool {

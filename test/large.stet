@@ -1,7 +1,7 @@
 // Grows dictionaries of 100,000 meanings, in the shapes most likely to be slow, and times them.
 
 import random
-import vocabulary { Affix, Link, LinkKind, Meaning, Sketch, grow }
+import vocabulary { Affix, Dictionary, Link, LinkKind, Meaning, Options, Sketch, grow }
 
 const size = 100_000
 
@@ -54,11 +54,32 @@ fn hub() -> Sketch {
   sketch
 }
 
-fn covers(shape: Str, sketch: Sketch) -> Bool {
+fn timed(shape: Str, sketch: Sketch, options: Options = Options {}) -> Dictionary {
   start = Clock.monotonic()
-  dictionary = grow(sketch) catch e { panic("{e}") }
+  dictionary = grow(sketch, options) catch e { panic("{e}") }
   Console.print("{shape}: {dictionary.entries.size} words in {Clock.monotonic() - start}")
+  dictionary
+}
+
+fn covers(shape: Str, sketch: Sketch) -> Bool { timed(shape, sketch).entries.size == size }
+
+// Far more words are too long than there are roots, so the most frequent should get them all.
+fn replaces_the_most_frequent(shape: Str, sketch: Sketch) -> Bool {
+  dictionary = timed(shape, sketch, Options { remedy: :replace })
+  most_frequent = sketch.meanings[..1000].map(meaning => dictionary.entries[meaning.name])
   dictionary.entries.size == size
+    and dictionary.unused_roots.is_empty()
+    and most_frequent.count(word => word.shortened_from is not none) < 10
+}
+
+// With a root for every meaning, hardly a word should be left shortened. Here frequency has nothing
+// to do with the links, so dealing the roots afresh changes most words.
+fn replaces_nearly_all(shape: Str, take sketch: Sketch, edit rng: random.Rng) -> Bool {
+  sketch.roots = List.filled_by(size, n => syllables(n))
+  for edit meaning in sketch.meanings { meaning.frequency = rng.below(1000) }
+  dictionary = timed(shape, sketch, Options { remedy: :replace, common_frequency: 100 })
+  dictionary.entries.size == size
+    and dictionary.entries.count((_, word) => word.shortened_from is not none) < size / 100
 }
 
 fn main() -> u8 {
@@ -68,6 +89,12 @@ fn main() -> u8 {
     covers("one tangle", linked(_ => rng.below(size))),
     covers("a long chain", linked(n => n - 1 - rng.below(3))),
     covers("a hub", hub()),
+    replaces_the_most_frequent("layers, with few roots", linked(n => rng.below(n))),
+    replaces_nearly_all(
+      "a long chain, with many roots",
+      linked(n => n - 1 - rng.below(3)),
+      edit rng,
+    ),
   ]
 
   if results.has(false) { 1 } else { 0 }
