@@ -45,6 +45,9 @@ pub fn best_growth(
 // Deals all the roots again, with the spare ones among them. It tries smaller and smaller budgets,
 // and falls back on the thrifty pass.
 fn Search.generous(self, take thrifty: Growth) -> Growth {
+  proved require identical(thrifty.lexicon.rules, @rules)
+  claim identical(result.lexicon.rules, @rules)
+
   var budget = min(@unused_roots(thrifty).size, @network.meanings.size), cut = 0
   var overtaken = Set<Text>(), to_deal = copy @roots
   loop {
@@ -74,6 +77,9 @@ fn Search.generous(self, take thrifty: Growth) -> Growth {
 // Offers the roots that are still unused, while the others stay where they are. If that goes wrong,
 // it offers half as many, until it finds the meaning that has to be passed over.
 fn Search.top_up(self, take start: Growth) -> Growth {
+  proved require identical(start.lexicon.rules, @rules)
+  claim identical(result.lexicon.rules, @rules)
+
   var growth = start, refused = Set<Text>(), most = @roots.size
   var passes_left = top_up_passes(@network.meanings.size)
   while passes_left > 0 {
@@ -102,6 +108,7 @@ fn Search.after_offers(
   refused: Set<Text>,
   edit passes_left: Size,
 ) -> Growth? {
+  claim if result is some(next) { identical(next.lexicon.rules, @rules) }
   decreases passes_left
 
   if offers.is_empty() or passes_left == 0 { return none }
@@ -109,6 +116,8 @@ fn Search.after_offers(
   next = @run(@thrifty_plan.topped_up(growth.lexicon.entries, growth.spared, offers))
   if not @is_affordable(next) or not offers.any((name, _) => next.spared.has(name)) { return none }
   if @overtaken(next).is_empty() { return next }
+
+  // allow(deep-input): each level uses up a pass, and there are about a hundred at most.
   @after_offers(next, @offers(next, refused, @roots.size), refused, edit passes_left)
 }
 
