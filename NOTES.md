@@ -1,16 +1,5 @@
 # Notes
 
-## Open questions about the spec
-- **What is unreachable?** We take it to be a meaning that no chain of links joins to a basic
-  meaning, or one that needs a root when none is left. Links are followed both ways for this, so if
-  "tear" is made of "eye" and "water", and only "water" is basic, all three are reached.
-- **Which types of link are there?** The spec names none. We have one for each half of a compound,
-  one for an affix, one for stretching a word, and one to mark two meanings as confusable.
-- **What is common?** The spec gives no threshold, so by default it's more frequent than the average
-  of the reached meanings. The caller can set another.
-- **Is "distinct" more than "not the same"?** We take it as the spec's own rule does: confusable
-  meanings have different forms, which may still be only a letter apart.
-
 ## Rules that must always hold
 1. Every meaning that I give gets a word or is listed as unreachable, and never both.
 2. No word derives from itself, however many steps lie between.
@@ -18,9 +7,20 @@
 4. No word is over my length limit. A compound that would be is shortened or replaced with a fresh
    root, and its entry says which.
 5. A meaning that's linked to a basic one never goes without a word while a usable root is left.
-6. Giving short roots to common meanings never costs another meaning its word.
+6. Handing out spare roots never costs a meaning its word.
+7. No root is listed as unused that a word which is free to change should have had. README.md says
+   which words those are, and what they should have.
 
 ## Other rules
+- A meaning is unreachable if no chain of links joins it to a basic meaning, or if it needs a root
+  when none is left. Links are followed both ways for this, so if "tear" is made of "eye" and
+  "water", and only "water" is basic, all three are reached.
+- There are five types of link: one for each half of a compound, one for an affix, one for
+  stretching a word, and one to mark two meanings as confusable.
+- A meaning is common if it's more frequent than the average of the reached meanings, unless the
+  caller sets another threshold.
+- Distinct means not the same. Confusable meanings have different forms, which may still be only a
+  letter apart.
 - The same sketch and options always give the same dictionary. Ties go by the order of the lists.
 - Between recipes of one length, sharing comes first, then an affix, and then a compound.
 - If two meanings want one form, it goes to the one that's fewer steps from the roots, and then to
@@ -32,8 +32,12 @@
 - Shortening clips the longest stem again and again, until the word fits and its form is free. A
   stem keeps its first vowel, one with no known vowel loses a letter at a time, and an affix stays
   whole. A derived word that's too long is treated as a compound is.
-- Spare roots are held back if spending them would lengthen speech on the whole, counting each word
-  as often as it occurs. That test is skipped when the caller prefers replacing to shortening.
+- A spare root is dealt by frequency along with the needed ones, so a basic meaning may get a longer
+  root than a common one. Where that won't do, it comes from the roots that are left over.
+- Whether speech gets longer on the whole is judged against a dictionary with no spare roots spent,
+  counting each word as often as it occurs.
+- A meaning has passed over a form if it would have had that form, whole or clipped, but for
+  another's word. One that took a spare root instead doesn't count.
 - A gloss goes back one step, and names each stem by its word's first meaning. A shared word keeps
   its gloss.
 - A `derived` link whose role has no affix connects its meanings, but offers no word.

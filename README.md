@@ -79,7 +79,8 @@ demo/main.stet grows a larger language. Build it with `stet build demo/main.stet
    meaning's form, or by chance sound like another word.
 3. If only words over the length limit are left, one is shortened by clipping its stems after a
    vowel. If no word can be built, the meaning gets a fresh root.
-4. Roots that are still spare go to common meanings whose words they would make shorter.
+4. Roots that are still spare go to common meanings whose words they would make shorter, and with
+   `:replace` to words that were shortened.
 
 | Option | Default | |
 |-|-|-|
@@ -88,6 +89,29 @@ demo/main.stet grows a larger language. Build it with `stet build demo/main.stet
 | `vowels` | a, e, i, o, u and IPA's others | Where a stem may be clipped. |
 | `common_frequency` | above the average | The least frequency that counts as common. |
 | `compound_order` | `:head_last` | "eye-water", or with `:head_first`, "water-eye". |
+
+## Spare roots
+
+A meaning that has no other way to get a word comes first, and handing out spare roots never costs a
+meaning its word. A built word is *free to change* if no other word is made from it, and no other
+meaning had to pass over its form.
+
+- With `:replace`, no free word is shortened while a root within the length limit is unused.
+- With either remedy, no common meaning's free word is longer than an unused root.
+- If there are too few such roots, the more frequent meaning comes first, and then the earlier one.
+- The entry names the long word that its root replaced, or else says that the meaning is common.
+
+A word that isn't free gets a spare root where it can, and what's made from it is built again. **It
+may be passed over,** and stay long beside an unused root, if building again would cost a meaning
+its word, take a root from a more frequent free word or, with `:shorten`, make speech longer on the
+whole. It may also be passed over when the tries run out. Each one grows the whole dictionary, so
+the roots that are left over get about 100 tries up to 1,000 meanings, and only one at 100,000.
+
+Any free word that's still waiting then gets its root in a last step, which changes no other entry.
+That's rare in a small language and usual in a very large one, and has two effects:
+- Another entry stays as it was chosen, so it may miss a shorter word that the new root would allow,
+  or name a long word that was spelled with the old form.
+- A word that only becomes free in this step can't take back a root that the step has given out.
 
 ## What you get
 
@@ -103,7 +127,7 @@ demo/main.stet grows a larger language. Build it with `stet build demo/main.stet
 `grow` fails with a `Problem` if a name, role, root or affix is blank, a meaning is listed twice or
 has a negative frequency, or a link names an unknown meaning or joins one to itself.
 
-100,000 meanings with four links each take two or three seconds. Every modifier of a meaning is
+100,000 meanings with four links each take about 3 to 12 seconds. Every modifier of a meaning is
 tried with every head, so hundreds of both on each meaning would be slow.
 
 ## What's proved
@@ -117,5 +141,5 @@ For every call of `grow` that returns:
 
 The rest is only tested, by examples and on thousands of random languages. That includes that `grow`
 always returns, that a meaning is unreachable only if it's not connected or the roots ran out, that a
-form is spelled as its origin says, that each shortening or replacement is recorded, that common
-meanings get short words without costing another its word, and the glosses and families.
+form is spelled as its origin says, that each shortening or replacement is recorded, all that's
+said above of spare roots, and the glosses and families.
