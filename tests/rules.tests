@@ -418,6 +418,6 @@ test "the random languages reach every outcome" {
   ) >= 5
 }
 
-test "rare languages, in which a pass can't give some free word its root, keep the rules" {
+test "some rare languages, whose spare roots are hard to place, keep the rules" {
   check_rules(random_case(each(3607, 16222, 70420, 81626, 141868, 180060, 197776, 198419)))
 }
