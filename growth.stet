@@ -1,15 +1,14 @@
 // One pass over a network, which gives a word to every meaning that it can.
 
 import ./building { Attempt }
-import ./demand { Demand }
 import ./entry { Entry, RootReason }
-import ./lexicon { Lexicon, Rules }
-import ./network { Network }
-import ./options { Options }
+import ./lexicon { Lexicon }
 import ./plan { Plan }
 import ./roots { RootSupply }
+import ./setting { Setting }
 
 pub type Growth {
+  pub readonly setting: Frozen<Setting>,
   pub readonly lexicon: Lexicon,
   // The meanings that called for a root when none was left.
   pub readonly wanting: Map<Text, RootReason> = Map(),
@@ -21,28 +20,19 @@ pub type Growth {
   supply: RootSupply,
   favored: Set<Text>,
   replacements_left: Size,
-  demand: Demand,
-  options: Options,
 }
-  claim every method { identical(@lexicon.rules, (old self).lexicon.rules) }
+  claim identical(@lexicon.rules, @setting.rules)
+  claim every method { identical(@setting, (old self).setting) }
 
-pub fn Growth.run(
-  network: Network,
-  plan: Plan,
-  roots: [Text],
-  rules: Rules,
-  demand: Demand,
-  options: Options,
-) -> Growth {
-  claim identical(result.lexicon.rules, rules)
+pub fn Growth.run(setting: Frozen<Setting>, plan: Plan) -> Growth {
+  claim identical(result.setting, setting)
 
   var growth = Growth {
-    lexicon: Lexicon(rules),
-    supply: RootSupply(roots, plan.reserved),
+    setting,
+    lexicon: Lexicon(setting.rules),
+    supply: RootSupply(setting.roots, plan.reserved),
     favored: plan.favored,
     replacements_left: plan.replacements,
-    demand,
-    options,
   }
 
   for name in plan.founders {
@@ -50,11 +40,11 @@ pub fn Growth.run(
       if _rest.has(later) { not growth.has_word(later) }
     }
 
-    growth.give_root(network, name, :no_sources)
+    growth.give_root(name, :no_sources)
   }
 
-  for group in network.outward_groups(name => growth.has_word(name)) {
-    growth.settle(network, group)
+  for group in setting.network.outward_groups(name => growth.has_word(name)) {
+    growth.settle(group)
   }
 
   growth
@@ -64,47 +54,45 @@ fn Growth.has_word(self, meaning: Str) -> Bool { @lexicon.entries.has(meaning) }
 
 // Builds what it can of a group. Whenever that stalls, the most frequent member that's left gets a
 // root, which may let the others in a circle be built from it.
-fn Growth.settle(edit self, network: Network, group: [Text]) {
+fn Growth.settle(edit self, group: [Text]) {
   members = Set.of(group)
-  @build_outward(network, members, group)
+  @build_outward(members, group)
   for name in group {
-    if not @has_word(name) and @attempt(network, name) is :failed(reason) {
-      @give_root(network, name, reason)
-      if @has_word(name) {
-        @build_outward(network, members, @waiting_on(network, members, [name]))
-      }
+    if not @has_word(name) and @attempt(name) is :failed(reason) {
+      @give_root(name, reason)
+      if @has_word(name) { @build_outward(members, @waiting_on(members, [name])) }
     }
   }
 }
 
 // Tries to build each of the first meanings, and then the members that their words could help.
-fn Growth.build_outward(edit self, network: Network, members: Set<Text>, first: [Text]) {
+fn Growth.build_outward(edit self, members: Set<Text>, first: [Text]) {
   var wave = copy first
   while not wave.is_empty() {
     var coined = List<Text>()
     for name in wave {
-      if not @has_word(name) and @attempt(network, name) is :built(word) {
+      if not @has_word(name) and @attempt(name) is :built(word) {
         @adopt(name, word)
         coined.push(name)
       }
     }
 
-    wave = @waiting_on(network, members, coined)
+    wave = @waiting_on(members, coined)
   }
 }
 
 // The members that have no word yet and could be built from one of these, most frequent first.
-fn Growth.waiting_on(self, network: Network, members: Set<Text>, sources: [Text]) -> List<Text> {
-  dependents = sources.flat_map(source => network.dependents.get(source) else [])
+fn Growth.waiting_on(self, members: Set<Text>, sources: [Text]) -> List<Text> {
+  dependents = sources.flat_map(source => @setting.network.dependents.get(source) else [])
   waiting = dependents.filter(name => members.has(name) and not @has_word(name))
-  network.most_frequent_first(Set.of(waiting).keys())
+  @setting.network.most_frequent_first(Set.of(waiting).keys())
 }
 
-fn Growth.attempt(edit self, network: Network, meaning: Str) -> Attempt {
-  sources = network.sources.get(meaning) else return :failed(:no_sources)
+fn Growth.attempt(edit self, meaning: Str) -> Attempt {
+  sources = @setting.network.sources.get(meaning) else return :failed(:no_sources)
   recipes = sources.recipes(name => @has_word(name))
   var owners = List<Text>()
-  outcome = building.attempt(@lexicon, meaning, recipes, @options, edit owners)
+  outcome = building.attempt(@lexicon, meaning, recipes, @setting.options, edit owners)
   if owners.is_empty() { @passed_over.swap_remove(meaning) } else { @passed_over[meaning] = owners }
   outcome
 }
@@ -128,20 +116,25 @@ fn Growth.adopt(edit self, meaning: Str, take word: Entry) {
 fn Growth.prefers_root(self, meaning: Str, word: Entry, root: Str) -> Bool {
   may_have_one =
     @favored.has(meaning) or (word.shortened_from is not none and @replacements_left > 0)
-  may_have_one and @demand.wants(meaning, word, root)
+  may_have_one and @setting.demand.wants(meaning, word, root)
 }
 
 fn Growth.root_on_offer(edit self, meaning: Str) -> Text? {
   @supply.offer(meaning, form => @lexicon.is_fresh(form))
 }
 
-fn Growth.give_root(edit self, network: Network, meaning: Str, why_not_built: RootReason) {
+fn Growth.give_root(edit self, meaning: Str, why_not_built: RootReason) {
   proved require not @has_word(meaning)
   claim every other: Text {
     other == meaning or @has_word(other) == (old self).has_word(other)
   }
 
-  reason: RootReason = if network.meanings[meaning].is_basic { :basic } else { why_not_built }
+  reason: RootReason = if @setting.network.meanings[meaning].is_basic {
+    :basic
+  } else {
+    why_not_built
+  }
+
   if @root_on_offer(meaning) is some(root) {
     @lexicon.add(meaning, Entry.root(meaning, root, reason))
   } else {

@@ -1,10 +1,9 @@
 // The last step, which gives the roots that the passes left unused to words that are free to
 // change. It touches no other entry, so unlike a pass it can't cost a meaning its word.
 
-import ./demand { Demand }
 import ./growth { Growth }
 import ./lexicon { Lexicon }
-import ./network { Network }
+import ./setting { Setting }
 import ./spelling
 
 pub type Leftovers {
@@ -15,33 +14,29 @@ pub type Leftovers {
   waiting: Map<Int, Heap<Int>> = Map(),
 }
 
-// The roots have to be different from each other, within the length limit, and shortest first.
-pub fn Leftovers.hand_out(
-  growth: Growth,
-  network: Network,
-  roots: [Text],
-  demand: Demand,
-) -> Leftovers {
+pub fn Leftovers.hand_out(growth: Growth) -> Leftovers {
   claim identical(result.lexicon.rules, growth.lexicon.rules)
   claim every name: Text {
     result.lexicon.entries.has(name) == growth.lexicon.entries.has(name)
   }
 
+  setting = growth.setting
+  roots = setting.roots
   var leftovers = Leftovers { lexicon: growth.lexicon, holds: count_holds(growth) }
-  for name, _ in growth.lexicon.entries { leftovers.line_up(name, network, demand) }
+  for name, _ in growth.lexicon.entries { leftovers.line_up(name, setting) }
 
   // A word that's given up may have been spelled like a root, which is then unused again.
   places = Set.of(roots)
   var unused = Heap.of(List.filled_by(roots.size, at => at), is_less)
   while unused.pop(is_less) is some(at) {
     if not leftovers.lexicon.is_fresh(roots[at]) { continue }
-    name = network.meanings.key_at(leftovers.next_in_line(roots[at]) else break)
+    name = setting.network.meanings.key_at(leftovers.next_in_line(roots[at]) else break)
     word = copy leftovers.lexicon.entries[name]
     leftovers.lexicon.replace_with_root(name, roots[at], word.reason_for_spare_root())
     if places.position(word.form) is some(place) { unused.push(place, is_less) }
     for other in held_by(growth, name) {
       leftovers.holds[other] -= 1
-      leftovers.line_up(other, network, demand)
+      leftovers.line_up(other, setting)
     }
   }
 
@@ -49,7 +44,8 @@ pub fn Leftovers.hand_out(
 }
 
 // The meanings that are still waiting for a root that the pass spent on a less frequent one.
-pub fn Leftovers.overtaken(self, growth: Growth, network: Network) -> Set<Text> {
+pub fn Leftovers.overtaken(self, growth: Growth) -> Set<Text> {
+  network = growth.setting.network
   var found = Set<Text>()
   for longest, ranks in @waiting {
     takers = growth.spared.filter(name => spelling.length(@lexicon.entries[name].form) <= longest)
@@ -77,11 +73,11 @@ fn held_by(growth: Growth, meaning: Str) -> List<Text> {
 }
 
 // Adds a meaning to those that are waiting, if its word is free to change and would gain by a root.
-fn Leftovers.line_up(edit self, meaning: Str, network: Network, demand: Demand) {
+fn Leftovers.line_up(edit self, meaning: Str, setting: Setting) {
   if @holds.get(meaning) is some(count) and count > 0 { return }
-  longest = demand.longest_root(meaning, @lexicon.entries[meaning])
+  longest = setting.demand.longest_root(meaning, @lexicon.entries[meaning])
   if longest > 0 {
-    @waiting.get_or_insert(longest, Heap()).push(network.rank(meaning), is_less)
+    @waiting.get_or_insert(longest, Heap()).push(setting.network.rank(meaning), is_less)
   }
 }
 

@@ -1,9 +1,7 @@
 // Decides who the roots are for, before a pass begins.
 
-import ./demand { Demand }
 import ./entry { Entry }
-import ./network { Network }
-import ./options { Options }
+import ./setting { Setting }
 
 pub data Plan {
   // They get their roots before any word is built.
@@ -20,7 +18,9 @@ pub data Plan {
 
 // Uses a root only where nothing else will do. The basic meanings have the first call on them, and
 // then any others that have nothing to be built from.
-pub fn Plan.thrifty(network: Network, roots: [Text]) -> Plan {
+pub fn Plan.thrifty(setting: Setting) -> Plan {
+  network = setting.network
+  roots = setting.roots
   meanings = network.meanings.values()
   needy = meanings.filter(meaning => meaning.is_basic or not network.sources.has(meaning.name))
   by_need = needy.sorted_by(meaning => not meaning.is_basic)
@@ -34,16 +34,14 @@ pub fn Plan.thrifty(network: Network, roots: [Text]) -> Plan {
 // `overtaken` count among those, since dealing the roots afresh has made their words worse before.
 pub fn Plan.generous(
   self,
-  network: Network,
+  setting: Setting,
   entries: Map<Text, Entry>,
   roots: [Text],
   budget: Size,
-  demand: Demand,
   overtaken: Set<Text>,
-  options: Options,
 ) -> Plan {
   var holders = List<Text>(), favored = Set<Text>(), left = budget
-  for name, _ in network.meanings {
+  for name, _ in setting.network.meanings {
     entry = entries[name]
     if entry.origin is :root(_) {
       // Past the end of the budget, keeping a root that's no longer needed may overtake others.
@@ -51,14 +49,14 @@ pub fn Plan.generous(
       holders.push(name)
     } else if left > 0
         and roots.get(holders.size) is some(root)
-        and (overtaken.has(name) or demand.wants(name, entry, root)) {
+        and (overtaken.has(name) or setting.demand.wants(name, entry, root)) {
       favored.add(name)
       holders.push(name)
       left -= 1
     }
   }
 
-  replacements = if options.remedy is :replace { left } else { 0 }
+  replacements = if setting.options.remedy is :replace { left } else { 0 }
   reserved = reserve(holders, roots)
   Plan { ..self, reserved, favored, replacements, extra_roots: budget - left + replacements }
 }

@@ -3,17 +3,15 @@
 pub module
 
 import unicode
-import ./demand { Demand }
 import ./dictionary
 import ./entry
 import ./leftovers { Leftovers }
-import ./lexicon { Rules }
-import ./network { Network }
+import ./lexicon
 import ./options
 import ./roots { sorted_roots }
 import ./search { best_growth }
+import ./setting { Setting }
 import ./sketch
-import ./spelling
 
 pub type Sketch = sketch.Sketch
 pub type Meaning = sketch.Meaning
@@ -70,24 +68,20 @@ pub fn grow(sketch: Sketch, options: Options = Options {}) -> Dictionary fails P
   }
 
   sketch.check()
-  network = Network.of(sketch)
-  roots = sorted_roots(sketch.roots)
-  usable_roots = roots.filter(root => spelling.length(root) <= options.max_length)
-  rules = Rules(sketch.links, options.max_length)
-  demand = Demand.of(network, options)
-  growth = best_growth(network, usable_roots, rules, demand, options)
-  words = Leftovers.hand_out(growth, network, usable_roots, demand).lexicon
+  setting = Setting.of(sketch, options)
+  growth = best_growth(setting)
+  words = Leftovers.hand_out(growth).lexicon
 
   var unreachable = Map<Text, Unreachable>()
   for meaning in sketch.meanings {
     if words.entries.has(meaning.name) { continue }
-    unreachable[meaning.name] = if network.meanings.has(meaning.name) {
+    unreachable[meaning.name] = if setting.network.meanings.has(meaning.name) {
       :out_of_roots(growth.wanting[meaning.name])
     } else {
       :not_connected
     }
   }
 
-  unused_roots = roots.filter(root => not words.has_form(root))
+  unused_roots = sorted_roots(sketch.roots).filter(root => not words.has_form(root))
   Dictionary(words.entries, unreachable, unused_roots)
 }
