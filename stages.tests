@@ -12,6 +12,12 @@ pub fn coined_entries(sketch: Sketch, options: Options) -> Map<Text, Entry> {
   best_growth(Setting.of(sketch, options)).lexicon.entries
 }
 
+// The meanings that the passes built, and that have a root in what `grow` returned.
+pub fn late_meanings(sketch: Sketch, options: Options, entries: Map<Text, Entry>) -> Set<Text> {
+  built = coined_entries(sketch, options).filter((_, entry) => entry.origin is :built(_))
+  Set.of(built.keys().filter(meaning => entries.get(meaning)?.origin is some(:root(_))))
+}
+
 // The entries of a pass that spends no spare root, before the last step and after it.
 pub fn thrifty_stages(sketch: Sketch, options: Options) -> (Map<Text, Entry>, Map<Text, Entry>) {
   setting = Setting.of(sketch, options)

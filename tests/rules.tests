@@ -5,7 +5,8 @@ import random
 import vocabulary {
   Affix, Dictionary, Entry, Link, LinkKind, Meaning, Options, Recipe, Remedy, Side, Sketch, grow,
 }
-import ../stages { coined_entries, thrifty_stages }
+import ./replay { replay }
+import ../stages { coined_entries, late_meanings, thrifty_stages }
 
 type Entries = Map<Text, Entry>
 data Case { sketch: Sketch, options: Options }
@@ -351,6 +352,9 @@ fn check_families(dictionary: Dictionary) {
 
 fn check_rules(case: Case) {
   dictionary = grow(case.sketch, case.options)
+  late = late_meanings(case.sketch, case.options, dictionary.entries)
+  replay(case.sketch, case.options, dictionary, late)
+
   coined = coined_entries(case.sketch, case.options)
   check_entries(case, coined)
   check_last_step(case, coined, dictionary.entries)

@@ -1,0 +1,270 @@
+// Works out each entry of a dictionary again from those before it, as README.md and NOTES.md say.
+// It calls none of the package's helpers, and is quick enough for 100,000 meanings.
+
+import graph
+import unicode
+import vocabulary {
+  Dictionary, Entry, Link, Meaning, Obstacle, Options, Recipe, RootReason, Sketch,
+}
+
+pub data Fault { meaning: Text, broken_rule: Text }
+
+// Fails at the first thing that's wrong with what `grow` returned. The `late` meanings got their
+// roots in the last step, so the entries after them were chosen beside the words that they gave up.
+pub fn replay(sketch: Sketch, options: Options, dictionary: Dictionary, late: Set<Text>) {
+  var model = Model.of(sketch, options)
+  for meaning, entry in dictionary.entries { model.follow(meaning, entry, late.has(meaning)) }
+  model.check_coverage(dictionary)
+  model.check_last_step(dictionary, late)
+  model.check_spare_roots(dictionary, late)
+}
+
+type Model {
+  sketch: read Sketch,
+  options: read Options,
+  meanings: Map<Text, Meaning>,
+  links: Map<Text, List<Link>>,
+  rivals: Map<Text, List<Text>>,
+  roots: Set<Text>,
+  reached: Set<Text>,
+  common: Set<Text>,
+  // The words so far, as they were before the last step, and the first meaning of each form.
+  words: Map<Text, Entry> = Map(),
+  owners: Map<Text, Text> = Map(),
+  // The meanings that have a root although they could have been built.
+  spared: Set<Text> = Set(),
+  // The words that weren't free to change before the last step, and those that still aren't.
+  held_before: Set<Text> = Set(),
+  held: Set<Text> = Set(),
+}
+
+data Piece { form: Text, gloss: Text, is_stem: Bool }
+data Draft { recipe: Recipe, pieces: List<Piece> }
+
+// The word that a meaning would be built, or else why it needs a root.
+data Choice { word: Entry?, reason: RootReason = :no_sources, passed_over: List<Text> }
+
+fn Model.of(sketch: Sketch, options: Options) -> Model {
+  var rivals = Map<Text, List<Text>>(), neighbors = Map<Text, List<Text>>()
+  for link in sketch.links {
+    edit ends = if link.kind is :confusable_with { rivals } else { neighbors }
+    ends.get_or_insert(link.from, []).push(link.to)
+    ends.get_or_insert(link.to, []).push(link.from)
+  }
+
+  basics = sketch.meanings.filter(each => each.is_basic).map(each => each.name)
+  reached = graph.reachable(basics, name => neighbors.get(name) else [])
+  counted = sketch.meanings.filter(each => reached.has(each.name))
+  total = counted.sum(each => each.frequency)
+  common = counted.filter(each => match options.common_frequency {
+    some(least) => each.frequency >= least
+    none => each.frequency * counted.size > total
+  })
+
+  Model {
+    sketch,
+    options,
+    meanings: Map.of(sketch.meanings, each => (each.name, each)),
+    links: sketch.links.group_by(link => link.from),
+    rivals,
+    roots: Set.of(sketch.roots.map(root => unicode.nfc(root))),
+    reached,
+    common: Set.of(common.map(each => each.name)),
+  }
+}
+
+fn Model.follow(edit self, meaning: Str, entry: Entry, is_late: Bool) {
+  must(@reached.has(meaning), meaning, "only a connected meaning has a word")
+  is_basic = @meanings[meaning].is_basic
+  choice = if is_basic and entry.origin is :root(_) {
+    Choice { word: none, reason: :basic, passed_over: [] }
+  } else {
+    @choose(meaning)
+  }
+
+  if entry.origin is :root(_) {
+    reason = choice.word.map(word => spare_reason(word)) else choice.reason
+    is_root = entry == Entry { form: entry.form, gloss: meaning, origin: :root(reason) }
+    must(is_root and @roots.has(entry.form), meaning, "a root is one of mine, with its reason")
+    must(letters(entry.form) <= @options.max_length, meaning, "a root is within the limit")
+    must(is_late or not @owners.has(entry.form), meaning, "a root is no older word's form")
+    if choice.word is some(word) {
+      must(letters(entry.form) <= @longest_root(meaning, word), meaning, "a spare root is a gain")
+      @spared.add(meaning)
+    }
+  } else {
+    must(choice.word == entry, meaning, "a built word is spelled and glossed as the rules say")
+  }
+
+  must(not is_late or @spared.has(meaning), meaning, "the last step only gives out spare roots")
+  word = if is_late { choice.word else entry } else { entry }
+  is_spared = @spared.has(meaning)
+  if is_late or not is_spared { @held_before.extend(sources(word) + choice.passed_over) }
+  if not is_spared { @held.extend(sources(word) + choice.passed_over) }
+  _ = @owners.get_or_insert(word.form, meaning)
+  @words[meaning] = word
+}
+
+fn Model.choose(self, meaning: Str) -> Choice {
+  drafts = @drafts(meaning).sorted_by(draft => letters(spell(draft.pieces)))
+  overlong = drafts.filter(draft => letters(spell(draft.pieces)) > @options.max_length)
+  var tries = drafts.map(draft => word_of(draft)), obstacles = List<Obstacle>()
+  for draft in overlong {
+    full = word_of(draft)
+    for form in @clippings(draft.pieces) {
+      tries.push(Entry { ..full, form, shortened_from: full.form })
+    }
+  }
+
+  var passed_over = List<Text>()
+  for word in tries.filter(word => letters(word.form) <= @options.max_length) {
+    rivals = @rivals.get(meaning) else []
+    if rivals.first_where(rival => @words.get(rival)?.form == word.form) is some(rival) {
+      obstacles.push(:confusable_with(rival))
+      passed_over.push(rival)
+    } else if @owners.get(word.form) is some(owner) and word.origin is not :built(:shared(_)) {
+      obstacles.push(:form_taken(owner))
+      passed_over.push(owner)
+    } else {
+      return Choice { word, passed_over }
+    }
+  }
+
+  if overlong.first() is some(draft) { obstacles.insert(0, :too_long(spell(draft.pieces))) }
+  reason: RootReason = if obstacles.first() is some(first) { :blocked(first) } else { :no_sources }
+  Choice { word: none, reason, passed_over }
+}
+
+// What the links offer from the words so far: sharing, then affixes, and then compounds.
+fn Model.drafts(self, meaning: Str) -> List<Draft> {
+  links = (@links.get(meaning) else []).filter(link => @words.has(link.to))
+  var drafts = List<Draft>()
+  for link in links.filter(link => link.kind is :extension_of) {
+    piece = Piece { ..@stem(link.to), gloss: @words[link.to].gloss }
+    drafts.push(Draft { recipe: :shared(link.to), pieces: [piece] })
+  }
+
+  for link in links {
+    for affix in @sketch.affixes.filter(affix => link.kind == :derived(affix.role)) {
+      added = Piece { form: affix.form, gloss: affix.role, is_stem: false }
+      var pieces: List<Piece> = [@stem(link.to), added]
+      if affix.side is :prefix { pieces.reverse() }
+      drafts.push(Draft { recipe: :derived(link.to, affix), pieces })
+    }
+  }
+
+  for head in links.filter(link => link.kind is :kind_of) {
+    for modifier in links.filter(link => link.kind is :related_to) {
+      var pieces: List<Piece> = [@stem(modifier.to), @stem(head.to)]
+      if @options.compound_order is :head_first { pieces.reverse() }
+      drafts.push(Draft { recipe: :compound(modifier.to, head.to), pieces })
+    }
+  }
+
+  drafts
+}
+
+fn Model.stem(self, meaning: Str) -> Piece {
+  form = @words[meaning].form
+  Piece { form, gloss: @owners[form], is_stem: true }
+}
+
+// Each form that a word passes through, as the longest stem that can be cut is cut once more.
+fn Model.clippings(self, whole: [Piece]) -> List<Text> {
+  var pieces = copy whole, forms = List<Text>()
+  loop {
+    cuts = pieces.map(piece => if piece.is_stem { @cut(piece.form) } else { none })
+    can_be_cut = List.filled_by(pieces.size, at => at).filter(at => cuts[at] is not none)
+    at = can_be_cut.max_by(at => (letters(pieces[at].form), -at)) else return forms
+    pieces[at].form = cuts[at] else panic("it can be cut")
+    forms.push(spell(pieces))
+  }
+}
+
+// The longest beginning of a stem that ends in a vowel, or in any letter if the stem has no vowel.
+fn Model.cut(self, stem: Str) -> Text? {
+  vowels = unicode.nfd(unicode.lower(@options.vowels)).char_list()
+  var start = "", after_letter: Text? = none, after_vowel: Text? = none, has_vowel = false
+  for letter in unicode.graphemes(stem) {
+    start.add(letter)
+    is_vowel = vowels.has(unicode.nfd(unicode.lower(letter)).char_list()[0])
+    has_vowel = has_vowel or is_vowel
+    if start != stem { after_letter = start }
+    if start != stem and is_vowel { after_vowel = start }
+  }
+
+  if has_vowel { after_vowel } else { after_letter }
+}
+
+fn Model.longest_root(self, meaning: Str, word: Entry) -> Int {
+  if @options.remedy is :replace and word.shortened_from is not none { return @options.max_length }
+  if @common.has(meaning) { letters(word.form) - 1 } else { 0 }
+}
+
+fn Model.check_coverage(self, dictionary: Dictionary) {
+  forms = Set.of(dictionary.entries.map((_, entry) => entry.form))
+  unused = @roots.keys().filter(root => not forms.has(root)).sorted_by(root => letters(root))
+  must(dictionary.unused_roots == unused, "", "the unused roots are listed, shortest first")
+  missing = @meanings.keys().filter(meaning => not dictionary.entries.has(meaning))
+  must(dictionary.unreachable.keys() == missing, "", "the meanings with no word are listed")
+  has_run_out = unused.all(root => letters(root) > @options.max_length)
+  for meaning, reason in dictionary.unreachable {
+    must((reason is :not_connected) != @reached.has(meaning), meaning, "the reason is true")
+    if reason is :not_connected { continue }
+    must(has_run_out and @spared.is_empty(), meaning, "a needed root comes before a spare one")
+    must(@choose(meaning).word is none, meaning, "what can be built is built")
+  }
+}
+
+fn Model.check_last_step(self, dictionary: Dictionary, late: Set<Text>) {
+  var uses = Map<Text, Int>()
+  for _, entry in dictionary.entries { uses.increment(entry.form) }
+  for meaning in late {
+    must(not @held.has(meaning), meaning, "the last step only changes a free word")
+    must(uses[dictionary.entries[meaning].form] == 1, meaning, "a late root is no other's form")
+  }
+}
+
+// Goes from the most frequent meaning to the least, with the longest root that a free word so far
+// would take. The last step only answers to the words that were free when it began.
+fn Model.check_spare_roots(self, dictionary: Dictionary, late: Set<Text>) {
+  var wanted = 0, wanted_all_along = 0
+  for meaning in @sketch.meanings.sorted_by(each => -each.frequency).map(each => each.name) {
+    entry = dictionary.entries.get(meaning) else continue
+    if @spared.has(meaning) {
+      ahead = if late.has(meaning) { wanted_all_along } else { wanted }
+      must(letters(entry.form) > ahead, meaning, "spare roots go in order of frequency")
+    } else if entry.origin is :built(_) and not @held.has(meaning) {
+      longest = @longest_root(meaning, entry)
+      wanted = max(wanted, longest)
+      if not @held_before.has(meaning) { wanted_all_along = max(wanted_all_along, longest) }
+      is_served = dictionary.unused_roots.first_items(1).all(root => letters(root) > longest)
+      must(is_served, meaning, "no root is unused that a free word should have had")
+    }
+  }
+}
+
+fn word_of(draft: Draft) -> Entry {
+  gloss = draft.pieces.map(piece => piece.gloss).join("-")
+  Entry { form: spell(draft.pieces), gloss, origin: :built(draft.recipe) }
+}
+
+fn spare_reason(word: Entry) -> RootReason {
+  if word.shortened_from is some(full) { :blocked(:too_long(full)) } else { :common }
+}
+
+fn sources(word: Entry) -> List<Text> {
+  match word.origin {
+    :root(_) => []
+    :built(:shared(source) | :derived(source, _)) => [source]
+    :built(:compound(modifier, head)) => [modifier, head]
+  }
+}
+
+fn spell(pieces: [Piece]) -> Text { unicode.nfc(pieces.map(piece => piece.form).join("")) }
+
+fn letters(form: Str) -> Int { unicode.grapheme_count(form) }
+
+fn must(holds: Bool, meaning: Str, rule: Str) {
+  if not holds { fail Fault { meaning, broken_rule: rule } }
+}
