@@ -19,6 +19,27 @@ pub fn replay(sketch: Sketch, options: Options, dictionary: Dictionary, late: Se
   model.check_spare_roots(dictionary, late)
 }
 
+// Checks what can be told without knowing which roots came in the last step. Those can only be
+// spare roots that no word is made from, so every built word still has to come out exactly.
+pub fn audit(sketch: Sketch, options: Options, dictionary: Dictionary) {
+  var model = Model.of(sketch, options)
+  stems = Set.of(dictionary.entries.values().flat_map(entry => sources(entry)))
+  for meaning, entry in dictionary.entries {
+    if entry.origin is :root(:common | :blocked(:too_long(_))) {
+      model.check_root(meaning, entry, is_late: false)
+      if not stems.has(meaning) { model.doubtful.add(meaning) }
+      model.remember(meaning, entry)
+    } else if entry.origin is :root(_) and model.has_doubtful_source(meaning) {
+      model.check_root(meaning, entry, is_late: false)
+      model.remember(meaning, entry)
+    } else {
+      model.follow(meaning, entry, is_late: false)
+    }
+  }
+
+  model.check_coverage(dictionary)
+}
+
 type Model {
   sketch: read Sketch,
   options: read Options,
@@ -36,6 +57,8 @@ type Model {
   // The words that weren't free to change before the last step, and those that still aren't.
   held_before: Set<Text> = Set(),
   held: Set<Text> = Set(),
+  // The words that may have had another form when later ones were chosen. Nothing is built on them.
+  doubtful: Set<Text> = Set(),
 }
 
 data Piece { form: Text, gloss: Text, is_stem: Bool }
@@ -84,10 +107,8 @@ fn Model.follow(edit self, meaning: Str, entry: Entry, is_late: Bool) {
 
   if entry.origin is :root(_) {
     reason = choice.word.map(word => spare_reason(word)) else choice.reason
-    is_root = entry == Entry { form: entry.form, gloss: meaning, origin: :root(reason) }
-    must(is_root and @roots.has(entry.form), meaning, "a root is one of mine, with its reason")
-    must(letters(entry.form) <= @options.max_length, meaning, "a root is within the limit")
-    must(is_late or not @owners.has(entry.form), meaning, "a root is no older word's form")
+    must(entry.origin == :root(reason), meaning, "a root has its reason")
+    @check_root(meaning, entry, is_late)
     if choice.word is some(word) {
       must(letters(entry.form) <= @longest_root(meaning, word), meaning, "a spare root is a gain")
       @spared.add(meaning)
@@ -101,8 +122,27 @@ fn Model.follow(edit self, meaning: Str, entry: Entry, is_late: Bool) {
   is_spared = @spared.has(meaning)
   if is_late or not is_spared { @held_before.extend(sources(word) + choice.passed_over) }
   if not is_spared { @held.extend(sources(word) + choice.passed_over) }
+  @remember(meaning, word)
+}
+
+fn Model.check_root(self, meaning: Str, entry: Entry, is_late: Bool) {
+  must(entry.gloss == meaning and entry.shortened_from is none, meaning, "a root is plain")
+  must(@roots.has(entry.form), meaning, "a root is one of mine")
+  must(letters(entry.form) <= @options.max_length, meaning, "a root is within the limit")
+  must(is_late or not @owners.has(entry.form), meaning, "a root is no older word's form")
+  must(entry.origin != :root(:common) or @common.has(meaning), meaning, "it's common if it says so")
+  if entry.origin is :root(:blocked(:too_long(full))) {
+    must(letters(full) > @options.max_length, meaning, "a replaced word was over the limit")
+  }
+}
+
+fn Model.remember(edit self, meaning: Str, word: Entry) {
   _ = @owners.get_or_insert(word.form, meaning)
   @words[meaning] = word
+}
+
+fn Model.has_doubtful_source(self, meaning: Str) -> Bool {
+  (@links.get(meaning) else []).any(link => @doubtful.has(link.to))
 }
 
 fn Model.choose(self, meaning: Str) -> Choice {
@@ -137,7 +177,8 @@ fn Model.choose(self, meaning: Str) -> Choice {
 
 // What the links offer from the words so far: sharing, then affixes, and then compounds.
 fn Model.drafts(self, meaning: Str) -> List<Draft> {
-  links = (@links.get(meaning) else []).filter(link => @words.has(link.to))
+  links =
+    (@links.get(meaning) else []).filter(link => @words.has(link.to) and not @doubtful.has(link.to))
   var drafts = List<Draft>()
   for link in links.filter(link => link.kind is :extension_of) {
     piece = Piece { ..@stem(link.to), gloss: @words[link.to].gloss }

@@ -5,7 +5,7 @@ import random
 import vocabulary {
   Affix, Dictionary, Entry, Link, LinkKind, Meaning, Options, Recipe, Remedy, Side, Sketch, grow,
 }
-import ./replay { replay }
+import ./replay { audit, replay }
 import ../stages { coined_entries, late_meanings, thrifty_stages }
 
 type Entries = Map<Text, Entry>
@@ -354,6 +354,7 @@ fn check_rules(case: Case) {
   dictionary = grow(case.sketch, case.options)
   late = late_meanings(case.sketch, case.options, dictionary.entries)
   replay(case.sketch, case.options, dictionary, late)
+  audit(case.sketch, case.options, dictionary)
 
   coined = coined_entries(case.sketch, case.options)
   check_entries(case, coined)

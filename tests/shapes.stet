@@ -1,0 +1,81 @@
+// Large languages, in the shapes most likely to be slow or to leave the last step much to do.
+
+import random
+import vocabulary { Affix, Link, LinkKind, Meaning, Options, Sketch }
+
+pub type Shape = layers | tangle | chain | hub | layers_with_few_roots | chain_with_many_roots
+
+pub fn Shape.sketch(self, size: Size) -> Sketch {
+  var rng = random.new(1)
+  match self {
+    :layers | :layers_with_few_roots => linked(size, n => rng.below(n))
+    :tangle => linked(size, _ => rng.below(size))
+    :chain => linked(size, n => n - 1 - rng.below(3))
+    :hub => hub(size)
+    // Here frequency has nothing to do with the links, so dealing the roots afresh changes most
+    // words.
+    :chain_with_many_roots => {
+      var sketch = linked(size, n => n - 1 - rng.below(3))
+      sketch.roots = List.filled_by(size, n => syllables(n))
+      for edit meaning in sketch.meanings { meaning.frequency = rng.below(1000) }
+      sketch
+    }
+  }
+}
+
+pub fn Shape.options(self) -> Options {
+  match self {
+    :layers | :tangle | :chain | :hub => Options {}
+    :layers_with_few_roots => Options { remedy: :replace }
+    :chain_with_many_roots => Options { remedy: :replace, common_frequency: 100 }
+  }
+}
+
+// Frequencies fall off as in real speech, and there's a root for every fourth meaning.
+fn unlinked(size: Size) -> Sketch {
+  Sketch {
+    meanings: List.filled_by(size, n => Meaning {
+      name: "m{n}",
+      frequency: 1_000_000 / (n + 1),
+      is_basic: n < 200,
+    }),
+    roots: List.filled_by(size / 4, n => syllables(n)),
+    affixes: [Affix.suffix("A", "ri"), Affix.prefix("B", "an")],
+  }
+}
+
+fn syllables(number: Int) -> Text {
+  var form = "", rest = number
+  loop {
+    form.add("{Char("ptkbdgmnslrvzh"[rest % 14])}{Char("aeiou"[rest / 14 % 5])}")
+    rest /= 70
+    if rest == 0 { return form }
+  }
+}
+
+// Gives each meaning a compound and two more links, to the meanings that `pick` chooses for it.
+fn linked(size: Size, pick: fn(Int) -> Int) -> Sketch {
+  extras: List<LinkKind> = [:derived("A"), :derived("B"), :extension_of, :related_to]
+  var sketch = unlinked(size)
+  for n in 200..size {
+    for kind in [LinkKind.kind_of, LinkKind.related_to, LinkKind.confusable_with, extras[n % 4]] {
+      to = pick(n)
+      if to != n { sketch.links.push(Link("m{n}", kind, "m{to}")) }
+    }
+  }
+
+  sketch
+}
+
+// Every meaning stretches one word, apart from the last, which is confusable with all the others.
+fn hub(size: Size) -> Sketch {
+  var sketch = unlinked(size)
+  for n in 200..size {
+    sketch.links.push(Link("m{n}", :extension_of, "m0"))
+    if n < size - 1 {
+      sketch.links.push(Link("m{n}", :confusable_with, "m{size - 1}"))
+    }
+  }
+
+  sketch
+}
