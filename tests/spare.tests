@@ -150,6 +150,38 @@ test "a free word gets its root even if building on that would cost a meaning it
   expect dictionary.form("ripple") == "uii" and dictionary.form("foam") == "uee"
 }
 
+test "a word that's given up in the last step frees a root whose turn has gone by" {
+  // The wave is clipped to "tau" until then. If it had "kom" any sooner, a ripple would be "skom",
+  // and foam and froth would both need roots.
+  others = ["sea", "lake", "ripple", "foam", "froth"].map(name => Meaning(name, 1))
+  sketch = Sketch {
+    meanings: [Meaning.basic("water", 5), Meaning("wave", 50)] + others,
+    links: compound("wave", "sea", "water") + [
+      Link("sea", :derived("BIG"), "water"),
+      Link("lake", :derived("PLACE"), "water"),
+      Link("ripple", :derived("SMALL"), "wave"),
+      Link("ripple", :derived("MOVING"), "water"),
+      Link("foam", :derived("STUFF"), "ripple"),
+      Link("froth", :derived("HEAP"), "ripple"),
+    ],
+    roots: ["u", "tau", "kom"],
+    affixes: [
+      Affix.prefix("BIG", "tat"),
+      Affix.prefix("PLACE", "sta"),
+      Affix.prefix("SMALL", "s"),
+      Affix.suffix("MOVING", "iii"),
+      Affix.suffix("STUFF", "eee"),
+      Affix.suffix("HEAP", "aaa"),
+    ],
+  }
+
+  dictionary = grow(sketch, Options { max_length: 4, remedy: :replace })
+  expect dictionary.form("wave") == "kom" and dictionary.form("ripple") == "uiii"
+  expect dictionary.form("foam") == "tau" and dictionary.form("froth") == "uaaa"
+  expect dictionary.entries["foam"].length_choice() == :replaced("uiiieee")
+  expect dictionary.unused_roots.is_empty()
+}
+
 test "a word that isn't free is passed over if its root would cost a meaning its word" {
   links = [Link("foam", :derived("STUFF"), "wave")]
   dictionary = waves([Meaning("foam", 1)], links, [Affix.suffix("STUFF", "ee")])
