@@ -1,0 +1,80 @@
+// Writes the random languages in letters other than ASCII's.
+
+import unicode
+import vocabulary { Dictionary, grow }
+import ./languages { Case, random_case }
+import ./replay { audit, replay }
+import ../stages { late_meanings }
+
+// What stands for each of "k", "t", "a" and "i".
+data Alphabet { letters: List<Text>, vowels: Text = "aeiouɔ" }
+
+// Each of these letters stays one letter, whatever is beside it.
+const separate: List<Alphabet> = [
+  Alphabet { letters: ["c\u{30c}", "ŋ\u{30a}", "A\u{301}", "ɔ\u{303}"] },
+  Alphabet { letters: ["к", "Т", "Я", "е\u{308}"], vowels: "яЕ" },
+  Alphabet { letters: ["눈", "물", "🇫🇮", "👩‍🔬"], vowels: "🇫👩" },
+]
+
+// These run together, so a word may have fewer letters than its parts, or other ones.
+const fusing: List<Alphabet> = [
+  Alphabet { letters: ["k", "\u{301}", "a", "\u{323}"] },
+  Alphabet { letters: ["\u{1100}", "\u{11a8}", "\u{1161}", "나"], vowels: "나" },
+  Alphabet { letters: ["🇫", "\u{200d}", "👩", "🇮"], vowels: "👩" },
+]
+
+fn Alphabet.write(self, ascii: Str) -> Text {
+  ascii.bytes
+    .map(letter => @letters["ktai".find(letter) else panic("it has four letters")])
+    .join("")
+}
+
+fn Alphabet.case(self, seed: u32) -> Case {
+  var case = random_case(seed)
+  for edit root in case.sketch.roots { root = @write(root) }
+  for edit affix in case.sketch.affixes { affix.form = @write(affix.form) }
+  case.options.vowels = @vowels
+  case
+}
+
+fn replayed(case: Case) -> Dictionary {
+  dictionary = grow(case.sketch, case.options)
+  late = late_meanings(case.sketch, case.options, dictionary.entries)
+  replay(case.sketch, case.options, dictionary, late)
+  audit(case.sketch, case.options, dictionary)
+  dictionary
+}
+
+// For each meaning, its gloss, and its form and any that it had in full, as `write` gives them.
+fn spellings(dictionary: Dictionary, write: fn(Str) -> Text) -> List<Text> {
+  dictionary.entries.map((meaning, entry) => {
+    choice: Text = match entry.length_choice() {
+      some(:shortened(full)) => "shortened from {write(full)}"
+      some(:replaced(full)) => "replacing {write(full)}"
+      none => "whole"
+    }
+
+    "{meaning}: {write(entry.form)} '{entry.gloss}', {choice}"
+  })
+}
+
+test "a language in another alphabet grows the same words, letter for letter" {
+  set_time_limit(120s)
+  alphabet = each(separate)
+  for seed in 0..1000 {
+    plain = random_case(u32(seed))
+    expect spellings(replayed(alphabet.case(u32(seed))), form => form)
+      == spellings(grow(plain.sketch, plain.options), form => unicode.nfc(alphabet.write(form)))
+  }
+}
+
+test "a language whose letters run together replays" {
+  set_time_limit(120s)
+  alphabet = each(fusing)
+  dictionaries = List.filled_by(3000, seed => replayed(alphabet.case(u32(seed))))
+  expect dictionaries.sum(it => it.entries.count((_, word) => word.shortened_from is not none)) > 50
+}
+
+test "any language replays in any alphabet" (seed: u32) {
+  expect replayed(each(separate + fusing).case(seed)) succeeds
+}

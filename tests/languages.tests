@@ -1,0 +1,83 @@
+// Makes up small languages from a seed.
+
+import random
+import vocabulary { Affix, Link, LinkKind, Meaning, Options, Remedy, Side, Sketch }
+
+pub data Case { sketch: Sketch, options: Options }
+
+// There are few letters, so that forms often collide. They're ASCII, so a size is a length.
+pub fn random_case(seed: u32) -> Case {
+  var rng = random.new(seed), sketch = Sketch { meanings: [] }
+  count = 2 + rng.below(12)
+  for n in 0..count {
+    frequency = 60 / (1 + rng.below(12)) - 5
+    sketch.meanings.push(Meaning { name: "m{n}", frequency, is_basic: rng.below(4) == 0 })
+  }
+
+  kinds: List<LinkKind> = [
+    :kind_of,
+    :kind_of,
+    :related_to,
+    :related_to,
+    :derived("A"),
+    :derived("B"),
+    :extension_of,
+    :confusable_with,
+  ]
+
+  for _ in 0..rng.below(5 * count) {
+    from = rng.below(count)
+    to = (from + 1 + rng.below(count - 1)) % count
+    sketch.links.push(Link("m{from}", kinds[rng.below(kinds.size)], "m{to}"))
+  }
+
+  for _ in 0..rng.below(2 * count) { sketch.roots.push(random_form(edit rng, 4)) }
+  for _ in 0..rng.below(4) {
+    role = ["A", "B"][rng.below(2)]
+    form = random_form(edit rng, 2)
+    sketch.affixes.push(Affix { role, form, side: [Side.prefix, Side.suffix][rng.below(2)] })
+  }
+
+  options = Options {
+    max_length: 1 + rng.below(7),
+    remedy: if rng.below(2) == 0 { :shorten } else { :replace },
+    compound_order: if rng.below(2) == 0 { :head_last } else { :head_first },
+    common_frequency: if rng.below(2) == 0 { none } else { some(rng.below(20)) },
+  }
+
+  Case { sketch, options }
+}
+
+fn random_form(edit rng: random.Rng, most: Int) -> Text {
+  var form = ""
+  for _ in 0..=rng.below(most) { form.add(["k", "t", "a", "i"][rng.below(4)]) }
+  form
+}
+
+// 130 meanings, each made from earlier ones, and 60 roots of one or two syllables.
+pub fn everyday_case(seed: u32) -> Case {
+  var rng = random.new(seed)
+  var sketch = Sketch { meanings: [], affixes: [Affix.suffix("A", "ri")] }
+  for n in 0..130 {
+    frequency = 3000 / (1 + n + rng.below(40))
+    sketch.meanings.push(Meaning { name: "m{n}", frequency, is_basic: n < 25 })
+    if n < 25 { continue }
+
+    recipes: List<List<LinkKind>> = [[:kind_of, :related_to], [:derived("A")], [:extension_of]]
+    for kind in recipes[max(rng.below(5) - 2, 0)] {
+      sketch.links.push(Link("m{n}", kind, "m{rng.below(n)}"))
+    }
+  }
+
+  for _ in 0..60 {
+    syllables = List.filled_by(
+      1 + min(rng.below(4), 1),
+      _ => "{Char("ptkmnslw"[rng.below(8)])}{Char("aeiou"[rng.below(5)])}",
+    )
+
+    sketch.roots.push(syllables.join(""))
+  }
+
+  remedy = [Remedy.replace, Remedy.shorten][seed % 2]
+  Case { sketch, options: Options { max_length: 6, remedy } }
+}
