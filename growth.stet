@@ -22,10 +22,17 @@ pub type Growth {
   replacements_left: Size,
 }
   claim identical(@lexicon.rules, @setting.rules)
-  claim every method { identical(@setting, (old self).setting) }
+  claim every name, _ in @lexicon.entries { @setting.network.meanings.has(name) }
+  claim every method {
+    identical(@setting, (old self).setting) and every name: Text {
+      if (old self).is_settled(name) { @is_settled(name) }
+    }
+  }
 
 pub fn Growth.run(setting: Frozen<Setting>, plan: Plan) -> Growth {
+  proved require plan.suits(setting)
   claim identical(result.setting, setting)
+  claim every name, _ in setting.network.meanings { result.is_settled(name) }
 
   var growth = Growth {
     setting,
@@ -50,23 +57,42 @@ pub fn Growth.run(setting: Frozen<Setting>, plan: Plan) -> Growth {
   growth
 }
 
+pub spec fn Growth.is_settled(self, meaning: Str) -> Bool {
+  @lexicon.entries.has(meaning) or @wanting.has(meaning)
+}
+
+spec fn Growth.needs_word(self, meaning: Str) -> Bool {
+  @setting.network.meanings.has(meaning) and not @lexicon.entries.has(meaning)
+}
+
 fn Growth.has_word(self, meaning: Str) -> Bool { @lexicon.entries.has(meaning) }
 
 // Builds what it can of a group. Whenever that stalls, the most frequent member that's left gets a
 // root, which may let the others in a circle be built from it.
 fn Growth.settle(edit self, group: [Text]) {
+  proved require every name in group { @setting.network.meanings.has(name) }
+  claim every name in group { @is_settled(name) }
+
   members = Set.of(group)
   @build_outward(members, group)
-  for name in group {
-    if not @has_word(name) and @attempt(name) is :failed(reason) {
-      @give_root(name, reason)
-      if @has_word(name) { @build_outward(members, @waiting_on(members, [name])) }
+  for at, name in group {
+    invariant every done in group[..at] { @is_settled(done) }
+
+    if @has_word(name) { continue }
+    match @attempt(name) {
+      :built(word) => @adopt(name, word)
+      :failed(reason) => @give_root(name, reason)
     }
+
+    if @has_word(name) { @build_outward(members, @waiting_on(members, [name])) }
   }
 }
 
 // Tries to build each of the first meanings, and then the members that their words could help.
 fn Growth.build_outward(edit self, members: Set<Text>, first: [Text]) {
+  proved require every name in members { @setting.network.meanings.has(name) }
+  proved require every name in first { members.has(name) }
+
   var wave = copy first
   while not wave.is_empty() {
     var coined = List<Text>()
@@ -83,6 +109,8 @@ fn Growth.build_outward(edit self, members: Set<Text>, first: [Text]) {
 
 // The members that have no word yet and could be built from one of these, most frequent first.
 fn Growth.waiting_on(self, members: Set<Text>, sources: [Text]) -> List<Text> {
+  claim every name in result { members.has(name) }
+
   dependents = sources.flat_map(source => @setting.network.dependents.get(source) else [])
   waiting = dependents.filter(name => members.has(name) and not @has_word(name))
   @setting.network.most_frequent_first(Set.of(waiting).keys())
@@ -99,9 +127,10 @@ fn Growth.attempt(edit self, meaning: Str) -> Attempt {
 
 // Gives a meaning the word that was built for it, unless the plan has a root for it that's better.
 fn Growth.adopt(edit self, meaning: Str, take word: Entry) {
-  proved require not @has_word(meaning),
+  proved require @needs_word(meaning),
     @lexicon.permits(meaning, word.form),
     @lexicon.has_sources(word)
+  claim @has_word(meaning)
 
   if @root_on_offer(meaning) is some(root) and @prefers_root(meaning, word, root) {
     if not @favored.has(meaning) { @replacements_left -= 1 }
@@ -124,7 +153,8 @@ fn Growth.root_on_offer(edit self, meaning: Str) -> Text? {
 }
 
 fn Growth.give_root(edit self, meaning: Str, why_not_built: RootReason) {
-  proved require not @has_word(meaning)
+  proved require @needs_word(meaning)
+  claim @is_settled(meaning)
   claim every other: Text {
     other == meaning or @has_word(other) == (old self).has_word(other)
   }

@@ -1,7 +1,7 @@
 // The part of a sketch that can be reached from its basic meanings.
 
 import graph
-import ./sketch { Meaning, Sketch }
+import ./sketch { Link, Meaning, Sketch }
 import ./sources { Sources, sources_by_meaning }
 
 pub type Network {
@@ -12,8 +12,13 @@ pub type Network {
   // For each source, the meanings that could be built from it.
   pub readonly dependents: Map<Text, List<Text>>,
 }
+  claim every name, meaning in @meanings { meaning.name == name }
 
 pub fn Network.of(sketch: Sketch) -> Network {
+  claim every name: Text {
+    result.meanings.has(name) == (sketch.lists(name) and sketch.connects(name))
+  }
+
   reached = reached_names(sketch)
   var meanings = sketch.meanings.filter(meaning => reached.has(meaning.name))
   meanings.sort_with((a, b) => a.frequency > b.frequency)
@@ -27,17 +32,71 @@ pub fn Network.of(sketch: Sketch) -> Network {
   Network { meanings: Map.of(meanings, meaning => (meaning.name, meaning)), sources, dependents }
 }
 
-// Follows links both ways. Being confusable doesn't make two meanings related.
 fn reached_names(sketch: Sketch) -> Set<Text> {
-  var neighbors = Map<Text, List<Text>>()
-  for link in sketch.links {
-    if link.kind is :confusable_with { continue }
-    neighbors.get_or_insert(link.from, []).push(link.to)
-    neighbors.get_or_insert(link.to, []).push(link.from)
+  claim sketch.is_closed(result)
+  claim every name in result { sketch.connects(name) }
+
+  var unvisited = neighbors(sketch.links), reached = Set<Text>()
+  var pending = sketch.meanings.filter(meaning => meaning.is_basic).map(meaning => meaning.name)
+  while pending.pop() is some(name) {
+    decreases (unvisited.size, pending.size)
+    invariant every found in pending { sketch.connects(found) }
+    invariant every found in reached { sketch.connects(found) }
+    invariant every one, others in unvisited {
+      every other in others { are_linked(sketch.links, one, other) }
+    }
+
+    invariant every meaning in sketch.meanings {
+      if meaning.is_basic { reached.has(meaning.name) or pending.has(meaning.name) }
+    }
+
+    invariant every one: Text {
+      every other: Text {
+        if are_linked(sketch.links, one, other) {
+          if reached.has(one) {
+            reached.has(other) or pending.has(other)
+          } else {
+            unvisited.has(one) and unvisited[one].has(other)
+          }
+        }
+      }
+    }
+
+    reached.add(name)
+    if unvisited.swap_remove(name) is some(others) { pending += others }
   }
 
-  basics = sketch.meanings.filter(meaning => meaning.is_basic).map(meaning => meaning.name)
-  graph.reachable(basics, name => neighbors.get(name) else [])
+  reached
+}
+
+fn neighbors(links: [Link]) -> Map<Text, List<Text>> {
+  claim every one: Text {
+    every other: Text {
+      are_linked(links, one, other) == (result.has(one) and result[one].has(other))
+    }
+  }
+
+  var found = Map<Text, List<Text>>()
+  for at, link in links {
+    invariant every one: Text {
+      every other: Text {
+        are_linked(links[..at], one, other) == (found.has(one) and found[one].has(other))
+      }
+    }
+
+    if link.kind is :confusable_with { continue }
+    found.get_or_insert(link.from, []).push(link.to)
+    found.get_or_insert(link.to, []).push(link.from)
+  }
+
+  found
+}
+
+spec fn are_linked(links: [Link], a: Str, b: Str) -> Bool {
+  any link in links {
+    link.kind is not :confusable_with
+      and ((link.from == a and link.to == b) or (link.from == b and link.to == a))
+  }
 }
 
 pub fn Network.most_frequent_first(self, names: [Text]) -> List<Text> {
@@ -54,24 +113,59 @@ pub fn Network.rank(self, name: Str) -> Int {
 // before it, unless their links form a circle. The members of a circle are one group, and any other
 // meaning is alone in its group.
 pub fn Network.outward_groups(self, has_word: fn(Str) -> Bool) -> List<List<Text>> {
-  names = @meanings.keys().filter(name => not has_word(name))
-  var edges = List<(Text, Text)>()
-  for name in names {
-    for source in @source_names(name) {
-      if not has_word(source) { edges.push((name, source)) }
+  claim every name, _ in @meanings {
+    has_word(name) or any group in result { group.has(name) }
+  }
+
+  claim every group in result {
+    every name in group { @meanings.has(name) }
+  }
+
+  names = Set.of(@meanings.keys().filter(name => not has_word(name)))
+  needs = names.map(name => @source_names(name).filter_map(source => names.position(source)))
+  circles = graph.Graph.of_lists(needs).strongly_connected_components()
+  var members = Map<Int, List<Text>>()
+  for at, name in names.keys() {
+    invariant every done in 0..at {
+      members.get(circles.labels[done]) is some(group) and group.has(names.key_at(done))
+    }
+
+    invariant every circle, group in members {
+      0 <= circle < circles.count and every member in group { @meanings.has(member) }
+    }
+
+    members.get_or_insert(circles.labels[at], []).push(name)
+  }
+
+  steps = steps_outward(needs, circles)
+  order = members.keys().sorted_by(circle => steps[circle])
+  groups = order.map(circle => members[circle])
+  prove every circle, _ in members { order.has(circle) }
+  prove every _, group in members { groups.has(group) }
+  prove every name in names {
+    any _, group in members { group.has(name) }
+  }
+
+  prove every name, _ in @meanings { has_word(name) or names.has(name) }
+  groups
+}
+
+// For each circle, how many others lie on the longest path from it to the meanings that have words.
+fn steps_outward(needs: [List<Int>], circles: graph.Components) -> List<Int> {
+  claim result.size == circles.count
+
+  var steps = List.filled(circles.count, 0)
+
+  // In this order, a circle's members come after those of the circles that it needs.
+  for member in circles.order {
+    circle = circles.labels[member]
+    earlier = needs[member].map(source => circles.labels[source]).filter(other => other != circle)
+    if earlier.map(other => steps[other]).max() is some(last) {
+      steps[circle] = max(steps[circle], last + 1)
     }
   }
 
-  var groups = List<List<Text>>(), steps = Map<Text, Int>()
-  for group in graph.strongly_connected_components(names, edges) {
-    earlier = group.flat_map(name => @source_names(name)).filter_map(source => steps.get(source))
-    step = (earlier.max() else 0) + 1
-    for name in group { steps[name] = step }
-    groups.push(@most_frequent_first(group))
-  }
-
-  groups.sort_by(group => (steps[group[0]], @rank(group[0])))
-  groups
+  steps
 }
 
 fn Network.source_names(self, name: Str) -> List<Text> {

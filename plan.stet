@@ -16,9 +16,15 @@ pub data Plan {
   extra_roots: Size = 0,
 }
 
+pub spec fn Plan.suits(self, setting: Setting) -> Bool {
+  every name in @founders { setting.network.meanings.has(name) }
+}
+
 // Uses a root only where nothing else will do. The basic meanings have the first call on them, and
 // then any others that have nothing to be built from.
 pub fn Plan.thrifty(setting: Setting) -> Plan {
+  claim result.suits(setting)
+
   network = setting.network
   roots = setting.roots
   meanings = network.meanings.values()
@@ -40,6 +46,8 @@ pub fn Plan.generous(
   budget: Size,
   overtaken: Set<Text>,
 ) -> Plan {
+  claim identical(result.founders, @founders)
+
   var holders = List<Text>(), favored = Set<Text>(), left = budget
   for name, _ in setting.network.meanings {
     entry = entries[name]
@@ -69,6 +77,8 @@ pub fn Plan.topped_up(
   spared: Set<Text>,
   offers: Map<Text, Text>,
 ) -> Plan {
+  claim identical(result.founders, @founders)
+
   var reserved = copy offers
   for name, entry in entries {
     if entry.origin is :root(_) { reserved[name] = entry.form }

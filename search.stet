@@ -11,6 +11,7 @@ import ./spelling
 
 // What all the passes have in common.
 type Search { setting: Frozen<Setting>, thrifty_plan: Plan, thrifty_effort: i128 }
+  claim @thrifty_plan.suits(@setting)
 
 pub fn best_growth(setting: Frozen<Setting>) -> Growth {
   claim identical(result.setting, setting)
@@ -36,7 +37,7 @@ fn Search.generous(self, take thrifty: Growth) -> Growth {
 
     entries = thrifty.lexicon.entries
     plan = @thrifty_plan.generous(@setting, entries, to_deal, budget, overtaken)
-    generous = @run(plan)
+    generous = Growth.run(@setting, plan)
     if @is_affordable(generous) {
       found = overtaken_in(generous)
       if found.is_empty() { return generous }
@@ -94,7 +95,8 @@ fn Search.after_offers(
 
   if offers.is_empty() or passes_left == 0 { return none }
   passes_left -= 1
-  next = @run(@thrifty_plan.topped_up(growth.lexicon.entries, growth.spared, offers))
+  next =
+    Growth.run(@setting, @thrifty_plan.topped_up(growth.lexicon.entries, growth.spared, offers))
   if not @is_affordable(next) or not offers.any((name, _) => next.spared.has(name)) { return none }
   if overtaken_in(next).is_empty() { return next }
 
@@ -118,8 +120,6 @@ fn Search.offers(self, growth: Growth, refused: Set<Text>, most: Int) -> Map<Tex
 
   offers
 }
-
-fn Search.run(self, plan: Plan) -> Growth { Growth.run(@setting, plan) }
 
 fn Search.unused_roots(self, growth: Growth) -> List<Text> {
   @setting.roots.filter(root => not growth.lexicon.has_form(root))

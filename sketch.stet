@@ -105,8 +105,26 @@ pub spec fn Sketch.is_sound(self) -> Bool {
     and every affix in @affixes { not is_blank(affix.role) and not is_blank(affix.form) }
 }
 
-spec fn Sketch.lists(self, name: Str) -> Bool {
+pub spec fn Sketch.lists(self, name: Str) -> Bool {
   any meaning in @meanings { meaning.name == name }
+}
+
+// Whether a chain of links joins a meaning to a basic one. That's so if the meaning is in every set
+// that has the basic meanings and that no link leads out of.
+pub spec fn Sketch.connects(self, name: Str) -> Bool {
+  every names: Set<Text> {
+    if @is_closed(names) { names.has(name) }
+  }
+}
+
+// Links are followed both ways. Being confusable doesn't make two meanings related.
+pub spec fn Sketch.is_closed(self, names: Set<Text>) -> Bool {
+  (every meaning in @meanings {
+    if meaning.is_basic { names.has(meaning.name) }
+  })
+    and every link in @links {
+      link.kind is :confusable_with or names.has(link.from) == names.has(link.to)
+    }
 }
 
 fn is_blank(text: Str) -> Bool { unicode.trim(text).is_empty() }

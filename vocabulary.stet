@@ -48,6 +48,19 @@ pub fn grow(sketch: Sketch, options: Options = Options {}) -> Dictionary fails P
     }
   }
 
+  // Nothing is listed but the sketch's meanings.
+  claim if succeeds {
+    (every name, _ in result.entries { sketch.lists(name) })
+      and every name, _ in result.unreachable { sketch.lists(name) }
+  }
+
+  // A meaning is listed as not connected just when no chain of links joins it to a basic one.
+  claim if succeeds {
+    every meaning in sketch.meanings {
+      (result.unreachable.get(meaning.name) == :not_connected) == not sketch.connects(meaning.name)
+    }
+  }
+
   // No word derives from itself.
   claim if succeeds { lexicon.sources_come_first(result.entries) }
 
