@@ -23,16 +23,28 @@ pub type Growth {
 }
   claim identical(@lexicon.rules, @setting.rules)
   claim every name, _ in @lexicon.entries { @setting.network.meanings.has(name) }
-  claim every method {
-    identical(@setting, (old self).setting) and every name: Text {
-      if (old self).is_settled(name) { @is_settled(name) }
+  // No root is lost, and a meaning only goes without one if none is free.
+  claim every root in @setting.roots { @lexicon.has_form(root) or @supply.holds(root) }
+  claim @wanting.is_empty() or @supply.free.is_empty()
+  claim every method { @follows(old self) }
+
+// What a pass never undoes.
+spec fn Growth.follows(self, earlier: Growth) -> Bool {
+  identical(@setting, earlier.setting)
+    and identical(@supply.reserved, earlier.supply.reserved)
+    and (every name: Text {
+      if earlier.is_settled(name) { @is_settled(name) }
+    })
+    and every form: Text {
+      if earlier.lexicon.has_form(form) { @lexicon.has_form(form) }
     }
-  }
+}
 
 pub fn Growth.run(setting: Frozen<Setting>, plan: Plan) -> Growth {
   proved require plan.suits(setting)
   claim identical(result.setting, setting)
   claim every name, _ in setting.network.meanings { result.is_settled(name) }
+  claim if plan.is_thrifty() { result.wanting.is_empty() or result.has_used_every_root() }
 
   var growth = Growth {
     setting,
@@ -47,6 +59,10 @@ pub fn Growth.run(setting: Frozen<Setting>, plan: Plan) -> Growth {
       if _rest.has(later) { not growth.has_word(later) }
     }
 
+    invariant every holder, root in plan.reserved {
+      if plan.founders.has(holder) and not _rest.has(holder) { not growth.lexicon.is_fresh(root) }
+    }
+
     growth.give_root(name, :no_sources)
   }
 
@@ -59,6 +75,10 @@ pub fn Growth.run(setting: Frozen<Setting>, plan: Plan) -> Growth {
 
 pub spec fn Growth.is_settled(self, meaning: Str) -> Bool {
   @lexicon.entries.has(meaning) or @wanting.has(meaning)
+}
+
+pub spec fn Growth.has_used_every_root(self) -> Bool {
+  every root in @setting.roots { @lexicon.has_form(root) }
 }
 
 spec fn Growth.needs_word(self, meaning: Str) -> Bool {
@@ -155,6 +175,7 @@ fn Growth.root_on_offer(edit self, meaning: Str) -> Text? {
 fn Growth.give_root(edit self, meaning: Str, why_not_built: RootReason) {
   proved require @needs_word(meaning)
   claim @is_settled(meaning)
+  claim if @supply.reserved.get(meaning) is some(root) { not @lexicon.is_fresh(root) }
   claim every other: Text {
     other == meaning or @has_word(other) == (old self).has_word(other)
   }

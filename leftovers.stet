@@ -16,6 +16,7 @@ pub type Leftovers {
 
 pub fn Leftovers.hand_out(growth: Growth) -> Leftovers {
   claim identical(result.lexicon.rules, growth.lexicon.rules)
+  claim if growth.has_used_every_root() { identical(result.lexicon, growth.lexicon) }
   claim every name: Text {
     result.lexicon.entries.has(name) == growth.lexicon.entries.has(name)
   }
@@ -29,6 +30,8 @@ pub fn Leftovers.hand_out(growth: Growth) -> Leftovers {
   places = Set.of(roots)
   var unused = Heap.of(List.filled_by(roots.size, at => at), is_less)
   while unused.pop(is_less) is some(at) {
+    invariant if growth.has_used_every_root() { identical(leftovers.lexicon, growth.lexicon) }
+
     if not leftovers.lexicon.is_fresh(roots[at]) { continue }
     name = setting.network.meanings.key_at(leftovers.next_in_line(roots[at]) else break)
     word = copy leftovers.lexicon.entries[name]

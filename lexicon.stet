@@ -14,6 +14,9 @@ pub type Lexicon {
   claim every name, entry in @entries {
     @meanings.has(entry.form) and @meanings[entry.form].has(name)
   }
+  claim every form, names in @meanings {
+    names.size > 0 and every name in names { @entries.has(name) and @entries[name].form == form }
+  }
   claim every _, entry in @entries { spelling.length(entry.form) <= @rules.max_length }
   claim sources_come_first(@entries)
   claim every a, first in @entries {
@@ -79,7 +82,11 @@ spec fn is_older(entries: Map<Text, Entry>, a: Str, b: Str) -> Bool {
 
 pub fn Lexicon.new(take rules: Rules) -> Lexicon { Lexicon { rules } }
 
-pub fn Lexicon.has_form(self, form: Str) -> Bool { @meanings.has(form) }
+pub fn Lexicon.has_form(self, form: Str) -> Bool {
+  claim result == any _, entry in @entries { entry.form == form }
+
+  @meanings.has(form)
+}
 
 pub fn Lexicon.first_meaning(self, form: Str) -> Str? { (try @meanings.get(form)).key_at(0) }
 
@@ -127,6 +134,10 @@ pub fn Lexicon.add(edit self, meaning: Str, take entry: Entry) {
   claim identical(@rules, old @rules)
   claim every name: Text {
     @entries.has(name) == (name == meaning or (old @entries).has(name))
+  }
+
+  claim every form: Text {
+    @has_form(form) == (form == (old entry).form or (old self).has_form(form))
   }
 
   @meanings.get_or_insert(entry.form, Set()).add(meaning)

@@ -20,10 +20,17 @@ pub spec fn Plan.suits(self, setting: Setting) -> Bool {
   every name in @founders { setting.network.meanings.has(name) }
 }
 
+// It sets no root aside for a meaning that may not take it, and spends no spare ones.
+pub spec fn Plan.is_thrifty(self) -> Bool {
+  @favored.is_empty()
+    and @replacements == 0
+    and every holder, _ in @reserved { @founders.has(holder) }
+}
+
 // Uses a root only where nothing else will do. The basic meanings have the first call on them, and
 // then any others that have nothing to be built from.
 pub fn Plan.thrifty(setting: Setting) -> Plan {
-  claim result.suits(setting)
+  claim result.suits(setting) and result.is_thrifty()
 
   network = setting.network
   roots = setting.roots
@@ -89,6 +96,8 @@ pub fn Plan.topped_up(
 
 // The holders come most frequent first, and the roots shortest first.
 fn reserve(holders: [Text], roots: [Text]) -> Map<Text, Text> {
+  claim every holder, _ in result { holders.has(holder) }
+
   var reserved = Map<Text, Text>()
   for at, holder in holders { reserved[holder] = roots.get(at) else break }
   reserved

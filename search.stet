@@ -15,6 +15,8 @@ type Search { setting: Frozen<Setting>, thrifty_plan: Plan, thrifty_effort: i128
 
 pub fn best_growth(setting: Frozen<Setting>) -> Growth {
   claim identical(result.setting, setting)
+  claim every name, _ in setting.network.meanings { result.is_settled(name) }
+  claim is_complete(result) or result.has_used_every_root()
 
   thrifty_plan = Plan.thrifty(setting)
   thrifty = Growth.run(setting, thrifty_plan)
@@ -24,11 +26,17 @@ pub fn best_growth(setting: Frozen<Setting>) -> Growth {
   search.top_up(search.generous(thrifty))
 }
 
+// The search only ever keeps a pass that gave every meaning a word.
+spec fn Search.accepts(self, growth: Growth) -> Bool {
+  identical(growth.setting, @setting)
+    and every name, _ in @setting.network.meanings { growth.lexicon.entries.has(name) }
+}
+
 // Deals all the roots again, with the spare ones among them. It tries smaller and smaller budgets,
 // and falls back on the thrifty pass.
 fn Search.generous(self, take thrifty: Growth) -> Growth {
-  proved require identical(thrifty.setting, @setting)
-  claim identical(result.setting, @setting)
+  proved require @accepts(thrifty)
+  claim @accepts(result)
 
   var budget = min(@unused_roots(thrifty).size, @setting.network.meanings.size), cut = 0
   var overtaken = Set<Text>(), to_deal = copy @setting.roots
@@ -59,8 +67,8 @@ fn Search.generous(self, take thrifty: Growth) -> Growth {
 // Offers the roots that are still unused, while the others stay where they are. If that goes wrong,
 // it offers half as many, until it finds the meaning that has to be passed over.
 fn Search.top_up(self, take start: Growth) -> Growth {
-  proved require identical(start.setting, @setting)
-  claim identical(result.setting, @setting)
+  proved require @accepts(start)
+  claim @accepts(result)
 
   var growth = start, refused = Set<Text>(), most = @setting.roots.size
   var passes_left = top_up_passes(@setting.network.meanings.size)
@@ -90,7 +98,7 @@ fn Search.after_offers(
   refused: Set<Text>,
   edit passes_left: Size,
 ) -> Growth? {
-  claim if result is some(next) { identical(next.setting, @setting) }
+  claim if result is some(next) { @accepts(next) }
   decreases passes_left
 
   if offers.is_empty() or passes_left == 0 { return none }

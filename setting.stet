@@ -16,6 +16,8 @@ pub type Setting {
   pub readonly demand: Demand,
   pub readonly options: Options,
 }
+  claim @rules.max_length == @options.max_length
+  claim every root in @roots { spelling.length(root) <= @options.max_length }
 
 pub fn Setting.of(sketch: Sketch, options: Options) -> Frozen<Setting> {
   network = Network.of(sketch)

@@ -61,6 +61,15 @@ pub fn grow(sketch: Sketch, options: Options = Options {}) -> Dictionary fails P
     }
   }
 
+  // A connected meaning only goes without a word if every root within the limit is some word's
+  // form.
+  claim if succeeds and any _, reason in result.unreachable { reason is :out_of_roots(_) } {
+    every root in sketch.roots {
+      unicode.grapheme_count(unicode.nfc(root)) > options.max_length
+        or any _, word in result.entries { word.form == unicode.nfc(root) }
+    }
+  }
+
   // No word derives from itself.
   claim if succeeds { lexicon.sources_come_first(result.entries) }
 
