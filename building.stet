@@ -19,8 +19,10 @@ pub fn attempt(
   edit passed_over: List<Text>,
 ) -> Attempt {
   claim if result is :built(word) {
-    lexicon.permits(meaning, word.form) and lexicon.has_sources(word)
+    word.origin is :built(_) and lexicon.permits(meaning, word.form) and lexicon.has_sources(word)
   }
+
+  claim if result is :failed(reason) { reason is :no_sources | :blocked(_) }
 
   var drafts = recipes.map(recipe => draft(lexicon, recipe, options.compound_order))
   drafts.sort_by_int(candidate => spelling.length(candidate.word.form))
@@ -48,7 +50,7 @@ data Draft { word: Entry, parts: List<Part> }
 data Part { form: Text, gloss: Text, is_affix: Bool = false }
 
 fn draft(lexicon: Lexicon, recipe: Recipe, order: CompoundOrder) -> Draft {
-  claim lexicon.has_sources(result.word)
+  claim result.word.origin == :built(recipe) and lexicon.has_sources(result.word)
 
   parts = parts_of(lexicon, recipe, order)
   gloss = parts.map(part => part.gloss).join("-")

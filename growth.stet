@@ -32,6 +32,7 @@ pub type Growth {
 spec fn Growth.follows(self, earlier: Growth) -> Bool {
   identical(@setting, earlier.setting)
     and identical(@supply.reserved, earlier.supply.reserved)
+    and (not earlier.is_thrifty() or @is_thrifty())
     and (every name: Text {
       if earlier.is_settled(name) { @is_settled(name) }
     })
@@ -44,6 +45,7 @@ pub fn Growth.run(setting: Frozen<Setting>, plan: Plan) -> Growth {
   proved require plan.suits(setting)
   claim identical(result.setting, setting)
   claim every name, _ in setting.network.meanings { result.is_settled(name) }
+  claim if plan.is_thrifty() { result.is_thrifty() }
   claim if plan.is_thrifty() { result.wanting.is_empty() or result.has_used_every_root() }
 
   var growth = Growth {
@@ -79,6 +81,14 @@ pub spec fn Growth.is_settled(self, meaning: Str) -> Bool {
 
 pub spec fn Growth.has_used_every_root(self) -> Bool {
   every root in @setting.roots { @lexicon.has_form(root) }
+}
+
+// No spare root has been spent, and none may be.
+pub spec fn Growth.is_thrifty(self) -> Bool {
+  @spared.is_empty()
+    and @favored.is_empty()
+    and @replacements_left == 0
+    and every _, entry in @lexicon.entries { entry.origin is not :root(:common) }
 }
 
 spec fn Growth.needs_word(self, meaning: Str) -> Bool {
@@ -148,6 +158,7 @@ fn Growth.attempt(edit self, meaning: Str) -> Attempt {
 // Gives a meaning the word that was built for it, unless the plan has a root for it that's better.
 fn Growth.adopt(edit self, meaning: Str, take word: Entry) {
   proved require @needs_word(meaning),
+    word.origin is :built(_),
     @lexicon.permits(meaning, word.form),
     @lexicon.has_sources(word)
   claim @has_word(meaning)
@@ -173,7 +184,7 @@ fn Growth.root_on_offer(edit self, meaning: Str) -> Text? {
 }
 
 fn Growth.give_root(edit self, meaning: Str, why_not_built: RootReason) {
-  proved require @needs_word(meaning)
+  proved require @needs_word(meaning), why_not_built is not :common
   claim @is_settled(meaning)
   claim if @supply.reserved.get(meaning) is some(root) { not @lexicon.is_fresh(root) }
   claim every other: Text {

@@ -132,8 +132,9 @@ pub spec fn Lexicon.has_sources(self, entry: Entry) -> Bool {
 pub fn Lexicon.add(edit self, meaning: Str, take entry: Entry) {
   proved require not @entries.has(meaning), @permits(meaning, entry.form), @has_sources(entry)
   claim identical(@rules, old @rules)
-  claim every name: Text {
-    @entries.has(name) == (name == meaning or (old @entries).has(name))
+  claim @entries.get(meaning) == old entry
+  claim every other: Text {
+    other == meaning or @entries.get(other) == (old @entries).get(other)
   }
 
   claim every form: Text {

@@ -16,14 +16,23 @@ type Search { setting: Frozen<Setting>, thrifty_plan: Plan, thrifty_effort: i128
 pub fn best_growth(setting: Frozen<Setting>) -> Growth {
   claim identical(result.setting, setting)
   claim every name, _ in setting.network.meanings { result.is_settled(name) }
-  claim is_complete(result) or result.has_used_every_root()
+  claim is_complete(result) or (result.has_used_every_root() and result.is_thrifty())
+  claim every name, _ in thrifty_growth(setting).lexicon.entries {
+    result.lexicon.entries.has(name)
+  }
 
-  thrifty_plan = Plan.thrifty(setting)
-  thrifty = Growth.run(setting, thrifty_plan)
+  thrifty = thrifty_growth(setting)
   if not is_complete(thrifty) { return thrifty }
 
-  search = Search { setting, thrifty_plan, thrifty_effort: effort(thrifty) }
+  search = Search { setting, thrifty_plan: Plan.thrifty(setting), thrifty_effort: effort(thrifty) }
   search.top_up(search.generous(thrifty))
+}
+
+// The first pass, which spends no spare root.
+pub fn thrifty_growth(setting: Frozen<Setting>) -> Growth {
+  claim identical(result.setting, setting) and result.is_thrifty()
+
+  Growth.run(setting, Plan.thrifty(setting))
 }
 
 // The search only ever keeps a pass that gave every meaning a word.

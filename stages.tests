@@ -1,10 +1,8 @@
 // Runs parts of `grow`, so that a test can see what its last step changes.
 
 import ./vocabulary { Entry, Options, Sketch }
-import ./growth { Growth }
 import ./leftovers { Leftovers }
-import ./plan { Plan }
-import ./search { best_growth }
+import ./search { best_growth, thrifty_growth }
 import ./setting { Setting }
 
 // The entries as the passes left them.
@@ -20,7 +18,6 @@ pub fn late_meanings(sketch: Sketch, options: Options, entries: Map<Text, Entry>
 
 // The entries of a pass that spends no spare root, before the last step and after it.
 pub fn thrifty_stages(sketch: Sketch, options: Options) -> (Map<Text, Entry>, Map<Text, Entry>) {
-  setting = Setting.of(sketch, options)
-  growth = Growth.run(setting, Plan.thrifty(setting))
+  growth = thrifty_growth(Setting.of(sketch, options))
   (growth.lexicon.entries, Leftovers.hand_out(growth).lexicon.entries)
 }

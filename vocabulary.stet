@@ -9,7 +9,7 @@ import ./leftovers { Leftovers }
 import ./lexicon
 import ./options
 import ./roots { sorted_roots }
-import ./search { best_growth }
+import ./search { best_growth, thrifty_growth }
 import ./setting { Setting }
 import ./sketch
 
@@ -68,6 +68,18 @@ pub fn grow(sketch: Sketch, options: Options = Options {}) -> Dictionary fails P
       unicode.grapheme_count(unicode.nfc(root)) > options.max_length
         or any _, word in result.entries { word.form == unicode.nfc(root) }
     }
+  }
+
+  // Spare roots cost no meaning its word, and while one is out of roots, none has a root just for
+  // being common.
+  claim if succeeds {
+    every name, _ in thrifty_growth(Setting.of(sketch, options)).lexicon.entries {
+      result.entries.has(name)
+    }
+  }
+
+  claim if succeeds and any _, reason in result.unreachable { reason is :out_of_roots(_) } {
+    every _, word in result.entries { word.origin is not :root(:common) }
   }
 
   // No word derives from itself.
