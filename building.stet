@@ -23,6 +23,7 @@ pub fn attempt(
   }
 
   claim if result is :failed(reason) { reason is :no_sources | :blocked(_) }
+  claim every owner in passed_over { (old passed_over).has(owner) or lexicon.entries.has(owner) }
 
   var drafts = recipes.map(recipe => draft(lexicon, recipe, options.compound_order))
   drafts.sort_by_int(candidate => spelling.length(candidate.word.form))
@@ -70,6 +71,8 @@ fn shorten(
   claim if result is some(word) {
     lexicon.permits(meaning, word.form) and word.origin == full.word.origin
   }
+
+  claim every owner in passed_over { (old passed_over).has(owner) or lexicon.entries.has(owner) }
 
   var parts = copy full.parts
   while clip_longest_stem(edit parts, vowels) {

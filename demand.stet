@@ -5,17 +5,37 @@ import ./network { Network }
 import ./options { Options }
 import ./spelling
 
-pub type Demand { common: Set<Text>, options: Options }
+pub type Demand { pub readonly common: Set<Text>, pub readonly options: Options }
+
+pub spec fn is_common(network: Network, options: Options, name: Str) -> Bool {
+  opaque
+
+  meaning = network.meanings.get(name) else return false
+  total = network.meanings.values().sum(each => each.frequency)
+  match options.common_frequency {
+    some(least) => meaning.frequency >= least
+    none => meaning.frequency * network.meanings.size > total
+  }
+}
 
 pub fn Demand.of(network: Network, options: Options) -> Demand {
+  claim identical(result.options, options)
+  claim every name: Text { result.common.has(name) == is_common(network, options, name) }
+
   var total: i128 = 0
-  for _, meaning in network.meanings { total += meaning.frequency }
+  for at in 0..network.meanings.size {
+    invariant total == network.meanings.values()[..at].sum(each => each.frequency)
+    invariant -at * (1 << 63) <= total <= at * (1 << 63)
+
+    total += network.meanings.value_at(at).frequency
+  }
 
   common = network.meanings.filter((_, meaning) => match options.common_frequency {
     some(least) => meaning.frequency >= least
     none => i128(meaning.frequency) * network.meanings.size > total
   })
 
+  prove every name: Text { common.has(name) == is_common(network, options, name) }
   Demand { common: Set.of(common.keys()), options }
 }
 

@@ -73,6 +73,22 @@ pub fn Entry.sources(self) -> List<Text> {
   }
 }
 
+internal spec fn Entry.is_made_from(self, meaning: Str) -> Bool {
+  match @origin {
+    :root(_) => false
+    :built(:shared(source) | :derived(source, _)) => source == meaning
+    :built(:compound(modifier, head)) => modifier == meaning or head == meaning
+  }
+}
+
+// Whether this is a root that took the place of that built word, and says why.
+internal spec fn Entry.replaces(self, word: Entry) -> Bool {
+  word.origin is :built(_) and @shortened_from is none and match word.shortened_from {
+    some(full) => @origin is :root(:blocked(:too_long(named))) and named == full
+    none => @origin is :root(:common)
+  }
+}
+
 // Says in a few words how the word came about.
 pub fn Entry.history(self) -> Text {
   how: Text = match @origin {

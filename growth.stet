@@ -23,6 +23,9 @@ pub type Growth {
 }
   claim identical(@lexicon.rules, @setting.rules)
   claim every name, _ in @lexicon.entries { @setting.network.meanings.has(name) }
+  claim every _, owners in @passed_over {
+    every owner in owners { @lexicon.entries.has(owner) }
+  }
   // No root is lost, and a meaning only goes without one if none is free.
   claim every root in @setting.roots { @lexicon.has_form(root) or @supply.holds(root) }
   claim @wanting.is_empty() or @supply.free.is_empty()

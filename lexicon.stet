@@ -98,6 +98,7 @@ pub fn Lexicon.is_fresh(self, form: Str) -> Bool {
 // Returns what stands in the way of giving this entry to a meaning, if anything does.
 pub fn Lexicon.obstacle(self, meaning: Str, entry: Entry) -> Obstacle? {
   claim if result is none { @permits(meaning, entry.form) }
+  claim if result is some(:confusable_with(owner) | :form_taken(owner)) { @entries.has(owner) }
 
   if spelling.length(entry.form) > @rules.max_length { return :too_long(entry.form) }
   if @rival_with_form(meaning, entry.form) is some(rival) { return :confusable_with(rival) }
@@ -107,6 +108,7 @@ pub fn Lexicon.obstacle(self, meaning: Str, entry: Entry) -> Obstacle? {
 
 fn Lexicon.rival_with_form(self, meaning: Str, form: Str) -> Text? {
   claim if result is none { @no_rival_has(meaning, form) }
+  claim if result is some(rival) { @entries.has(rival) }
 
   for rival in try @rules.rivals.get(meaning) {
     if @entries.get(rival) is some(entry) and entry.form == form { return rival }
@@ -129,6 +131,10 @@ pub spec fn Lexicon.has_sources(self, entry: Entry) -> Bool {
   every source in entry.sources() { @entries.has(source) }
 }
 
+pub spec fn Lexicon.built_count(self) -> Int {
+  @entries.values().count(entry => entry.origin is :built(_))
+}
+
 pub fn Lexicon.add(edit self, meaning: Str, take entry: Entry) {
   proved require not @entries.has(meaning), @permits(meaning, entry.form), @has_sources(entry)
   claim identical(@rules, old @rules)
@@ -147,10 +153,17 @@ pub fn Lexicon.add(edit self, meaning: Str, take entry: Entry) {
 
 // Gives a meaning a root in place of its word. It's for a word that no other is made from.
 pub fn Lexicon.replace_with_root(edit self, meaning: Str, root: Str, take reason: RootReason) {
-  require @entries.has(meaning)
-  proved require @is_fresh(root)
+  proved require @entries.has(meaning), @entries[meaning].origin is :built(_), @is_fresh(root)
   claim identical(@rules, old @rules)
-  claim every name: Text { @entries.has(name) == (old @entries).has(name) }
+  claim @entries.get(meaning) == Entry { form: root, gloss: meaning, origin: :root(old reason) }
+  claim every other: Text {
+    other == meaning or @entries.get(other) == (old @entries).get(other)
+  }
+
+  claim @built_count() < (old self).built_count()
+  claim @has_form(root) and every form: Text {
+    form == (old @entries)[meaning].form or not (old self).has_form(form) or @has_form(form)
+  }
 
   former = copy @entries[meaning].form
   @meanings[former].swap_remove(meaning)

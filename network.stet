@@ -19,6 +19,8 @@ pub fn Network.of(sketch: Sketch) -> Network {
     result.meanings.has(name) == (sketch.lists(name) and sketch.connects(name))
   }
 
+  claim every _, meaning in result.meanings { sketch.meanings.has(meaning) }
+
   reached = reached_names(sketch)
   var meanings = sketch.meanings.filter(meaning => reached.has(meaning.name))
   meanings.sort_with((a, b) => a.frequency > b.frequency)

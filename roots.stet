@@ -5,6 +5,9 @@ import ./spelling
 // Returns each different root once, shortest first. Ties keep the caller's order.
 pub fn sorted_roots(roots: [Text]) -> List<Text> {
   claim every root in roots { result.has(spelling.normal(root)) }
+  claim every root in result {
+    any given in roots { root == spelling.normal(given) }
+  }
 
   Set.of(roots.map(root => spelling.normal(root))).keys().sorted_by(root => spelling.length(root))
 }

@@ -112,6 +112,8 @@ pub spec fn Sketch.lists(self, name: Str) -> Bool {
 // Whether a chain of links joins a meaning to a basic one. That's so if the meaning is in every set
 // that has the basic meanings and that no link leads out of.
 pub spec fn Sketch.connects(self, name: Str) -> Bool {
+  opaque
+
   every names: Set<Text> {
     if @is_closed(names) { names.has(name) }
   }

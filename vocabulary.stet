@@ -3,10 +3,12 @@
 pub module
 
 import unicode
+import ./demand { is_common }
 import ./dictionary
 import ./entry
-import ./leftovers { Leftovers }
-import ./lexicon
+import ./growth { Growth }
+import ./leftovers { Leftovers, is_free }
+import ./lexicon { Lexicon }
 import ./options
 import ./roots { sorted_roots }
 import ./search { best_growth, thrifty_growth }
@@ -82,6 +84,22 @@ pub fn grow(sketch: Sketch, options: Options = Options {}) -> Dictionary fails P
     every _, word in result.entries { word.origin is not :root(:common) }
   }
 
+  // No root is unused that a word which is free to change should have had.
+  claim if succeeds {
+    spec growth = best_growth(Setting.of(sketch, options))
+    every name, word in result.entries {
+      if word.origin is :built(_) and is_free(growth, result.entries, name) {
+        every root in result.unused_roots {
+          letters = unicode.grapheme_count(root)
+          would_replace = options.remedy is :replace and word.shortened_from is not none
+          would_shorten = is_common(growth.setting.network, options, name)
+            and letters < unicode.grapheme_count(word.form)
+          if 1 <= letters <= options.max_length { not would_replace and not would_shorten }
+        }
+      }
+    }
+  }
+
   // No word derives from itself.
   claim if succeeds { lexicon.sources_come_first(result.entries) }
 
@@ -105,17 +123,40 @@ pub fn grow(sketch: Sketch, options: Options = Options {}) -> Dictionary fails P
   setting = Setting.of(sketch, options)
   growth = best_growth(setting)
   words = Leftovers.hand_out(growth).lexicon
+  Dictionary(words.entries, without_words(sketch, growth), unused_roots(sketch, words))
+}
+
+fn without_words(sketch: Sketch, growth: Growth) -> Map<Text, Unreachable> {
+  proved require every name, _ in growth.setting.network.meanings { growth.is_settled(name) }
+  claim every name: Text {
+    result.has(name) == (sketch.lists(name) and not growth.lexicon.entries.has(name))
+  }
+
+  claim every name, reason in result {
+    (reason is :out_of_roots(_)) == growth.setting.network.meanings.has(name)
+  }
 
   var unreachable = Map<Text, Unreachable>()
   for meaning in sketch.meanings {
-    if words.entries.has(meaning.name) { continue }
-    unreachable[meaning.name] = if setting.network.meanings.has(meaning.name) {
+    if growth.lexicon.entries.has(meaning.name) { continue }
+    unreachable[meaning.name] = if growth.setting.network.meanings.has(meaning.name) {
       :out_of_roots(growth.wanting[meaning.name])
     } else {
       :not_connected
     }
   }
 
-  unused_roots = sorted_roots(sketch.roots).filter(root => not words.has_form(root))
-  Dictionary(words.entries, unreachable, unused_roots)
+  unreachable
+}
+
+fn unused_roots(sketch: Sketch, words: Lexicon) -> List<Text> {
+  claim every root in result {
+    not words.has_form(root) and any given in sketch.roots { root == unicode.nfc(given) }
+  }
+
+  claim every root in sketch.roots {
+    words.has_form(unicode.nfc(root)) or result.has(unicode.nfc(root))
+  }
+
+  sorted_roots(sketch.roots).filter(root => not words.has_form(root))
 }
