@@ -3,6 +3,7 @@
 import ./entry { Entry, Obstacle, Recipe, RootReason }
 import ./lexicon { Lexicon }
 import ./options { CompoundOrder, Options }
+import ./record { fits, full_form, normalized }
 import ./spelling
 
 // What came of trying to build a word: one that can be used, or else why a root is called for.
@@ -18,18 +19,44 @@ pub fn attempt(
   options: Options,
   edit passed_over: List<Text>,
 ) -> Attempt {
+  proved require lexicon.rules.max_length == options.max_length,
+    every recipe in recipes { recipe.is_ready(source => lexicon.entries.has(source)) }
   claim if result is :built(word) {
-    word.origin is :built(_) and lexicon.permits(meaning, word.form) and lexicon.has_sources(word)
+    lexicon.permits(meaning, word.form)
+      and word.origin is :built(recipe)
+      and recipes.has(recipe)
+      and (word.shortened_from else word.form)
+        == full_form(lexicon.entries, recipe, options.compound_order)
   }
 
+  claim if result is :built(word) and word.shortened_from is some(full) { not fits(full, options) }
   claim if result is :failed(reason) { reason is :no_sources | :blocked(_) }
+  claim if result is :failed(:blocked(:too_long(full))) {
+    not fits(full, options) and any recipe in recipes {
+      full == full_form(lexicon.entries, recipe, options.compound_order)
+    }
+  }
+
+  claim if result is :failed(reason) and reason is not :blocked(:too_long(_)) {
+    every recipe in recipes {
+      every form: Text {
+        if form == full_form(lexicon.entries, recipe, options.compound_order) {
+          fits(form, options)
+        }
+      }
+    }
+  }
+
   claim every owner in passed_over { (old passed_over).has(owner) or lexicon.entries.has(owner) }
 
   var drafts = recipes.map(recipe => draft(lexicon, recipe, options.compound_order))
   drafts.sort_by_int(candidate => spelling.length(candidate.word.form))
 
   var obstacles = List<Obstacle>()
-  for candidate in drafts {
+  for done, candidate in drafts {
+    invariant obstacles.size == done
+    invariant every at in 0..done { lexicon.obstacle(meaning, drafts[at].word) == obstacles[at] }
+
     obstacle = lexicon.obstacle(meaning, candidate.word) else return :built(candidate.word)
     if obstacle.owner() is some(owner) { passed_over.push(owner) }
     obstacles.push(obstacle)
@@ -51,14 +78,23 @@ data Draft { word: Entry, parts: List<Part> }
 data Part { form: Text, gloss: Text, is_affix: Bool = false }
 
 fn draft(lexicon: Lexicon, recipe: Recipe, order: CompoundOrder) -> Draft {
-  claim result.word.origin == :built(recipe) and lexicon.has_sources(result.word)
+  proved require recipe.is_ready(source => lexicon.entries.has(source))
+  claim result.word.origin == :built(recipe) and result.word.shortened_from is none
+  claim result.word.form == full_form(lexicon.entries, recipe, order)
 
   parts = parts_of(lexicon, recipe, order)
   gloss = parts.map(part => part.gloss).join("-")
   Draft { word: Entry { form: spell(parts), gloss, origin: :built(recipe) }, parts }
 }
 
-fn spell(parts: [Part]) -> Text { spelling.join(parts.map(part => part.form)) }
+fn spell(parts: [Part]) -> Text {
+  claim if parts.size == 1 { result == normalized(parts[0].form) }
+  claim if parts.size == 2 {
+    result == normalized(parts[0].form.bytes + parts[1].form.bytes)
+  }
+
+  spelling.join(parts.map(part => part.form))
+}
 
 // Clips the longest stem, again and again, until the lexicon allows the word.
 fn shorten(
@@ -69,7 +105,9 @@ fn shorten(
   edit passed_over: List<Text>,
 ) -> Entry? {
   claim if result is some(word) {
-    lexicon.permits(meaning, word.form) and word.origin == full.word.origin
+    lexicon.permits(meaning, word.form)
+      and word.origin == full.word.origin
+      and word.shortened_from == full.word.form
   }
 
   claim every owner in passed_over { (old passed_over).has(owner) or lexicon.entries.has(owner) }
@@ -96,6 +134,8 @@ fn clip_longest_stem(edit parts: [Part], vowels: Str) -> Bool {
 }
 
 fn parts_of(lexicon: Lexicon, recipe: Recipe, order: CompoundOrder) -> List<Part> {
+  proved require recipe.is_ready(source => lexicon.entries.has(source))
+
   match recipe {
     :shared(source) => {
       word = lexicon.entries[source]
@@ -117,6 +157,9 @@ fn parts_of(lexicon: Lexicon, recipe: Recipe, order: CompoundOrder) -> List<Part
 
 // A stem is glossed by what it first meant, so "language" shows as "tongue" if it has that word.
 fn stem(lexicon: Lexicon, meaning: Str) -> Part {
+  proved require lexicon.entries.has(meaning)
+  claim result.form == lexicon.entries[meaning].form
+
   form = lexicon.entries[meaning].form
   Part { form, gloss: lexicon.first_meaning(form) else panic("every form has a first meaning") }
 }

@@ -20,6 +20,13 @@ pub type Recipe =
   | derived(Text, Affix)
   | compound(Text, Text)  // The modifier and then the head, whichever is written first.
 
+internal spec fn Recipe.is_ready(self, has_word: fn(Str) -> Bool) -> Bool {
+  match self {
+    :shared(source) | :derived(source, _) => has_word(source)
+    :compound(modifier, head) => has_word(modifier) and has_word(head)
+  }
+}
+
 // Why a meaning called for a root of its own.
 pub type RootReason =
   | basic

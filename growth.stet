@@ -1,9 +1,12 @@
 // One pass over a network, which gives a word to every meaning that it can.
 
+part proofs/growth
+
 import ./building { Attempt }
-import ./entry { Entry, RootReason }
+import ./entry { Entry, Recipe, RootReason }
 import ./lexicon { Lexicon }
 import ./plan { Plan }
+import ./record { could_be, fits, full_form, is_recorded, is_spelled, offers }
 import ./roots { RootSupply }
 import ./setting { Setting }
 
@@ -26,10 +29,17 @@ pub type Growth {
   claim every _, owners in @passed_over {
     every owner in owners { @lexicon.entries.has(owner) }
   }
+  claim every name, entry in @lexicon.entries { is_true(@setting, @lexicon.entries, name, entry) }
+
   // No root is lost, and a meaning only goes without one if none is free.
   claim every root in @setting.roots { @lexicon.has_form(root) or @supply.holds(root) }
   claim @wanting.is_empty() or @supply.free.is_empty()
   claim every method { @follows(old self) }
+
+pub spec fn is_true(setting: Setting, entries: Map<Text, Entry>, name: Str, entry: Entry) -> Bool {
+  is_spelled(setting.network.sketch, setting.options, entries, name, entry)
+    and is_recorded(setting.network.sketch, setting.options, entries, name, entry)
+}
 
 // What a pass never undoes.
 spec fn Growth.follows(self, earlier: Growth) -> Bool {
@@ -68,6 +78,7 @@ pub fn Growth.run(setting: Frozen<Setting>, plan: Plan) -> Growth {
       if plan.founders.has(holder) and not _rest.has(holder) { not growth.lexicon.is_fresh(root) }
     }
 
+    proof nothing_to_build_on(setting, growth.lexicon.entries, name)
     growth.give_root(name, :no_sources)
   }
 
@@ -150,8 +161,17 @@ fn Growth.waiting_on(self, members: Set<Text>, sources: [Text]) -> List<Text> {
 }
 
 fn Growth.attempt(edit self, meaning: Str) -> Attempt {
+  proved require @needs_word(meaning)
+  claim identical(@lexicon, old @lexicon)
+  claim match result {
+    :built(word) => @may_adopt(meaning, word)
+    :failed(reason) => @calls_for_root(meaning, reason)
+  }
+
+  proof nothing_to_build_on(@setting, @lexicon.entries, meaning)
   sources = @setting.network.sources.get(meaning) else return :failed(:no_sources)
   recipes = sources.recipes(name => @has_word(name))
+  proof recipes_give_every_form(@setting, @lexicon.entries, meaning, recipes)
   var owners = List<Text>()
   outcome = building.attempt(@lexicon, meaning, recipes, @setting.options, edit owners)
   if owners.is_empty() { @passed_over.swap_remove(meaning) } else { @passed_over[meaning] = owners }
@@ -160,12 +180,10 @@ fn Growth.attempt(edit self, meaning: Str) -> Attempt {
 
 // Gives a meaning the word that was built for it, unless the plan has a root for it that's better.
 fn Growth.adopt(edit self, meaning: Str, take word: Entry) {
-  proved require @needs_word(meaning),
-    word.origin is :built(_),
-    @lexicon.permits(meaning, word.form),
-    @lexicon.has_sources(word)
+  proved require @needs_word(meaning), @may_adopt(meaning, word)
   claim @has_word(meaning)
 
+  spec before = @lexicon.entries
   if @root_on_offer(meaning) is some(root) and @prefers_root(meaning, word, root) {
     if not @favored.has(meaning) { @replacements_left -= 1 }
     @lexicon.add(meaning, Entry.root(meaning, root, word.reason_for_spare_root()))
@@ -174,6 +192,8 @@ fn Growth.adopt(edit self, meaning: Str, take word: Entry) {
   } else {
     @lexicon.add(meaning, word)
   }
+
+  proof adding_keeps_truth(@setting, before, @lexicon.entries, meaning)
 }
 
 fn Growth.prefers_root(self, meaning: Str, word: Entry, root: Str) -> Bool {
@@ -187,7 +207,9 @@ fn Growth.root_on_offer(edit self, meaning: Str) -> Text? {
 }
 
 fn Growth.give_root(edit self, meaning: Str, why_not_built: RootReason) {
-  proved require @needs_word(meaning), why_not_built is not :common
+  proved require @needs_word(meaning),
+    why_not_built is :no_sources | :blocked(_),
+    @setting.network.meanings[meaning].is_basic or @calls_for_root(meaning, why_not_built)
   claim @is_settled(meaning)
   claim if @supply.reserved.get(meaning) is some(root) { not @lexicon.is_fresh(root) }
   claim every other: Text {
@@ -201,7 +223,9 @@ fn Growth.give_root(edit self, meaning: Str, why_not_built: RootReason) {
   }
 
   if @root_on_offer(meaning) is some(root) {
+    spec before = @lexicon.entries
     @lexicon.add(meaning, Entry.root(meaning, root, reason))
+    proof adding_keeps_truth(@setting, before, @lexicon.entries, meaning)
   } else {
     @wanting[meaning] = reason
   }

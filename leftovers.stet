@@ -6,6 +6,7 @@ part proofs/leftovers
 import ./entry { Entry }
 import ./growth { Growth }
 import ./lexicon { Lexicon }
+import ./record { is_recorded, is_spelled }
 import ./setting { Setting }
 import ./spelling
 

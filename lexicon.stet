@@ -99,6 +99,8 @@ pub fn Lexicon.is_fresh(self, form: Str) -> Bool {
 pub fn Lexicon.obstacle(self, meaning: Str, entry: Entry) -> Obstacle? {
   claim if result is none { @permits(meaning, entry.form) }
   claim if result is some(:confusable_with(owner) | :form_taken(owner)) { @entries.has(owner) }
+  claim (result is some(:too_long(_))) == (spelling.length(entry.form) > @rules.max_length)
+  claim if result is some(:too_long(form)) { form == entry.form }
 
   if spelling.length(entry.form) > @rules.max_length { return :too_long(entry.form) }
   if @rival_with_form(meaning, entry.form) is some(rival) { return :confusable_with(rival) }
@@ -139,6 +141,12 @@ pub fn Lexicon.add(edit self, meaning: Str, take entry: Entry) {
   proved require not @entries.has(meaning), @permits(meaning, entry.form), @has_sources(entry)
   claim identical(@rules, old @rules)
   claim @entries.get(meaning) == old entry
+  claim every name: Text {
+    @entries.position(name)
+      == if name == meaning { old @entries.size } else { (old @entries).position(name) }
+  }
+
+  claim @entries.size == old @entries.size + 1
   claim every other: Text {
     other == meaning or @entries.get(other) == (old @entries).get(other)
   }

@@ -1,6 +1,8 @@
 // The part of a sketch that can be reached from its basic meanings.
 
 import graph
+import ./entry { Recipe }
+import ./record { offers }
 import ./sketch { Link, Meaning, Sketch }
 import ./sources { Sources, sources_by_meaning }
 
@@ -11,15 +13,22 @@ pub type Network {
   pub readonly sources: Map<Text, Sources>,
   // For each source, the meanings that could be built from it.
   pub readonly dependents: Map<Text, List<Text>>,
+  pub readonly sketch: ProofOnly<Sketch>,
 }
-  claim every name, meaning in @meanings { meaning.name == name }
+  claim every name, meaning in @meanings { meaning.name == name and @sketch.meanings.has(meaning) }
+  claim every name, _ in @meanings {
+    every recipe: Recipe {
+      offers(@sketch, name, recipe)
+        == (@sources.get(name) is some(sources) and sources.allow(recipe))
+    }
+  }
 
 pub fn Network.of(sketch: Sketch) -> Network {
   claim every name: Text {
     result.meanings.has(name) == (sketch.lists(name) and sketch.connects(name))
   }
 
-  claim every _, meaning in result.meanings { sketch.meanings.has(meaning) }
+  claim identical(result.sketch, sketch)
 
   reached = reached_names(sketch)
   var meanings = sketch.meanings.filter(meaning => reached.has(meaning.name))
@@ -31,7 +40,12 @@ pub fn Network.of(sketch: Sketch) -> Network {
     for source in offered.names() { dependents.get_or_insert(source, []).push(name) }
   }
 
-  Network { meanings: Map.of(meanings, meaning => (meaning.name, meaning)), sources, dependents }
+  Network {
+    meanings: Map.of(meanings, meaning => (meaning.name, meaning)),
+    sources,
+    dependents,
+    sketch: proof_only(sketch),
+  }
 }
 
 fn reached_names(sketch: Sketch) -> Set<Text> {

@@ -17,7 +17,10 @@ pub data Plan {
 }
 
 pub spec fn Plan.suits(self, setting: Setting) -> Bool {
-  every name in @founders { setting.network.meanings.has(name) }
+  every name in @founders {
+    setting.network.meanings.get(name) is some(meaning)
+      and (meaning.is_basic or not setting.network.sources.has(name))
+  }
 }
 
 // It sets no root aside for a meaning that may not take it, and spends no spare ones.

@@ -28,7 +28,7 @@ pub type Setting {
   claim every root in @roots { spelling.length(root) <= @options.max_length }
 
 pub fn Setting.of(sketch: Sketch, options: Options) -> Frozen<Setting> {
-  claim identical(result.options, options)
+  claim identical(result.options, options) and identical(result.network.sketch, sketch)
   claim every name: Text {
     result.network.meanings.has(name) == (sketch.lists(name) and sketch.connects(name))
   }

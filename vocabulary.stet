@@ -10,6 +10,7 @@ import ./growth { Growth }
 import ./leftovers { Leftovers, is_free }
 import ./lexicon { Lexicon }
 import ./options
+import ./record { is_recorded, is_spelled }
 import ./roots { sorted_roots }
 import ./search { best_growth, thrifty_growth }
 import ./setting { Setting }
@@ -119,10 +120,23 @@ pub fn grow(sketch: Sketch, options: Options = Options {}) -> Dictionary fails P
     every _, word in result.entries { unicode.grapheme_count(word.form) <= options.max_length }
   }
 
+  // A built word is spelled as its origin says, from the words that are in the dictionary.
+  claim if succeeds {
+    every name, word in result.entries { is_spelled(sketch, options, result.entries, name, word) }
+  }
+
+  // Each shortening or replacement is recorded. It's judged by the older words as they were when
+  // the choice was made, which is before the last step.
+  claim if succeeds {
+    spec coined = best_growth(Setting.of(sketch, options)).lexicon.entries
+    every name, word in result.entries { is_recorded(sketch, options, coined, name, word) }
+  }
+
   sketch.check()
   setting = Setting.of(sketch, options)
   growth = best_growth(setting)
   words = Leftovers.hand_out(growth).lexicon
+  proof leftovers.last_step_keeps_truth(growth, words.entries)
   Dictionary(words.entries, without_words(sketch, growth), unused_roots(sketch, words))
 }
 

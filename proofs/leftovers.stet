@@ -141,3 +141,21 @@ spec fn changes_one(
     and after.get(holder) != before.get(holder)
     and every other: Text { other == holder or after.get(other) == before.get(other) }
 }
+
+// A free word is no other's source, so changing it leaves them spelled as they say.
+pub proof fn last_step_keeps_truth(growth: Growth, entries: Map<Text, Entry>) {
+  require changes_only_free_words(growth, entries)
+  claim every name, word in entries {
+    is_spelled(growth.setting.network.sketch, growth.setting.options, entries, name, word)
+  } by {
+    prove every source: Text {
+      if word.is_made_from(source) { entries.get(source) == growth.lexicon.entries.get(source) }
+    }
+  }
+
+  claim every name, word in entries {
+    is_recorded(
+      growth.setting.network.sketch, growth.setting.options, growth.lexicon.entries, name, word,
+    )
+  }
+}

@@ -1,0 +1,107 @@
+// Why what an entry says is true when it's added, and stays true as later ones are.
+
+part of growth
+
+spec fn Growth.may_adopt(self, meaning: Str, word: Entry) -> Bool {
+  word.origin is :built(_)
+    and @lexicon.permits(meaning, word.form)
+    and @lexicon.has_sources(word)
+    and is_true(@setting, @lexicon.entries, meaning, word)
+}
+
+spec fn Growth.calls_for_root(self, meaning: Str, reason: RootReason) -> Bool {
+  match reason {
+    :basic | :common => false
+    :blocked(:too_long(full)) =>
+      could_have(@setting, @lexicon.entries, meaning, full) and not fits(full, @setting.options)
+    :blocked(_) | :no_sources => every form: Text {
+      if could_have(@setting, @lexicon.entries, meaning, form) { fits(form, @setting.options) }
+    }
+  }
+}
+
+spec fn could_have(setting: Setting, entries: Map<Text, Entry>, name: Str, form: Str) -> Bool {
+  could_be(setting.network.sketch, setting.options, entries, name, form)
+}
+
+proof fn nothing_to_build_on(setting: Setting, entries: Map<Text, Entry>, name: Str) {
+  require setting.network.meanings.has(name)
+  claim every form: Text {
+    setting.network.sources.has(name) or not could_have(setting, entries, name, form)
+  }
+}
+
+proof fn recipes_give_every_form(
+  setting: Setting,
+  entries: Map<Text, Entry>,
+  name: Str,
+  recipes: [Recipe],
+) {
+  require not entries.has(name),
+    every recipe: Recipe {
+      recipes.has(recipe)
+        == (offers(setting.network.sketch, name, recipe)
+          and recipe.is_ready(source => entries.has(source)))
+    }
+
+  claim every form: Text {
+    could_have(setting, entries, name, form) == any recipe in recipes {
+      form == full_form(entries, recipe, setting.options.compound_order)
+    }
+  }
+}
+
+// Whether `after` is `before` with one more entry at its end.
+spec fn adds_one(before: Map<Text, Entry>, after: Map<Text, Entry>, added: Str) -> Bool {
+  not before.has(added) and after.position(added) == before.size and every other: Text {
+    other == added
+      or (after.get(other) == before.get(other) and after.position(other) == before.position(other))
+  }
+}
+
+proof fn adding_keeps_truth(
+  setting: Setting,
+  before: Map<Text, Entry>,
+  after: Map<Text, Entry>,
+  added: Str,
+) {
+  require adds_one(before, after, added)
+  claim every name, entry in after {
+    has_sources = match entry.origin {
+      :built(recipe) => recipe.is_ready(source => before.has(source))
+      :root(_) => true
+    }
+
+    if has_sources and is_true(setting, before, name, entry) {
+      is_true(setting, after, name, entry)
+    }
+  } by {
+    adding_keeps_forms(setting, before, after, added, name)
+  }
+}
+
+proof fn adding_keeps_forms(
+  setting: Setting,
+  before: Map<Text, Entry>,
+  after: Map<Text, Entry>,
+  added: Str,
+  name: Str,
+) {
+  require adds_one(before, after, added), after.has(name)
+  claim every form: Text {
+    could_have(setting, after, name, form) == could_have(setting, before, name, form)
+  }
+
+  place = before.position(name) else before.size
+  prove after.position(name) == place
+  prove every recipe: Recipe {
+    record.uses_first(after, place, recipe) == record.uses_first(before, place, recipe)
+  }
+
+  prove every recipe: Recipe {
+    order = setting.options.compound_order
+    if record.uses_first(before, place, recipe) {
+      full_form(after, recipe, order) == full_form(before, recipe, order)
+    }
+  }
+}
