@@ -114,6 +114,8 @@ fn shorten(
 
   var parts = copy full.parts
   while clip_longest_stem(edit parts, vowels) {
+    decreases parts.sum(part => part.form.size)
+
     word = Entry { ..full.word, form: spell(parts), shortened_from: full.word.form }
     obstacle = lexicon.obstacle(meaning, word) else return word
     if obstacle.owner() is some(owner) { passed_over.push(owner) }
@@ -124,6 +126,10 @@ fn shorten(
 
 // Returns false if no stem can be cut any further. An affix is always kept whole.
 fn clip_longest_stem(edit parts: [Part], vowels: Str) -> Bool {
+  claim if result {
+    parts.sum(part => part.form.size) < (old parts).sum(part => part.form.size)
+  }
+
   positions = List.filled_by(parts.size, at => at).filter(at => not parts[at].is_affix)
   for at in positions.sorted_by(at => -spelling.length(parts[at].form)) {
     parts[at].form = spelling.clip(parts[at].form, vowels) else continue

@@ -139,14 +139,21 @@ fn Growth.build_outward(edit self, members: Set<Text>, first: [Text]) {
 
   var wave = copy first
   while not wave.is_empty() {
+    decreases (@setting.network.meanings.size - @lexicon.entries.size, wave.size)
+    invariant every name in wave { members.has(name) }
+
+    spec word_count = @lexicon.entries.size
     var coined = List<Text>()
     for name in wave {
+      invariant @lexicon.entries.size == word_count + coined.size
+
       if not @has_word(name) and @attempt(name) is :built(word) {
         @adopt(name, word)
         coined.push(name)
       }
     }
 
+    proof no_more_words_than_meanings(self)
     wave = @waiting_on(members, coined)
   }
 }
@@ -154,6 +161,7 @@ fn Growth.build_outward(edit self, members: Set<Text>, first: [Text]) {
 // The members that have no word yet and could be built from one of these, most frequent first.
 fn Growth.waiting_on(self, members: Set<Text>, sources: [Text]) -> List<Text> {
   claim every name in result { members.has(name) }
+  claim if sources.is_empty() { result.is_empty() }
 
   dependents = sources.flat_map(source => @setting.network.dependents.get(source) else [])
   waiting = dependents.filter(name => members.has(name) and not @has_word(name))
@@ -181,7 +189,7 @@ fn Growth.attempt(edit self, meaning: Str) -> Attempt {
 // Gives a meaning the word that was built for it, unless the plan has a root for it that's better.
 fn Growth.adopt(edit self, meaning: Str, take word: Entry) {
   proved require @needs_word(meaning), @may_adopt(meaning, word)
-  claim @has_word(meaning)
+  claim @has_word(meaning) and @lexicon.entries.size == old @lexicon.entries.size + 1
 
   spec before = @lexicon.entries
   if @root_on_offer(meaning) is some(root) and @prefers_root(meaning, word, root) {

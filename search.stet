@@ -82,6 +82,8 @@ fn Search.top_up(self, take start: Growth) -> Growth {
   var growth = start, refused = Set<Text>(), most = @setting.roots.size
   var passes_left = top_up_passes(@setting.network.meanings.size)
   while passes_left > 0 {
+    decreases passes_left
+
     offers = @offers(growth, refused, most)
     if offers.is_empty() { break }
 
@@ -108,17 +110,25 @@ fn Search.after_offers(
   edit passes_left: Size,
 ) -> Growth? {
   claim if result is some(next) { @accepts(next) }
-  decreases passes_left
+  claim passes_left <= max(old passes_left - Int(not offers.is_empty()), 0)
 
-  if offers.is_empty() or passes_left == 0 { return none }
-  passes_left -= 1
-  next =
-    Growth.run(@setting, @thrifty_plan.topped_up(growth.lexicon.entries, growth.spared, offers))
-  if not @is_affordable(next) or not offers.any((name, _) => next.spared.has(name)) { return none }
-  if overtaken_in(next).is_empty() { return next }
+  var offered = copy offers
+  var plan = @thrifty_plan.topped_up(growth.lexicon.entries, growth.spared, offered)
+  while not offered.is_empty() and passes_left > 0 {
+    decreases passes_left
+    invariant passes_left < old passes_left
+      or (passes_left == old passes_left and identical(offered, offers))
 
-  // allow(deep-input): each level uses up a pass, and there are about a hundred at most.
-  @after_offers(next, @offers(next, refused, @setting.roots.size), refused, edit passes_left)
+    passes_left -= 1
+    next = Growth.run(@setting, plan)
+    if not @is_affordable(next) or not offered.any((name, _) => next.spared.has(name)) { break }
+    if overtaken_in(next).is_empty() { return next }
+
+    offered = @offers(next, refused, @setting.roots.size)
+    plan = @thrifty_plan.topped_up(next.lexicon.entries, next.spared, offered)
+  }
+
+  none
 }
 
 // A pass takes time in proportion to the network, so a large one gets fewer.

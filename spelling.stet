@@ -15,6 +15,8 @@ pub fn join(parts: [Text]) -> Text { normal(parts.join("")) }
 // "selu". Cutting there never splits a pair such as "sh", or runs two stems' consonants together.
 // A form with no known vowel loses one letter. Returns none if there's nothing more to cut.
 pub fn clip(form: Str, vowels: Str) -> Text? {
+  claim if result is some(clipped) { clipped.size < form.size }
+
   letters = unicode.graphemes(form).list()
   if letters.size <= 1 { return none }
 
@@ -26,7 +28,7 @@ pub fn clip(form: Str, vowels: Str) -> Text? {
     letters.size - 2
   }
 
-  letters[..last_kept + 1].join("")
+  form.first_bytes(form.size - letters[last_kept + 1..].join("").size)
 }
 
 // Puts each letter's accents after it, so that its first character is the same for "a" and "Á".

@@ -42,6 +42,7 @@ pub type Unreachable = entry.Unreachable
 // Gives each meaning a word, or lists it as unreachable. The same input always gives the same
 // dictionary. It fails only if the sketch has a mistake, and not for want of roots.
 pub fn grow(sketch: Sketch, options: Options = Options {}) -> Dictionary fails Problem {
+  claim terminates
   claim succeeds == sketch.is_sound()
 
   // Every meaning gets a word or is listed as unreachable, and never both.

@@ -105,3 +105,11 @@ proof fn adding_keeps_forms(
     }
   }
 }
+
+proof fn no_more_words_than_meanings(growth: Growth) {
+  claim growth.lexicon.entries.size <= growth.setting.network.meanings.size
+
+  names = growth.setting.network.meanings.keys()
+  prove every name in growth.lexicon.entries.keys() { names.has(name) }
+  pigeonhole(growth.lexicon.entries.keys(), name => name, names)
+}
