@@ -167,5 +167,5 @@ fn stem(lexicon: Lexicon, meaning: Str) -> Part {
   claim result.form == lexicon.entries[meaning].form
 
   form = lexicon.entries[meaning].form
-  Part { form, gloss: lexicon.first_meaning(form) else panic("every form has a first meaning") }
+  Part { form, gloss: lexicon.first_meaning(form) else never }
 }

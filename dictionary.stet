@@ -57,7 +57,11 @@ pub fn Dictionary.families(self) -> List<Family> {
 // Returns the meanings that a meaning's word comes from, nearest first and back to the roots, or
 // none if it has no word.
 pub fn Dictionary.ancestors(self, meaning: Str) -> List<Text>? {
-  graph.reachable((try @entries.get(meaning)).sources(), name => @entries[name].sources()).keys()
+  graph.reachable((try @entries.get(meaning)).sources(), name => @sources_of(name)).keys()
+}
+
+fn Dictionary.sources_of(self, source: Str) -> List<Text> {
+  (@entries.get(source) else panic("a word's sources have words")).sources()
 }
 
 // A table with a line for each meaning: its word, the literal gloss and how it came about.

@@ -26,6 +26,7 @@ pub type Growth {
 }
   claim identical(@lexicon.rules, @setting.rules)
   claim every name, _ in @lexicon.entries { @setting.network.meanings.has(name) }
+  claim every name in @spared { @lexicon.entries.has(name) }
   claim every _, owners in @passed_over {
     every owner in owners { @lexicon.entries.has(owner) }
   }
@@ -160,6 +161,7 @@ fn Growth.build_outward(edit self, members: Set<Text>, first: [Text]) {
 
 // The members that have no word yet and could be built from one of these, most frequent first.
 fn Growth.waiting_on(self, members: Set<Text>, sources: [Text]) -> List<Text> {
+  proved require every name in members { @setting.network.meanings.has(name) }
   claim every name in result { members.has(name) }
   claim if sources.is_empty() { result.is_empty() }
 

@@ -6,6 +6,7 @@ part proofs/leftovers
 import ./entry { Entry }
 import ./growth { Growth }
 import ./lexicon { Lexicon }
+import ./memory
 import ./record { is_recorded, is_spelled }
 import ./setting { Setting }
 import ./spelling
@@ -17,10 +18,14 @@ pub type Leftovers {
   // The ranks of the free words that want a root, by the longest root that each would take.
   waiting: Map<Int, Heap<Int>> = Map(),
 }
+  claim every _, ranks in @waiting {
+    every rank in ranks.items() { rank >= 0 }
+  }
 
 pub fn Leftovers.hand_out(growth: Growth) -> Leftovers {
   claim identical(result.lexicon.rules, growth.lexicon.rules)
   claim if growth.has_used_every_root() { identical(result.lexicon, growth.lexicon) }
+  claim never panics except [memory.exceeded]
   claim changes_only_free_words(growth, result.lexicon.entries)
 
   // No root is left that a free word would take.
@@ -47,6 +52,7 @@ pub fn Leftovers.hand_out(growth: Growth) -> Leftovers {
       leftovers.lexicon.has_form(root) or unused.items().has(place)
     }
 
+    prove 0 <= at < roots.size
     if not leftovers.lexicon.is_fresh(roots[at]) { continue }
     given_up = leftovers.serve_next(roots[at], growth) else break
 
@@ -172,11 +178,14 @@ fn Leftovers.release(edit self, held: [Text], setting: Setting) {
 
 // The meanings that are still waiting for a root that the pass spent on a less frequent one.
 pub fn Leftovers.overtaken(self, growth: Growth) -> Set<Text> {
+  proved require every name in growth.spared { @lexicon.entries.has(name) }
+
   network = growth.setting.network
   var found = Set<Text>()
   for longest, ranks in @waiting {
     takers = growth.spared.filter(name => spelling.length(@lexicon.entries[name].form) <= longest)
     last = takers.map(name => network.rank(name)).max() else continue
+    prove last < network.meanings.size
     for rank in ranks.unordered() {
       if rank < last { found.add(network.meanings.key_at(rank)) }
     }
@@ -203,7 +212,8 @@ fn count_holds(growth: Growth) -> Map<Text, Size> {
         (holds.get(name) else 0) == (before.get(name) else 0) + held[..done].count_of(name)
       }
 
-      holds.get_or_insert(other, 0) += 1
+      edit count = holds.get_or_insert(other, 0)
+      count = Size.of(count + 1) else memory.exceeded()
     }
   }
 

@@ -116,12 +116,17 @@ spec fn are_linked(links: [Link], a: Str, b: Str) -> Bool {
 }
 
 pub fn Network.most_frequent_first(self, names: [Text]) -> List<Text> {
+  proved require every name in names { @meanings.has(name) }
+
   names.sorted_by(name => @rank(name))
 }
 
 // The most frequent meaning has rank 0.
 pub fn Network.rank(self, name: Str) -> Int {
-  @meanings.position(name) else panic("only reached meanings are ranked")
+  proved require @meanings.has(name)
+  claim 0 <= result < @meanings.size and @meanings.key_at(result) == name
+
+  @meanings.position(name) else never
 }
 
 // Puts the meanings that still need a word in groups, and the groups in the order to work on them:
@@ -139,7 +144,7 @@ pub fn Network.outward_groups(self, has_word: fn(Str) -> Bool) -> List<List<Text
 
   names = Set.of(@meanings.keys().filter(name => not has_word(name)))
   needs = names.map(name => @source_names(name).filter_map(source => names.position(source)))
-  circles = graph.Graph.of_lists(needs).strongly_connected_components()
+  circles = find_circles(needs)
   var members = Map<Int, List<Text>>()
   for at, name in names.keys() {
     invariant every done in 0..at {
@@ -166,14 +171,38 @@ pub fn Network.outward_groups(self, has_word: fn(Str) -> Bool) -> List<List<Text
   groups
 }
 
+fn find_circles(needs: [List<Int>]) -> graph.Components {
+  proved require every sources in needs {
+    every source in sources { 0 <= source < needs.size }
+  }
+
+  claim result.labels.size == needs.size
+  claim never panics except [
+    graph.Graph.add,
+    graph.Graph.end_node,
+    graph.components_of,
+    graph.Graph.checked,
+    graph.Graph.strongly_connected_components,
+  ]
+
+  graph.Graph.of_lists(needs).strongly_connected_components()
+}
+
 // For each circle, how many others lie on the longest path from it to the meanings that have words.
 fn steps_outward(needs: [List<Int>], circles: graph.Components) -> List<Int> {
+  proved require needs.size == circles.labels.size,
+    every sources in needs {
+      every source in sources { 0 <= source < needs.size }
+    }
+
   claim result.size == circles.count
 
   var steps = List.filled(circles.count, 0)
 
   // In this order, a circle's members come after those of the circles that it needs.
-  for member in circles.order {
+  for done, member in circles.order {
+    invariant every step in steps { step <= done }
+
     circle = circles.labels[member]
     earlier = needs[member].map(source => circles.labels[source]).filter(other => other != circle)
     if earlier.map(other => steps[other]).max() is some(last) {

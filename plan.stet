@@ -56,6 +56,7 @@ pub fn Plan.generous(
   budget: Size,
   overtaken: Set<Text>,
 ) -> Plan {
+  proved require every name, _ in setting.network.meanings { entries.has(name) }
   claim identical(result.founders, @founders)
 
   var holders = List<Text>(), favored = Set<Text>(), left = budget

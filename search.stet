@@ -5,6 +5,7 @@
 
 import ./growth { Growth }
 import ./leftovers { Leftovers }
+import ./memory
 import ./plan { Plan }
 import ./setting { Setting }
 import ./spelling
@@ -136,6 +137,8 @@ fn top_up_passes(meaning_count: Size) -> Size { min(100_000 / (meaning_count + 1
 
 // Pairs the unused roots, shortest first, with the most frequent meanings that would gain by them.
 fn Search.offers(self, growth: Growth, refused: Set<Text>, most: Int) -> Map<Text, Text> {
+  proved require @accepts(growth), most >= 0
+
   unused = @unused_roots(growth)
   var offers = Map<Text, Text>()
   for name, _ in @setting.network.meanings {
@@ -168,7 +171,10 @@ fn is_complete(growth: Growth) -> Bool {
 fn effort(growth: Growth) -> i128 {
   var letters: i128 = 0
   for name, entry in growth.lexicon.entries {
-    letters += i128(growth.setting.network.meanings[name].frequency) * spelling.length(entry.form)
+    spoken = i128(growth.setting.network.meanings[name].frequency) * spelling.length(entry.form)
+
+    // A frequency has 63 bits, so this only overflows if the words have 2^64 letters in all.
+    letters = letters.checked_add(spoken) else memory.exceeded()
   }
 
   letters

@@ -21,7 +21,7 @@ pub fn clip(form: Str, vowels: Str) -> Text? {
   if letters.size <= 1 { return none }
 
   known = base_chars(vowels)
-  is_vowel = letters.map(letter => known.has(base_chars(letter)[0]))
+  is_vowel = letters.map(letter => base_chars(letter).first() is some(base) and known.has(base))
   last_kept = if is_vowel.has(true) {
     try is_vowel[..letters.size - 1].find_last_where(it_is => it_is)
   } else {

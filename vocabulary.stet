@@ -2,6 +2,9 @@
 
 pub module
 
+must only panic explicitly
+
+import graph
 import unicode
 import ./demand { is_common }
 import ./dictionary
@@ -9,6 +12,7 @@ import ./entry
 import ./growth { Growth }
 import ./leftovers { Leftovers, is_free }
 import ./lexicon { Lexicon }
+import ./memory
 import ./options
 import ./record { is_recorded, is_spelled }
 import ./roots { sorted_roots }
@@ -43,6 +47,14 @@ pub type Unreachable = entry.Unreachable
 // dictionary. It fails only if the sketch has a mistake, and not for want of roots.
 pub fn grow(sketch: Sketch, options: Options = Options {}) -> Dictionary fails Problem {
   claim terminates
+  claim never panics except [
+    memory.exceeded,
+    graph.Graph.add,
+    graph.Graph.end_node,
+    graph.components_of,
+    graph.Graph.checked,
+    graph.Graph.strongly_connected_components,
+  ]
   claim succeeds == sketch.is_sound()
 
   // Every meaning gets a word or is listed as unreachable, and never both.
