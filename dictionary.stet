@@ -1,6 +1,5 @@
 // What a caller gets back.
 
-import graph
 import unicode
 import ./entry { Entry, Unreachable }
 import ./spelling
@@ -47,7 +46,7 @@ pub fn Dictionary.families(self) -> List<Family> {
   var families = List<Family>()
   for meaning, entry in @entries {
     if entry.origin is not :root(_) { continue }
-    members = graph.reachable([copy meaning], name => children.get(name) else []).keys()
+    members = walk([copy meaning], name => children.get(name) else [])
     families.push(Family { root: entry.form, members })
   }
 
@@ -57,11 +56,26 @@ pub fn Dictionary.families(self) -> List<Family> {
 // Returns the meanings that a meaning's word comes from, nearest first and back to the roots, or
 // none if it has no word.
 pub fn Dictionary.ancestors(self, meaning: Str) -> List<Text>? {
-  graph.reachable((try @entries.get(meaning)).sources(), name => @sources_of(name)).keys()
+  walk((try @entries.get(meaning)).sources(), name => @sources_of(name))
 }
 
 fn Dictionary.sources_of(self, source: Str) -> List<Text> {
   (@entries.get(source) else panic("a word's sources have words")).sources()
+}
+
+// Returns the starts and all that they lead to, nearest first. It's here because the graph
+// package's search isn't proved to end.
+fn walk(starts: [Text], next: fn(Str) -> List<Text>) -> List<Text> {
+  var found = Set.of(starts), done = 0
+  while done < found.size {
+    // Each step moves past one more of a Set's keys, and a Set can only hold so many.
+    decreases (1 << 56) - done
+
+    found.extend(next(found.key_at(done)))
+    done += 1
+  }
+
+  found.keys()
 }
 
 // A table with a line for each meaning: its word, the literal gloss and how it came about.

@@ -3,6 +3,7 @@
 pub module
 
 must only panic explicitly
+must terminate
 
 import graph
 import unicode
