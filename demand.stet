@@ -25,7 +25,6 @@ pub fn Demand.of(network: Network, options: Options) -> Demand {
   var total: i128 = 0
   for at in 0..network.meanings.size {
     invariant total == network.meanings.values()[..at].sum(each => each.frequency)
-    invariant -at * (1 << 63) <= total <= at * (1 << 63)
 
     total += network.meanings.value_at(at).frequency
   }

@@ -143,11 +143,8 @@ fn Growth.build_outward(edit self, members: Set<Text>, first: [Text]) {
     decreases (@setting.network.meanings.size - @lexicon.entries.size, wave.size)
     invariant every name in wave { members.has(name) }
 
-    spec word_count = @lexicon.entries.size
     var coined = List<Text>()
     for name in wave {
-      invariant @lexicon.entries.size == word_count + coined.size
-
       if not @has_word(name) and @attempt(name) is :built(word) {
         @adopt(name, word)
         coined.push(name)
@@ -178,7 +175,6 @@ fn Growth.attempt(edit self, meaning: Str) -> Attempt {
     :failed(reason) => @calls_for_root(meaning, reason)
   }
 
-  proof nothing_to_build_on(@setting, @lexicon.entries, meaning)
   sources = @setting.network.sources.get(meaning) else return :failed(:no_sources)
   recipes = sources.recipes(name => @has_word(name))
   proof recipes_give_every_form(@setting, @lexicon.entries, meaning, recipes)

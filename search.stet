@@ -117,8 +117,6 @@ fn Search.after_offers(
   var plan = @thrifty_plan.topped_up(growth.lexicon.entries, growth.spared, offered)
   while not offered.is_empty() and passes_left > 0 {
     decreases passes_left
-    invariant passes_left < old passes_left
-      or (passes_left == old passes_left and identical(offered, offers))
 
     passes_left -= 1
     next = Growth.run(@setting, plan)

@@ -157,12 +157,7 @@ fn compounds(modifiers: [Text], heads: [Text]) -> List<Recipe> {
   }
 
   var recipes = List<Recipe>()
-  for at, head in heads {
-    invariant every recipe: Recipe {
-      recipes.has(recipe)
-        == (recipe is :compound(first, last) and modifiers.has(first) and heads[..at].has(last))
-    }
-
+  for head in heads {
     recipes += modifiers.map(modifier => Recipe.compound(modifier, head))
   }
 

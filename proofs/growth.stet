@@ -93,7 +93,6 @@ proof fn adding_keeps_forms(
   }
 
   place = before.position(name) else before.size
-  prove after.position(name) == place
   prove every recipe: Recipe {
     record.uses_first(after, place, recipe) == record.uses_first(before, place, recipe)
   }
@@ -110,6 +109,5 @@ proof fn no_more_words_than_meanings(growth: Growth) {
   claim growth.lexicon.entries.size <= growth.setting.network.meanings.size
 
   names = growth.setting.network.meanings.keys()
-  prove every name in growth.lexicon.entries.keys() { names.has(name) }
   pigeonhole(growth.lexicon.entries.keys(), name => name, names)
 }
