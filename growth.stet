@@ -37,6 +37,7 @@ pub type Growth {
   claim @wanting.is_empty() or @supply.free.is_empty()
   claim every method { @follows(old self) }
 
+// What an entry says of its origin and its length is so.
 pub spec fn is_true(setting: Setting, entries: Map<Text, Entry>, name: Str, entry: Entry) -> Bool {
   is_spelled(setting.network.sketch, setting.options, entries, name, entry)
     and is_recorded(setting.network.sketch, setting.options, entries, name, entry)

@@ -11,7 +11,7 @@ import ./demand { is_common }
 import ./dictionary
 import ./entry
 import ./growth { Growth }
-import ./leftovers { Leftovers, is_free }
+import ./leftovers { Leftovers, changes_only_free_words, is_free }
 import ./lexicon { Lexicon }
 import ./memory
 import ./options
@@ -48,6 +48,8 @@ pub type Unreachable = entry.Unreachable
 // dictionary. It fails only if the sketch has a mistake, and not for want of roots.
 pub fn grow(sketch: Sketch, options: Options = Options {}) -> Dictionary fails Problem {
   claim terminates
+
+  // The graph package's search for circles isn't proved not to panic, so its parts are let off.
   claim never panics except [
     memory.exceeded,
     graph.Graph.add,
@@ -56,6 +58,7 @@ pub fn grow(sketch: Sketch, options: Options = Options {}) -> Dictionary fails P
     graph.Graph.checked,
     graph.Graph.strongly_connected_components,
   ]
+
   claim succeeds == sketch.is_sound()
 
   // Every meaning gets a word or is listed as unreachable, and never both.
@@ -97,6 +100,20 @@ pub fn grow(sketch: Sketch, options: Options = Options {}) -> Dictionary fails P
 
   claim if succeeds and any _, reason in result.unreachable { reason is :out_of_roots(_) } {
     every _, word in result.entries { word.origin is not :root(:common) }
+  }
+
+  // The unused roots are just those whose form no word has.
+  claim if succeeds {
+    every root: Text {
+      result.unused_roots.has(root)
+        == ((any given in sketch.roots { unicode.nfc(given) == root })
+          and every _, word in result.entries { word.form != root })
+    }
+  }
+
+  // The last step only gives roots to free words, and says why.
+  claim if succeeds {
+    changes_only_free_words(best_growth(Setting.of(sketch, options)), result.entries)
   }
 
   // No root is unused that a word which is free to change should have had.
