@@ -132,14 +132,47 @@ tried with every head, so hundreds of both on each meaning would be slow.
 
 ## What's proved
 
-For every call of `grow` that returns:
-- It fails just when the sketch has one of those mistakes.
-- Every meaning gets a word or is listed as unreachable, and never both.
+For every sketch and any options, given enough memory:
+- `grow` always ends, and fails just when the sketch has one of those mistakes.
+- Every meaning gets a word or is listed as unreachable, and never both. Nothing else is listed.
+- A meaning is `:not_connected` just when no chain of links joins it to a basic one. Any other goes
+  without a word only if every root within the length limit is already some word's form.
 - No word derives from itself: each entry's origin names only entries that come before it.
 - Meanings marked as confusable never have the same form.
 - No word is over the length limit.
+- A built word follows a recipe that its links offer, and is spelled as that recipe says. If it was
+  shortened, that goes for the full form that its entry names.
+- Each shortening or replacement is recorded. An entry that names a long word names one that its
+  links gave from older words, and that's over the limit. If they gave one and the entry names none,
+  then another recipe gave a word that fits, or the meaning is basic.
+- A meaning that gets a word in the first pass, which spends no spare roots, has one in the end. If
+  any meaning is out of roots, none has a root just for being common.
+- `unused_roots` has just the roots whose form no word has. With `:replace`, no free word is
+  shortened while one of them is within the limit, and with either remedy, no common meaning's free
+  word is longer than one of them.
+- The last step only gives roots to free words, and their entries say why.
 
-The rest is only tested, by examples and on thousands of random languages. That includes that `grow`
-always returns, that a meaning is unreachable only if it's not connected or the roots ran out, that a
-form is spelled as its origin says, that each shortening or replacement is recorded, all that's
-said above of spare roots, and the glosses and families.
+Where those proofs stop:
+- What's recorded is judged by the older words as they were before the last step.
+- "Free" rests on the passes' own record of the forms that were passed over, which is only tested.
+- That the first pass gives a root only where no word can be built is only tested.
+- That `grow` doesn't panic is proved apart from two places. One is the `graph` package's search for
+  circles, which is only tested, and is proved to be given a valid graph. The other is two sums that
+  are checked at run time, and can only overflow with more words than memory holds.
+- `ancestors` checks at run time that a word's sources have entries.
+- Counting letters, NFC and what's blank are left to the `unicode` package. The claims of std,
+  `unicode` and `graph` are assumed.
+
+`stet add` still counts some calls of `panic` and loops that may not end, since it doesn't run the
+proofs. `stet prove deps` does.
+
+## What's only tested
+
+Which word a meaning gets, where a stem is clipped, the glosses and families, that a root is one of
+yours, that no two words sound alike by chance, the other reasons that an entry gives, and the order
+in which spare roots go out.
+
+Besides the examples, tests/replay.stet works out every entry of what `grow` returns again, by
+itself. It does that for thousands of random languages, in ASCII and six other alphabets, and for
+large ones of up to 50,000 meanings. At 100,000 it can't tell which roots came in the last step, so
+it checks each built word exactly, but not who got the spare roots, or every root's reason.
