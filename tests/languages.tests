@@ -81,3 +81,31 @@ pub fn everyday_case(seed: u32) -> Case {
   remedy = [Remedy.replace, Remedy.shorten][seed % 2]
   Case { sketch, options: Options { max_length: 6, remedy } }
 }
+
+// No two words can be spelled alike or run long, whoever gets which root. Each root is one letter
+// repeated, and each derived meaning has an affix of its own.
+pub fn roomy_case(seed: u32) -> Case {
+  var rng = random.new(seed), sketch = Sketch { meanings: [Meaning.basic("m0", rng.below(100))] }
+  for n in 1..=rng.below(20) {
+    (name, older) = ("m{n}", "m{rng.below(n)}")
+    sketch.meanings.push(Meaning { name, frequency: rng.below(100), is_basic: rng.below(5) == 0 })
+    sketch.affixes.push(Affix.suffix(name, "{Char(u8('A' + n))}".repeat(1 + rng.below(3))))
+    sketch.links += match rng.below(6) {
+      0 | 1 => [Link(name, :derived(name), older)]
+      2 => [Link(name, :extension_of, older)]
+      3 => [Link(name, :extension_of, older), Link(name, :confusable_with, older)]
+      4 => [Link(name, :extension_of, older), Link(older, :extension_of, name)]
+      else => [Link(name, :related_to, older)]
+    }
+  }
+
+  count = rng.below(sketch.meanings.size + 3)
+  sketch.roots = List.filled_by(count, n => "{Char(u8('a' + n))}".repeat(1 + rng.below(6)))
+  options = Options {
+    max_length: 100,
+    remedy: if rng.below(2) == 0 { :shorten } else { :replace },
+    common_frequency: if rng.below(2) == 0 { none } else { some(rng.below(100)) },
+  }
+
+  Case { sketch, options }
+}

@@ -1,6 +1,7 @@
 // Who gets the shorter roots.
 
 import vocabulary { Link, Meaning, Options, Sketch, grow }
+import ./languages { Case, roomy_case }
 
 test "a short root that was set aside and not taken goes to a meaning that has a longer one" {
   // Grief would have gained by "wa", until the tear got a root for it to share.
@@ -23,4 +24,18 @@ test "a short root that was set aside and not taken goes to a meaning that has a
   expect dictionary.meanings_of("u") == ["tear", "grief"]
   expect dictionary.form("water") == "wa" and dictionary.form("eye") == "mil"
   expect dictionary.unused_roots == ["tokoro"]
+}
+
+fn check_shortest_are_used(case: Case) {
+  dictionary = grow(case.sketch, case.options)
+  for _, entry in dictionary.entries.filter((_, entry) => entry.origin is :root(_)) {
+    expect dictionary.unused_roots.all(root => root.size >= entry.form.size)
+  }
+}
+
+// A root can still be held back to keep the spare ones in turn, but only in about one language of
+// 60,000, and in none of these.
+test "where no words can clash, the roots in use are the shortest" {
+  set_time_limit(120s)
+  for seed in 0..3000 { check_shortest_are_used(roomy_case(u32(seed))) }
 }
