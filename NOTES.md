@@ -34,6 +34,8 @@
   whole. A derived word that's too long is treated as a compound is.
 - A spare root is dealt by frequency along with the needed ones, so a basic meaning may get a longer
   root than a common one. Where that won't do, it comes from the roots that are left over.
+- If a basic meaning, or one whose links offer nothing, can't trade its root for a shorter one, no
+  less frequent one of those does, so that their roots stay in order.
 - Whether speech gets longer on the whole is judged against a dictionary with no spare roots spent,
   counting each word as often as it occurs.
 - A meaning has passed over a form if it would have had that form, whole or clipped, but for

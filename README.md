@@ -81,6 +81,7 @@ demo/main.stet grows a larger language. Build it with `stet build demo/main.stet
    vowel. If no word can be built, the meaning gets a fresh root.
 4. Roots that are still spare go to common meanings whose words they would make shorter, and with
    `:replace` to words that were shortened.
+5. A meaning whose root is longer than one that would stay unused trades it for that one.
 
 | Option | Default | |
 |-|-|-|
@@ -106,6 +107,7 @@ may be passed over,** and stay long beside an unused root, if building again wou
 its word, take a root from a more frequent free word or, with `:shorten`, make speech longer on the
 whole. It may also be passed over when the tries run out. Each one grows the whole dictionary, so
 the roots that are left over get about 100 tries up to 1,000 meanings, and only one at 100,000.
+A trade for a shorter root may be passed over for the same reasons, and has as many tries again.
 
 Any free word that's still waiting then gets its root in a last step, which changes no other entry.
 That's rare in a small language and usual in a very large one, and has two effects:

@@ -98,6 +98,20 @@ pub fn Plan.topped_up(
   Plan { founders: @founders, reserved, favored: Set.of(offers.keys()).union(spared) }
 }
 
+// Leaves each root that these entries have with its meaning, unless it's traded for another.
+pub fn Plan.traded(
+  self,
+  entries: Map<Text, Entry>,
+  spared: Set<Text>,
+  trades: Map<Text, Text>,
+) -> Plan {
+  claim identical(result.founders, @founders)
+
+  var plan = @topped_up(entries, spared, Map())
+  for holder, root in trades { plan.reserved[holder] = root }
+  plan
+}
+
 // The holders come most frequent first, and the roots shortest first.
 fn reserve(holders: [Text], roots: [Text]) -> Map<Text, Text> {
   claim every holder, _ in result { holders.has(holder) }

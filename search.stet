@@ -9,6 +9,7 @@ import ./memory
 import ./plan { Plan }
 import ./setting { Setting }
 import ./spelling
+import ./trades { for_unused_roots }
 
 // What all the passes have in common.
 type Search { setting: Frozen<Setting>, thrifty_plan: Plan, thrifty_effort: i128 }
@@ -26,7 +27,8 @@ pub fn best_growth(setting: Frozen<Setting>) -> Growth {
   if not is_complete(thrifty) { return thrifty }
 
   search = Search { setting, thrifty_plan: Plan.thrifty(setting), thrifty_effort: effort(thrifty) }
-  search.top_up(search.generous(thrifty))
+  var passes_left = tries(setting.network.meanings.size)
+  search.tighten(search.top_up(search.generous(thrifty), edit passes_left))
 }
 
 // The first pass, which spends no spare root.
@@ -76,12 +78,11 @@ fn Search.generous(self, take thrifty: Growth) -> Growth {
 
 // Offers the roots that are still unused, while the others stay where they are. If that goes wrong,
 // it offers half as many, until it finds the meaning that has to be passed over.
-fn Search.top_up(self, take start: Growth) -> Growth {
+fn Search.top_up(self, take start: Growth, edit passes_left: Size) -> Growth {
   proved require @accepts(start)
-  claim @accepts(result)
+  claim @accepts(result) and passes_left <= old passes_left
 
   var growth = start, refused = Set<Text>(), most = @setting.roots.size
-  var passes_left = top_up_passes(@setting.network.meanings.size)
   while passes_left > 0 {
     decreases passes_left
 
@@ -130,8 +131,41 @@ fn Search.after_offers(
   none
 }
 
+// A root that was set aside and not taken may be shorter than some that were, so this trades those
+// for it. If that goes wrong, it makes half as many trades, until it finds the one to leave out.
+fn Search.tighten(self, take start: Growth) -> Growth {
+  proved require @accepts(start)
+  claim @accepts(result)
+
+  var growth = start, refused = Set<Text>(), most = @setting.roots.size
+  var passes_left = tries(@setting.network.meanings.size)
+  while passes_left > 0 {
+    decreases passes_left
+
+    trades = for_unused_roots(growth, refused, most)
+    if trades.is_empty() { break }
+
+    passes_left -= 1
+    next = Growth.run(@setting, @thrifty_plan.traded(growth.lexicon.entries, growth.spared, trades))
+    if @is_affordable(next) and overtaken_in(next).is_empty() {
+      // The words that were built again may want roots of their own.
+      growth = @top_up(next, edit passes_left)
+      most = 2 * trades.size
+    } else if trades.size > 1 {
+      most = trades.size / 2
+    } else if @thrifty_plan.founders.has(trades.key_at(0)) {
+      // The founders' roots always stay in order of frequency.
+      refused.add_all(@thrifty_plan.founders)
+    } else {
+      refused.extend(trades.keys())
+    }
+  }
+
+  growth
+}
+
 // A pass takes time in proportion to the network, so a large one gets fewer.
-fn top_up_passes(meaning_count: Size) -> Size { min(100_000 / (meaning_count + 1), 100) + 1 }
+fn tries(meaning_count: Size) -> Size { min(100_000 / (meaning_count + 1), 100) + 1 }
 
 // Pairs the unused roots, shortest first, with the most frequent meanings that would gain by them.
 fn Search.offers(self, growth: Growth, refused: Set<Text>, most: Int) -> Map<Text, Text> {

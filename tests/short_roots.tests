@@ -39,3 +39,10 @@ test "where no words can clash, the roots in use are the shortest" {
   set_time_limit(120s)
   for seed in 0..3000 { check_shortest_are_used(roomy_case(u32(seed))) }
 }
+
+test "a trade that would put a spare root out of turn is left out, and the others are still made" {
+  // If m2 had "nnn", m13 would share it, and want a root that the less frequent m18 has.
+  case = roomy_case(7999)
+  dictionary = grow(case.sketch, case.options)
+  expect dictionary.form("m2") == "eeee" and dictionary.form("m15") == "ggg"
+}

@@ -1,0 +1,36 @@
+// Finds the meanings that could have shorter roots than a pass gave them.
+
+import ./growth { Growth }
+import ./leftovers { Leftovers }
+import ./roots { RootSupply }
+import ./spelling
+
+// Pairs the roots that would stay unused, shortest first, with the most frequent meanings that have
+// longer ones. Each root that's given up is on offer in its turn.
+pub fn for_unused_roots(growth: Growth, refused: Set<Text>, most: Int) -> Map<Text, Text> {
+  roots = growth.setting.roots
+  final = Leftovers.hand_out(growth).lexicon
+  var unused = Set.of(roots.filter(root => growth.lexicon.is_fresh(root) and final.is_fresh(root)))
+  var supply = RootSupply(roots, Map()), trades = Map<Text, Text>()
+  for holding in holdings(growth).filter(holding => not refused.has(holding.meaning)) {
+    if trades.size == most { break }
+    root = supply.offer(holding.meaning, form => unused.has(form)) else break
+    if spelling.length(root) < spelling.length(holding.root) {
+      trades[holding.meaning] = root
+      unused.swap_remove(root)
+      unused.add(holding.root)
+    }
+  }
+
+  trades
+}
+
+data Holding { meaning: Text, root: Text }
+
+// The meanings that have roots, most frequent first.
+fn holdings(growth: Growth) -> List<Holding> {
+  growth.setting.network.meanings.filter_map((meaning, _) => {
+    entry = try growth.lexicon.entries.get(meaning)
+    if entry.origin is :root(_) { some(Holding { meaning, root: entry.form }) } else { none }
+  })
+}
