@@ -46,3 +46,31 @@ test "a trade that would put a spare root out of turn is left out, and the other
   dictionary = grow(case.sketch, case.options)
   expect dictionary.form("m2") == "eeee" and dictionary.form("m15") == "ggg"
 }
+
+// "Say" and "speak" stretch each other's word, so one of them needs a root. So does a lisp.
+fn sayings(roots: [Text]) -> Sketch {
+  Sketch {
+    meanings: [
+      Meaning("say", 900),
+      Meaning("speak", 500),
+      Meaning.basic("tongue", 5),
+      Meaning.basic("ear", 4),
+      Meaning("lisp", 1),
+    ],
+    links: [
+      Link("say", :extension_of, "speak"),
+      Link("speak", :extension_of, "say"),
+      Link("say", :related_to, "tongue"),
+      Link("lisp", :extension_of, "tongue"),
+      Link("lisp", :confusable_with, "tongue"),
+    ],
+    roots,
+  }
+}
+
+test "the most frequent meaning gets the shortest root, even if a rare one is out of roots" {
+  dictionary = grow(sayings(["u", "wa", "tokoro"]))
+  expect dictionary.meanings_of("u") == ["say", "speak"]
+  expect dictionary.form("tongue") == "wa" and dictionary.form("ear") == "tokoro"
+  expect dictionary.unreachable.keys() == ["lisp"]
+}
