@@ -1,6 +1,6 @@
 // Who gets the shorter roots.
 
-import vocabulary { Link, Meaning, Options, Sketch, grow }
+import vocabulary { Dictionary, Link, Meaning, Options, Sketch, grow }
 import ./languages { Case, roomy_case }
 
 test "a short root that was set aside and not taken goes to a meaning that has a longer one" {
@@ -73,4 +73,38 @@ test "the most frequent meaning gets the shortest root, even if a rare one is ou
   expect dictionary.meanings_of("u") == ["say", "speak"]
   expect dictionary.form("tongue") == "wa" and dictionary.form("ear") == "tokoro"
   expect dictionary.unreachable.keys() == ["lisp"]
+}
+
+// The letters that it takes to say every meaning as often as it occurs, with roots of these sizes.
+fn effort(case: Case, dictionary: Dictionary, root_sizes: Map<Text, Int>) -> Int {
+  var sizes = copy root_sizes
+  for meaning, entry in dictionary.entries {
+    if entry.origin is :built(:shared(source)) { sizes[meaning] = sizes[source] }
+    if entry.origin is :built(:derived(base, affix)) {
+      sizes[meaning] = sizes[base] + affix.form.size
+    }
+  }
+
+  case.sketch.meanings.sum(each => each.frequency * (sizes.get(each.name) else 0))
+}
+
+fn check_frequent_have_shorter(case: Case) {
+  dictionary = grow(case.sketch, Options { ..case.options, common_frequency: 999 })
+  holders = case.sketch.meanings
+    .sorted_by(each => -each.frequency)
+    .map(each => each.name)
+    .filter(name => dictionary.entries.get(name)?.origin is some(:root(_)))
+  actual = Map.of(holders, name => (name, dictionary.entries[name].form.size))
+  sizes = actual.values().sorted()
+  in_order = Map.of_pairs(List.filled_by(holders.size, at => (holders[at], sizes[at])))
+  expect actual == in_order or effort(case, dictionary, actual) < effort(case, dictionary, in_order)
+}
+
+test "where no words can clash, needed roots go by frequency unless speech is shorter otherwise" {
+  set_time_limit(120s)
+  for seed in 0..3000 { check_frequent_have_shorter(roomy_case(u32(seed))) }
+}
+
+test "needed roots go by frequency in any such language" (seed: u32) {
+  check_frequent_have_shorter(roomy_case(seed))
 }
