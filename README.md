@@ -83,6 +83,10 @@ demo/main.stet grows a larger language. Build it with `stet build demo/main.stet
    `:replace` to words that were shortened.
 5. A meaning whose root is longer than one that would stay unused trades it for that one.
 
+A meaning that needs a fresh root in step 3, or to break a circle of links, gets one as short as its
+frequency earns. It keeps a longer one if trading would cost a meaning its word or make speech longer
+on the whole, if the tries run out (see below), or if spare roots have changed the words before it.
+
 | Option | Default | |
 |-|-|-|
 | `max_length` | 10 | The most letters in a word. A root that has more isn't used. |

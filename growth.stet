@@ -60,7 +60,7 @@ pub fn Growth.run(setting: Frozen<Setting>, plan: Plan) -> Growth {
   proved require plan.suits(setting)
   claim identical(result.setting, setting)
   claim every name, _ in setting.network.meanings { result.is_settled(name) }
-  claim if plan.is_thrifty() { result.is_thrifty() }
+  claim if plan.spends_no_spares() { result.is_thrifty() }
   claim if plan.is_thrifty() { result.wanting.is_empty() or result.has_used_every_root() }
 
   var growth = Growth {

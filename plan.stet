@@ -23,11 +23,11 @@ pub spec fn Plan.suits(self, setting: Setting) -> Bool {
   }
 }
 
+pub spec fn Plan.spends_no_spares(self) -> Bool { @favored.is_empty() and @replacements == 0 }
+
 // It sets no root aside for a meaning that may not take it, and spends no spare ones.
 pub spec fn Plan.is_thrifty(self) -> Bool {
-  @favored.is_empty()
-    and @replacements == 0
-    and every holder, _ in @reserved { @founders.has(holder) }
+  @spends_no_spares() and every holder, _ in @reserved { @founders.has(holder) }
 }
 
 // Uses a root only where nothing else will do. The basic meanings have the first call on them, and
@@ -106,6 +106,7 @@ pub fn Plan.traded(
   trades: Map<Text, Text>,
 ) -> Plan {
   claim identical(result.founders, @founders)
+  claim if spared.is_empty() { result.spends_no_spares() }
 
   var plan = @topped_up(entries, spared, Map())
   for holder, root in trades { plan.reserved[holder] = root }

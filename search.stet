@@ -9,7 +9,7 @@ import ./memory
 import ./plan { Plan }
 import ./setting { Setting }
 import ./spelling
-import ./trades { for_unused_roots }
+import ./trades { by_frequency, for_unused_roots, root_holders }
 
 // What all the passes have in common.
 type Search { setting: Frozen<Setting>, thrifty_plan: Plan, thrifty_effort: i128 }
@@ -23,7 +23,8 @@ pub fn best_growth(setting: Frozen<Setting>) -> Growth {
     result.lexicon.entries.has(name)
   }
 
-  thrifty = thrifty_growth(setting)
+  var thrifty = thrifty_growth(setting)
+  if not is_complete(thrifty) { thrifty = in_order(thrifty) }
   if not is_complete(thrifty) { return thrifty }
 
   search = Search { setting, thrifty_plan: Plan.thrifty(setting), thrifty_effort: effort(thrifty) }
@@ -38,6 +39,56 @@ pub fn thrifty_growth(setting: Frozen<Setting>) -> Growth {
   Growth.run(setting, Plan.thrifty(setting))
 }
 
+// The first pass only learns on the way who else needs a root, and gives them what the founders
+// left. This deals them in by frequency, a batch at a time, and leaves out any that won't go.
+fn in_order(take thrifty: Growth) -> Growth {
+  proved require thrifty.is_thrifty(),
+    every name, _ in thrifty.setting.network.meanings { thrifty.is_settled(name) }
+  claim identical(result.setting, (old thrifty).setting) and result.is_thrifty()
+  claim every name, _ in result.setting.network.meanings { result.is_settled(name) }
+  claim every name, _ in (old thrifty).lexicon.entries { result.lexicon.entries.has(name) }
+  claim if (old thrifty).has_used_every_root() {
+    is_complete(result) or result.has_used_every_root()
+  }
+
+  setting = copy thrifty.setting
+  plan = Plan.thrifty(setting)
+  var waiting = root_holders(thrifty).filter(name => not plan.founders.has(name))
+  var growth = thrifty, placed = copy plan.founders
+  var passes_left = tries(setting.network.meanings.size), most = passes_left
+  while passes_left > 0 and not waiting.is_empty() {
+    decreases (passes_left, waiting.size)
+
+    count = min(most, waiting.size)
+    batch = Set.of(waiting[..count])
+    trades = by_frequency(growth, name => placed.has(name) or batch.has(name))
+    if not trades.is_empty() {
+      passes_left -= 1
+      next = Growth.run(setting, plan.traded(growth.lexicon.entries, Set(), trades))
+      if not is_no_worse(next, growth) {
+        if count > 1 { most = count / 2 } else { waiting.remove(0) }
+        continue
+      }
+
+      growth = next
+    }
+
+    placed.add_all(batch)
+    waiting.remove_range(0, count)
+    most = 2 * count
+  }
+
+  growth
+}
+
+// No meaning has lost its word, none goes without one beside an unused root, and speech is no
+// longer.
+fn is_no_worse(next: Growth, growth: Growth) -> Bool {
+  growth.lexicon.entries.all((name, _) => next.lexicon.entries.has(name))
+    and (is_complete(next) or next.setting.roots.all(root => next.lexicon.has_form(root)))
+    and effort(next) <= effort(growth)
+}
+
 // The search only ever keeps a pass that gave every meaning a word.
 spec fn Search.accepts(self, growth: Growth) -> Bool {
   identical(growth.setting, @setting)
@@ -47,7 +98,7 @@ spec fn Search.accepts(self, growth: Growth) -> Bool {
 // Deals all the roots again, with the spare ones among them. It tries smaller and smaller budgets,
 // and falls back on the thrifty pass.
 fn Search.generous(self, take thrifty: Growth) -> Growth {
-  proved require @accepts(thrifty)
+  proved require @accepts(thrifty), thrifty.is_thrifty()
   claim @accepts(result)
 
   var budget = min(@unused_roots(thrifty).size, @setting.network.meanings.size), cut = 0
@@ -68,7 +119,7 @@ fn Search.generous(self, take thrifty: Growth) -> Growth {
       to_deal.retain(root => not spoiled.has(root))
     }
 
-    if plan.extra_roots == 0 { return thrifty }
+    if plan.extra_roots == 0 { return in_order(thrifty) }
 
     // The cut starts small and doubles, so there are at most six of these passes.
     cut = max(2 * cut, plan.extra_roots.ceil_div(16))

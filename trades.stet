@@ -25,6 +25,26 @@ pub fn for_unused_roots(growth: Growth, refused: Set<Text>, most: Int) -> Map<Te
   trades
 }
 
+// Trades some meanings' roots among them, so that the more frequent have the shorter ones. A root
+// that's already of the right length stays, so that as few words change as may be.
+pub fn by_frequency(growth: Growth, may_trade: fn(Str) -> Bool) -> Map<Text, Text> {
+  held = holdings(growth).filter(holding => may_trade(holding.meaning))
+  lengths = held.map(holding => spelling.length(holding.root)).sorted()
+  var misplaced = List<Holding>()
+  for at, holding in held {
+    if spelling.length(holding.root) != lengths[at] { misplaced.push(holding) }
+  }
+
+  shortest_first = misplaced.sorted_by(holding => spelling.length(holding.root))
+  var trades = Map<Text, Text>()
+  for at, holding in misplaced { trades[holding.meaning] = shortest_first[at].root }
+  trades
+}
+
+pub fn root_holders(growth: Growth) -> List<Text> {
+  holdings(growth).map(holding => holding.meaning)
+}
+
 data Holding { meaning: Text, root: Text }
 
 // The meanings that have roots, most frequent first.
