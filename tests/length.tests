@@ -77,3 +77,9 @@ test "a replaced compound is recorded even if a shorter word was passed over too
   tear = grow(sketch, Options { max_length: 4 }).entries["tear"]
   expect tear.length_choice() == :replaced("mistra")
 }
+
+test "a stem is cut after one of IPA's vowels, and doesn't lose it" {
+  sketch = Sketch { ..tears(), roots: ["mi", "stʏrɘk"] }
+  expect grow(sketch, Options { max_length: 7 }).form("tear") == "mistʏrɘ"
+  expect grow(sketch, Options { max_length: 6 }).form("tear") == "mistʏ"
+}
