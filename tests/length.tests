@@ -83,3 +83,12 @@ test "a stem is cut after one of IPA's vowels, and doesn't lose it" {
   expect grow(sketch, Options { max_length: 7 }).form("tear") == "mistʏrɘ"
   expect grow(sketch, Options { max_length: 6 }).form("tear") == "mistʏ"
 }
+
+// The rows of IPA's chart, from close to open, and then its two r-colored vowels.
+const ipa_vowels: List<Text> = ["iyɨʉɯu", "ɪʏʊ", "eøɘɵɤo", "ə", "ɛœɜɞʌɔ", "æɐ", "aɶɑɒ", "ɚɝ"]
+
+test "every vowel on IPA's chart is known, apart from y, which many spellings use as a consonant" {
+  vowel = each(ipa_vowels.join("").char_list())
+  dictionary = grow(Sketch { ..tears(), roots: ["mi", "t{vowel}rk"] }, Options { max_length: 5 })
+  expect dictionary.form("tear") == if vowel == 'y' { "mityr" } else { "mit{vowel}" }
+}
