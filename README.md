@@ -91,7 +91,7 @@ on the whole, if the tries run out (see below), or if spare roots have changed t
 |-|-|-|
 | `max_length` | 10 | The most letters in a word. A root that has more isn't used. |
 | `remedy` | `:shorten` | With `:replace`, a long word gets a fresh root if one can be spared. |
-| `vowels` | a, e, i, o, u and IPA's others | Where a stem may be clipped. |
+| `vowels` | a, e, i, o, u and IPA's others, but not y | Where a stem may be clipped. |
 | `common_frequency` | above the average | The least frequency that counts as common. |
 | `compound_order` | `:head_last` | "eye-water", or with `:head_first`, "water-eye". |
 
