@@ -92,3 +92,16 @@ test "every vowel on IPA's chart is known, apart from y, which many spellings us
   dictionary = grow(Sketch { ..tears(), roots: ["mi", "t{vowel}rk"] }, Options { max_length: 5 })
   expect dictionary.form("tear") == if vowel == 'y' { "mityr" } else { "mit{vowel}" }
 }
+
+test "a word isn't shortened if it can share one with a meaning that's linked to it both ways" {
+  var sketch = Sketch { ..tears(), roots: ["mikan", "watero"] }
+  sketch.meanings.push(Meaning("drop", each(2, 4)))
+  sketch.links += [
+    Link("drop", :extension_of, "water"),
+    Link("drop", :extension_of, "tear"),
+    Link("tear", :extension_of, "drop"),
+  ]
+
+  expect grow(sketch).entries["tear"]
+    == Entry { form: "watero", gloss: "water", origin: :built(:shared("drop")) }
+}
