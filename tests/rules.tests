@@ -95,6 +95,23 @@ fn check_entries(case: Case, entries: Entries) {
   }
 }
 
+// No word is shortened that could have been whole, had another been built before it.
+fn check_shortening_waits(case: Case, entries: Entries) {
+  var older = Map<Text, Text>()
+  for meaning, entry in entries {
+    for link in case.sketch.links.filter(link => link.from == meaning) {
+      if entry.shortened_from is none or older.has(link.to) { continue }
+      for form in usable_forms(case, link.to, older) {
+        var with_source = copy older
+        with_source[link.to] = form
+        expect usable_forms(case, meaning, with_source).is_empty()
+      }
+    }
+
+    older[meaning] = entry.form
+  }
+}
+
 fn check_coverage(case: Case, dictionary: Dictionary) {
   expect dictionary.entries.size + dictionary.unreachable.size == case.sketch.meanings.size
   linked = connected(case.sketch)
@@ -278,6 +295,7 @@ fn check_rules(case: Case) {
 
   coined = coined_entries(case.sketch, case.options)
   check_entries(case, coined)
+  check_shortening_waits(case, coined)
   check_last_step(case, coined, dictionary.entries)
   check_coverage(case, dictionary)
   check_frequencies(case, dictionary)
