@@ -25,8 +25,8 @@
 - Between recipes of one length, sharing comes first, then an affix, and then a compound.
 - If two meanings want one form, it goes to the one that's fewer steps from the roots, and then to
   the more frequent.
-- In a circle of links, whatever can be built is built. When nothing can, the most frequent member
-  that's left gets a root.
+- In a circle of links, whatever can be built whole is built. When nothing can, one word is
+  shortened, and when none can be, the most frequent member that's left gets a root.
 - If roots run short, the basic meanings get them first. One that gets none may still be built.
 - A compound that's too long isn't recorded if another recipe gave a word that could be used.
 - Shortening clips the longest stem again and again, until the word fits and its form is free. A

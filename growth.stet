@@ -134,21 +134,30 @@ fn Growth.settle(edit self, group: [Text]) {
   }
 }
 
-// Tries to build each of the first meanings, and then the members that their words could help.
+// Tries to build each of the first meanings, and then the members that their words could help. One
+// that would be shortened is put off until none can be built whole, since that may give it a word.
 fn Growth.build_outward(edit self, members: Set<Text>, first: [Text]) {
   proved require every name in members { @setting.network.meanings.has(name) }
   proved require every name in first { members.has(name) }
 
-  var wave = copy first
-  while not wave.is_empty() {
-    decreases (@setting.network.meanings.size - @lexicon.entries.size, wave.size)
+  var wave = copy first, put_off = Deque<Text>()
+  loop {
+    decreases (@setting.network.meanings.size - @lexicon.entries.size, wave.size, put_off.size)
     invariant every name in wave { members.has(name) }
+    invariant every name in put_off { members.has(name) }
+
+    may_shorten = wave.is_empty() or members.size == 1
+    if wave.is_empty() { wave.push(put_off.pop_front() else break) }
 
     var coined = List<Text>()
     for name in wave {
-      if not @has_word(name) and @attempt(name) is :built(word) {
+      if @has_word(name) { continue }
+      :built(word) = @attempt(name) else continue
+      if may_shorten or word.shortened_from is none {
         @adopt(name, word)
         coined.push(name)
+      } else {
+        put_off.push_back(name)
       }
     }
 
