@@ -1,5 +1,21 @@
 # Notes
 
+## Open questions
+1. When roots run short, should frequency decide who goes without? Today a meaning whose links offer
+   nothing gets a root ahead of one that's in a circle or blocked, so "uvula" (0) can take the last
+   root from "say" (900).
+2. Should a circle be broken where that takes the fewest roots? Today its most frequent member gets
+   one, even if a root for another member would have given them all words.
+3. Should a form that two meanings want always go to the more frequent? Today it goes by steps from
+   the roots first (see below), so an extra link can lose "language" (50) its word to "dialect" (1).
+4. Is one try at 100,000 meanings enough? It keeps `grow` to seconds, but can leave hundreds of
+   common words that aren't free, and of roots, longer than an unused root.
+5. Should a root with spaces around it, or only invisible characters, be refused? Today it's taken
+   as given, so confusable meanings can get "wa" and "wa ", which look the same.
+6. Should a `derived` link whose role has no affix be refused? Today it isn't, so that one network
+   can serve several languages, and a misspelled role quietly costs a root.
+7. Should y be a default vowel? It's one in IPA, but today it's left out, as a common consonant.
+
 ## Rules that must always hold
 1. Every meaning that I give gets a word or is listed as unreachable, and never both.
 2. No word derives from itself, however many steps lie between.
@@ -24,7 +40,9 @@
 - The same sketch and options always give the same dictionary. Ties go by the order of the lists.
 - Between recipes of one length, sharing comes first, then an affix, and then a compound.
 - If two meanings want one form, it goes to the one that's fewer steps from the roots, and then to
-  the more frequent.
+  the more frequent. Steps are counted along the longest chain of links that could build a meaning,
+  whether or not its word uses them. A circle is one step, and goes at its most frequent member's
+  turn.
 - In a circle of links, whatever can be built whole is built. When nothing can, one word is
   shortened, and when none can be, the most frequent member that's left gets a root.
 - If roots run short, the basic meanings get them first. One that gets none may still be built.

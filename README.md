@@ -76,7 +76,8 @@ demo/main.stet grows a larger language. Build it with `stet build demo/main.stet
 1. Basic meanings get roots, and so do those with nothing to build on. The more frequent get the
    shorter ones.
 2. Any other meaning gets the shortest word that its links allow. It can't have a confusable
-   meaning's form, or by chance sound like another word.
+   meaning's form, or by chance sound like another word. Where links go in a circle, some meaning
+   has to go first, and it chooses from the words that there are by then.
 3. If only words over the length limit are left, one is shortened by clipping its stems after a
    vowel. If no word can be built, the meaning gets a fresh root.
 4. Roots that are still spare go to common meanings whose words they would make shorter, and with
@@ -84,7 +85,7 @@ demo/main.stet grows a larger language. Build it with `stet build demo/main.stet
 5. A meaning whose root is longer than one that would stay unused trades it for that one.
 
 A meaning that needs a fresh root in step 3, or to break a circle of links, gets one as short as its
-frequency earns. It keeps a longer one if trading would cost a meaning its word or make speech longer
+frequency earns. It may get a longer one if that would cost a meaning its word or make speech longer
 on the whole, if the tries run out (see below), or if spare roots have changed the words before it.
 
 | Option | Default | |
@@ -134,7 +135,9 @@ That's rare in a small language and usual in a very large one, and has two effec
 has a negative frequency, or a link names an unknown meaning or joins one to itself.
 
 100,000 meanings with four links each take about 3 to 12 seconds. Every modifier of a meaning is
-tried with every head, so hundreds of both on each meaning would be slow.
+tried with every head, so hundreds of both on each meaning would be slow. So would a meaning with
+many thousands of links into one long circle, or a `max_length` in the thousands: compounds of
+compounds can double in length at each step, and only the limit stops them.
 
 ## What's proved
 
@@ -161,7 +164,8 @@ For every sketch and any options, given enough memory:
 Where those proofs stop:
 - What's recorded is judged by the older words as they were before the last step.
 - "Free" rests on the passes' own record of the forms that were passed over, which is only tested.
-- That the first pass gives a root only where no word can be built is only tested.
+- That the first pass gives a root only where no word can be built is only tested. So is that a
+  meaning which could be built isn't listed as out of roots.
 - That `grow` doesn't panic is proved apart from two places. One is the `graph` package's search for
   circles, which is only tested, and is proved to be given a valid graph. The other is two sums that
   are checked at run time, and can only overflow with more words than memory holds.
@@ -175,8 +179,8 @@ proofs. `stet prove deps` does.
 ## What's only tested
 
 Which word a meaning gets, where a stem is clipped, the glosses and families, that a root is one of
-yours, that no two words sound alike by chance, the other reasons that an entry gives, and the order
-in which spare roots go out.
+yours, that no two words sound alike by chance, the other reasons that an entry gives, who gets the
+shorter roots, and the order in which spare roots go out.
 
 Besides the examples, tests/replay.stet works out every entry of what `grow` returns again, by
 itself. It does that for thousands of random languages, in ASCII and six other alphabets, and for
