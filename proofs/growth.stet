@@ -93,6 +93,8 @@ proof fn adding_keeps_forms(
   }
 
   place = before.position(name) else before.size
+
+  // The same recipes are open to the meaning, and they give the same forms.
   prove every recipe: Recipe {
     record.uses_first(after, place, recipe) == record.uses_first(before, place, recipe)
   }
