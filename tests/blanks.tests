@@ -1,5 +1,6 @@
 // Spaces and invisible letters in roots and affixes.
 
+import unicode
 import vocabulary { Affix, Link, Meaning, Sketch, grow }
 
 fn sun_and_moon(roots: [Text], affixes: [Affix] = []) -> Sketch {
@@ -51,4 +52,41 @@ test "a name or a role may have spaces around it" {
   }
 
   expect refusal(sketch) is none
+}
+
+// Holds a form to the rule in each of its three uses.
+fn check_form(form: Str, begins_blank: Bool, ends_blank: Bool) {
+  expect (refusal(sun_and_moon([form])) is none) == not (begins_blank or ends_blank)
+
+  // An affix that's only white space is refused on either side.
+  is_empty = form.char_list().all(char => char.is_space())
+  expect (refusal(sun_and_moon([], [Affix.prefix("A", form)])) is none)
+    == not (begins_blank or is_empty)
+  expect (refusal(sun_and_moon([], [Affix.suffix("A", form)])) is none)
+    == not (ends_blank or is_empty)
+}
+
+// Some of the blank ones join the letter before them, as the accent does, or the one after.
+const blank_chars = " \t\r\n\u{a0}\u{3000}\u{ad}\u{200b}\u{200d}\u{fe0f}\u{feff}\u{115f}\u{3164}"
+const visible_chars = "a-\u{301}\u{1161}\u{2800}👩"
+
+test "a short form is refused just when the letter at an outer end is all blank" {
+  chars = (blank_chars + visible_chars).char_list().map(char => "{char}")
+  for first in chars {
+    for rest in chars.flat_map(second => chars.map(third => second + third) + [second]) + [""] {
+      form = first + rest
+      is_blank = unicode.graphemes(unicode.nfc(form))
+        .map(letter => not visible_chars.char_list().any(char => letter.contains("{char}")))
+      check_form(form, is_blank[0], is_blank[is_blank.size - 1])
+    }
+  }
+}
+
+test "every character that Unicode calls white space or default-ignorable is blank" {
+  ranges = unicode.property_ranges(each("White_Space", "Default_Ignorable_Code_Point"))
+  for range in (ranges else panic("it's a property")).chunks(2) {
+    for code in range[0]..=range[1] {
+      check_form("{Char.of(u32(code)) else panic("it's a character")}", true, true)
+    }
+  }
 }
