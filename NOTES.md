@@ -10,11 +10,9 @@
    the roots first (see below), so an extra link can lose "language" (50) its word to "dialect" (1).
 4. Is one try at 100,000 meanings enough? It keeps `grow` to seconds, but can leave hundreds of
    common words that aren't free, and of roots, longer than an unused root.
-5. Should a root with spaces around it, or only invisible characters, be refused? Today it's taken
-   as given, so confusable meanings can get "wa" and "wa ", which look the same.
-6. Should a `derived` link whose role has no affix be refused? Today it isn't, so that one network
+5. Should a `derived` link whose role has no affix be refused? Today it isn't, so that one network
    can serve several languages, and a misspelled role quietly costs a root.
-7. Should y be a default vowel? It's one in IPA, but today it's left out, as a common consonant.
+6. Should y be a default vowel? It's one in IPA, but today it's left out, as a common consonant.
 
 ## Rules that must always hold
 1. Every meaning that I give gets a word or is listed as unreachable, and never both.
@@ -26,6 +24,7 @@
 6. Handing out spare roots never costs a meaning its word.
 7. No root is listed as unused that a word which is free to change should have had. README.md says
    which words those are, and what they should have.
+8. A root or an affix with a stray space or invisible letter at its outer edge is refused.
 
 ## Other rules
 - A meaning is unreachable if no chain of links joins it to a basic meaning, or if it needs a root

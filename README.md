@@ -134,6 +134,11 @@ That's rare in a small language and usual in a very large one, and has two effec
 `grow` fails with a `Problem` if a name, role, root or affix is blank, a meaning is listed twice or
 has a negative frequency, or a link names an unknown meaning or joins one to itself.
 
+It also fails if a root begins or ends with a blank letter, a prefix begins with one or a suffix ends
+with one. A letter is blank if Unicode classes all of its characters as white space or as
+default-ignorable. Nothing is trimmed. A space is allowed inside a root, and where an affix meets its
+stem. Other forms that merely look alike, such as a Latin "a" and a Cyrillic "а", count as different.
+
 100,000 meanings with four links each take about 3 to 12 seconds. Every modifier of a meaning is
 tried with every head, so hundreds of both on each meaning would be slow. So would a meaning with
 many thousands of links into one long circle, or a `max_length` in the thousands: compounds of
@@ -170,8 +175,8 @@ Where those proofs stop:
   circles, which is only tested, and is proved to be given a valid graph. The other is two sums that
   are checked at run time, and can only overflow with more words than memory holds.
 - `ancestors` checks at run time that a word's sources have entries.
-- Counting letters, NFC and what's blank are left to the `unicode` package. The claims of std,
-  `unicode` and `graph` are assumed.
+- Counting letters and NFC are left to the `unicode` package. Telling what's blank, or begins or ends
+  with a blank letter, is only tested. The claims of std, `unicode` and `graph` are assumed.
 
 `stet add` still counts some calls of `panic` and loops that may not end, since it doesn't run the
 proofs. `stet prove deps` does.

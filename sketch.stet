@@ -1,6 +1,7 @@
 // What a caller provides: meanings, the links between them, roots and affixes.
 
 import unicode
+import ./spelling
 
 // The raw material of a language.
 pub data Sketch {
@@ -50,9 +51,15 @@ pub type Problem =
   | link_to_itself(Text)
   | blank_root(Int)
   | blank_affix(Int)
+  // A letter that can't be seen at the edge of a word would make two forms look like one.
+  | root_begins_blank(Int)
+  | root_ends_blank(Int)
+  | prefix_begins_blank(Int)
+  | suffix_ends_blank(Int)
 
 Problem is Shown {
   fn text(self) -> Text {
+    stray = "a space or an invisible letter"
     match self {
       :blank_meaning(at) => "meanings[{at}] has no name"
       :repeated_meaning(name) => "the meaning \"{name}\" is listed twice"
@@ -61,6 +68,10 @@ Problem is Shown {
       :link_to_itself(name) => "the meaning \"{name}\" is linked to itself"
       :blank_root(at) => "roots[{at}] is blank"
       :blank_affix(at) => "affixes[{at}] has a blank role or form"
+      :root_begins_blank(at) => "roots[{at}] begins with {stray}"
+      :root_ends_blank(at) => "roots[{at}] ends with {stray}"
+      :prefix_begins_blank(at) => "affixes[{at}] is a prefix that begins with {stray}"
+      :suffix_ends_blank(at) => "affixes[{at}] is a suffix that ends with {stray}"
     }
   }
 }
@@ -91,6 +102,17 @@ pub fn Sketch.check(self) fails Problem {
   if @affixes.find_where(affix => is_blank(affix.role) or is_blank(affix.form)) is some(at) {
     fail :blank_affix(at)
   }
+
+  for at, root in @roots {
+    if spelling.begins_blank(root) { fail :root_begins_blank(at) }
+    if spelling.ends_blank(root) { fail :root_ends_blank(at) }
+  }
+
+  // The side where an affix meets its stem may have a space, as a particle does.
+  for at, affix in @affixes {
+    if affix.side is :prefix and spelling.begins_blank(affix.form) { fail :prefix_begins_blank(at) }
+    if affix.side is :suffix and spelling.ends_blank(affix.form) { fail :suffix_ends_blank(at) }
+  }
 }
 
 pub spec fn Sketch.is_sound(self) -> Bool {
@@ -102,7 +124,16 @@ pub spec fn Sketch.is_sound(self) -> Bool {
       @lists(link.from) and @lists(link.to) and link.from != link.to
     })
     and (every root in @roots { not is_blank(root) })
-    and every affix in @affixes { not is_blank(affix.role) and not is_blank(affix.form) }
+    and (every affix in @affixes { not is_blank(affix.role) and not is_blank(affix.form) })
+    and (every root in @roots {
+      not spelling.begins_blank(root) and not spelling.ends_blank(root)
+    })
+    and every affix in @affixes {
+      match affix.side {
+        :prefix => not spelling.begins_blank(affix.form)
+        :suffix => not spelling.ends_blank(affix.form)
+      }
+    }
 }
 
 pub spec fn Sketch.lists(self, name: Str) -> Bool {

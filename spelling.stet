@@ -8,6 +8,18 @@ pub fn normal(form: Str) -> Text { unicode.nfc(form) }
 // Counts letters as a reader does, so a letter with its accents is one.
 pub fn length(form: Str) -> Int { unicode.grapheme_count(form) }
 
+pub fn begins_blank(form: Str) -> Bool {
+  unicode.graphemes(form).first() is some(letter) and is_blank(letter)
+}
+
+pub fn ends_blank(form: Str) -> Bool {
+  unicode.graphemes(form).last() is some(letter) and is_blank(letter)
+}
+
+fn is_blank(letter: Str) -> Bool {
+  letter.char_list().all(char => char.is_space() or unicode.is_default_ignorable(char))
+}
+
 // The result is normalized again, since a part may begin with an accent, as a tone suffix does.
 pub fn join(parts: [Text]) -> Text { normal(parts.join("")) }
 

@@ -34,6 +34,16 @@ fn Alphabet.case(self, seed: u32) -> Case {
   for edit root in case.sketch.roots { root = @write(root) }
   for edit affix in case.sketch.affixes { affix.form = @write(affix.form) }
   case.options.vowels = @vowels
+
+  // A joiner with nothing before it is a blank letter, which `grow` refuses at an outer end.
+  joiner = "\u{200d}"
+  case.sketch.roots.retain(root => unicode.graphemes(root).first()?.replace(joiner, "") != "")
+  case.sketch.affixes.retain(affix => {
+    letters = unicode.graphemes(affix.form)
+    outer = if affix.side is :prefix { letters.first() } else { letters.last() }
+    outer?.replace(joiner, "") != ""
+  })
+
   case
 }
 

@@ -76,7 +76,7 @@ test "a short form is refused just when the letter at an outer end is all blank"
     for rest in chars.flat_map(second => chars.map(third => second + third) + [second]) + [""] {
       form = first + rest
       is_blank = unicode.graphemes(unicode.nfc(form))
-        .map(letter => not visible_chars.char_list().any(char => letter.contains("{char}")))
+        .map(letter => letter.char_list().all(char => blank_chars.char_list().has(char)))
       check_form(form, is_blank[0], is_blank[is_blank.size - 1])
     }
   }
