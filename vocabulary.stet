@@ -90,6 +90,22 @@ pub fn grow(sketch: Sketch, options: Options = Options {}) -> Dictionary fails P
     }
   }
 
+  // No meaning is out of roots while a rarer one that isn't basic holds a root that no other word
+  // comes from.
+  claim if succeeds {
+    every needy in sketch.meanings {
+      every holder in sketch.meanings {
+        if result.unreachable.get(needy.name) is some(:out_of_roots(_))
+            and holder.frequency < needy.frequency
+            and not holder.is_basic
+            and result.entries.get(holder.name) is some(word)
+            and word.origin is :root(_) {
+          any _, other in result.entries { other.is_made_from(holder.name) }
+        }
+      }
+    }
+  }
+
   // Spare roots cost no meaning its word, and while one is out of roots, none has a root just for
   // being common.
   claim if succeeds {

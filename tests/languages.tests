@@ -82,6 +82,22 @@ pub fn everyday_case(seed: u32) -> Case {
   Case { sketch, options: Options { max_length: 6, remedy } }
 }
 
+// An everyday language with far too few roots, and frequencies that have little to do with its
+// links. Some of its meanings are kept apart from their sources, and some have nothing to build on.
+pub fn scarce_case(seed: u32) -> Case {
+  var rng = random.new(seed), case = everyday_case(seed)
+  case.sketch.roots.truncate(32 + rng.below(20))
+  for edit meaning in case.sketch.meanings { meaning.frequency = 400 / (1 + rng.below(60)) }
+  for link in copy case.sketch.links {
+    if rng.below(4) == 0 { case.sketch.links.push(Link(link.from, :confusable_with, link.to)) }
+    if rng.below(40) == 0 { case.sketch.links.push(Link(link.to, :extension_of, link.from)) }
+  }
+
+  case.sketch.links.retain(link => link.kind is not :kind_of or rng.below(10) > 0)
+  case.options.max_length = 8
+  case
+}
+
 // No two words can be spelled alike or run long, whoever gets which root. Each root is one letter
 // repeated, and each derived meaning has an affix of its own.
 pub fn roomy_case(seed: u32) -> Case {

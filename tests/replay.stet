@@ -249,11 +249,19 @@ fn Model.check_coverage(self, dictionary: Dictionary) {
   missing = @meanings.keys().filter(meaning => not dictionary.entries.has(meaning))
   must(dictionary.unreachable.keys() == missing, "", "the meanings with no word are listed")
   has_run_out = unused.all(root => letters(root) > @options.max_length)
+  stems = Set.of(dictionary.entries.values().flat_map(entry => sources(entry)))
+  holders = dictionary.entries.filter((_, entry) => entry.origin is :root(_)).keys()
+  others = holders.filter(holder => not @meanings[holder].is_basic)
+  rarest = others.filter(holder => not stems.has(holder)).map(it => @meanings[it].frequency).min()
   for meaning, reason in dictionary.unreachable {
     must((reason is :not_connected) != @reached.has(meaning), meaning, "the reason is true")
     if reason is :not_connected { continue }
     must(has_run_out and @spared.is_empty(), meaning, "a needed root comes before a spare one")
     must(@choose(meaning).word is none, meaning, "what can be built is built")
+    must(others.is_empty() or not @meanings[meaning].is_basic, meaning, "basic meanings come first")
+    if rarest is some(frequency) {
+      must(@meanings[meaning].frequency <= frequency, meaning, "no rarer meaning has a lone root")
+    }
   }
 }
 

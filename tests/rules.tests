@@ -2,7 +2,7 @@
 // the entries alone, in the plainest way, and call none of the package's helpers.
 
 import vocabulary { Dictionary, Entry, Link, Options, Recipe, Sketch, grow }
-import ./languages { Case, everyday_case, random_case }
+import ./languages { Case, everyday_case, random_case, scarce_case }
 import ./replay { audit, replay }
 import ../stages { coined_entries, late_meanings, thrifty_stages }
 
@@ -314,6 +314,11 @@ test "the same two thousand languages keep the rules" {
 test "fifty languages of an everyday size keep the rules" {
   set_time_limit(120s)
   for seed in 0..50 { check_rules(everyday_case(u32(seed))) }
+}
+
+test "fifty languages with far too few roots keep the rules" {
+  set_time_limit(120s)
+  for seed in 0..50 { check_rules(scarce_case(u32(seed))) }
 }
 
 test "the two thousand leave the last step nothing to do, so their entries replay as they stand" {
