@@ -1,18 +1,15 @@
 # Notes
 
 ## Open questions
-1. When roots run short, should frequency decide who goes without? Today a meaning whose links offer
-   nothing gets a root ahead of one that's in a circle or blocked, so "uvula" (0) can take the last
-   root from "say" (900).
-2. Should a circle be broken where that takes the fewest roots? Today its most frequent member gets
+1. Should a circle be broken where that takes the fewest roots? Today its most frequent member gets
    one, even if a root for another member would have given them all words.
-3. Should a form that two meanings want always go to the more frequent? Today it goes by steps from
+2. Should a form that two meanings want always go to the more frequent? Today it goes by steps from
    the roots first (see below), so an extra link can lose "language" (50) its word to "dialect" (1).
-4. Is one try at 100,000 meanings enough? It keeps `grow` to seconds, but can leave hundreds of
+3. Is one try at 100,000 meanings enough? It keeps `grow` to seconds, but can leave hundreds of
    common words that aren't free, and of roots, longer than an unused root.
-5. Should a `derived` link whose role has no affix be refused? Today it isn't, so that one network
+4. Should a `derived` link whose role has no affix be refused? Today it isn't, so that one network
    can serve several languages, and a misspelled role quietly costs a root.
-6. Should y be a default vowel? It's one in IPA, but today it's left out, as a common consonant.
+5. Should y be a default vowel? It's one in IPA, but today it's left out, as a common consonant.
 
 ## Rules that must always hold
 1. Every meaning that I give gets a word or is listed as unreachable, and never both.
@@ -25,6 +22,8 @@
 7. No root is listed as unused that a word which is free to change should have had. README.md says
    which words those are, and what they should have.
 8. A root or an affix with a stray space or invisible letter at its outer edge is refused.
+9. No meaning goes without a word while a rarer one that isn't basic holds a root that no other word
+   comes from.
 
 ## Other rules
 - A meaning is unreachable if no chain of links joins it to a basic meaning, or if it needs a root
@@ -45,6 +44,10 @@
 - In a circle of links, whatever can be built whole is built. When nothing can, one word is
   shortened, and when none can be, the most frequent member that's left gets a root.
 - If roots run short, the basic meanings get them first. One that gets none may still be built.
+- The rarest holder gives up its root first, and of two alike, the one that got it later. Of two
+  meanings alike that have no word, the one that called for a root first gets it.
+- A meaning whose sources have no word calls for a root at its own frequency. So the last root goes
+  to "speech" (900), and not to "say" (800), from which speech could have been built.
 - A compound that's too long isn't recorded if another recipe gave a word that could be used.
 - Shortening clips the longest stem again and again, until the word fits and its form is free. A
   stem keeps its first vowel, one with no known vowel loses a letter at a time, and an affix stays

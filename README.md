@@ -96,6 +96,24 @@ on the whole, if the tries run out (see below), or if spare roots have changed t
 | `common_frequency` | above the average | The least frequency that counts as common. |
 | `compound_order` | `:head_last` | "eye-water", or with `:head_first`, "water-eye". |
 
+## Too few roots
+
+Basic meanings have the first call on roots, however rare they are. Among the rest, frequency
+decides: no meaning is out of roots while a less frequent one that isn't basic holds a root that no
+other word shares or is built from. Between equal frequencies, a root stays where it went first.
+
+**A rare meaning keeps a root that another word shares or is built from,** even if a far more frequent
+one then goes without.
+
+Whatever can be built from a meaning that gains a root gets its word. One that loses its root is
+built if it can be, and is otherwise listed as out of roots.
+
+The dictionary is then grown again with the roots in their new hands. If that would cost a meaning
+its word, or the tries run out (see below), the built words stay as they were chosen, and the new
+ones come after them. That's rare in a small language and usual in a very large one. A word may then
+miss a shorter form that a new one would allow, and a meaning that has just got a root may have a
+longer one than its frequency earns, or have one although it could now be built.
+
 ## Spare roots
 
 A meaning that has no other way to get a word comes first, and handing out spare roots never costs a

@@ -68,9 +68,29 @@ pub fn attempt(
     return :built(word)
   }
 
-  // The length limit is named ahead of other obstacles, since that choice has to be recorded.
+  :failed(reason_among(obstacles))
+}
+
+// Why a meaning has a root and none of the words that its recipes give. A form that's free in the
+// lexicon so far may be taken in the `finished` one.
+pub fn why_not(
+  lexicon: Lexicon,
+  finished: Lexicon,
+  meaning: Str,
+  recipes: [Recipe],
+  options: Options,
+) -> RootReason {
+  var words = recipes.map(recipe => draft(lexicon, recipe, options.compound_order).word)
+  words.sort_by_int(word => spelling.length(word.form))
+  reason_among(
+    words.filter_map(word => lexicon.obstacle(meaning, word) else finished.obstacle(meaning, word))
+  )
+}
+
+// The length limit is named ahead of other obstacles, since that choice has to be recorded.
+fn reason_among(obstacles: [Obstacle]) -> RootReason {
   obstacle = obstacles.min_by(obstacle => obstacle is not :too_long(_))
-  :failed(if obstacle is some(found) { :blocked(found) } else { :no_sources })
+  if obstacle is some(found) { :blocked(found) } else { :no_sources }
 }
 
 // A word in full, and its parts in the order that they're written.

@@ -1,6 +1,6 @@
 // One pass over a network, which gives a word to every meaning that it can.
 
-part proofs/growth
+part scarcity, proofs/growth
 
 import ./building { Attempt }
 import ./entry { Entry, Recipe, RootReason }
@@ -124,14 +124,19 @@ fn Growth.settle(edit self, group: [Text]) {
   for at, name in group {
     invariant every done in group[..at] { @is_settled(done) }
 
-    if @has_word(name) { continue }
-    match @attempt(name) {
-      :built(word) => @adopt(name, word)
-      :failed(reason) => @give_root(name, reason)
-    }
-
-    if @has_word(name) { @build_outward(members, @waiting_on(members, [name])) }
+    @take_turn(name, members)
   }
+}
+
+// Builds a meaning's word or else calls for a root, and then builds the members that it lets in.
+fn Growth.take_turn(edit self, name: Str, members: Set<Text>) {
+  if @has_word(name) { return }
+  match @attempt(name) {
+    :built(word) => @adopt(name, word)
+    :failed(reason) => @give_root(name, reason)
+  }
+
+  if @has_word(name) { @build_outward(members, @waiting_on(members, [name])) }
 }
 
 // Tries to build each of the first meanings, and then the members that their words could help. One

@@ -98,7 +98,8 @@ pub fn Plan.topped_up(
   Plan { founders: @founders, reserved, favored: Set.of(offers.keys()).union(spared) }
 }
 
-// Leaves each root that these entries have with its meaning, unless it's traded for another.
+// Leaves each root that these entries have with its meaning, unless it's traded for another. A
+// founder that has lost its root has no call on one.
 pub fn Plan.traded(
   self,
   entries: Map<Text, Entry>,
@@ -109,6 +110,7 @@ pub fn Plan.traded(
   claim if spared.is_empty() { result.spends_no_spares() }
 
   var plan = @topped_up(entries, spared, Map())
+  plan.founders.retain(name => entries.has(name))
   for holder, root in trades { plan.reserved[holder] = root }
   plan
 }

@@ -19,12 +19,9 @@ pub fn best_growth(setting: Frozen<Setting>) -> Growth {
   claim identical(result.setting, setting)
   claim every name, _ in setting.network.meanings { result.is_settled(name) }
   claim is_complete(result) or (result.has_used_every_root() and result.is_thrifty())
-  claim every name, _ in thrifty_growth(setting).lexicon.entries {
-    result.lexicon.entries.has(name)
-  }
+  claim every name, _ in needed_growth(setting).lexicon.entries { result.lexicon.entries.has(name) }
 
-  var thrifty = thrifty_growth(setting)
-  if not is_complete(thrifty) { thrifty = in_order(thrifty) }
+  thrifty = needed_growth(setting)
   if not is_complete(thrifty) { return thrifty }
 
   search = Search { setting, thrifty_plan: Plan.thrifty(setting), thrifty_effort: effort(thrifty) }
@@ -39,9 +36,35 @@ pub fn thrifty_growth(setting: Frozen<Setting>) -> Growth {
   Growth.run(setting, Plan.thrifty(setting))
 }
 
+// Spends no spare root either, but if the roots run short, it settles who goes without.
+pub fn needed_growth(setting: Frozen<Setting>) -> Growth {
+  var growth = thrifty_growth(setting)
+  if not is_complete(growth) { growth = in_order(growth) }
+  if growth.is_fair() { growth } else { in_order(made_fair(growth), stays_fair: true) }
+}
+
+// A root that's handed over comes after the other words, which might have been built on it. So this
+// runs the pass again with the roots where they now are, unless that costs a meaning its word.
+fn made_fair(start: Growth) -> Growth {
+  setting = start.setting
+  plan = Plan.thrifty(setting)
+  rounds = tries(setting.network.meanings.size)
+  var growth = start.handed_over(rounds)
+  for _ in 0..rounds {
+    // A founder that got a root back may have another's, and theirs have to stay in order.
+    trades = by_frequency(growth, name => plan.founders.has(name))
+    next = Growth.run(setting, plan.traded(growth.lexicon.entries, Set(), trades))
+    if not keeps_every_word(next, growth) { break }
+    if next.is_fair() and wastes_no_root(next) { return next }
+    growth = next.handed_over(rounds)
+  }
+
+  growth
+}
+
 // The first pass only learns on the way who else needs a root, and gives them what the founders
 // left. This deals them in by frequency, a batch at a time, and leaves out any that won't go.
-fn in_order(take thrifty: Growth) -> Growth {
+fn in_order(take thrifty: Growth, stays_fair: Bool = false) -> Growth {
   proved require thrifty.is_thrifty(),
     every name, _ in thrifty.setting.network.meanings { thrifty.is_settled(name) }
   claim identical(result.setting, (old thrifty).setting) and result.is_thrifty()
@@ -65,7 +88,7 @@ fn in_order(take thrifty: Growth) -> Growth {
     if not trades.is_empty() {
       passes_left -= 1
       next = Growth.run(setting, plan.traded(growth.lexicon.entries, Set(), trades))
-      if not is_no_worse(next, growth) {
+      if not is_no_worse(next, growth) or (stays_fair and not next.is_fair()) {
         if count > 1 { most = count / 2 } else { waiting.remove(0) }
         continue
       }
@@ -81,12 +104,17 @@ fn in_order(take thrifty: Growth) -> Growth {
   growth
 }
 
-// No meaning has lost its word, none goes without one beside an unused root, and speech is no
-// longer.
 fn is_no_worse(next: Growth, growth: Growth) -> Bool {
+  keeps_every_word(next, growth) and wastes_no_root(next) and effort(next) <= effort(growth)
+}
+
+fn keeps_every_word(next: Growth, growth: Growth) -> Bool {
   growth.lexicon.entries.all((name, _) => next.lexicon.entries.has(name))
-    and (is_complete(next) or next.setting.roots.all(root => next.lexicon.has_form(root)))
-    and effort(next) <= effort(growth)
+}
+
+// No meaning goes without a word beside an unused root.
+fn wastes_no_root(growth: Growth) -> Bool {
+  is_complete(growth) or growth.setting.roots.all(root => growth.lexicon.has_form(root))
 }
 
 // The search only ever keeps a pass that gave every meaning a word.

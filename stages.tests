@@ -16,6 +16,16 @@ pub fn late_meanings(sketch: Sketch, options: Options, entries: Map<Text, Entry>
   Set.of(built.keys().filter(meaning => entries.get(meaning)?.origin is some(:root(_))))
 }
 
+// The entries that have a root's form, for the meanings that had no word in the first pass.
+pub fn heirs(sketch: Sketch, options: Options) -> Map<Text, Entry> {
+  first = thrifty_growth(Setting.of(sketch, options))
+  coined_entries(sketch, options).filter((meaning, entry) => {
+    not first.lexicon.entries.has(meaning)
+      and entry.origin is not :built(:shared(_))
+      and first.setting.roots.has(entry.form)
+  })
+}
+
 // The entries of a pass that spends no spare root, before the last step and after it.
 pub fn thrifty_stages(sketch: Sketch, options: Options) -> (Map<Text, Entry>, Map<Text, Entry>) {
   growth = thrifty_growth(Setting.of(sketch, options))

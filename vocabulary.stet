@@ -17,7 +17,7 @@ import ./memory
 import ./options
 import ./record { is_recorded, is_spelled }
 import ./roots { sorted_roots }
-import ./search { best_growth, thrifty_growth }
+import ./search { best_growth, needed_growth, thrifty_growth }
 import ./setting { Setting }
 import ./sketch
 
@@ -106,10 +106,16 @@ pub fn grow(sketch: Sketch, options: Options = Options {}) -> Dictionary fails P
     }
   }
 
+  // A meaning that has a word in the first pass only loses it if it isn't basic, and a more
+  // frequent one had none.
+  claim if succeeds {
+    thrifty_growth(Setting.of(sketch, options)).only_gives_way_to_needier(result.entries)
+  }
+
   // Spare roots cost no meaning its word, and while one is out of roots, none has a root just for
   // being common.
   claim if succeeds {
-    every name, _ in thrifty_growth(Setting.of(sketch, options)).lexicon.entries {
+    every name, _ in needed_growth(Setting.of(sketch, options)).lexicon.entries {
       result.entries.has(name)
     }
   }

@@ -9,7 +9,7 @@ fn sample() -> Dictionary {
       Meaning("grief", 4),
       Meaning("mourner", 3),
       Meaning("sight", 2),
-      Meaning("vision", 1),
+      Meaning("vision", 2),
       Meaning("quark", 1),
     ],
     links: [

@@ -89,8 +89,13 @@ pub fn scarce_case(seed: u32) -> Case {
   case.sketch.roots.truncate(32 + rng.below(20))
   for edit meaning in case.sketch.meanings { meaning.frequency = 400 / (1 + rng.below(60)) }
   for link in copy case.sketch.links {
-    if rng.below(4) == 0 { case.sketch.links.push(Link(link.from, :confusable_with, link.to)) }
-    if rng.below(40) == 0 { case.sketch.links.push(Link(link.to, :extension_of, link.from)) }
+    if rng.below(4) == 0 {
+      case.sketch.links.push(Link(link.from, :confusable_with, link.to))
+    }
+
+    if rng.below(40) == 0 {
+      case.sketch.links.push(Link(link.to, :extension_of, link.from))
+    }
   }
 
   case.sketch.links.retain(link => link.kind is not :kind_of or rng.below(10) > 0)

@@ -12,7 +12,7 @@ pub data Fault { meaning: Text, broken_rule: Text }
 // Fails at the first thing that's wrong with what `grow` returned. The `late` meanings got their
 // roots in the last step, so the entries after them were chosen beside the words that they gave up.
 pub fn replay(sketch: Sketch, options: Options, dictionary: Dictionary, late: Set<Text>) {
-  var model = Model.of(sketch, options)
+  var model = Model.of(sketch, options, dictionary)
   for meaning, entry in dictionary.entries { model.follow(meaning, entry, late.has(meaning)) }
   model.check_coverage(dictionary)
   model.check_last_step(dictionary, late)
@@ -22,7 +22,7 @@ pub fn replay(sketch: Sketch, options: Options, dictionary: Dictionary, late: Se
 // Checks what can be told without knowing which roots came in the last step. Those can only be
 // spare roots that no word is made from, so every built word still has to come out exactly.
 pub fn audit(sketch: Sketch, options: Options, dictionary: Dictionary) {
-  var model = Model.of(sketch, options)
+  var model = Model.of(sketch, options, dictionary)
   stems = Set.of(dictionary.entries.values().flat_map(entry => sources(entry)))
   for meaning, entry in dictionary.entries {
     if entry.origin is :root(:common | :blocked(:too_long(_))) {
@@ -49,6 +49,9 @@ type Model {
   roots: Set<Text>,
   reached: Set<Text>,
   common: Set<Text>,
+  // If roots ran short, the meanings that have each root's form in the end, oldest first. A root
+  // that changed hands stood in the way of words that are older than its new holder's.
+  heirs: Map<Text, List<Text>>,
   // The words so far, as they were before the last step, and the first meaning of each form.
   words: Map<Text, Entry> = Map(),
   owners: Map<Text, Text> = Map(),
@@ -67,7 +70,7 @@ data Draft { recipe: Recipe, pieces: List<Piece> }
 // The word that a meaning would be built, or else why it needs a root.
 data Choice { word: Entry?, reason: RootReason = :no_sources, passed_over: List<Text> }
 
-fn Model.of(sketch: Sketch, options: Options) -> Model {
+fn Model.of(sketch: Sketch, options: Options, dictionary: Dictionary) -> Model {
   var rivals = Map<Text, List<Text>>(), neighbors = Map<Text, List<Text>>()
   for link in sketch.links {
     edit ends = if link.kind is :confusable_with { rivals } else { neighbors }
@@ -84,15 +87,22 @@ fn Model.of(sketch: Sketch, options: Options) -> Model {
     none => each.frequency * counted.size > total
   })
 
+  roots = Set.of(sketch.roots.map(root => unicode.nfc(root)))
+  has_run_out = dictionary.unreachable.any((_, reason) => reason is :out_of_roots(_))
+  heirs = dictionary.entries.keys()
+    .group_by(meaning => dictionary.entries[meaning].form)
+    .filter((form, _) => has_run_out and roots.has(form))
+
   Model {
     sketch,
     options,
     meanings: Map.of(sketch.meanings, each => (each.name, each)),
     links: sketch.links.group_by(link => link.from),
     rivals,
-    roots: Set.of(sketch.roots.map(root => unicode.nfc(root))),
+    roots,
     reached,
     common: Set.of(common.map(each => each.name)),
+    heirs,
   }
 }
 
@@ -165,6 +175,11 @@ fn Model.choose(self, meaning: Str) -> Choice {
     } else if @owners.get(word.form) is some(owner) and word.origin is not :built(:shared(_)) {
       obstacles.push(:form_taken(owner))
       passed_over.push(owner)
+    } else if not @owners.has(word.form)
+        and @heirs.get(word.form) is some(heirs)
+        and heirs[0] != meaning {
+      rival = rivals.first_where(rival => heirs.has(rival))
+      obstacles.push(rival.map(it => Obstacle.confusable_with(it)) else :form_taken(heirs[0]))
     } else {
       return Choice { word, passed_over }
     }

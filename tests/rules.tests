@@ -4,7 +4,7 @@
 import vocabulary { Dictionary, Entry, Link, Options, Recipe, Sketch, grow }
 import ./languages { Case, everyday_case, random_case, scarce_case }
 import ./replay { audit, replay }
-import ../stages { coined_entries, late_meanings, thrifty_stages }
+import ../stages { coined_entries, heirs, late_meanings, thrifty_stages }
 
 type Entries = Map<Text, Entry>
 
@@ -59,10 +59,17 @@ fn are_confusable(sketch: Sketch, a: Str, b: Str) -> Bool {
   sketch.links.has(Link(a, :confusable_with, b)) or sketch.links.has(Link(b, :confusable_with, a))
 }
 
+// The roots that changed hands, which stood in the way of older words too. Each is under a name
+// that no link has, until its new holder's turn.
+fn handed_over(case: Case) -> Map<Text, Text> {
+  Map.of_pairs(heirs(case.sketch, case.options).map((name, entry) => ("for {name}", entry.form)))
+}
+
 // Replays the entries in order. Each may use only older ones, so none derives from itself.
 fn check_entries(case: Case, entries: Entries) {
-  var older = Map<Text, Text>()
+  var older = handed_over(case)
   for meaning, entry in entries {
+    older.swap_remove("for {meaning}")
     possible = possible_words(case, meaning, older)
     usable = usable_forms(case, meaning, older)
     overlong = possible.map(((_, form)) => form).filter(form => form.size > case.options.max_length)
@@ -97,8 +104,9 @@ fn check_entries(case: Case, entries: Entries) {
 
 // No word is shortened that could have been whole, had another been built before it.
 fn check_shortening_waits(case: Case, entries: Entries) {
-  var older = Map<Text, Text>()
+  var older = handed_over(case)
   for meaning, entry in entries {
+    older.swap_remove("for {meaning}")
     for link in case.sketch.links.filter(link => link.from == meaning) {
       if entry.shortened_from is none or older.has(link.to) { continue }
       for form in usable_forms(case, link.to, older) {
@@ -226,6 +234,7 @@ fn has_spare_root(case: Case, entries: Entries, meaning: Str) -> Bool {
     drafts.any(((other, full)) => other == recipe and full.size > case.options.max_length)
       and form.size <= case.options.max_length
       and not whole.values().has(form)
+      and not handed_over(case).values().has(form)
   })
 }
 
@@ -368,4 +377,8 @@ test "the random languages reach every outcome" {
 
 test "some rare languages, whose spare roots are hard to place, keep the rules" {
   check_rules(random_case(each(3607, 16222, 70420, 81626, 141868, 180060, 197776, 198419)))
+}
+
+test "some rare languages, where a word passes over a root that changes hands, keep the rules" {
+  check_rules(random_case(each(4985, 13227, 36052, 39940, 61488, 68618, 74963, 84023)))
 }

@@ -1,6 +1,6 @@
 // Who goes without when the roots run short.
 
-import vocabulary { Affix, Link, Meaning, Options, Sketch, grow }
+import vocabulary { Affix, Link, Meaning, Sketch, grow }
 
 // A uvula has nothing to be built from, and "say" can't share the word for "mouth".
 fn mouths() -> Sketch {
@@ -95,6 +95,83 @@ test "a meaning keeps its root if it's basic, or as frequent as the one that goe
   dictionary = grow(sketch)
   expect dictionary.form("uvula") == its_form and dictionary.form("mouth") == mouth
   expect dictionary.unreachable.keys() == ["say"]
+}
+
+// "Mouth" is basic, and the `lone` meanings have nothing to build on.
+fn language(lone: [(Text, Int)], others: [(Text, Int)], links: [Link], roots: [Text]) -> Sketch {
+  Sketch {
+    meanings: [Meaning.basic("mouth", 1000)]
+      + (lone + others).map(((name, frequency)) => Meaning(name, frequency)),
+    links: lone.map(((name, _)) => Link(name, :related_to, "mouth")) + links,
+    roots,
+    affixes: [Affix.suffix("ACT", "ma")],
+  }
+}
+
+test "the rarest holder gives way, and of two alike the later, while the others' roots stay put" {
+  lone: List<(Text, Int)> = [("gum", 1), ("uvula", 1), ("lip", 2)]
+  sketch = language(lone, [("say", 900)], kept_apart("say", "mouth"), ["wa", "li", "gu", "to"])
+  dictionary = grow(sketch)
+  expect dictionary.form("lip") == "li" and dictionary.form("gum") == "gu"
+  expect dictionary.form("say") == "to" and dictionary.unreachable.keys() == ["uvula"]
+}
+
+test "a meaning that can be built from one that gains a root doesn't take a root too" {
+  links = kept_apart("say", "mouth") + [Link("speech", :derived("ACT"), "say")]
+  lone: List<(Text, Int)> = [("gum", 2), ("uvula", 1)]
+  dictionary = grow(language(lone, [("say", 800), ("speech", 900)], links, ["wa", "gu", "to"]))
+  expect dictionary.entries["speech"].origin is :built(:derived("say", _))
+  expect dictionary.unreachable.keys() == ["uvula"]
+}
+
+test "a rare meaning keeps its root if another's gain lets a word be built on it" {
+  links =
+    kept_apart("say", "mouth") + [Link("lisp", :kind_of, "say"), Link("lisp", :related_to, "gum")]
+  lone: List<(Text, Int)> = [("gum", 2), ("uvula", 1)]
+  dictionary = grow(language(lone, [("say", 900), ("lisp", 5)], links, ["wa", "gu", "to"]))
+  expect dictionary.form("lisp") == "guto" and dictionary.unreachable.keys() == ["uvula"]
+}
+
+test "a word is built again if a meaning that gains a root gives it a shorter one" {
+  links = kept_apart("say", "mouth")
+    + [Link("speech", :derived("ACT"), "mouth"), Link("speech", :extension_of, "say")]
+  dictionary = grow(language([("uvula", 0)], [("say", 900), ("speech", 9)], links, ["wa", "to"]))
+  expect dictionary.meanings_of("to") == ["say", "speech"]
+}
+
+test "a meaning that loses its root is built if it can be" {
+  // Lick goes first in its circle, though taste then needs a root too, and lick can be made of
+  // that.
+  links = [Link("lick", :derived("ACT"), "taste"), Link("flavor", :extension_of, "taste")]
+    + kept_apart("taste", "lick")
+    + kept_apart("taste", "mouth")
+    + kept_apart("say", "flavor")
+  others: List<(Text, Int)> = [("lick", 5), ("taste", 4), ("flavor", 3), ("say", 900)]
+  dictionary = grow(language([], others, links, ["wa", "li", "to"]))
+  expect dictionary.entries["lick"].origin is :built(:derived("taste", _))
+  expect dictionary.unreachable.is_empty()
+}
+
+test "a meaning loses its root although another was kept apart from it, and no reason names it" {
+  links = kept_apart("gum", "uvula") + kept_apart("say", "gum")
+  others: List<(Text, Int)> = [("gum", 50), ("say", 900)]
+  dictionary = grow(language([("uvula", 0)], others, links, ["wa", "gu", "to"]))
+  expect dictionary.entries["gum"].origin == :root(:no_sources)
+  expect dictionary.entries["say"].origin == :root(:blocked(:confusable_with("gum")))
+  expect dictionary.unreachable.keys() == ["uvula"]
+}
+
+test "a root that changes hands doesn't go to a rarer word that would be spelled like it" {
+  links = [Link("bite", :derived("ACT"), "mouth"), Link("chew", :extension_of, "bite")]
+    + kept_apart("say", "chew")
+  others: List<(Text, Int)> = [("bite", 5), ("chew", 4), ("say", 900)]
+  dictionary = grow(language([("uvula", 6)], others, links, ["wa", "wama"]))
+  expect dictionary.form("say") == "wama"
+  expect dictionary.unreachable["bite"] == :out_of_roots(:blocked(:form_taken("say")))
+
+  // If bite has a root of its own, its reason names the new holder.
+  dictionary_with_bite = grow(language([("uvula", 6)], others, links, ["wa", "wama", "tokoro"]))
+  expect dictionary_with_bite.entries["bite"].origin == :root(:blocked(:form_taken("say")))
 }
 
 test "twenty thousand roots go to the frequent meanings" {

@@ -105,6 +105,23 @@ test "where no words can clash, needed roots go by frequency unless speech is sh
   for seed in 0..3000 { check_frequent_have_shorter(roomy_case(u32(seed))) }
 }
 
+test "where no words can clash, meanings that are basic or have nothing to build on stay in order" {
+  set_time_limit(120s)
+  for seed in 0..20_000 {
+    case = roomy_case(u32(seed))
+    dictionary = grow(case.sketch, case.options)
+    built =
+      Set.of(case.sketch.links.filter(link => link.kind is not :related_to).map(it => it.from))
+    sizes = case.sketch.meanings
+      .sorted_by(each => -each.frequency)
+      .filter(each => each.is_basic or not built.has(each.name))
+      .filter_map(each => dictionary.entries.get(each.name))
+      .filter(entry => entry.origin is :root(_))
+      .map(entry => entry.form.size)
+    expect sizes.is_sorted()
+  }
+}
+
 test "needed roots go by frequency in any such language" (seed: u32) {
   check_frequent_have_shorter(roomy_case(seed))
 }
