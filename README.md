@@ -177,8 +177,12 @@ For every sketch and any options, given enough memory:
 - Each shortening or replacement is recorded. An entry that names a long word names one that its
   links gave from older words, and that's over the limit. If they gave one and the entry names none,
   then another recipe gave a word that fits, or the meaning is basic.
-- A meaning that gets a word in the first pass, which spends no spare roots, has one in the end. If
-  any meaning is out of roots, none has a root just for being common.
+- No meaning is out of roots while a less frequent one that isn't basic has a root that no other
+  word shares or is built from.
+- A meaning that gets a word in the first pass has one in the end, unless it isn't basic and a more
+  frequent one got none in that pass.
+- A meaning that has a word before any spare root is spent has one in the end. If any meaning is out
+  of roots, none has a root just for being common.
 - `unused_roots` has just the roots whose form no word has. With `:replace`, no free word is
   shortened while one of them is within the limit, and with either remedy, no common meaning's free
   word is longer than one of them.
@@ -187,6 +191,8 @@ For every sketch and any options, given enough memory:
 Where those proofs stop:
 - What's recorded is judged by the older words as they were before the last step.
 - "Free" rests on the passes' own record of the forms that were passed over, which is only tested.
+- That basic meanings have the first call on roots is only tested. So is which of the rarer meanings
+  gives way, and that one keeps a root that another word comes from.
 - That the first pass gives a root only where no word can be built is only tested. So is that a
   meaning which could be built isn't listed as out of roots.
 - That `grow` doesn't panic is proved apart from two places. One is the `graph` package's search for

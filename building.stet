@@ -30,23 +30,7 @@ pub fn attempt(
   }
 
   claim if result is :built(word) and word.shortened_from is some(full) { not fits(full, options) }
-  claim if result is :failed(reason) { reason is :no_sources | :blocked(_) }
-  claim if result is :failed(:blocked(:too_long(full))) {
-    not fits(full, options) and any recipe in recipes {
-      full == full_form(lexicon.entries, recipe, options.compound_order)
-    }
-  }
-
-  claim if result is :failed(reason) and reason is not :blocked(:too_long(_)) {
-    every recipe in recipes {
-      every form: Text {
-        if form == full_form(lexicon.entries, recipe, options.compound_order) {
-          fits(form, options)
-        }
-      }
-    }
-  }
-
+  claim if result is :failed(reason) { explains(lexicon, recipes, options, reason) }
   claim every owner in passed_over { (old passed_over).has(owner) or lexicon.entries.has(owner) }
 
   var drafts = recipes.map(recipe => draft(lexicon, recipe, options.compound_order))
@@ -80,11 +64,38 @@ pub fn why_not(
   recipes: [Recipe],
   options: Options,
 ) -> RootReason {
+  proved require lexicon.rules.max_length == options.max_length,
+    finished.rules.max_length == options.max_length,
+    every recipe in recipes { recipe.is_ready(source => lexicon.entries.has(source)) }
+  claim explains(lexicon, recipes, options, result)
+
   var words = recipes.map(recipe => draft(lexicon, recipe, options.compound_order).word)
   words.sort_by_int(word => spelling.length(word.form))
   reason_among(
     words.filter_map(word => lexicon.obstacle(meaning, word) else finished.obstacle(meaning, word))
   )
+}
+
+// A reason for a root names a word that's over the limit just when the recipes give one.
+pub spec fn explains(
+  lexicon: Lexicon,
+  recipes: [Recipe],
+  options: Options,
+  reason: RootReason,
+) -> Bool {
+  match reason {
+    :basic | :common => false
+    :blocked(:too_long(full)) => not fits(full, options) and any recipe in recipes {
+      full == full_form(lexicon.entries, recipe, options.compound_order)
+    }
+    :blocked(_) | :no_sources => every recipe in recipes {
+      every form: Text {
+        if form == full_form(lexicon.entries, recipe, options.compound_order) {
+          fits(form, options)
+        }
+      }
+    }
+  }
 }
 
 // The length limit is named ahead of other obstacles, since that choice has to be recorded.

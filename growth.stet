@@ -1,6 +1,6 @@
 // One pass over a network, which gives a word to every meaning that it can.
 
-part scarcity, proofs/growth
+part scarcity, proofs/growth, proofs/scarcity
 
 import ./building { Attempt }
 import ./entry { Entry, Recipe, RootReason }
@@ -26,6 +26,7 @@ pub type Growth {
 }
   claim identical(@lexicon.rules, @setting.rules)
   claim every name, _ in @lexicon.entries { @setting.network.meanings.has(name) }
+  claim every name, _ in @wanting { @setting.network.meanings.has(name) }
   claim every name in @spared { @lexicon.entries.has(name) }
   claim every _, owners in @passed_over {
     every owner in owners { @lexicon.entries.has(owner) }
@@ -51,6 +52,7 @@ spec fn Growth.follows(self, earlier: Growth) -> Bool {
     and (every name: Text {
       if earlier.is_settled(name) { @is_settled(name) }
     })
+    and (every name, entry in earlier.lexicon.entries { @lexicon.entries.get(name) == entry })
     and every form: Text {
       if earlier.lexicon.has_form(form) { @lexicon.has_form(form) }
     }
@@ -130,6 +132,15 @@ fn Growth.settle(edit self, group: [Text]) {
 
 // Builds a meaning's word or else calls for a root, and then builds the members that it lets in.
 fn Growth.take_turn(edit self, name: Str, members: Set<Text>) {
+  proved require members.has(name),
+    every member in members { @setting.network.meanings.has(member) }
+  claim @is_settled(name)
+  claim every other: Text {
+    if @has_root(other) and not (old self).has_root(other) and (old self).is_thrifty() {
+      other == name and ((old @wanting).is_empty() or @supply.reserved.has(name))
+    }
+  }
+
   if @has_word(name) { return }
   match @attempt(name) {
     :built(word) => @adopt(name, word)
@@ -144,18 +155,22 @@ fn Growth.take_turn(edit self, name: Str, members: Set<Text>) {
 fn Growth.build_outward(edit self, members: Set<Text>, first: [Text]) {
   proved require every name in members { @setting.network.meanings.has(name) }
   proved require every name in first { members.has(name) }
+  claim @adds_no_root_to(old self)
 
   var wave = copy first, put_off = Deque<Text>()
   loop {
     decreases (@setting.network.meanings.size - @lexicon.entries.size, wave.size, put_off.size)
     invariant every name in wave { members.has(name) }
     invariant every name in put_off { members.has(name) }
+    invariant @adds_no_root_to(old self)
 
     may_shorten = wave.is_empty() or members.size == 1
     if wave.is_empty() { wave.push(put_off.pop_front() else break) }
 
     var coined = List<Text>()
     for name in wave {
+      invariant @adds_no_root_to(old self)
+
       if @has_word(name) { continue }
       :built(word) = @attempt(name) else continue
       if may_shorten or word.shortened_from is none {
@@ -184,7 +199,7 @@ fn Growth.waiting_on(self, members: Set<Text>, sources: [Text]) -> List<Text> {
 
 fn Growth.attempt(edit self, meaning: Str) -> Attempt {
   proved require @needs_word(meaning)
-  claim identical(@lexicon, old @lexicon)
+  claim identical(@lexicon, old @lexicon) and identical(@wanting, old @wanting)
   claim match result {
     :built(word) => @may_adopt(meaning, word)
     :failed(reason) => @calls_for_root(meaning, reason)
@@ -203,6 +218,7 @@ fn Growth.attempt(edit self, meaning: Str) -> Attempt {
 fn Growth.adopt(edit self, meaning: Str, take word: Entry) {
   proved require @needs_word(meaning), @may_adopt(meaning, word)
   claim @has_word(meaning) and @lexicon.entries.size == old @lexicon.entries.size + 1
+  claim @adds_no_root_to(old self)
 
   spec before = @lexicon.entries
   if @root_on_offer(meaning) is some(root) and @prefers_root(meaning, word, root) {
@@ -232,6 +248,7 @@ fn Growth.give_root(edit self, meaning: Str, why_not_built: RootReason) {
     why_not_built is :no_sources | :blocked(_),
     @setting.network.meanings[meaning].is_basic or @calls_for_root(meaning, why_not_built)
   claim @is_settled(meaning)
+  claim if @has_word(meaning) { (old @wanting).is_empty() or @supply.reserved.has(meaning) }
   claim if @supply.reserved.get(meaning) is some(root) { not @lexicon.is_fresh(root) }
   claim every other: Text {
     other == meaning or @has_word(other) == (old self).has_word(other)

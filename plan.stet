@@ -106,7 +106,7 @@ pub fn Plan.traded(
   spared: Set<Text>,
   trades: Map<Text, Text>,
 ) -> Plan {
-  claim identical(result.founders, @founders)
+  claim every name in result.founders { @founders.has(name) }
   claim if spared.is_empty() { result.spends_no_spares() }
 
   var plan = @topped_up(entries, spared, Map())

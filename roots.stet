@@ -31,6 +31,7 @@ pub spec fn RootSupply.holds(self, root: Str) -> Bool {
 pub fn RootSupply.offer(edit self, meaning: Str, is_fresh: fn(Str) -> Bool) -> Text? {
   claim if result is some(root) { is_fresh(root) } else { @free.is_empty() }
   claim if @reserved.get(meaning) is some(root) and is_fresh(root) { result == root }
+  claim if result is not none { @reserved.has(meaning) or not (old @free).is_empty() }
   claim identical(@reserved, old @reserved) and @free.size <= old @free.size
   claim every root in old @free { not is_fresh(root) or @free.items().has(root) }
 

@@ -3,25 +3,19 @@
 
 part of growth
 
-// Each meaning that has a word here has one of these entries, unless it had to give way.
-pub spec fn Growth.only_gives_way_to_needier(self, entries: Map<Text, Entry>) -> Bool {
-  every name, _ in @lexicon.entries { entries.has(name) or @may_give_way(name) }
-}
-
-// Whether a meaning isn't basic, and a more frequent one has no word.
-spec fn Growth.may_give_way(self, name: Str) -> Bool {
-  @setting.network.meanings.get(name) is some(meaning)
-    and not meaning.is_basic
-    and any other, needy in @setting.network.meanings {
-      not @lexicon.entries.has(other) and needy.frequency > meaning.frequency
-    }
-}
-
 // Whether no meaning goes without a word while a rarer one has a root that it could give up.
-pub fn Growth.is_fair(self) -> Bool { @outranked().is_empty() }
+pub fn Growth.is_fair(self) -> Bool {
+  claim result == @has_none_outranked()
+
+  @outranked().is_empty()
+}
 
 // Hands those roots, and any that are unused, to the most frequent meanings that need one.
 pub fn Growth.handed_over(self, rounds: Size) -> Growth {
+  proved require @has_spent_no_spares()
+  claim identical(result.setting, @setting) and result.is_frugal() and result.has_none_outranked()
+  claim @only_gives_way_to_needier(result.lexicon.entries)
+
   first = @without(@losers(rounds))
 
   // Those are too few if a new word came to be spelled like one of those roots.
@@ -34,8 +28,13 @@ pub fn Growth.handed_over(self, rounds: Size) -> Growth {
 // Finds the holders that have to give way, by trying it with a few more in each round, rarest
 // first. What's built from one gain may need no root, or give a holder a reason to keep its own.
 fn Growth.losers(self, rounds: Size) -> Set<Text> {
+  proved require @has_spent_no_spares()
+  claim every name in result { @is_outranked(name) }
+
   var trial = copy self
   for done in 0..rounds {
+    invariant trial.has_spent_no_spares()
+
     holders = trial.outranked()
     unserved = trial.line_for_roots(holders)[holders.size..].filter(name => holders.has(name))
     if unserved.is_empty() { break }
@@ -48,6 +47,8 @@ fn Growth.losers(self, rounds: Size) -> Set<Text> {
 // The meanings that aren't basic, have a root that no other word comes from, and are rarer than
 // one that has no word.
 fn Growth.outranked(self) -> Set<Text> {
+  claim every name: Text { result.has(name) == @is_outranked(name) }
+
   meanings = @setting.network.meanings
   wordless = meanings.filter((name, _) => not @has_word(name))
   highest = wordless.map((_, meaning) => meaning.frequency).max() else return Set()
@@ -59,12 +60,30 @@ fn Growth.outranked(self) -> Set<Text> {
       and meanings[name].frequency < highest
   })
 
+  prove every name, meaning in meanings {
+    @may_give_way(name) == (not meaning.is_basic and meaning.frequency < highest)
+  }
+
+  prove every name: Text {
+    stems.has(name) == any _, other in @lexicon.entries { other.is_made_from(name) }
+  }
+
   Set.of(holders.keys())
 }
 
 // These holders and the meanings with no word, most frequent first. Ties go by the order in which
 // they called for a root.
 fn Growth.line_for_roots(self, holders: Set<Text>) -> List<Text> {
+  proved require every name in holders { @setting.network.meanings.has(name) }
+  claim result.size >= holders.size
+  claim every name: Text {
+    result.has(name) == (holders.has(name) or (@wanting.has(name) and not @has_word(name)))
+  }
+
+  claim every later in 0..result.size {
+    every earlier in 0..later { @frequency(result[earlier]) >= @frequency(result[later]) }
+  }
+
   meanings = @setting.network.meanings
   var line = holders.keys() + @wanting.keys().filter(name => not @has_word(name))
   line.sort_with((a, b) => meanings[a].frequency > meanings[b].frequency)
@@ -73,30 +92,87 @@ fn Growth.line_for_roots(self, holders: Set<Text>) -> List<Text> {
 
 // Keeps every word but those of the losers, who line up again with the meanings that have none.
 fn Growth.without(self, losers: Set<Text>) -> Growth {
+  proved require @has_spent_no_spares(), every name in losers { @is_outranked(name) }
+  claim identical(result.setting, @setting) and result.is_frugal()
+  claim every name, _ in @lexicon.entries { losers.has(name) or result.has_word(name) }
+  claim every name, _ in result.lexicon.entries {
+    if result.is_outranked(name) { @is_outranked(name) and not losers.has(name) }
+  }
+
   var growth = Growth {
     setting: @setting,
-    lexicon: Lexicon(@setting.rules),
+    lexicon: Lexicon(copy @setting.rules),
     supply: RootSupply(@setting.roots, Map()),
     favored: Set(),
     replacements_left: 0,
   }
 
   for name, _ in @lexicon.entries {
+    invariant growth.is_part_of(self) and growth.is_thrifty() and growth.wanting.is_empty()
+    invariant growth.supply.reserved.is_empty()
+    invariant every other: Text {
+      growth.has_word(other)
+        == (@has_word(other) and not _rest.has(other) and not losers.has(other))
+    }
+
     if not losers.has(name) { growth.keep(name, self) }
   }
 
   line = @line_for_roots(losers)
   members = Set.of(line)
-  for name in line { growth.take_turn(name, members) }
+  spec kept = growth
+  for at, name in line {
+    invariant growth.follows(kept)
+    invariant every done in line[..at] { growth.is_settled(done) }
+
+    // Once one has gone without, no later one gets a root.
+    invariant every holder: Text {
+      if growth.has_root(holder) and not kept.has_word(holder) {
+        every other in line {
+          growth.has_word(other) or @frequency(other) <= @frequency(holder)
+        }
+      }
+    }
+
+    growth.take_turn(name, members)
+  }
+
+  prove @only_gives_way_to_needier(growth.lexicon.entries)
+  prove every name, word in @lexicon.entries {
+    word.origin is :root(_) or growth.lexicon.entries.get(name) == word
+  }
+
+  prove every name: Text {
+    if growth.is_outranked(name) { kept.has_word(name) }
+  }
+
+  prove every name: Text {
+    if growth.is_outranked(name) { @is_outranked(name) }
+  } by {
+    keeping_outranks_no_more(self, growth, name)
+  }
+
   growth
 }
 
 // Gives a meaning the word that it had. A root's reason is worked out again, since the word that
 // stood in its way may be gone.
 fn Growth.keep(edit self, meaning: Str, earlier: Growth) {
+  proved require @is_part_of(earlier),
+    earlier.is_thrifty(),
+    not @has_word(meaning),
+    earlier.has_word(meaning),
+    @lexicon.has_sources(earlier.lexicon.entries[meaning])
+  claim @is_part_of(earlier) and identical(@wanting, old @wanting)
+  claim every name: Text {
+    @has_word(name) == (name == meaning or (old self).has_word(name))
+  }
+
   var word = copy earlier.lexicon.entries[meaning]
-  if word.origin is :root(:blocked(_)) and @setting.network.sources.get(meaning) is some(sources) {
-    recipes = sources.recipes(name => @has_word(name))
+  if word.origin is :root(old_reason) and old_reason is not :basic {
+    offered = @setting.network.sources.get(meaning)
+    recipes = offered.map(sources => sources.recipes(name => @has_word(name))) else []
+    proof recipes_give_every_form(@setting, @lexicon.entries, meaning, recipes)
     reason = building.why_not(@lexicon, earlier.lexicon, meaning, recipes, @setting.options)
     word = Entry.root(meaning, word.form, reason)
   }
@@ -105,5 +181,8 @@ fn Growth.keep(edit self, meaning: Str, earlier: Growth) {
     @passed_over[meaning] = owners.filter(owner => @has_word(owner))
   }
 
+  spec before = @lexicon.entries
+  prove is_true(@setting, before, meaning, word)
   @lexicon.add(meaning, word)
+  proof adding_keeps_truth(@setting, before, @lexicon.entries, meaning)
 }

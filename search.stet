@@ -3,7 +3,7 @@
 // A new root changes every word that's built on it, and so which words collide or run long. Only
 // another pass can show whether the roots still go around.
 
-import ./growth { Growth }
+import ./growth { Growth, giving_way_chains }
 import ./leftovers { Leftovers }
 import ./memory
 import ./plan { Plan }
@@ -19,6 +19,8 @@ pub fn best_growth(setting: Frozen<Setting>) -> Growth {
   claim identical(result.setting, setting)
   claim every name, _ in setting.network.meanings { result.is_settled(name) }
   claim is_complete(result) or (result.has_used_every_root() and result.is_thrifty())
+  claim result.has_none_outranked()
+  claim thrifty_growth(setting).only_gives_way_to_needier(result.lexicon.entries)
   claim every name, _ in needed_growth(setting).lexicon.entries { result.lexicon.entries.has(name) }
 
   thrifty = needed_growth(setting)
@@ -31,32 +33,48 @@ pub fn best_growth(setting: Frozen<Setting>) -> Growth {
 
 // The first pass, which spends no spare root.
 pub fn thrifty_growth(setting: Frozen<Setting>) -> Growth {
-  claim identical(result.setting, setting) and result.is_thrifty()
+  claim identical(result.setting, setting) and result.is_frugal()
 
   Growth.run(setting, Plan.thrifty(setting))
 }
 
 // Spends no spare root either, but if the roots run short, it settles who goes without.
 pub fn needed_growth(setting: Frozen<Setting>) -> Growth {
+  claim identical(result.setting, setting) and result.is_frugal() and result.has_none_outranked()
+  claim thrifty_growth(setting).only_gives_way_to_needier(result.lexicon.entries)
+
   var growth = thrifty_growth(setting)
   if not is_complete(growth) { growth = in_order(growth) }
-  if growth.is_fair() { growth } else { in_order(made_fair(growth), stays_fair: true) }
+  if growth.is_fair() { return growth }
+
+  fair = in_order(made_fair(growth), stays_fair: true)
+  proof giving_way_chains(thrifty_growth(setting), growth, fair.lexicon.entries)
+  fair
 }
 
 // A root that's handed over comes after the other words, which might have been built on it. So this
 // runs the pass again with the roots where they now are, unless that costs a meaning its word.
 fn made_fair(start: Growth) -> Growth {
+  proved require start.is_frugal()
+  claim identical(result.setting, start.setting) and result.is_frugal()
+  claim result.has_none_outranked() and start.only_gives_way_to_needier(result.lexicon.entries)
+
   setting = start.setting
   plan = Plan.thrifty(setting)
   rounds = tries(setting.network.meanings.size)
   var growth = start.handed_over(rounds)
   for _ in 0..rounds {
+    invariant identical(growth.setting, setting) and growth.is_frugal()
+    invariant growth.has_none_outranked()
+      and start.only_gives_way_to_needier(growth.lexicon.entries)
+
     // A founder that got a root back may have another's, and theirs have to stay in order.
     trades = by_frequency(growth, name => plan.founders.has(name))
     next = Growth.run(setting, plan.traded(growth.lexicon.entries, Set(), trades))
     if not keeps_every_word(next, growth) { break }
     if next.is_fair() and wastes_no_root(next) { return next }
     growth = next.handed_over(rounds)
+    proof giving_way_chains(start, next, growth.lexicon.entries)
   }
 
   growth
@@ -65,14 +83,10 @@ fn made_fair(start: Growth) -> Growth {
 // The first pass only learns on the way who else needs a root, and gives them what the founders
 // left. This deals them in by frequency, a batch at a time, and leaves out any that won't go.
 fn in_order(take thrifty: Growth, stays_fair: Bool = false) -> Growth {
-  proved require thrifty.is_thrifty(),
-    every name, _ in thrifty.setting.network.meanings { thrifty.is_settled(name) }
-  claim identical(result.setting, (old thrifty).setting) and result.is_thrifty()
-  claim every name, _ in result.setting.network.meanings { result.is_settled(name) }
+  proved require thrifty.is_frugal()
+  claim identical(result.setting, (old thrifty).setting) and result.is_frugal()
   claim every name, _ in (old thrifty).lexicon.entries { result.lexicon.entries.has(name) }
-  claim if (old thrifty).has_used_every_root() {
-    is_complete(result) or result.has_used_every_root()
-  }
+  claim if stays_fair and (old thrifty).has_none_outranked() { result.has_none_outranked() }
 
   setting = copy thrifty.setting
   plan = Plan.thrifty(setting)
