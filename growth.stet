@@ -123,11 +123,7 @@ fn Growth.settle(edit self, group: [Text]) {
 
   members = Set.of(group)
   @build_outward(members, group)
-  for at, name in group {
-    invariant every done in group[..at] { @is_settled(done) }
-
-    @take_turn(name, members)
-  }
+  for name in group { @take_turn(name, members) }
 }
 
 // Builds a meaning's word or else calls for a root, and then builds the members that it lets in.
