@@ -140,6 +140,11 @@ pub fn Sources.recipes(self, has_word: fn(Str) -> Bool) -> List<Recipe> {
     if has_word(base) { recipes.push(:derived(base, affix)) }
   }
 
+  // A meaning is tried again whenever a source gets a word, so this spares it a long list each
+  // time.
+  fewer = if @heads.size < @modifiers.size { @heads } else { @modifiers }
+  if not fewer.any(name => has_word(name)) { return recipes }
+
   modifiers = @modifiers.keys().filter(name => has_word(name))
   heads = @heads.keys().filter(name => has_word(name))
   prove every name: Text {

@@ -2,7 +2,7 @@
 
 import vocabulary { grow }
 import ./replay { replay }
-import ./shapes { Shape }
+import ./shapes { Shape, Shortage }
 import ../stages { late_meanings }
 
 // Returns how many roots the last step gave out.
@@ -17,6 +17,15 @@ fn replayed(shape: Shape, size: Size) -> Int {
 test "a language of each shape replays" {
   set_time_limit(120s)
   expect replayed(each(Shape.all), 3000) succeeds
+}
+
+test "a language of each shape replays when it's short of roots" {
+  set_time_limit(120s)
+  shortage = each(Shortage.all)
+  sketch = shortage.sketch(3000)
+  dictionary = grow(sketch, shortage.options())
+  expect not dictionary.unreachable.is_empty()
+  replay(sketch, shortage.options(), dictionary, Set())
 }
 
 test "a language replays that's large enough to leave the last step much to do" {

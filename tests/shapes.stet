@@ -31,6 +31,45 @@ pub fn Shape.options(self) -> Options {
   }
 }
 
+// Languages that run out of roots, where the rare meanings call for them first.
+pub type Shortage = layers | tangle | chain | rivals
+
+pub fn Shortage.sketch(self, size: Size) -> Sketch {
+  var rng = random.new(2)
+  var sketch = match self {
+    :layers => Shape.layers.sketch(size)
+    :tangle => Shape.tangle.sketch(size)
+    :chain => Shape.chain.sketch(size)
+    :rivals => return rivals(size)
+  }
+
+  sketch.roots.truncate(200 + size / 50)
+  for edit meaning in sketch.meanings { meaning.frequency = rng.below(1000) }
+  sketch
+}
+
+// The limit is low, so that words are often spelled like each other, and like the roots.
+pub fn Shortage.options(self) -> Options { Options { max_length: 5 } }
+
+// The rarer half have nothing to build on, and the rest can't share the one word that's offered.
+// The rarest of all could be a compound of any of those, but its head goes without a word.
+fn rivals(size: Size) -> Sketch {
+  var sketch = unlinked(size)
+  sketch.roots = List.filled_by(size / 2, n => "{n}")
+  last = "m{size - 1}"
+  sketch.links.push(Link(last, :kind_of, "m{size - 2}"))
+  for n in 200..size - 1 {
+    if n < size / 2 {
+      sketch.links += [Link("m{n}", :extension_of, "m0"), Link("m{n}", :confusable_with, "m0")]
+      sketch.links.push(Link(last, :related_to, "m{n}"))
+    } else {
+      sketch.links.push(Link("m{n}", :related_to, "m0"))
+    }
+  }
+
+  sketch
+}
+
 // Frequencies fall off as in real speech, and there's a root for every fourth meaning.
 fn unlinked(size: Size) -> Sketch {
   Sketch {
