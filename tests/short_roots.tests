@@ -1,7 +1,7 @@
 // Who gets the shorter roots.
 
 import vocabulary { Dictionary, Link, Meaning, Options, Sketch, grow }
-import ./languages { Case, roomy_case }
+import ./languages { Case, roomy_case, scarce_case }
 
 test "a short root that was set aside and not taken goes to a meaning that has a longer one" {
   // Grief would have gained by "wa", until the tear got a root for it to share.
@@ -105,21 +105,26 @@ test "where no words can clash, needed roots go by frequency unless speech is sh
   for seed in 0..3000 { check_frequent_have_shorter(roomy_case(u32(seed))) }
 }
 
-test "where no words can clash, meanings that are basic or have nothing to build on stay in order" {
+// Those that are basic, or whose links offer nothing, have roots in order of frequency.
+fn check_founders_in_order(case: Case) {
+  dictionary = grow(case.sketch, case.options)
+  links = case.sketch.links.filter(link => link.kind is not :related_to | :confusable_with)
+  buildable = Set.of(links.map(link => link.from))
+  sizes = case.sketch.meanings
+    .sorted_by(each => -each.frequency)
+    .filter(each => each.is_basic or not buildable.has(each.name))
+    .filter_map(each => dictionary.entries.get(each.name))
+    .filter(entry => entry.origin is :root(_))
+    .map(entry => entry.form.size)
+  expect sizes.is_sorted()
+}
+
+test "meanings that are basic or have nothing to build on stay in order when roots change hands" {
   set_time_limit(120s)
-  for seed in 0..20_000 {
-    case = roomy_case(u32(seed))
-    dictionary = grow(case.sketch, case.options)
-    built =
-      Set.of(case.sketch.links.filter(link => link.kind is not :related_to).map(it => it.from))
-    sizes = case.sketch.meanings
-      .sorted_by(each => -each.frequency)
-      .filter(each => each.is_basic or not built.has(each.name))
-      .filter_map(each => dictionary.entries.get(each.name))
-      .filter(entry => entry.origin is :root(_))
-      .map(entry => entry.form.size)
-    expect sizes.is_sorted()
-  }
+  for seed in 0..20_000 { check_founders_in_order(roomy_case(u32(seed))) }
+
+  // In these, one loses its root and then gets another's.
+  for seed in [491, 2708, 3836] { check_founders_in_order(scarce_case(u32(seed))) }
 }
 
 test "needed roots go by frequency in any such language" (seed: u32) {
