@@ -272,7 +272,24 @@ fn Model.check_coverage(self, dictionary: Dictionary) {
     must((reason is :not_connected) != @reached.has(meaning), meaning, "the reason is true")
     if reason is :not_connected { continue }
     must(has_run_out and @spared.is_empty(), meaning, "a needed root comes before a spare one")
-    must(@choose(meaning).word is none, meaning, "what can be built is built")
+    choice = @choose(meaning)
+    must(choice.word is none, meaning, "what can be built is built")
+
+    // More meanings may have come to share the form that stood in its way, so any of them will do.
+    is_true = match (reason, choice.reason) {
+      (:out_of_roots(:basic), _) => @meanings[meaning].is_basic
+      (
+        :out_of_roots(:blocked(:form_taken(named) | :confusable_with(named))),
+        :blocked(:form_taken(owner) | :confusable_with(owner)),
+      ) => @words.get(named)?.form == @words[owner].form
+      else => reason == :out_of_roots(choice.reason)
+    }
+
+    must(
+      is_true or @has_doubtful_source(meaning),
+      meaning,
+      "one that's out of roots has its reason",
+    )
     must(others.is_empty() or not @meanings[meaning].is_basic, meaning, "basic meanings come first")
     if rarest is some(frequency) {
       must(@meanings[meaning].frequency <= frequency, meaning, "no rarer meaning has a lone root")

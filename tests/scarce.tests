@@ -161,6 +161,18 @@ test "a meaning loses its root although another was kept apart from it, and no r
   expect dictionary.unreachable.keys() == ["uvula"]
 }
 
+test "a meaning in a circle that loses its root is listed with the reason that holds in the end" {
+  // Lick has its turn first, when taste has no word yet.
+  links = kept_apart("lick", "taste")
+    + [Link("taste", :extension_of, "lick"), Link("flavor", :extension_of, "taste")]
+    + kept_apart("say", "flavor")
+    + [Link("lick", :related_to, "mouth")]
+  others: List<(Text, Int)> = [("lick", 5), ("taste", 4), ("flavor", 3), ("say", 900)]
+  dictionary = grow(language([], others, links, ["wa", "li", "to"]))
+  expect dictionary.unreachable
+    == Map.of_pairs([("lick", :out_of_roots(:blocked(:confusable_with("taste"))))])
+}
+
 test "a root that changes hands doesn't go to a rarer word that would be spelled like it" {
   links = [Link("bite", :derived("ACT"), "mouth"), Link("chew", :extension_of, "bite")]
     + kept_apart("say", "chew")
