@@ -164,16 +164,25 @@ fn Growth.build_outward(edit self, members: Set<Text>, first: [Text]) {
     if wave.is_empty() { wave.push(put_off.pop_front() else break) }
 
     var coined = List<Text>()
+    spec words = @lexicon.entries.size
+    spec waiting = put_off.size
     for name in wave {
       invariant @adds_no_root_to(old self)
+      invariant @lexicon.entries.size == words + coined.size
+      invariant not may_shorten or put_off.size == waiting
 
       if @has_word(name) { continue }
-      :built(word) = @attempt(name) else continue
-      if may_shorten or word.shortened_from is none {
-        @adopt(name, word)
-        coined.push(name)
-      } else {
-        put_off.push_back(name)
+      match @attempt(name) {
+        :built(word) => if may_shorten or word.shortened_from is none {
+          @adopt(name, word)
+          coined.push(name)
+        } else {
+          put_off.push_back(name)
+        }
+        // One that has gone without a root may have a new reason, now that a source has a word.
+        :failed(reason) => if @wanting.get(name) is some(:no_sources | :blocked(_)) {
+          @wanting[name] = reason
+        }
       }
     }
 
