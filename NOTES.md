@@ -1,15 +1,12 @@
 # Notes
 
 ## Open questions
-1. Should a circle be broken where that takes the fewest roots? Today its most frequent member gets
-   one, even if a root for another member would have given them all words.
-2. Should a form that two meanings want always go to the more frequent? Today it goes by steps from
-   the roots first (see below), so an extra link can lose "language" (50) its word to "dialect" (1).
-3. Is one try at 100,000 meanings enough? It keeps `grow` to seconds, but can leave hundreds of
-   common words that aren't free, and of roots, longer than an unused root.
-4. Should a `derived` link whose role has no affix be refused? Today it isn't, so that one network
-   can serve several languages, and a misspelled role quietly costs a root.
-5. Should y be a default vowel? It's one in IPA, but today it's left out, as a common consonant.
+1. Should clipping drop a space that it leaves at the end of a stem? A stem with no known vowel loses
+   a letter at a time, so the root "ти ка" can be cut to "ти ", and a word can end in a space. It's
+   left so, since changing it would change dictionaries in which no meaning is out of roots.
+2. Should the last root go to a rarer meaning if a more frequent one could then be built from it?
+   Today frequency alone decides, so it goes to "speech" (900), and not to "say" (800), from which
+   speech is derived. With two roots to hand over, say gets one and speech is built.
 
 ## Rules that must always hold
 1. Every meaning that I give gets a word or is listed as unreachable, and never both.
@@ -46,8 +43,7 @@
 - If roots run short, the basic meanings get them first. One that gets none may still be built.
 - The rarest holder gives up its root first, and of two alike, the one that got it later. Of two
   meanings alike that have no word, the one that called for a root first gets it.
-- A meaning whose sources have no word calls for a root at its own frequency. So the last root goes
-  to "speech" (900), and not to "say" (800), from which speech could have been built.
+- A meaning whose sources have no word calls for a root at its own frequency.
 - A compound that's too long isn't recorded if another recipe gave a word that could be used.
 - Shortening clips the longest stem again and again, until the word fits and its form is free. A
   stem keeps its first vowel, one with no known vowel loses a letter at a time, and an affix stays

@@ -102,8 +102,8 @@ Basic meanings have the first call on roots, however rare they are. Among the re
 decides: no meaning is out of roots while a less frequent one that isn't basic holds a root that no
 other word shares or is built from. Between equal frequencies, a root stays where it went first.
 
-**A rare meaning keeps a root that another word shares or is built from,** even if a far more frequent
-one then goes without.
+**A rare meaning keeps a root that another word shares or is built from,** even if a far more
+frequent one then goes without.
 
 Whatever can be built from a meaning that gains a root gets its word. One that loses its root is
 built if it can be, and is otherwise listed as out of roots.
@@ -111,8 +111,9 @@ built if it can be, and is otherwise listed as out of roots.
 The dictionary is then grown again with the roots in their new hands. If that would cost a meaning
 its word, or the tries run out (see below), the built words stay as they were chosen, and the new
 ones come after them. That's rare in a small language and usual in a very large one. A word may then
-miss a shorter form that a new one would allow, and a meaning that has just got a root may have a
-longer one than its frequency earns, or have one although it could now be built.
+miss a shorter form that a new one would allow, and it keeps its form if a new one wants it too. A
+meaning that has just got a root may have a longer one than its frequency earns, or have one
+although it could now be built.
 
 ## Spare roots
 
@@ -152,15 +153,17 @@ That's rare in a small language and usual in a very large one, and has two effec
 `grow` fails with a `Problem` if a name, role, root or affix is blank, a meaning is listed twice or
 has a negative frequency, or a link names an unknown meaning or joins one to itself.
 
-It also fails if a root begins or ends with a blank letter, a prefix begins with one or a suffix ends
-with one. A letter is blank if Unicode classes all of its characters as white space or as
-default-ignorable. Nothing is trimmed. A space is allowed inside a root, and where an affix meets its
-stem. Other forms that merely look alike, such as a Latin "a" and a Cyrillic "а", count as different.
+It also fails if a root begins or ends with a blank letter, a prefix begins with one or a suffix
+ends with one. A letter is blank if Unicode classes all of its characters as white space or as
+default-ignorable. Nothing is trimmed. A space is allowed inside a root, and where an affix meets
+its stem. Other forms that merely look alike, such as a Latin "a" and a Cyrillic "а", count as
+different.
 
 100,000 meanings with four links each take about 3 to 12 seconds. Every modifier of a meaning is
 tried with every head, so hundreds of both on each meaning would be slow. So would a meaning with
-many thousands of links into one long circle, or a `max_length` in the thousands: compounds of
-compounds can double in length at each step, and only the limit stops them.
+many thousands of links, if they lead into one long circle or to meanings that gain roots from rarer
+ones. So would a `max_length` in the thousands: compounds of compounds can double in length at each
+step, and only the limit stops them.
 
 ## What's proved
 
@@ -214,4 +217,6 @@ shorter roots, and the order in which spare roots go out.
 Besides the examples, tests/replay.stet works out every entry of what `grow` returns again, by
 itself. It does that for thousands of random languages, in ASCII and six other alphabets, and for
 large ones of up to 50,000 meanings. At 100,000 it can't tell which roots came in the last step, so
-it checks each built word exactly, but not who got the spare roots, or every root's reason.
+it checks each built word exactly, but not who got the spare roots, or every root's reason. Languages
+that are short of roots are replayed in full at that size too. In those, it lets a word pass over a
+root's form that a later entry has, as one does when that root has changed hands.
