@@ -75,8 +75,7 @@ test "the most frequent meaning gets the shortest root, even if a rare one is ou
   expect dictionary.unreachable.keys() == ["lisp"]
 }
 
-// The letters that it takes to say every meaning as often as it occurs, with roots of these sizes.
-fn effort(case: Case, dictionary: Dictionary, root_sizes: Map<Text, Int>) -> Int {
+fn word_sizes(dictionary: Dictionary, root_sizes: Map<Text, Int>) -> Map<Text, Int> {
   var sizes = copy root_sizes
   for meaning, entry in dictionary.entries {
     if entry.origin is :built(:shared(source)) { sizes[meaning] = sizes[source] }
@@ -85,7 +84,32 @@ fn effort(case: Case, dictionary: Dictionary, root_sizes: Map<Text, Int>) -> Int
     }
   }
 
+  sizes
+}
+
+// The letters that it takes to say every meaning as often as it occurs, with roots of these sizes.
+fn effort(case: Case, dictionary: Dictionary, root_sizes: Map<Text, Int>) -> Int {
+  sizes = word_sizes(dictionary, root_sizes)
   case.sketch.meanings.sum(each => each.frequency * (sizes.get(each.name) else 0))
+}
+
+// Whether, with roots of these sizes, a rare holder's sharers would all have a shorter word from
+// elsewhere, so that it would lose its root to a meaning that has none.
+fn costs_a_word(case: Case, dictionary: Dictionary, root_sizes: Map<Text, Int>) -> Bool {
+  sizes = word_sizes(dictionary, root_sizes)
+  wordless = case.sketch.meanings.filter(each => dictionary.unreachable.has(each.name))
+  case.sketch.meanings.any(holder => {
+    sharers = dictionary.entries.filter((_, entry) => entry.sources().has(holder.name)).keys()
+    root_sizes.has(holder.name)
+      and not holder.is_basic
+      and wordless.any(other => other.frequency > holder.frequency)
+      and sharers.all(sharer => case.sketch.links.any(link => {
+        link.from == sharer
+          and link.kind is :extension_of
+          and sizes.get(link.to) is some(size)
+          and size < sizes[sharer]
+      }))
+  })
 }
 
 fn check_frequent_have_shorter(case: Case) {
@@ -97,12 +121,22 @@ fn check_frequent_have_shorter(case: Case) {
   actual = Map.of(holders, name => (name, dictionary.entries[name].form.size))
   sizes = actual.values().sorted()
   in_order = Map.of_pairs(List.filled_by(holders.size, at => (holders[at], sizes[at])))
-  expect actual == in_order or effort(case, dictionary, actual) < effort(case, dictionary, in_order)
+  expect actual == in_order
+    or effort(case, dictionary, actual) < effort(case, dictionary, in_order)
+    or costs_a_word(case, dictionary, in_order)
 }
 
 test "where no words can clash, needed roots go by frequency unless speech is shorter otherwise" {
   set_time_limit(120s)
   for seed in 0..3000 { check_frequent_have_shorter(roomy_case(u32(seed))) }
+}
+
+test "roots aren't put in order if a rare meaning would then have to give up its own" {
+  // If m1's root were longer than m3's, m2 would share m3's word, and m10 would take m1's root.
+  case = roomy_case(88527)
+  check_frequent_have_shorter(case)
+  dictionary = grow(case.sketch, Options { ..case.options, common_frequency: 999 })
+  expect dictionary.entries["m2"].origin == :built(:shared("m1"))
 }
 
 // Those that are basic, or whose links offer nothing, have roots in order of frequency.
