@@ -1,35 +1,32 @@
 # Notes
 
-## Open questions
-1. Should clipping drop a space that it leaves at the end of a stem? A stem with no known vowel loses
-   a letter at a time, so the root "ти ка" can be cut to "ти ", and a word can end in a space. It's
-   left so, since changing it would change dictionaries in which no meaning is out of roots.
-2. Should the last root go to a rarer meaning if a more frequent one could then be built from it?
-   Today frequency alone decides, so it goes to "speech" (900), and not to "say" (800), from which
-   speech is derived. With two roots to hand over, say gets one and speech is built.
-
 ## Rules that must always hold
 1. Every meaning that I give gets a word or is listed as unreachable, and never both.
 2. No word derives from itself, however many steps lie between.
 3. Meanings that I mark as confusable never share a form.
 4. No word is over my length limit. A compound that would be is shortened or replaced with a fresh
-   root, and its entry says which.
-5. A meaning that's linked to a basic one never goes without a word while a usable root is left.
+   root, and its entry says which. A kept root records no replacement.
+5. A meaning that's linked to a basic or a kept one never goes without a word while a usable root is
+   left.
 6. Handing out spare roots never costs a meaning its word.
 7. No root is listed as unused that a word which is free to change should have had. README.md says
-   which words those are, and what they should have.
+   which words those are, and what they should have. A kept word isn't one.
 8. A root or an affix with a stray space or invisible letter at its outer edge is refused.
-9. No meaning goes without a word while a rarer one that isn't basic holds a root that no other word
-   comes from.
+9. No meaning goes without a word while a rarer one that isn't basic or kept holds a root that no
+   other word comes from.
+10. A word that I keep is in the dictionary with just the form that I gave, in NFC, whatever else I
+    add or change, unless the sketch is refused.
+11. If I keep all the words of any dictionary, in any order, with the same sketch and options,
+    they're accepted, and I get the same words and the same unreachable meanings.
 
 ## Other rules
-- A meaning is unreachable if no chain of links joins it to a basic meaning, or if it needs a root
-  when none is left. Links are followed both ways for this, so if "tear" is made of "eye" and
-  "water", and only "water" is basic, all three are reached.
+- A meaning is unreachable if no chain of links joins it to a basic or a kept meaning, or if it
+  needs a root when none is left. Links are followed both ways for this, so if "tear" is made of
+  "eye" and "water", and only "water" is basic, all three are reached.
 - There are five types of link: one for each half of a compound, one for an affix, one for
   stretching a word, and one to mark two meanings as confusable.
 - A meaning is common if it's more frequent than the average of the reached meanings, unless the
-  caller sets another threshold.
+  caller sets another threshold. The kept meanings count toward that average.
 - Distinct means not the same. Confusable meanings have different forms, which may still be only a
   letter apart.
 - The same sketch and options always give the same dictionary. Ties go by the order of the lists.
@@ -37,7 +34,7 @@
 - If two meanings want one form, it goes to the one that's fewer steps from the roots, and then to
   the more frequent. Steps are counted along the longest chain of links that could build a meaning,
   whether or not its word uses them. A circle is one step, and goes at its most frequent member's
-  turn.
+  turn. A kept word counts as a root does here, however it was built.
 - In a circle of links, whatever can be built whole is built. When nothing can, one word is
   shortened, and when none can be, the most frequent member that's left gets a root.
 - If roots run short, the basic meanings get them first. One that gets none may still be built.
@@ -47,7 +44,8 @@
 - A compound that's too long isn't recorded if another recipe gave a word that could be used.
 - Shortening clips the longest stem again and again, until the word fits and its form is free. A
   stem keeps its first vowel, one with no known vowel loses a letter at a time, and an affix stays
-  whole. A derived word that's too long is treated as a compound is.
+  whole. Any blank letters that a cut leaves at the end of a stem go with it. A derived word that's
+  too long is treated as a compound is.
 - A spare root is dealt by frequency along with the needed ones, so a basic meaning may get a longer
   root than a common one. Where that won't do, it comes from the roots that are left over.
 - If a basic meaning, or one whose links offer nothing, can't trade its root for a shorter one, no
@@ -61,3 +59,8 @@
 - A `derived` link whose role has no affix connects its meanings, but offers no word.
 - Forms are put in Unicode's NFC, and a letter with its accents counts as one. Case matters. A root
   that's listed twice counts once. Names and roles have to match exactly.
+- Kept words come first in a dictionary, a step at a time outward from their roots, and within a
+  step most frequent first. The order of the kept list only matters in a circle.
+- A kept meaning that's basic counts as built, like any other, if a recipe spells its form.
+- Of the kept meanings with one form, the one that doesn't share is one that all the others' extension
+  links lead to. So a circle's root is the first listed of those that could be that one.
