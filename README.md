@@ -105,6 +105,9 @@ other word shares or is built from. Between equal frequencies, a root stays wher
 **A rare meaning keeps a root that another word shares or is built from,** even if a far more
 frequent one then goes without.
 
+**Frequency alone decides who gets the last root.** It goes to "speech" (900) and not to "say"
+(800), even if speech is derived from say, so that both could have had a word.
+
 Whatever can be built from a meaning that gains a root gets its word. One that loses its root is
 built if it can be, and is otherwise listed as out of roots.
 
@@ -215,7 +218,7 @@ yours, that no two words sound alike by chance, the other reasons that an entry 
 shorter roots, and the order in which spare roots go out.
 
 Besides the examples, tests/replay.stet works out every entry of what `grow` returns again, by
-itself. It does that for thousands of random languages, in ASCII and six other alphabets, and for
+itself. It does that for thousands of random languages, in ASCII and eight other alphabets, and for
 large ones of up to 50,000 meanings. At 100,000 it can't tell which roots came in the last step, so
 it checks each built word exactly, but not who got the spare roots, or every root's reason. Languages
 that are short of roots are replayed in full at that size too. In those, it lets a word pass over a

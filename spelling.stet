@@ -25,7 +25,8 @@ pub fn join(parts: [Text]) -> Text { normal(parts.join("")) }
 
 // Cuts a form back to just after an earlier vowel, so "tokoro" gives "toko" and "selun" gives
 // "selu". Cutting there never splits a pair such as "sh", or runs two stems' consonants together.
-// A form with no known vowel loses one letter. Returns none if there's nothing more to cut.
+// A form with no known vowel loses one letter. Any blank letters that would be left at the end go
+// too. Returns none if there's nothing more to cut.
 pub fn clip(form: Str, vowels: Str) -> Text? {
   claim if result is some(clipped) { clipped.size < form.size }
 
@@ -34,12 +35,13 @@ pub fn clip(form: Str, vowels: Str) -> Text? {
 
   known = base_chars(vowels)
   is_vowel = letters.map(letter => base_chars(letter).first() is some(base) and known.has(base))
-  last_kept = if is_vowel.has(true) {
+  cut_after = if is_vowel.has(true) {
     try is_vowel[..letters.size - 1].find_last_where(it_is => it_is)
   } else {
     letters.size - 2
   }
 
+  last_kept = try letters[..cut_after + 1].find_last_where(letter => not is_blank(letter))
   form.first_bytes(form.size - letters[last_kept + 1..].join("").size)
 }
 

@@ -17,3 +17,8 @@ test "a form with no known vowel loses a letter at a time" {
   expect clip("вода", "aeiou") == "вод" and clip("вода", "ао") == "во"
   expect clip("눈물", "aeiou") == "눈"
 }
+
+test "a cut leaves no blank letter at the end, even if the vowels are listed with spaces" {
+  expect clip(each("ти к", "ти \u{200b}\tк"), "aeiou") == "ти"
+  expect clip("tik ka", "a e i o u") == "tik"
+}

@@ -23,6 +23,12 @@ const fusing: List<Alphabet> = [
   Alphabet { letters: ["🇫", "\u{200d}", "👩", "🇮"], vowels: "👩" },
 ]
 
+// One letter is blank, so a cut may leave it at the end of a stem.
+const spaced: List<Alphabet> = [
+  Alphabet { letters: ["к", " ", "а", "и"] },
+  Alphabet { letters: ["k", "\u{200b}", "a", "\u{301}"], vowels: "a\u{200b}" },
+]
+
 fn Alphabet.write(self, ascii: Str) -> Text {
   ascii.bytes
     .map(letter => @letters["ktai".find(letter) else panic("it has four letters")])
@@ -35,16 +41,22 @@ fn Alphabet.case(self, seed: u32) -> Case {
   for edit affix in case.sketch.affixes { affix.form = @write(affix.form) }
   case.options.vowels = @vowels
 
-  // A joiner with nothing before it is a blank letter, which `grow` refuses at an outer end.
-  joiner = "\u{200d}"
-  case.sketch.roots.retain(root => unicode.graphemes(root).first()?.replace(joiner, "") != "")
+  // `grow` refuses a blank letter at an outer end. A joiner with nothing before it is one.
+  case.sketch.roots.retain(root => {
+    letters = unicode.graphemes(root).list()
+    is_visible(letters[0]) and is_visible(letters[letters.size - 1])
+  })
+
   case.sketch.affixes.retain(affix => {
-    letters = unicode.graphemes(affix.form)
-    outer = if affix.side is :prefix { letters.first() } else { letters.last() }
-    outer?.replace(joiner, "") != ""
+    letters = unicode.graphemes(affix.form).list()
+    is_visible(letters[if affix.side is :prefix { 0 } else { letters.size - 1 }])
   })
 
   case
+}
+
+fn is_visible(letter: Str) -> Bool {
+  letter.char_list().any(char => char is not ' ' | '\u{200b}' | '\u{200d}')
 }
 
 fn replayed(case: Case) -> Dictionary {
@@ -85,6 +97,16 @@ test "a language whose letters run together replays" {
   expect dictionaries.sum(it => it.entries.count((_, word) => word.shortened_from is not none)) > 50
 }
 
+test "a language with blank letters inside its roots replays, and no word ends in one" {
+  set_time_limit(120s)
+  alphabet = each(spaced)
+  for seed in 0..3000 {
+    for _, word in replayed(alphabet.case(u32(seed))).entries {
+      expect unicode.graphemes(word.form).last() is some(letter) and is_visible(letter)
+    }
+  }
+}
+
 test "any language replays in any alphabet" (seed: u32) {
-  expect replayed(each(separate + fusing).case(seed)) succeeds
+  expect replayed(each(separate + fusing + spaced).case(seed)) succeeds
 }

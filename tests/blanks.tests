@@ -1,7 +1,7 @@
 // Spaces and invisible letters in roots and affixes.
 
 import unicode
-import vocabulary { Affix, Link, Meaning, Sketch, grow }
+import vocabulary { Affix, CompoundOrder, Link, Meaning, Options, Sketch, grow }
 
 fn sun_and_moon(roots: [Text], affixes: [Affix] = []) -> Sketch {
   Sketch {
@@ -89,4 +89,20 @@ test "every character that Unicode calls white space or default-ignorable is bla
       check_form("{Char.of(u32(code)) else panic("it's a character")}", true, true)
     }
   }
+}
+
+test "clipping drops a space that it leaves at the end of a stem" {
+  sketch = Sketch {
+    meanings: [Meaning.basic("eye", 9), Meaning.basic("water", 8), Meaning("tear", 1)],
+    links: [Link("tear", :kind_of, "water"), Link("tear", :related_to, "eye")],
+    roots: ["на", "ти ка"],
+  }
+
+  (compound_order, form, full) = each(
+    (CompoundOrder.head_last, "нати", "нати ка"),
+    (CompoundOrder.head_first, "тина", "ти кана"),
+  )
+
+  tear = grow(sketch, Options { max_length: 5, compound_order }).entries["tear"]
+  expect tear.form == form and tear.length_choice() == :shortened(full)
 }

@@ -237,16 +237,22 @@ fn Model.clippings(self, whole: [Piece]) -> List<Text> {
   }
 }
 
-// The longest beginning of a stem that ends in a vowel, or in any letter if the stem has no vowel.
+// The longest beginning of a stem that ends in a vowel, or in any letter if the stem has no vowel,
+// without the blank letters at its end.
 fn Model.cut(self, stem: Str) -> Text? {
   vowels = unicode.nfd(unicode.lower(@options.vowels)).char_list()
   var start = "", after_letter: Text? = none, after_vowel: Text? = none, has_vowel = false
+  var trimmed = ""
   for letter in unicode.graphemes(stem) {
     start.add(letter)
+    if letter.char_list().any(char => not (char.is_space() or unicode.is_default_ignorable(char))) {
+      trimmed = start
+    }
+
     is_vowel = vowels.has(unicode.nfd(unicode.lower(letter)).char_list()[0])
     has_vowel = has_vowel or is_vowel
-    if start != stem { after_letter = start }
-    if start != stem and is_vowel { after_vowel = start }
+    if start != stem { after_letter = trimmed }
+    if start != stem and is_vowel { after_vowel = trimmed }
   }
 
   if has_vowel { after_vowel } else { after_letter }
