@@ -1,6 +1,9 @@
-// What a caller provides: meanings, the links between them, roots and affixes.
+// What a caller provides: meanings, the links between them, roots, affixes and words to keep.
+
+part keeping
 
 import unicode
+import ./options { Options }
 import ./spelling
 
 // The raw material of a language.
@@ -9,6 +12,8 @@ pub data Sketch {
   links: List<Link> = [],
   roots: List<Text> = [],
   affixes: List<Affix> = [],
+  // The words that are already in use, in any order.
+  kept: List<Word> = [],
 }
 
 // A frequency is a count on any scale, such as uses in a million words. The vocabulary grows
@@ -42,6 +47,10 @@ pub fn Affix.prefix(role: Str, form: Str) -> Affix { Affix { role, form, side: :
 
 pub fn Affix.suffix(role: Str, form: Str) -> Affix { Affix { role, form, side: :suffix } }
 
+pub data Word { meaning: Text, form: Text }
+
+pub fn Word.new(meaning: Str, form: Str) -> Word { Word { meaning, form } }
+
 // Why a sketch was refused. A number is a position in one of its lists, counted from 0.
 pub type Problem =
   | blank_meaning(Int)
@@ -56,6 +65,16 @@ pub type Problem =
   | root_ends_blank(Int)
   | prefix_begins_blank(Int)
   | suffix_ends_blank(Int)
+  // Each of these names the meaning of a kept word.
+  | unknown_kept_meaning(Text)
+  | kept_twice(Text)
+  | kept_form_empty(Text)
+  | kept_form_begins_blank(Text)
+  | kept_form_ends_blank(Text)
+  | kept_form_too_long(Text)
+  // These two meanings are kept with one form, and can't share a word.
+  | kept_alike_but_confusable(Text, Text)
+  | kept_alike_but_unrelated(Text, Text)
 
 Problem is Shown {
   fn text(self) -> Text {
@@ -72,13 +91,24 @@ Problem is Shown {
       :root_ends_blank(at) => "roots[{at}] ends with {stray}"
       :prefix_begins_blank(at) => "affixes[{at}] is a prefix that begins with {stray}"
       :suffix_ends_blank(at) => "affixes[{at}] is a suffix that ends with {stray}"
+      :unknown_kept_meaning(name) => "\"{name}\" is kept, but isn't among the meanings"
+      :kept_twice(name) => "the meaning \"{name}\" is kept twice"
+      :kept_form_empty(name) => "the kept form of \"{name}\" is empty"
+      :kept_form_begins_blank(name) => "the kept form of \"{name}\" begins with {stray}"
+      :kept_form_ends_blank(name) => "the kept form of \"{name}\" ends with {stray}"
+      :kept_form_too_long(name) => "the kept form of \"{name}\" is over the length limit"
+      :kept_alike_but_confusable(a, b) =>
+        "\"{a}\" and \"{b}\" are kept with one form, but are confusable"
+      :kept_alike_but_unrelated(a, b) =>
+        "\"{a}\" and \"{b}\" are kept with one form, but extension links among the meanings that "
+          + "are kept with it don't lead from both to one meaning"
     }
   }
 }
 
-// Fails with the first mistake that it finds.
-pub fn Sketch.check(self) fails Problem {
-  claim succeeds == @is_sound()
+// Fails with the first mistake that it finds. The options give the length limit for kept words.
+pub fn Sketch.check(self, options: Options = Options {}) fails Problem {
+  claim succeeds == @is_sound(options)
 
   var names = Set<Text>()
   for at, meaning in @meanings {
@@ -113,9 +143,11 @@ pub fn Sketch.check(self) fails Problem {
     if affix.side is :prefix and spelling.begins_blank(affix.form) { fail :prefix_begins_blank(at) }
     if affix.side is :suffix and spelling.ends_blank(affix.form) { fail :suffix_ends_blank(at) }
   }
+
+  @check_kept(names, options)
 }
 
-pub spec fn Sketch.is_sound(self) -> Bool {
+pub spec fn Sketch.is_sound(self, options: Options) -> Bool {
   (every meaning in @meanings { not is_blank(meaning.name) and meaning.frequency >= 0 })
     and (every i in 0..@meanings.size {
       every j in 0..i { @meanings[i].name != @meanings[j].name }
@@ -128,6 +160,7 @@ pub spec fn Sketch.is_sound(self) -> Bool {
     and (every root in @roots {
       not spelling.begins_blank(root) and not spelling.ends_blank(root)
     })
+    and @can_keep_its_words(options)
     and every affix in @affixes {
       match affix.side {
         :prefix => not spelling.begins_blank(affix.form)

@@ -27,6 +27,7 @@ pub type Link = sketch.Link
 pub type LinkKind = sketch.LinkKind
 pub type Affix = sketch.Affix
 pub type Side = sketch.Side
+pub type Word = sketch.Word
 pub type Problem = sketch.Problem
 
 pub type Options = options.Options
@@ -59,7 +60,7 @@ pub fn grow(sketch: Sketch, options: Options = Options {}) -> Dictionary fails P
     graph.Graph.strongly_connected_components,
   ]
 
-  claim succeeds == sketch.is_sound()
+  claim succeeds == sketch.is_sound(options)
 
   // Every meaning gets a word or is listed as unreachable, and never both.
   claim if succeeds {
@@ -185,7 +186,7 @@ pub fn grow(sketch: Sketch, options: Options = Options {}) -> Dictionary fails P
     every name, word in result.entries { is_recorded(sketch, options, coined, name, word) }
   }
 
-  sketch.check()
+  sketch.check(options)
   setting = Setting.of(sketch, options)
   growth = best_growth(setting)
   words = Leftovers.hand_out(growth).lexicon

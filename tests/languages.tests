@@ -1,9 +1,45 @@
 // Makes up small languages from a seed.
 
 import random
-import vocabulary { Affix, Link, LinkKind, Meaning, Options, Remedy, Side, Sketch }
+import vocabulary {
+  Affix, Dictionary, Link, LinkKind, Meaning, Options, Remedy, Side, Sketch, Word, grow,
+}
 
 pub data Case { sketch: Sketch, options: Options }
+
+// The language in README.md.
+pub fn readme_case() -> Case {
+  sketch = Sketch {
+    meanings: [
+      Meaning.basic("water", 600),
+      Meaning.basic("eye", 250),
+      Meaning.basic("tongue", 60),
+      Meaning("language", 90),
+      Meaning("tear", 25),
+      Meaning("dialect", 8),
+      Meaning("weeper", 2),
+      Meaning("algebra", 1),
+    ],
+    links: [
+      Link("tear", :kind_of, "water"),
+      Link("tear", :related_to, "eye"),
+      Link("weeper", :derived("AGENT"), "tear"),
+      Link("language", :extension_of, "tongue"),
+      Link("dialect", :extension_of, "language"),
+      Link("dialect", :confusable_with, "language"),
+    ],
+    roots: ["wa", "mira", "lisa", "tokon"],
+    affixes: [Affix.suffix("AGENT", "ri")],
+  }
+
+  Case { sketch, options: Options { max_length: 6 } }
+}
+
+pub fn Case.keeping(self, kept: [Word]) -> Case {
+  Case { ..self, sketch: Sketch { ..@sketch, kept } }
+}
+
+pub fn Case.grown(self) -> Dictionary { grow(@sketch, @options) }
 
 // There are few letters, so that forms often collide. They're ASCII, so a size is a length.
 pub fn random_case(seed: u32) -> Case {
