@@ -84,7 +84,7 @@ pub spec fn explains(
   reason: RootReason,
 ) -> Bool {
   match reason {
-    :basic | :common => false
+    :basic | :kept | :common => false
     :blocked(:too_long(full)) => not fits(full, options) and any recipe in recipes {
       full == full_form(lexicon.entries, recipe, options.compound_order)
     }

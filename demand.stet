@@ -44,7 +44,7 @@ pub fn Demand.wants(self, meaning: Str, word: Entry, root: Str) -> Bool {
 
 // The most letters that a root may have and be better than this word, which is 0 if none would be.
 pub fn Demand.longest_root(self, meaning: Str, word: Entry) -> Int {
-  if word.origin is :root(_) { return 0 }
+  if word.origin is :root(_) or word.is_kept { return 0 }
   if @options.remedy is :replace and word.shortened_from is not none { return @options.max_length }
   if @common.has(meaning) { spelling.length(word.form) - 1 } else { 0 }
 }

@@ -10,6 +10,8 @@ pub data Entry {
   origin: Origin,
   // The form that the recipe gave, if that was over the length limit and had to be cut.
   shortened_from: Text? = none,
+  // The sketch gave this form, and the rest of the entry was worked out from it.
+  is_kept: Bool = false,
 }
 
 pub type Origin = root(RootReason) | built(Recipe)
@@ -30,6 +32,7 @@ internal spec fn Recipe.is_ready(self, has_word: fn(Str) -> Bool) -> Bool {
 // Why a meaning called for a root of its own.
 pub type RootReason =
   | basic
+  | kept  // It was kept, and no recipe gives its form from other kept words.
   | common  // A word could be built for it, but a root was spare and is shorter.
   | no_sources  // Its links offered nothing to build on, or only meanings that had no word yet.
   | blocked(Obstacle)  // A word could be built for it, but not used.
@@ -50,7 +53,7 @@ internal fn Obstacle.owner(self) -> Text? {
 
 // Why a meaning has no word.
 pub type Unreachable =
-  | not_connected             // No chain of links joins it to a basic meaning.
+  | not_connected             // No chain of links joins it to a basic or a kept meaning.
   | out_of_roots(RootReason)  // It called for a root, and none was left.
 
 pub fn Entry.root(meaning: Str, form: Str, take reason: RootReason) -> Entry {
@@ -90,6 +93,7 @@ internal spec fn Entry.is_made_from(self, meaning: Str) -> Bool {
 
 // Whether this is a root that took the place of that built word, and says why.
 internal spec fn Entry.replaces(self, word: Entry) -> Bool {
+  if @is_kept or word.is_kept { return false }
   word.origin is :built(_) and @shortened_from is none and match word.shortened_from {
     some(full) => @origin is :root(:blocked(:too_long(named))) and named == full
     none => @origin is :root(:common)
@@ -112,6 +116,7 @@ pub RootReason is Shown {
   fn text(self) -> Text {
     match self {
       :basic => "basic"
+      :kept => "kept"
       :common => "common"
       :no_sources => "nothing to build on"
       :blocked(:too_long(form)) => "{form} is too long"

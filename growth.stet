@@ -24,7 +24,7 @@ pub type Growth {
   favored: Set<Text>,
   replacements_left: Size,
 }
-  claim identical(@lexicon.rules, @setting.rules)
+  claim identical(@lexicon.rules, @setting.kept.rules)
   claim every name, _ in @lexicon.entries { @setting.network.meanings.has(name) }
   claim every name, _ in @wanting { @setting.network.meanings.has(name) }
   claim every name in @spared { @lexicon.entries.has(name) }
@@ -67,7 +67,7 @@ pub fn Growth.run(setting: Frozen<Setting>, plan: Plan) -> Growth {
 
   var growth = Growth {
     setting,
-    lexicon: Lexicon(setting.rules),
+    lexicon: setting.kept,
     supply: RootSupply(setting.roots, plan.reserved),
     favored: plan.favored,
     replacements_left: plan.replacements,

@@ -1,4 +1,4 @@
-// The part of a sketch that can be reached from its basic meanings.
+// The part of a sketch that can be reached from its basic and kept meanings.
 
 import graph
 import ./entry { Recipe }
@@ -54,6 +54,7 @@ fn reached_names(sketch: Sketch) -> Set<Text> {
 
   var unvisited = neighbors(sketch.links), reached = Set<Text>()
   var pending = sketch.meanings.filter(meaning => meaning.is_basic).map(meaning => meaning.name)
+  pending += sketch.kept.map(word => word.meaning)
   while pending.pop() is some(name) {
     decreases (unvisited.size, pending.size)
     invariant every found in pending { sketch.connects(found) }
@@ -66,6 +67,7 @@ fn reached_names(sketch: Sketch) -> Set<Text> {
       if meaning.is_basic { reached.has(meaning.name) or pending.has(meaning.name) }
     }
 
+    invariant every word in sketch.kept { reached.has(word.meaning) or pending.has(word.meaning) }
     invariant every one: Text {
       every other: Text {
         if are_linked(sketch.links, one, other) {

@@ -19,6 +19,7 @@ pub data Plan {
 pub spec fn Plan.suits(self, setting: Setting) -> Bool {
   every name in @founders {
     setting.network.meanings.get(name) is some(meaning)
+      and not setting.keeps(name)
       and (meaning.is_basic or not setting.network.sources.has(name))
   }
 }
@@ -37,7 +38,7 @@ pub fn Plan.thrifty(setting: Setting) -> Plan {
 
   network = setting.network
   roots = setting.roots
-  meanings = network.meanings.values()
+  meanings = network.meanings.values().filter(meaning => not setting.keeps(meaning.name))
   needy = meanings.filter(meaning => meaning.is_basic or not network.sources.has(meaning.name))
   by_need = needy.sorted_by(meaning => not meaning.is_basic)
   chosen = Set.of(by_need.first_items(roots.size).map(meaning => meaning.name))
@@ -62,6 +63,7 @@ pub fn Plan.generous(
   var holders = List<Text>(), favored = Set<Text>(), left = budget
   for name, _ in setting.network.meanings {
     entry = entries[name]
+    if entry.is_kept { continue }
     if entry.origin is :root(_) {
       // Past the end of the budget, keeping a root that's no longer needed may overtake others.
       if left > 0 or overtaken.is_empty() { favored.add(name) }
@@ -92,7 +94,7 @@ pub fn Plan.topped_up(
 
   var reserved = copy offers
   for name, entry in entries {
-    if entry.origin is :root(_) { reserved[name] = entry.form }
+    if entry.origin is :root(_) and not entry.is_kept { reserved[name] = entry.form }
   }
 
   Plan { founders: @founders, reserved, favored: Set.of(offers.keys()).union(spared) }

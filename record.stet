@@ -35,6 +35,7 @@ pub spec fn is_recorded(
     (none, :root(:basic)) => any meaning in sketch.meanings {
       meaning.name == name and meaning.is_basic
     }
+    (none, :root(:kept)) => sketch.keeps(name)
     (none, :root(:common)) => any form: Text {
       could_be(sketch, options, entries, name, form) and fits(form, options)
     }

@@ -44,8 +44,8 @@ fn Growth.losers(self, rounds: Size) -> Set<Text> {
   @outranked().filter(name => trial.lexicon.entries.get(name)?.origin is not some(:root(_)))
 }
 
-// The meanings that aren't basic, have a root that no other word comes from, and are rarer than
-// one that has no word.
+// The meanings that aren't basic or kept, have a root that no other word comes from, and are rarer
+// than one that has no word.
 fn Growth.outranked(self) -> Set<Text> {
   claim every name: Text { result.has(name) == @is_outranked(name) }
 
@@ -55,13 +55,15 @@ fn Growth.outranked(self) -> Set<Text> {
   stems = Set.of(@lexicon.entries.values().flat_map(entry => entry.sources()))
   holders = @lexicon.entries.filter((name, entry) => {
     entry.origin is :root(_)
+      and not entry.is_kept
       and not stems.has(name)
       and not meanings[name].is_basic
       and meanings[name].frequency < highest
   })
 
   prove every name, meaning in meanings {
-    @may_give_way(name) == (not meaning.is_basic and meaning.frequency < highest)
+    @may_give_way(name)
+      == (not meaning.is_basic and not @setting.keeps(name) and meaning.frequency < highest)
   }
 
   prove every name: Text {
@@ -101,21 +103,22 @@ fn Growth.without(self, losers: Set<Text>) -> Growth {
 
   var growth = Growth {
     setting: @setting,
-    lexicon: Lexicon(copy @setting.rules),
+    lexicon: copy @setting.kept,
     supply: RootSupply(@setting.roots, Map()),
     favored: Set(),
     replacements_left: 0,
   }
 
-  for name, _ in @lexicon.entries {
+  for name, word in @lexicon.entries {
     invariant growth.is_part_of(self) and growth.is_thrifty() and growth.wanting.is_empty()
     invariant growth.supply.reserved.is_empty()
     invariant every other: Text {
       growth.has_word(other)
-        == (@has_word(other) and not _rest.has(other) and not losers.has(other))
+        == (@setting.keeps(other)
+          or (@has_word(other) and not _rest.has(other) and not losers.has(other)))
     }
 
-    if not losers.has(name) { growth.keep(name, self) }
+    if not losers.has(name) and not word.is_kept { growth.keep(name, self) }
   }
 
   line = @line_for_roots(losers)

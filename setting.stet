@@ -1,7 +1,8 @@
 // What's worked out once from the caller's input, and stays the same in every pass.
 
 import ./demand { Demand, is_common }
-import ./lexicon { Rules }
+import ./history { kept_lexicon }
+import ./lexicon { Lexicon }
 import ./network { Network }
 import ./options { Options }
 import ./roots { sorted_roots }
@@ -10,13 +11,14 @@ import ./spelling
 
 pub type Setting {
   pub readonly network: Network,
-  // Each different root that's within the length limit, shortest first.
+  // Each different root that's within the length limit and no kept word's form, shortest first.
   pub readonly roots: List<Text>,
-  pub readonly rules: Rules,
+  // The words that every pass begins with, and the rules for adding others.
+  pub readonly kept: Lexicon,
   pub readonly demand: Demand,
   pub readonly options: Options,
 }
-  claim @rules.max_length == @options.max_length and identical(@demand.options, @options)
+  claim @kept.rules.max_length == @options.max_length and identical(@demand.options, @options)
   claim every name: Text {
     @demand.common.has(name) == is_common(@network, @options, name)
   }
@@ -34,17 +36,20 @@ pub fn Setting.of(sketch: Sketch, options: Options) -> Frozen<Setting> {
   }
 
   claim every link in sketch.links {
-    if link.kind is :confusable_with { result.rules.are_rivals(link.from, link.to) }
+    if link.kind is :confusable_with { result.kept.rules.are_rivals(link.from, link.to) }
   }
 
   claim every root in sketch.roots {
     spelling.length(spelling.normal(root)) > options.max_length
+      or result.kept.has_form(spelling.normal(root))
       or result.roots.has(spelling.normal(root))
   }
 
   network = Network.of(sketch)
   demand = Demand.of(network, options)
-  roots = sorted_roots(sketch.roots).filter(root => spelling.length(root) <= options.max_length)
-  rules = Rules(sketch.links, options.max_length)
-  Frozen.of(Setting { network, roots, rules, demand, options })
+  kept = kept_lexicon(sketch, options)
+  roots = sorted_roots(sketch.roots).filter(root => kept.is_fresh(root))
+  Frozen.of(Setting { network, roots, kept, demand, options })
 }
+
+pub fn Setting.keeps(self, meaning: Str) -> Bool { @kept.entries.has(meaning) }

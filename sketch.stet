@@ -173,8 +173,8 @@ pub spec fn Sketch.lists(self, name: Str) -> Bool {
   any meaning in @meanings { meaning.name == name }
 }
 
-// Whether a chain of links joins a meaning to a basic one. That's so if the meaning is in every set
-// that has the basic meanings and that no link leads out of.
+// Whether a chain of links joins a meaning to a basic or a kept one. That's so if the meaning is in
+// every set that has all of those and that no link leads out of.
 pub spec fn Sketch.connects(self, name: Str) -> Bool {
   opaque
 
@@ -188,6 +188,7 @@ pub spec fn Sketch.is_closed(self, names: Set<Text>) -> Bool {
   (every meaning in @meanings {
     if meaning.is_basic { names.has(meaning.name) }
   })
+    and (every word in @kept { names.has(word.meaning) })
     and every link in @links {
       link.kind is :confusable_with or names.has(link.from) == names.has(link.to)
     }

@@ -47,10 +47,11 @@ pub fn root_holders(growth: Growth) -> List<Text> {
 
 data Holding { meaning: Text, root: Text }
 
-// The meanings that have roots, most frequent first.
+// The meanings that have roots which they could trade, most frequent first.
 fn holdings(growth: Growth) -> List<Holding> {
   growth.setting.network.meanings.filter_map((meaning, _) => {
     entry = try growth.lexicon.entries.get(meaning)
-    if entry.origin is :root(_) { some(Holding { meaning, root: entry.form }) } else { none }
+    if entry.origin is not :root(_) or entry.is_kept { return none }
+    some(Holding { meaning, root: entry.form })
   })
 }

@@ -75,7 +75,20 @@ pub fn grow(sketch: Sketch, options: Options = Options {}) -> Dictionary fails P
       and every name, _ in result.unreachable { sketch.lists(name) }
   }
 
-  // A meaning is listed as not connected just when no chain of links joins it to a basic one.
+  // A kept word has just the form that was given, and only those words say that they were kept.
+  claim if succeeds {
+    every word in sketch.kept {
+      result.entries.has(word.meaning)
+        and result.entries[word.meaning].form == unicode.nfc(word.form)
+    }
+  }
+
+  claim if succeeds {
+    every name, word in result.entries { word.is_kept == sketch.keeps(name) }
+  }
+
+  // A meaning is listed as not connected just when no chain of links joins it to a basic or a kept
+  // one.
   claim if succeeds {
     every meaning in sketch.meanings {
       (result.unreachable.get(meaning.name) == :not_connected) == not sketch.connects(meaning.name)
@@ -91,8 +104,8 @@ pub fn grow(sketch: Sketch, options: Options = Options {}) -> Dictionary fails P
     }
   }
 
-  // No meaning is out of roots while a rarer one that isn't basic holds a root that no other word
-  // comes from.
+  // No meaning is out of roots while a rarer one that isn't basic or kept holds a root that no
+  // other word comes from.
   claim if succeeds {
     every needy in sketch.meanings {
       every holder in sketch.meanings {
@@ -100,14 +113,15 @@ pub fn grow(sketch: Sketch, options: Options = Options {}) -> Dictionary fails P
             and holder.frequency < needy.frequency
             and not holder.is_basic
             and result.entries.get(holder.name) is some(word)
-            and word.origin is :root(_) {
+            and word.origin is :root(_)
+            and not word.is_kept {
           any _, other in result.entries { other.is_made_from(holder.name) }
         }
       }
     }
   }
 
-  // A meaning that has a word in the first pass only loses it if it isn't basic, and a more
+  // A meaning that has a word in the first pass only loses it if it isn't basic or kept, and a more
   // frequent one had none.
   claim if succeeds {
     thrifty_growth(Setting.of(sketch, options)).only_gives_way_to_needier(result.entries)
@@ -143,7 +157,7 @@ pub fn grow(sketch: Sketch, options: Options = Options {}) -> Dictionary fails P
   claim if succeeds {
     spec growth = best_growth(Setting.of(sketch, options))
     every name, word in result.entries {
-      if word.origin is :built(_) and is_free(growth, result.entries, name) {
+      if word.origin is :built(_) and not word.is_kept and is_free(growth, result.entries, name) {
         every root in result.unused_roots {
           letters = unicode.grapheme_count(root)
           would_replace = options.remedy is :replace and word.shortened_from is not none

@@ -4,6 +4,7 @@ part of growth
 
 spec fn Growth.may_adopt(self, meaning: Str, word: Entry) -> Bool {
   word.origin is :built(_)
+    and not word.is_kept
     and @lexicon.permits(meaning, word.form)
     and @lexicon.has_sources(word)
     and is_true(@setting, @lexicon.entries, meaning, word)
@@ -11,7 +12,7 @@ spec fn Growth.may_adopt(self, meaning: Str, word: Entry) -> Bool {
 
 spec fn Growth.calls_for_root(self, meaning: Str, reason: RootReason) -> Bool {
   match reason {
-    :basic | :common => false
+    :basic | :kept | :common => false
     :blocked(:too_long(full)) =>
       could_have(@setting, @lexicon.entries, meaning, full) and not fits(full, @setting.options)
     :blocked(_) | :no_sources => every form: Text {

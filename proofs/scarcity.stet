@@ -7,10 +7,11 @@ pub spec fn Growth.only_gives_way_to_needier(self, entries: Map<Text, Entry>) ->
   every name, _ in @lexicon.entries { entries.has(name) or @may_give_way(name) }
 }
 
-// Whether a meaning isn't basic, and a more frequent one has no word.
+// Whether a meaning isn't basic or kept, and a more frequent one has no word.
 pub spec fn Growth.may_give_way(self, name: Str) -> Bool {
   @setting.network.meanings.get(name) is some(meaning)
     and not meaning.is_basic
+    and not @setting.keeps(name)
     and any other, needy in @setting.network.meanings {
       not @lexicon.entries.has(other) and needy.frequency > meaning.frequency
     }
