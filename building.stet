@@ -76,6 +76,41 @@ pub fn why_not(
   )
 }
 
+// The words of these recipes that have this form, whole or clipped, in the order that `attempt`
+// prefers them.
+pub fn words_with_form(
+  lexicon: Lexicon,
+  form: Str,
+  recipes: [Recipe],
+  options: Options,
+) -> List<Entry> {
+  proved require every recipe in recipes { recipe.is_ready(source => lexicon.entries.has(source)) }
+  claim every word in result {
+    word.form == form
+      and word.origin is :built(recipe)
+      and recipes.has(recipe)
+      and (word.shortened_from else word.form)
+        == full_form(lexicon.entries, recipe, options.compound_order)
+      and if word.shortened_from is some(full) { not fits(full, options) }
+  }
+
+  var drafts = recipes.map(recipe => draft(lexicon, recipe, options.compound_order))
+  drafts.sort_by_int(candidate => spelling.length(candidate.word.form))
+
+  var words = List<Entry>()
+  for candidate in drafts {
+    full = candidate.word
+    if full.form == form {
+      words.push(full)
+    } else if spelling.length(full.form) > options.max_length
+        and is_clipped_to(form, candidate, options.vowels) {
+      words.push(Entry { ..full, form, shortened_from: full.form })
+    }
+  }
+
+  words
+}
+
 // A reason for a root names a word that's over the limit just when the recipes give one.
 pub spec fn explains(
   lexicon: Lexicon,
@@ -153,6 +188,18 @@ fn shorten(
   }
 
   none
+}
+
+// Whether shortening passes through a form. It goes on past one that fits, if that one is taken.
+fn is_clipped_to(form: Str, full: Draft, vowels: Str) -> Bool {
+  var parts = copy full.parts
+  while clip_longest_stem(edit parts, vowels) {
+    decreases parts.sum(part => part.form.size)
+
+    if spell(parts) == form { return true }
+  }
+
+  false
 }
 
 // Returns false if no stem can be cut any further. An affix is always kept whole.

@@ -2,10 +2,12 @@
 
 import unicode
 import ./entry { Entry, Unreachable }
+import ./sketch { Word }
 import ./spelling
 
 pub type Dictionary {
   // By meaning, in the order that they were coined, so each comes after those it was made from.
+  // The kept words are first.
   pub readonly entries: Map<Text, Entry>,
   // The meanings that have no word, in the sketch's order.
   pub readonly unreachable: Map<Text, Unreachable>,
@@ -29,6 +31,11 @@ internal fn Dictionary.new(
 
 // Returns a meaning's word, if it has one.
 pub fn Dictionary.form(self, meaning: Str) -> Str? { (try @entries.get(meaning)).form }
+
+// Returns each meaning that has a word, with its form, as a list that a sketch can keep.
+pub fn Dictionary.words(self) -> List<Word> {
+  @entries.map((meaning, entry) => Word(meaning, entry.form))
+}
 
 // Returns all that a word means, oldest first. It looks through the whole dictionary.
 pub fn Dictionary.meanings_of(self, form: Str) -> List<Text> {

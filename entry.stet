@@ -102,14 +102,16 @@ internal spec fn Entry.replaces(self, word: Entry) -> Bool {
 
 // Says in a few words how the word came about.
 pub fn Entry.history(self) -> Text {
-  how: Text = match @origin {
+  var how: Text = match @origin {
     :root(reason) => "root ({reason})"
     :built(:shared(source)) => "shared with {source}"
     :built(:derived(base, _)) => "derived from {base}"
     :built(:compound(modifier, head)) => "compound of {modifier} and {head}"
   }
 
-  if @shortened_from is some(full) { "{how}, shortened from {full}" } else { how }
+  if @shortened_from is some(full) { how += ", shortened from {full}" }
+  if @is_kept and @origin is :built(_) { how += " (kept)" }
+  how
 }
 
 pub RootReason is Shown {

@@ -1,18 +1,52 @@
-// Gives the kept words their entries.
+// Works out how the kept words came about, as far as their forms tell.
 
+import ./building
 import ./entry { Entry }
 import ./lexicon { Lexicon, Rules }
+import ./network { Network, outward_groups }
 import ./options { Options }
 import ./sketch { Sketch }
 import ./spelling
 
-// The words that every pass begins with.
-pub fn kept_lexicon(sketch: Sketch, options: Options) -> Lexicon {
-  var lexicon = Lexicon(Rules(sketch.links, options.max_length))
+// The words that every pass begins with. Each is built from those before it, or else is a root.
+pub fn kept_lexicon(sketch: Sketch, network: Network, options: Options) -> Lexicon {
+  // Which recipes give a word's form doesn't depend on how their own words came about.
+  var as_roots = Lexicon(Rules([], options.max_length))
   for word in sketch.kept {
-    root = Entry.root(word.meaning, spelling.normal(word.form), :kept)
-    lexicon.add(word.meaning, Entry { ..root, is_kept: true })
+    as_roots.add(word.meaning, Entry.root(word.meaning, spelling.normal(word.form), :kept))
+  }
+
+  histories = Map.of_pairs(
+    as_roots.entries.map(
+      (name, root) => (name, histories_of(name, root.form, as_roots, network, options))
+    )
+  )
+
+  names = Set.of(network.most_frequent_first(histories.keys()))
+  groups = outward_groups(names, name => histories[name].flat_map(word => word.sources()))
+  var lexicon = Lexicon(Rules(sketch.links, options.max_length))
+  for name in groups.flat_map(group => group) {
+    root = as_roots.entries[name]
+    word = histories_of(name, root.form, lexicon, network, options).first() else root
+    lexicon.add(name, Entry { ..word, is_kept: true })
   }
 
   lexicon
+}
+
+// Each way that a meaning's links give it this form from the words in a lexicon, best first.
+fn histories_of(
+  meaning: Str,
+  form: Str,
+  lexicon: Lexicon,
+  network: Network,
+  options: Options,
+) -> List<Entry> {
+  sources = network.sources.get(meaning) else return []
+  building.words_with_form(
+    lexicon,
+    form,
+    sources.recipes(name => lexicon.entries.has(name)),
+    options,
+  )
 }

@@ -131,10 +131,7 @@ pub fn Network.rank(self, name: Str) -> Int {
   @meanings.position(name) else never
 }
 
-// Puts the meanings that still need a word in groups, and the groups in the order to work on them:
-// outward, a step at a time, and within a step most frequent first. So a meaning's sources come
-// before it, unless their links form a circle. The members of a circle are one group, and any other
-// meaning is alone in its group.
+// The groups of the meanings that still need a word, with the most frequent first in each step.
 pub fn Network.outward_groups(self, has_word: fn(Str) -> Bool) -> List<List<Text>> {
   claim every name, _ in @meanings {
     has_word(name) or any group in result { group.has(name) }
@@ -145,7 +142,23 @@ pub fn Network.outward_groups(self, has_word: fn(Str) -> Bool) -> List<List<Text
   }
 
   names = Set.of(@meanings.keys().filter(name => not has_word(name)))
-  needs = names.map(name => @source_names(name).filter_map(source => names.position(source)))
+  prove every name, _ in @meanings { has_word(name) or names.has(name) }
+  outward_groups(names, name => @source_names(name))
+}
+
+// Puts meanings in groups, and the groups in the order to work on them: outward, a step at a time,
+// and within a step in the order given. So a meaning's sources come before it, unless they form a
+// circle. The members of a circle are one group, and any other meaning is alone in its group.
+pub fn outward_groups(names: Set<Text>, sources_of: fn(Str) -> List<Text>) -> List<List<Text>> {
+  claim every name in names {
+    any group in result { group.has(name) }
+  }
+
+  claim every group in result {
+    every name in group { names.has(name) }
+  }
+
+  needs = names.map(name => sources_of(name).filter_map(source => names.position(source)))
   circles = find_circles(needs)
   var members = Map<Int, List<Text>>()
   for at, name in names.keys() {
@@ -154,7 +167,7 @@ pub fn Network.outward_groups(self, has_word: fn(Str) -> Bool) -> List<List<Text
     }
 
     invariant every circle, group in members {
-      0 <= circle < circles.count and every member in group { @meanings.has(member) }
+      0 <= circle < circles.count and every member in group { names.has(member) }
     }
 
     members.get_or_insert(circles.labels[at], []).push(name)
@@ -169,7 +182,6 @@ pub fn Network.outward_groups(self, has_word: fn(Str) -> Bool) -> List<List<Text
     any _, group in members { group.has(name) }
   }
 
-  prove every name, _ in @meanings { has_word(name) or names.has(name) }
   groups
 }
 

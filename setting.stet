@@ -47,7 +47,7 @@ pub fn Setting.of(sketch: Sketch, options: Options) -> Frozen<Setting> {
 
   network = Network.of(sketch)
   demand = Demand.of(network, options)
-  kept = kept_lexicon(sketch, options)
+  kept = kept_lexicon(sketch, network, options)
   roots = sorted_roots(sketch.roots).filter(root => kept.is_fresh(root))
   Frozen.of(Setting { network, roots, kept, demand, options })
 }

@@ -1,7 +1,7 @@
 // Spaces and invisible letters in roots and affixes.
 
 import unicode
-import vocabulary { Affix, CompoundOrder, Link, Meaning, Options, Sketch, grow }
+import vocabulary { Affix, CompoundOrder, Entry, Link, Meaning, Options, Sketch, grow }
 
 fn sun_and_moon(roots: [Text], affixes: [Affix] = []) -> Sketch {
   Sketch {
@@ -103,6 +103,10 @@ test "clipping drops a space that it leaves at the end of a stem" {
     (CompoundOrder.head_first, "тина", "ти кана"),
   )
 
-  tear = grow(sketch, Options { max_length: 5, compound_order }).entries["tear"]
+  options = Options { max_length: 5, compound_order }
+  dictionary = grow(sketch, options)
+  tear = dictionary.entries["tear"]
   expect tear.form == form and tear.length_choice() == :shortened(full)
+  expect grow(Sketch { ..sketch, kept: dictionary.words() }, options).entries["tear"]
+    == Entry { ..tear, is_kept: true }
 }
