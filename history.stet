@@ -3,7 +3,8 @@
 import ./building
 import ./entry { Entry }
 import ./lexicon { Lexicon, Rules }
-import ./network { Network, outward_groups }
+import ./lineage { KeptWord, coining_order }
+import ./network { Network }
 import ./options { Options }
 import ./sketch { Sketch }
 import ./spelling
@@ -16,16 +17,16 @@ pub fn kept_lexicon(sketch: Sketch, network: Network, options: Options) -> Lexic
     as_roots.add(word.meaning, Entry.root(word.meaning, spelling.normal(word.form), :kept))
   }
 
-  histories = Map.of_pairs(
-    as_roots.entries.map(
-      (name, root) => (name, histories_of(name, root.form, as_roots, network, options))
-    )
-  )
+  var words = Map<Text, KeptWord>()
+  for name, _ in network.meanings {
+    position = as_roots.entries.position(name) else continue
+    form = as_roots.entries[name].form
+    histories = histories_of(name, form, as_roots, network, options)
+    words[name] = KeptWord { form, position, histories }
+  }
 
-  names = Set.of(network.most_frequent_first(histories.keys()))
-  groups = outward_groups(names, name => histories[name].flat_map(word => word.sources()))
   var lexicon = Lexicon(Rules(sketch.links, options.max_length))
-  for name in groups.flat_map(group => group) {
+  for name in coining_order(words) {
     root = as_roots.entries[name]
     word = histories_of(name, root.form, lexicon, network, options).first() else root
     lexicon.add(name, Entry { ..word, is_kept: true })
