@@ -64,6 +64,11 @@ fn replayed(case: Case) -> Dictionary {
   late = late_meanings(case.sketch, case.options, dictionary.entries)
   replay(case.sketch, case.options, dictionary, late)
   audit(case.sketch, case.options, dictionary)
+
+  kept = case.keeping_all(dictionary, 1)
+  again = kept.grown()
+  replay(kept.sketch, kept.options, again, Set())
+  expect Set.of(again.words()) == Set.of(dictionary.words())
   dictionary
 }
 

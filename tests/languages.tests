@@ -41,6 +41,30 @@ pub fn Case.keeping(self, kept: [Word]) -> Case {
 
 pub fn Case.grown(self) -> Dictionary { grow(@sketch, @options) }
 
+pub fn Case.keeping_all(self, dictionary: Dictionary, seed: u32) -> Case {
+  var rng = random.new(seed), words = dictionary.words()
+  rng.shuffle(edit words)
+  @keeping(words)
+}
+
+// A later round of a language. It keeps some of its words, and a few that were coined by hand, and
+// has other frequencies and one more root.
+pub fn Case.next_round(self, seed: u32) -> Case {
+  var rng = random.new(seed), case = @keeping_all(@grown(), seed)
+  dropped = Set.of(case.sketch.kept.map(word => word.form).filter(_ => rng.below(3) == 0))
+  case.sketch.kept.retain(word => not dropped.has(word.form))
+  for edit meaning in case.sketch.meanings {
+    if rng.below(3) == 0 { meaning.frequency = rng.below(60) }
+    word = Word(meaning.name, random_form(edit rng, min(@options.max_length, 4)))
+    is_new =
+      case.sketch.kept.all(other => other.meaning != word.meaning and other.form != word.form)
+    if is_new and rng.below(8) == 0 { case.sketch.kept.push(word) }
+  }
+
+  case.sketch.roots.push(random_form(edit rng, 4))
+  case
+}
+
 // There are few letters, so that forms often collide. They're ASCII, so a size is a length.
 pub fn random_case(seed: u32) -> Case {
   var rng = random.new(seed), sketch = Sketch { meanings: [] }

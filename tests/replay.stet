@@ -25,7 +25,9 @@ pub fn audit(sketch: Sketch, options: Options, dictionary: Dictionary) {
   var model = Model.of(sketch, options, dictionary)
   stems = Set.of(dictionary.entries.values().flat_map(entry => sources(entry)))
   for meaning, entry in dictionary.entries {
-    if entry.origin is :root(:common | :blocked(:too_long(_))) {
+    if entry.is_kept {
+      model.follow(meaning, entry, is_late: false)
+    } else if entry.origin is :root(:common | :blocked(:too_long(_))) {
       model.check_root(meaning, entry, is_late: false)
       if not stems.has(meaning) { model.doubtful.add(meaning) }
       model.remember(meaning, entry)
@@ -47,6 +49,7 @@ type Model {
   links: Map<Text, List<Link>>,
   rivals: Map<Text, List<Text>>,
   roots: Set<Text>,
+  kept: Map<Text, Text>,
   reached: Set<Text>,
   common: Set<Text>,
   // If roots ran short, the meanings that have each root's form in the end, oldest first. A root
@@ -79,7 +82,8 @@ fn Model.of(sketch: Sketch, options: Options, dictionary: Dictionary) -> Model {
   }
 
   basics = sketch.meanings.filter(each => each.is_basic).map(each => each.name)
-  reached = graph.reachable(basics, name => neighbors.get(name) else [])
+  kept = Map.of(sketch.kept, word => (word.meaning, unicode.nfc(word.form)))
+  reached = graph.reachable(basics + kept.keys(), name => neighbors.get(name) else [])
   counted = sketch.meanings.filter(each => reached.has(each.name))
   total = counted.sum(each => each.frequency)
   common = counted.filter(each => match options.common_frequency {
@@ -100,6 +104,7 @@ fn Model.of(sketch: Sketch, options: Options, dictionary: Dictionary) -> Model {
     links: sketch.links.group_by(link => link.from),
     rivals,
     roots,
+    kept,
     reached,
     common: Set.of(common.map(each => each.name)),
     heirs,
@@ -108,6 +113,14 @@ fn Model.of(sketch: Sketch, options: Options, dictionary: Dictionary) -> Model {
 
 fn Model.follow(edit self, meaning: Str, entry: Entry, is_late: Bool) {
   must(@reached.has(meaning), meaning, "only a connected meaning has a word")
+  must(@kept.has(meaning) == (@words.size < @kept.size), meaning, "the kept words come first")
+  if @kept.get(meaning) is some(form) {
+    must(entry == @history(meaning, form), meaning, "a kept word has its form and its best history")
+    is_shared = entry.origin is :built(:shared(_))
+    must(is_shared == @owners.has(form), meaning, "the kept meanings with one form share one word")
+    return @remember(meaning, entry)
+  }
+
   is_basic = @meanings[meaning].is_basic
   choice = if is_basic and entry.origin is :root(_) {
     Choice { word: none, reason: :basic, passed_over: [] }
@@ -137,6 +150,7 @@ fn Model.follow(edit self, meaning: Str, entry: Entry, is_late: Bool) {
 
 fn Model.check_root(self, meaning: Str, entry: Entry, is_late: Bool) {
   must(entry.gloss == meaning and entry.shortened_from is none, meaning, "a root is plain")
+  must(not entry.is_kept, meaning, "only a kept word says so")
   must(@roots.has(entry.form), meaning, "a root is one of mine")
   must(letters(entry.form) <= @options.max_length, meaning, "a root is within the limit")
   must(is_late or not @owners.has(entry.form), meaning, "a root is no older word's form")
@@ -155,18 +169,28 @@ fn Model.has_doubtful_source(self, meaning: Str) -> Bool {
   (@links.get(meaning) else []).any(link => @doubtful.has(link.to))
 }
 
-fn Model.choose(self, meaning: Str) -> Choice {
+fn Model.history(self, meaning: Str, form: Str) -> Entry {
+  root = Entry { form, gloss: meaning, origin: :root(:kept) }
+  Entry { ..(@tries(meaning).first_where(word => word.form == form) else root), is_kept: true }
+}
+
+// Each word that the links give, shortest first, and then the clippings of those that are too long.
+fn Model.tries(self, meaning: Str) -> List<Entry> {
   drafts = @drafts(meaning).sorted_by(draft => letters(spell(draft.pieces)))
-  overlong = drafts.filter(draft => letters(spell(draft.pieces)) > @options.max_length)
-  var tries = drafts.map(draft => word_of(draft)), obstacles = List<Obstacle>()
-  for draft in overlong {
+  var tries = drafts.map(draft => word_of(draft))
+  for draft in drafts.filter(draft => letters(spell(draft.pieces)) > @options.max_length) {
     full = word_of(draft)
     for form in @clippings(draft.pieces) {
       tries.push(Entry { ..full, form, shortened_from: full.form })
     }
   }
 
-  var passed_over = List<Text>()
+  tries
+}
+
+fn Model.choose(self, meaning: Str) -> Choice {
+  tries = @tries(meaning)
+  var obstacles = List<Obstacle>(), passed_over = List<Text>()
   for word in tries.filter(word => letters(word.form) <= @options.max_length) {
     rivals = @rivals.get(meaning) else []
     if rivals.first_where(rival => @words.get(rival)?.form == word.form) is some(rival) {
@@ -185,7 +209,10 @@ fn Model.choose(self, meaning: Str) -> Choice {
     }
   }
 
-  if overlong.first() is some(draft) { obstacles.insert(0, :too_long(spell(draft.pieces))) }
+  if tries.first_where(word => letters(word.form) > @options.max_length) is some(overlong) {
+    obstacles.insert(0, :too_long(overlong.form))
+  }
+
   reason: RootReason = if obstacles.first() is some(first) { :blocked(first) } else { :no_sources }
   Choice { word: none, reason, passed_over }
 }
@@ -269,10 +296,11 @@ fn Model.check_coverage(self, dictionary: Dictionary) {
   must(dictionary.unused_roots == unused, "", "the unused roots are listed, shortest first")
   missing = @meanings.keys().filter(meaning => not dictionary.entries.has(meaning))
   must(dictionary.unreachable.keys() == missing, "", "the meanings with no word are listed")
+  must(not missing.any(meaning => @kept.has(meaning)), "", "every kept meaning has a word")
   has_run_out = unused.all(root => letters(root) > @options.max_length)
   stems = Set.of(dictionary.entries.values().flat_map(entry => sources(entry)))
   holders = dictionary.entries.filter((_, entry) => entry.origin is :root(_)).keys()
-  others = holders.filter(holder => not @meanings[holder].is_basic)
+  others = holders.filter(holder => not @meanings[holder].is_basic and not @kept.has(holder))
   rarest = others.filter(holder => not stems.has(holder)).map(it => @meanings[it].frequency).min()
   for meaning, reason in dictionary.unreachable {
     must((reason is :not_connected) != @reached.has(meaning), meaning, "the reason is true")
@@ -321,7 +349,7 @@ fn Model.check_spare_roots(self, dictionary: Dictionary, late: Set<Text>) {
     if @spared.has(meaning) {
       ahead = if late.has(meaning) { wanted_all_along } else { wanted }
       must(letters(entry.form) > ahead, meaning, "spare roots go in order of frequency")
-    } else if entry.origin is :built(_) and not @held.has(meaning) {
+    } else if entry.origin is :built(_) and not @kept.has(meaning) and not @held.has(meaning) {
       longest = @longest_root(meaning, entry)
       wanted = max(wanted, longest)
       if not @held_before.has(meaning) { wanted_all_along = max(wanted_all_along, longest) }

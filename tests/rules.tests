@@ -10,6 +10,7 @@ type Entries = Map<Text, Entry>
 
 fn connected(sketch: Sketch) -> Set<Text> {
   var found = Set.of(sketch.meanings.filter(each => each.is_basic).map(each => each.name))
+  found.extend(sketch.kept.map(word => word.meaning))
   for _ in sketch.meanings {
     for link in sketch.links {
       if link.kind is not :confusable_with and (found.has(link.from) or found.has(link.to)) {
@@ -80,6 +81,9 @@ fn check_entries(case: Case, entries: Entries) {
     )
 
     match entry.origin {
+      :root(:kept) => expect entry.is_kept
+      :built(recipe) if entry.is_kept =>
+        expect possible.has((recipe, entry.shortened_from else entry.form))
       :built(recipe) => {
         expect possible.has((recipe, entry.shortened_from else entry.form))
         expect usable.all(form => form.size >= entry.form.size)
@@ -92,7 +96,12 @@ fn check_entries(case: Case, entries: Entries) {
       }
     }
 
-    was_forced = usable.is_empty() and not overlong.is_empty() and entry.origin != :root(:basic)
+    was_forced = if entry.is_kept {
+      entry.origin is :built(recipe) and not possible.has((recipe, entry.form))
+    } else {
+      usable.is_empty() and not overlong.is_empty() and entry.origin != :root(:basic)
+    }
+
     match entry.length_choice() {
       some(:shortened(full)) | some(:replaced(full)) => expect was_forced and overlong.has(full)
       none => expect not was_forced
@@ -108,7 +117,7 @@ fn check_shortening_waits(case: Case, entries: Entries) {
   for meaning, entry in entries {
     older.swap_remove("for {meaning}")
     for link in case.sketch.links.filter(link => link.from == meaning) {
-      if entry.shortened_from is none or older.has(link.to) { continue }
+      if entry.shortened_from is none or entry.is_kept or older.has(link.to) { continue }
       for form in usable_forms(case, link.to, older) {
         var with_source = copy older
         with_source[link.to] = form
@@ -159,6 +168,7 @@ fn passed_over(case: Case, entries: Entries) -> Set<Text> {
   for meaning, entry in entries {
     usable = usable_forms(case, meaning, older)
     for (recipe, form) in possible_words(case, meaning, older) {
+      if entry.is_kept { continue }
       if entry.origin == :root(:basic) or usable.any(other => other.size < form.size) { continue }
       if form.size > case.options.max_length and not has_spare_root(case, entries, meaning) {
         owners.extend(older.filter((_, other) => could_be_clipped_to(form, other)).keys())
@@ -189,6 +199,7 @@ fn could_be_clipped_to(full: Str, form: Str) -> Bool {
 // The built words that no other is made from, and whose form no other meaning had to pass over.
 fn free_words(case: Case, coined: Entries, entries: Entries) -> Entries {
   var held = passed_over(case, coined)
+  held.extend(case.sketch.kept.map(word => word.meaning))
   for _, entry in entries { held.extend(entry.sources()) }
   entries.filter((meaning, entry) => entry.origin is :built(_) and not held.has(meaning))
 }
@@ -296,6 +307,17 @@ fn check_families(dictionary: Dictionary) {
   }
 }
 
+// The words that were kept are there, and keeping all the words changes none.
+fn check_keeping(case: Case, dictionary: Dictionary) {
+  kept = dictionary.words().filter(word => dictionary.entries[word.meaning].is_kept)
+  expect Set.of(kept) == Set.of(case.sketch.kept)
+
+  again = case.keeping_all(dictionary, 1).grown()
+  expect Set.of(again.words()) == Set.of(dictionary.words())
+  expect again.unreachable.keys() == dictionary.unreachable.keys()
+  expect again.unused_roots == dictionary.unused_roots
+}
+
 fn check_rules(case: Case) {
   dictionary = grow(case.sketch, case.options)
   late = late_meanings(case.sketch, case.options, dictionary.entries)
@@ -311,6 +333,7 @@ fn check_rules(case: Case) {
   check_unused_roots(case, coined, dictionary.entries)
   check_turns(case, coined, dictionary.entries)
   check_families(dictionary)
+  check_keeping(case, dictionary)
 }
 
 test "any language keeps the rules" (seed: u32) { check_rules(random_case(seed)) }
@@ -328,6 +351,23 @@ test "fifty languages of an everyday size keep the rules" {
 test "fifty languages with far too few roots keep the rules" {
   set_time_limit(120s)
   for seed in 0..50 { check_rules(scarce_case(u32(seed))) }
+}
+
+test "any language keeps the rules in a later round" (seed: u32) {
+  check_rules(random_case(seed).next_round(seed))
+}
+
+test "the same two thousand keep the rules in a later round" {
+  set_time_limit(120s)
+  for seed in 0..2000 { check_rules(random_case(u32(seed)).next_round(u32(seed))) }
+}
+
+test "larger languages keep the rules in a later round, with enough roots or too few" {
+  set_time_limit(120s)
+  for seed in 0..25 {
+    check_rules(everyday_case(u32(seed)).next_round(u32(seed)))
+    check_rules(scarce_case(u32(seed)).next_round(u32(seed)))
+  }
 }
 
 test "the two thousand leave the last step nothing to do, so their entries replay as they stand" {
