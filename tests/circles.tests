@@ -1,6 +1,9 @@
 // Kept words that could come from one another.
 
-import vocabulary { Affix, Link, Meaning, Options, Sketch, Word, grow }
+import graph
+import random
+import vocabulary { Affix, Link, LinkKind, Meaning, Options, Sketch, Word, grow }
+import ./replay { replay }
 
 // How each word came about, in alphabetical order.
 fn histories(sketch: Sketch, max_length: Int = 10) -> List<Text> {
@@ -102,4 +105,126 @@ test "a circle within a circle has its own root, and what comes from it is built
     "c: root",
     "d: compound of a and c, shortened from marimatu",
   ]
+}
+
+// Each word has one or two syllables, and the limit is two, so that many links fit the forms.
+fn knot(seed: u32) -> Sketch {
+  syllables: List<Text> = ["ma", "ki", "tu"]
+  var rng = random.new(seed)
+  var sketch = Sketch { meanings: [], affixes: syllables.map(it => Affix.suffix(it, it)) }
+  for n in 0..2 + rng.below(10) {
+    form = List.filled_by(1 + min(rng.below(6), 1), _ => syllables[rng.below(3)]).join("")
+    word = Word("m{n}", form)
+    if rng.choice(sketch.kept.filter(other => other.form == form)) is some(older) {
+      sketch.links.push(Link(word.meaning, :extension_of, older.meaning))
+    }
+
+    sketch.meanings.push(Meaning(word.meaning, rng.below(5)))
+    sketch.kept.push(word)
+  }
+
+  for word in sketch.kept {
+    for other in sketch.kept.filter(other => other != word) {
+      (from, to) = (word.meaning, other.meaning)
+      (start, end) = (other.form[..2], word.form[2..])
+      if rng.below(2) == 0 and word.form == other.form {
+        sketch.links.push(Link(from, :extension_of, to))
+      }
+
+      if rng.below(2) == 0 and word.form[..2] == start {
+        sketch.links.push(Link(from, :related_to, to))
+      }
+
+      if rng.below(2) == 0 and end == start { sketch.links.push(Link(from, :kind_of, to)) }
+      if rng.below(12) == 0 { sketch.links.push(Link(from, :derived(end), to)) }
+    }
+  }
+
+  rng.shuffle(edit sketch.links)
+  rng.shuffle(edit sketch.kept)
+  sketch
+}
+
+// What a knot's links can give a word from. Clipping leaves the first syllable of each stem.
+type Knot { sketch: read Sketch, forms: Map<Text, Text> }
+
+fn Knot.targets(self, meaning: Str, kind: LinkKind) -> List<Text> {
+  @sketch.links.filter(link => link.from == meaning and link.kind == kind).map(link => link.to)
+}
+
+fn Knot.shares(self, meaning: Str) -> List<Text> {
+  @targets(meaning, :extension_of).filter(other => @forms[other] == @forms[meaning])
+}
+
+fn Knot.can_own(self, meaning: Str) -> Bool {
+  @forms.all((other, form) => {
+    form != @forms[meaning] or graph.reachable([other], name => @shares(name)).has(meaning)
+  })
+}
+
+// The sources of each recipe that the meaning could have, given which words there are.
+fn Knot.recipes(self, meaning: Str, done: Set<Text>) -> List<List<Text>> {
+  form = @forms[meaning]
+  var recipes = @shares(meaning).map(other => List.filled(1, other))
+  if not @can_own(meaning) or done.any(other => @forms[other] == form) { return recipes }
+
+  bases = if form.size == 4 { @targets(meaning, :derived(form[2..])) } else { [] }
+  for base in bases.filter(base => @forms[base][..2] == form[..2]) { recipes.push([base]) }
+  for modifier in @targets(meaning, :related_to) {
+    for head in @targets(meaning, :kind_of) {
+      if @forms[modifier][..2] + @forms[head][..2] == form { recipes.push([modifier, head]) }
+    }
+  }
+
+  recipes
+}
+
+// Builds whatever it can. When that stalls, it finds words that could only come from one another.
+fn Knot.roots(self) -> Set<Text> {
+  var done = Set<Text>(), roots = Set<Text>()
+  while done.size < @forms.size {
+    left = @forms.keys().filter(name => not done.has(name))
+    if left.first_where(name => @recipes(name, done).any(it => done.has_all(Set.of(it))))
+        is some(name) {
+      done.add(name)
+      continue
+    }
+
+    needs = Map.of(
+      left,
+      start => (
+        start,
+        graph.reachable([start], name => {
+          @recipes(name, done).flat_map(it => it).filter(source => not done.has(source))
+        }),
+      ),
+    )
+
+    root = left.first_where(name => @can_own(name) and needs[name].all(it => needs[it].has(name)))
+    roots.add(root else panic("some word is in a circle that needs no other"))
+    done.add_all(roots)
+  }
+
+  roots
+}
+
+// Returns how many of the roots could have been built, but for a circle.
+fn check_knot(seed: u32) -> Int {
+  (sketch, options) = (knot(seed), Options { max_length: 4 })
+  dictionary = grow(sketch, options)
+  replay(sketch, options, dictionary, Set())
+
+  model = Knot { sketch, forms: Map.of(sketch.kept, word => (word.meaning, word.form)) }
+  roots = dictionary.entries.filter((_, entry) => entry.origin is :root(_)).keys()
+  expect Set.of(roots) == model.roots()
+  roots.count(root => not model.recipes(root, Set()).is_empty())
+}
+
+test "any knot of kept words has the roots that a slow search finds" (seed: u32) {
+  expect check_knot(seed) succeeds
+}
+
+test "so do the same three thousand, many of which have several circles" {
+  set_time_limit(120s)
+  expect List.filled_by(3000, seed => check_knot(u32(seed))).count(circles => circles > 1) > 300
 }
