@@ -28,24 +28,31 @@ pub fn coining_order(words: Map<Text, KeptWord>) -> Set<Text> {
 
   owners = possible_owners(words)
   var lineage = Lineage.of(words, owners)
-  var pending = lineage.groups(words.keys()).reversed()
-  while pending.pop() is some(group) {
+  var pending = lineage.groups(words.keys()).reversed().map(group => (group, splits(words.size)))
+  while pending.pop() is some((group, splits_left)) {
     decreases ((1 << 56) - lineage.done.size, pending.size)
 
     members = Set.of(group)
     lineage.spread(members, group.flat_map(name => lineage.ways.get(name) else []))
-    if not group.any(name => lineage.done.has(name)) {
-      root = group.min_by(name => (not owners.has(name), words[name].position)) else continue
-      lineage.spread(members, lineage.coin(root, words[root].form))
+    for root in group.sorted_by(name => (not owners.has(name), words[name].position)) {
+      if splits_left > 0 and group.any(name => lineage.done.has(name)) { break }
+      if not lineage.done.has(root) {
+        lineage.spread(members, lineage.coin(root, words[root].form))
+      }
     }
 
     // What's left may be several smaller circles, and words that only come from those.
     left = group.filter(name => not lineage.done.has(name))
-    if not left.is_empty() { pending += lineage.groups(left).reversed() }
+    if left.is_empty() { continue }
+    pending += lineage.groups(left).reversed().map(part => (part, splits_left - 1))
   }
 
   lineage.done
 }
+
+// How deep to look for circles within circles. Each level may take time in proportion to all the
+// words, so a large list gets fewer. Below that, whatever is left takes roots in the list's order.
+fn splits(word_count: Size) -> Int { 1_000_000 / (word_count + 1) + 1 }
 
 // The meanings that all the others with their form could share from. Only one of those can have the
 // word as its own.

@@ -1,8 +1,8 @@
 // Replays large languages exactly. test/large.stet has larger ones, but can't see the last step.
 
-import vocabulary { grow }
+import vocabulary { Options, Sketch, grow }
 import ./replay { replay }
-import ./shapes { Shape, Shortage }
+import ./shapes { Circle, Shape, Shortage }
 import ../stages { late_meanings }
 
 // Returns how many roots the last step gave out.
@@ -26,6 +26,29 @@ test "a language of each shape replays when it's short of roots" {
   dictionary = grow(sketch, shortage.options())
   expect not dictionary.unreachable.is_empty()
   replay(sketch, shortage.options(), dictionary, Set())
+}
+
+test "a language of each shape replays with its older words kept, and with all of them" {
+  set_time_limit(120s)
+  shape = each(Shape.all)
+  words = grow(shape.sketch(3000), shape.options()).words()
+  for count in [300, 3000] {
+    sketch = Sketch { ..shape.sketch(3000), kept: words[..count].reversed() }
+    dictionary = grow(sketch, shape.options())
+    expect dictionary.entries.count((_, word) => word.is_kept) == count
+    replay(
+      sketch,
+      shape.options(),
+      dictionary,
+      late_meanings(sketch, shape.options(), dictionary.entries),
+    )
+  }
+}
+
+test "a long circle of kept words replays" {
+  set_time_limit(120s)
+  sketch = each(Circle.all).sketch(3000)
+  expect replay(sketch, Options {}, grow(sketch), Set()) succeeds
 }
 
 test "a language replays that's large enough to leave the last step much to do" {

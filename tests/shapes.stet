@@ -1,7 +1,7 @@
 // Large languages, in the shapes most likely to be slow or to leave the last step much to do.
 
 import random
-import vocabulary { Affix, Link, LinkKind, Meaning, Options, Sketch }
+import vocabulary { Affix, Link, LinkKind, Meaning, Options, Sketch, Word }
 
 pub type Shape = layers | tangle | chain | hub | layers_with_few_roots | chain_with_many_roots
 
@@ -64,6 +64,41 @@ fn rivals(size: Size) -> Sketch {
       sketch.links.push(Link(last, :related_to, "m{n}"))
     } else {
       sketch.links.push(Link("m{n}", :related_to, "m0"))
+    }
+  }
+
+  sketch
+}
+
+// Languages whose words are all kept, and could all come from one another.
+pub type Circle = two_way_chain | ring | knot
+
+pub fn Circle.sketch(self, size: Size) -> Sketch {
+  var rng = random.new(3), sketch = unlinked(size)
+  side = size.isqrt()
+  for n in 0..size {
+    name = "m{n}"
+    match self {
+      // Each one's first link leads away from the root.
+      :two_way_chain => {
+        if n + 1 < size { sketch.links.push(Link(name, :extension_of, "m{n + 1}")) }
+        if n > 0 { sketch.links.push(Link(name, :extension_of, "m{n - 1}")) }
+        sketch.kept.push(Word(name, "ke"))
+      }
+      :ring => {
+        sketch.links.push(Link(name, :extension_of, "m{(n + 1) % size}"))
+        sketch.kept.push(Word(name, "ke"))
+      }
+      // Each word is the first syllables of two others, so a root leaves most of the circle whole.
+      :knot => {
+        (first, second) = (n % side, n / side)
+        for (kind, start) in [(LinkKind.related_to, first), (LinkKind.kind_of, second % side)] {
+          to = start + side * rng.below(side)
+          if to != n { sketch.links.push(Link(name, kind, "m{to}")) }
+        }
+
+        sketch.kept.push(Word(name, "{first.zero_pad(4)}a{second.zero_pad(4)}a"))
+      }
     }
   }
 
