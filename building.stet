@@ -29,6 +29,7 @@ pub fn attempt(
         == full_form(lexicon.entries, recipe, options.compound_order)
   }
 
+  claim if result is :built(word) { not word.is_kept }
   claim if result is :built(word) and word.shortened_from is some(full) { not fits(full, options) }
   claim if result is :failed(reason) { explains(lexicon, recipes, options, reason) }
   claim every owner in passed_over { (old passed_over).has(owner) or lexicon.entries.has(owner) }
@@ -146,6 +147,7 @@ data Part { form: Text, gloss: Text, is_affix: Bool = false }
 fn draft(lexicon: Lexicon, recipe: Recipe, order: CompoundOrder) -> Draft {
   proved require recipe.is_ready(source => lexicon.entries.has(source))
   claim result.word.origin == :built(recipe) and result.word.shortened_from is none
+  claim not result.word.is_kept
   claim result.word.form == full_form(lexicon.entries, recipe, order)
 
   parts = parts_of(lexicon, recipe, order)
@@ -174,6 +176,7 @@ fn shorten(
     lexicon.permits(meaning, word.form)
       and word.origin == full.word.origin
       and word.shortened_from == full.word.form
+      and word.is_kept == full.word.is_kept
   }
 
   claim every owner in passed_over { (old passed_over).has(owner) or lexicon.entries.has(owner) }

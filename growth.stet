@@ -6,7 +6,7 @@ import ./building { Attempt }
 import ./entry { Entry, Recipe, RootReason }
 import ./lexicon { Lexicon }
 import ./plan { Plan }
-import ./record { could_be, fits, full_form, is_recorded, is_spelled, offers }
+import ./record { adding_keeps_truth, could_be, fits, full_form, is_accurate, offers }
 import ./roots { RootSupply }
 import ./setting { Setting }
 
@@ -32,16 +32,16 @@ pub type Growth {
     every owner in owners { @lexicon.entries.has(owner) }
   }
   claim every name, entry in @lexicon.entries { is_true(@setting, @lexicon.entries, name, entry) }
+  claim every name, entry in @setting.kept.entries { @lexicon.entries.get(name) == entry }
+  claim every name, entry in @lexicon.entries { entry.is_kept == @setting.keeps(name) }
 
   // No root is lost, and a meaning only goes without one if none is free.
   claim every root in @setting.roots { @lexicon.has_form(root) or @supply.holds(root) }
   claim @wanting.is_empty() or @supply.free.is_empty()
   claim every method { @follows(old self) }
 
-// What an entry says of its origin and its length is so.
 pub spec fn is_true(setting: Setting, entries: Map<Text, Entry>, name: Str, entry: Entry) -> Bool {
-  is_spelled(setting.network.sketch, setting.options, entries, name, entry)
-    and is_recorded(setting.network.sketch, setting.options, entries, name, entry)
+  is_accurate(setting.network.sketch, setting.options, entries, name, entry)
 }
 
 // What a pass never undoes.
@@ -235,7 +235,9 @@ fn Growth.adopt(edit self, meaning: Str, take word: Entry) {
     @lexicon.add(meaning, word)
   }
 
-  proof adding_keeps_truth(@setting, before, @lexicon.entries, meaning)
+  proof adding_keeps_truth(
+    @setting.network.sketch, @setting.options, before, @lexicon.entries, meaning,
+  )
 }
 
 fn Growth.prefers_root(self, meaning: Str, word: Entry, root: Str) -> Bool {
@@ -268,7 +270,9 @@ fn Growth.give_root(edit self, meaning: Str, why_not_built: RootReason) {
   if @root_on_offer(meaning) is some(root) {
     spec before = @lexicon.entries
     @lexicon.add(meaning, Entry.root(meaning, root, reason))
-    proof adding_keeps_truth(@setting, before, @lexicon.entries, meaning)
+    proof adding_keeps_truth(
+      @setting.network.sketch, @setting.options, before, @lexicon.entries, meaning,
+    )
   } else {
     @wanting[meaning] = reason
   }

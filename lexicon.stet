@@ -40,6 +40,17 @@ pub fn Rules.new(links: [Link], max_length: Int) -> Rules {
     if link.kind is :confusable_with { result.are_rivals(link.from, link.to) }
   }
 
+  claim every a: Text {
+    every b: Text {
+      if result.are_rivals(a, b) {
+        any link in links {
+          link.kind is :confusable_with
+            and ((link.from == a and link.to == b) or (link.from == b and link.to == a))
+        }
+      }
+    }
+  }
+
   var rules = Rules { max_length, rivals: Map() }
   for link in links {
     if link.kind is :confusable_with { rules.add_rivals(link.from, link.to) }

@@ -12,6 +12,9 @@ data Turn { is_fallback: Bool, is_clipped: Bool, position: Int }
 
 Turn is Ordered
 
+// Meanings that could all come from one another, or one that's in no circle.
+data Circle { members: List<Text>, splits_left: Size }
+
 type Lineage {
   ways: Map<Text, List<Way>> = Map(),
   // For each meaning, the ways that need its word.
@@ -28,23 +31,25 @@ pub fn coining_order(words: Map<Text, KeptWord>) -> Set<Text> {
 
   owners = possible_owners(words)
   var lineage = Lineage.of(words, owners)
-  var pending = lineage.groups(words.keys()).reversed().map(group => (group, splits(words.size)))
-  while pending.pop() is some((group, splits_left)) {
+  var pending = lineage.circles(words.keys(), splits(words.size))
+  while pending.pop() is some(circle) {
     decreases ((1 << 56) - lineage.done.size, pending.size)
-
-    members = Set.of(group)
-    lineage.spread(members, group.flat_map(name => lineage.ways.get(name) else []))
-    for root in group.sorted_by(name => (not owners.has(name), words[name].position)) {
-      if splits_left > 0 and group.any(name => lineage.done.has(name)) { break }
-      if not lineage.done.has(root) {
-        lineage.spread(members, lineage.coin(root, words[root].form))
-      }
+    invariant every name in lineage.done { words.has(name) }
+    invariant every waiting in pending {
+      every name in waiting.members { words.has(name) }
     }
 
+    invariant every name, _ in words {
+      lineage.done.has(name) or any waiting in pending { waiting.members.has(name) }
+    }
+
+    lineage.settle(circle, words, owners)
+
     // What's left may be several smaller circles, and words that only come from those.
-    left = group.filter(name => not lineage.done.has(name))
-    if left.is_empty() { continue }
-    pending += lineage.groups(left).reversed().map(part => (part, splits_left - 1))
+    rest = circle.members.filter(name => not lineage.done.has(name))
+    if not rest.is_empty() {
+      pending += lineage.circles(rest, max(circle.splits_left - 1, 0))
+    }
   }
 
   lineage.done
@@ -52,16 +57,20 @@ pub fn coining_order(words: Map<Text, KeptWord>) -> Set<Text> {
 
 // How deep to look for circles within circles. Each level may take time in proportion to all the
 // words, so a large list gets fewer. Below that, whatever is left takes roots in the list's order.
-fn splits(word_count: Size) -> Int { 1_000_000 / (word_count + 1) + 1 }
+fn splits(word_count: Size) -> Size { 1_000_000 / (word_count + 1) + 1 }
 
 // The meanings that all the others with their form could share from. Only one of those can have the
 // word as its own.
 fn possible_owners(words: Map<Text, KeptWord>) -> Set<Text> {
-  groups = outward_groups(Set.of(words.keys()), name => {
-    shared = words[name].histories.filter(word => word.origin is :built(:shared(_)))
-    shared.flat_map(word => word.sources())
-  })
+  var shares = Map<Text, List<Text>>()
+  for name, kept in words {
+    for word in kept.histories {
+      if word.origin is :built(:shared(source)) { shares.get_or_insert(name, []).push(source) }
+    }
+  }
 
+  // The first group with each form is the one that its others lead to.
+  groups = outward_groups(Set.of(words.keys()), name => shares.get(name) else [])
   var forms = Set<Text>(), owners = Set<Text>()
   for group in groups {
     if group.first() is some(name) and forms.add(words[name].form) { owners.extend(group) }
@@ -90,12 +99,39 @@ fn Lineage.of(words: Map<Text, KeptWord>, owners: Set<Text>) -> Lineage {
   lineage
 }
 
-fn Lineage.groups(self, names: [Text]) -> List<List<Text>> {
-  claim every name: Text {
-    names.has(name) == any group in result { group.has(name) }
+// The first to work on is last.
+fn Lineage.circles(self, names: [Text], splits_left: Size) -> List<Circle> {
+  claim every name in names {
+    any circle in result { circle.members.has(name) }
   }
 
-  outward_groups(Set.of(names), name => (@ways.get(name) else []).flat_map(way => way.sources))
+  claim every circle in result {
+    every name in circle.members { names.has(name) }
+  }
+
+  groups =
+    outward_groups(Set.of(names), name => (@ways.get(name) else []).flat_map(way => way.sources))
+  groups.reversed().map(members => Circle { members, splits_left })
+}
+
+// Builds what it can of a circle. If that's nothing, the first listed member that needn't share is
+// a root. If the circle may not be split again, so is each later one that still has no word.
+fn Lineage.settle(edit self, circle: Circle, words: Map<Text, KeptWord>, owners: Set<Text>) {
+  proved require every name in circle.members { words.has(name) }
+  claim @done.size >= old @done.size and every name in old @done { @done.has(name) }
+  claim every name in @done { (old @done).has(name) or circle.members.has(name) }
+  claim @done.size > old @done.size or every name in circle.members { @done.has(name) }
+
+  members = Set.of(circle.members)
+  done_before = @done.size
+  @spread(members, circle.members.flat_map(name => @ways.get(name) else []))
+  line = circle.members.sorted_by(name => (not owners.has(name), words[name].position))
+  for at, root in line {
+    invariant @done.size > done_before or every name in line[..at] { @done.has(name) }
+
+    if circle.splits_left > 0 and @done.size > done_before { break }
+    if not @done.has(root) { @spread(members, @coin(root, words[root].form)) }
+  }
 }
 
 // Follows those of these ways that are ready, and then those that they open to the other members.

@@ -42,6 +42,10 @@ pub fn Plan.thrifty(setting: Setting) -> Plan {
   needy = meanings.filter(meaning => meaning.is_basic or not network.sources.has(meaning.name))
   by_need = needy.sorted_by(meaning => not meaning.is_basic)
   chosen = Set.of(by_need.first_items(roots.size).map(meaning => meaning.name))
+  prove every meaning in needy {
+    network.meanings.get(meaning.name) == meaning and not setting.keeps(meaning.name)
+  }
+
   holders = needy.map(meaning => meaning.name).filter(name => chosen.has(name))
   Plan { founders: Set.of(holders), reserved: reserve(holders, roots) }
 }
@@ -58,7 +62,7 @@ pub fn Plan.generous(
   overtaken: Set<Text>,
 ) -> Plan {
   proved require every name, _ in setting.network.meanings { entries.has(name) }
-  claim identical(result.founders, @founders)
+  claim identical(result.founders, @founders) and result.extra_roots <= budget
 
   var holders = List<Text>(), favored = Set<Text>(), left = budget
   for name, _ in setting.network.meanings {

@@ -1,9 +1,23 @@
 // What an entry has to say about how its word came about. Only claims use this.
 
+part proofs/record
+
 import unicode
 import ./entry { Entry, Recipe }
 import ./options { CompoundOrder, Options }
 import ./sketch { Link, Sketch }
+
+// What an entry says of its origin and its length is so.
+pub spec fn is_accurate(
+  sketch: Sketch,
+  options: Options,
+  entries: Map<Text, Entry>,
+  name: Str,
+  entry: Entry,
+) -> Bool {
+  is_spelled(sketch, options, entries, name, entry)
+    and is_recorded(sketch, options, entries, name, entry)
+}
 
 // A built word follows a recipe that the links offer, and is spelled as that recipe says. If it was
 // shortened, that goes for the form that it had in full.

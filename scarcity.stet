@@ -187,5 +187,7 @@ fn Growth.keep(edit self, meaning: Str, earlier: Growth) {
   spec before = @lexicon.entries
   prove is_true(@setting, before, meaning, word)
   @lexicon.add(meaning, word)
-  proof adding_keeps_truth(@setting, before, @lexicon.entries, meaning)
+  proof adding_keeps_truth(
+    @setting.network.sketch, @setting.options, before, @lexicon.entries, meaning,
+  )
 }

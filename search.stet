@@ -147,6 +147,7 @@ fn Search.generous(self, take thrifty: Growth) -> Growth {
   var overtaken = Set<Text>(), to_deal = copy @setting.roots
   loop {
     decreases budget
+    invariant budget == 0 or cut < 1 << 56
 
     entries = thrifty.lexicon.entries
     plan = @thrifty_plan.generous(@setting, entries, to_deal, budget, overtaken)

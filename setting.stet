@@ -1,7 +1,8 @@
 // What's worked out once from the caller's input, and stays the same in every pass.
 
+import unicode
 import ./demand { Demand, is_common }
-import ./history { kept_lexicon }
+import ./history { is_kept_entry, kept_lexicon }
 import ./lexicon { Lexicon }
 import ./network { Network }
 import ./options { Options }
@@ -19,6 +20,10 @@ pub type Setting {
   pub readonly options: Options,
 }
   claim @kept.rules.max_length == @options.max_length and identical(@demand.options, @options)
+  claim every name, entry in @kept.entries {
+    @network.meanings.has(name)
+      and is_kept_entry(@network.sketch, @options, @kept.entries, name, entry)
+  }
   claim every name: Text {
     @demand.common.has(name) == is_common(@network, @options, name)
   }
@@ -30,9 +35,15 @@ pub type Setting {
   claim every root in @roots { spelling.length(root) <= @options.max_length }
 
 pub fn Setting.of(sketch: Sketch, options: Options) -> Frozen<Setting> {
+  proved require sketch.is_sound(options)
   claim identical(result.options, options) and identical(result.network.sketch, sketch)
   claim every name: Text {
     result.network.meanings.has(name) == (sketch.lists(name) and sketch.connects(name))
+  }
+
+  claim every name: Text { result.keeps(name) == sketch.keeps(name) }
+  claim every word in sketch.kept {
+    result.keeps(word.meaning) and result.kept.entries[word.meaning].form == unicode.nfc(word.form)
   }
 
   claim every link in sketch.links {

@@ -1,6 +1,6 @@
 // What a caller provides: meanings, the links between them, roots, affixes and words to keep.
 
-part keeping
+part keeping, proofs/keeping
 
 import unicode
 import ./options { Options }
@@ -110,6 +110,17 @@ Problem is Shown {
 pub fn Sketch.check(self, options: Options = Options {}) fails Problem {
   claim succeeds == @is_sound(options)
 
+  names = @checked_names()
+  @check_shared_forms(@kept_forms(names, options))
+}
+
+// Checks every list but the kept words, and returns the meanings' names.
+fn Sketch.checked_names(self) -> Set<Text> fails Problem {
+  claim succeeds == @has_sound_lists()
+  claim if succeeds {
+    every name: Text { result.has(name) == @lists(name) }
+  }
+
   var names = Set<Text>()
   for at, meaning in @meanings {
     invariant every name: Text {
@@ -144,10 +155,17 @@ pub fn Sketch.check(self, options: Options = Options {}) fails Problem {
     if affix.side is :suffix and spelling.ends_blank(affix.form) { fail :suffix_ends_blank(at) }
   }
 
-  @check_kept(names, options)
+  names
 }
 
 pub spec fn Sketch.is_sound(self, options: Options) -> Bool {
+  @has_sound_lists() and @can_keep_each_word(options) and @can_share_its_forms()
+}
+
+// Apart from the list of kept words.
+spec fn Sketch.has_sound_lists(self) -> Bool {
+  opaque
+
   (every meaning in @meanings { not is_blank(meaning.name) and meaning.frequency >= 0 })
     and (every i in 0..@meanings.size {
       every j in 0..i { @meanings[i].name != @meanings[j].name }
@@ -160,7 +178,6 @@ pub spec fn Sketch.is_sound(self, options: Options) -> Bool {
     and (every root in @roots {
       not spelling.begins_blank(root) and not spelling.ends_blank(root)
     })
-    and @can_keep_its_words(options)
     and every affix in @affixes {
       match affix.side {
         :prefix => not spelling.begins_blank(affix.form)

@@ -42,7 +42,9 @@ pub fn clip(form: Str, vowels: Str) -> Text? {
   }
 
   last_kept = try letters[..cut_after + 1].find_last_where(letter => not is_blank(letter))
-  form.first_bytes(form.size - letters[last_kept + 1..].join("").size)
+  dropped = letters[last_kept + 1..]
+  prove dropped.size > 0 and dropped[0].size > 0
+  form.first_bytes(form.size - dropped.join("").size)
 }
 
 // Puts each letter's accents after it, so that its first character is the same for "a" and "Á".

@@ -5,9 +5,14 @@ import ./leftovers { Leftovers }
 import ./search { best_growth, thrifty_growth }
 import ./setting { Setting }
 
+fn setting_of(sketch: Sketch, options: Options) -> Frozen<Setting> {
+  sketch.check(options)
+  Setting.of(sketch, options)
+}
+
 // The entries as the passes left them.
 pub fn coined_entries(sketch: Sketch, options: Options) -> Map<Text, Entry> {
-  best_growth(Setting.of(sketch, options)).lexicon.entries
+  best_growth(setting_of(sketch, options)).lexicon.entries
 }
 
 // The meanings that the passes built, and that have a root in what `grow` returned.
@@ -18,7 +23,7 @@ pub fn late_meanings(sketch: Sketch, options: Options, entries: Map<Text, Entry>
 
 // The entries that have a root's form, for the meanings that had no word in the first pass.
 pub fn heirs(sketch: Sketch, options: Options) -> Map<Text, Entry> {
-  first = thrifty_growth(Setting.of(sketch, options))
+  first = thrifty_growth(setting_of(sketch, options))
   coined_entries(sketch, options).filter((meaning, entry) => {
     not first.lexicon.entries.has(meaning)
       and entry.origin is not :built(:shared(_))
@@ -28,6 +33,6 @@ pub fn heirs(sketch: Sketch, options: Options) -> Map<Text, Entry> {
 
 // The entries of a pass that spends no spare root, before the last step and after it.
 pub fn thrifty_stages(sketch: Sketch, options: Options) -> (Map<Text, Entry>, Map<Text, Entry>) {
-  growth = thrifty_growth(Setting.of(sketch, options))
+  growth = thrifty_growth(setting_of(sketch, options))
   (growth.lexicon.entries, Leftovers.hand_out(growth).lexicon.entries)
 }

@@ -87,6 +87,17 @@ pub fn grow(sketch: Sketch, options: Options = Options {}) -> Dictionary fails P
     every name, word in result.entries { word.is_kept == sketch.keeps(name) }
   }
 
+  // A kept word is built from other kept words alone, or else is a root because it was kept.
+  claim if succeeds {
+    every _, word in result.entries {
+      if word.is_kept {
+        word.origin is :root(:kept) | :built(_) and every source: Text {
+          if word.is_made_from(source) { sketch.keeps(source) }
+        }
+      }
+    }
+  }
+
   // A meaning is listed as not connected just when no chain of links joins it to a basic or a kept
   // one.
   claim if succeeds {
@@ -204,7 +215,30 @@ pub fn grow(sketch: Sketch, options: Options = Options {}) -> Dictionary fails P
   setting = Setting.of(sketch, options)
   growth = best_growth(setting)
   words = Leftovers.hand_out(growth).lexicon
+  prove identical(words.rules, setting.kept.rules) and words.rules.max_length == options.max_length
+  prove every root in sketch.roots {
+    form = unicode.nfc(root)
+    unicode.grapheme_count(form) > options.max_length
+      or words.has_form(form)
+      or setting.roots.has(form)
+  } by {
+    leftovers.kept_words_stay(growth, words.entries)
+  }
+
+  prove every _, word in words.entries { unicode.grapheme_count(word.form) <= options.max_length }
+  prove every link in sketch.links {
+    if link.kind is :confusable_with {
+      link.from != link.to and words.rules.are_rivals(link.from, link.to)
+    }
+  }
+
+  prove identical(growth.setting.demand.options, options)
+  prove every name: Text {
+    growth.setting.demand.common.has(name) == is_common(growth.setting.network, options, name)
+  }
+
   proof leftovers.last_step_keeps_truth(growth, words.entries)
+  proof leftovers.kept_words_stay(growth, words.entries)
   Dictionary(words.entries, without_words(sketch, growth), unused_roots(sketch, words))
 }
 

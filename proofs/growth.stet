@@ -1,4 +1,4 @@
-// Why what an entry says is true when it's added, and stays true as later ones are.
+// Why what an entry says is true when it's added.
 
 part of growth
 
@@ -48,62 +48,6 @@ proof fn recipes_give_every_form(
   claim every form: Text {
     could_have(setting, entries, name, form) == any recipe in recipes {
       form == full_form(entries, recipe, setting.options.compound_order)
-    }
-  }
-}
-
-// Whether `after` is `before` with one more entry at its end.
-spec fn adds_one(before: Map<Text, Entry>, after: Map<Text, Entry>, added: Str) -> Bool {
-  not before.has(added) and after.position(added) == before.size and every other: Text {
-    other == added
-      or (after.get(other) == before.get(other) and after.position(other) == before.position(other))
-  }
-}
-
-proof fn adding_keeps_truth(
-  setting: Setting,
-  before: Map<Text, Entry>,
-  after: Map<Text, Entry>,
-  added: Str,
-) {
-  require adds_one(before, after, added)
-  claim every name, entry in after {
-    has_sources = match entry.origin {
-      :built(recipe) => recipe.is_ready(source => before.has(source))
-      :root(_) => true
-    }
-
-    if has_sources and is_true(setting, before, name, entry) {
-      is_true(setting, after, name, entry)
-    }
-  } by {
-    adding_keeps_forms(setting, before, after, added, name)
-  }
-}
-
-proof fn adding_keeps_forms(
-  setting: Setting,
-  before: Map<Text, Entry>,
-  after: Map<Text, Entry>,
-  added: Str,
-  name: Str,
-) {
-  require adds_one(before, after, added), after.has(name)
-  claim every form: Text {
-    could_have(setting, after, name, form) == could_have(setting, before, name, form)
-  }
-
-  place = before.position(name) else before.size
-
-  // The same recipes are open to the meaning, and they give the same forms.
-  prove every recipe: Recipe {
-    record.uses_first(after, place, recipe) == record.uses_first(before, place, recipe)
-  }
-
-  prove every recipe: Recipe {
-    order = setting.options.compound_order
-    if record.uses_first(before, place, recipe) {
-      full_form(after, recipe, order) == full_form(before, recipe, order)
     }
   }
 }

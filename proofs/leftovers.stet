@@ -159,3 +159,17 @@ pub proof fn last_step_keeps_truth(growth: Growth, entries: Map<Text, Entry>) {
     )
   }
 }
+
+// No pass and no last step changes a kept word.
+pub proof fn kept_words_stay(growth: Growth, entries: Map<Text, Entry>) {
+  require changes_only_free_words(growth, entries)
+  claim every name, word in growth.setting.kept.entries { entries.get(name) == word }
+  claim every name, word in entries { word.is_kept == growth.setting.keeps(name) }
+  claim every _, word in entries {
+    if word.is_kept {
+      word.origin is :root(:kept) | :built(_) and every source: Text {
+        if word.is_made_from(source) { growth.setting.keeps(source) }
+      }
+    }
+  }
+}
