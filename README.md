@@ -59,6 +59,62 @@ tokon: dialect
 
 demo/main.stet grows a larger language. Build it with `stet build demo/main.stet -o tmp/demo`.
 
+## Keeping words
+
+A small change to a sketch can change most of its words. To grow a language in rounds, keep the
+words that you have. This goes at the end of `main` above, with `Word` added to the import.
+
+```stet
+  var next = Sketch { ..sketch, kept: dictionary.words() }
+  next.meanings += [Meaning.basic("I", 999), Meaning("equation", 3)]
+  next.links.push(Link("equation", :extension_of, "algebra"))
+  next.roots.push("hu")
+  next.kept.push(Word("algebra", "aljabr"))  // You can coin a word yourself.
+  Console.print("{grow(next, Options { max_length: 6 })}")
+```
+
+```text
+water     wa      'water'       root (kept)
+eye       mira    'eye'         root (kept)
+tongue    lisa    'tongue'      root (kept)
+dialect   tokon   'dialect'     root (kept)
+algebra   aljabr  'algebra'     root (kept)
+language  lisa    'tongue'      shared with tongue (kept)
+tear      mirawa  'eye-water'   compound of eye and water (kept)
+weeper    mirari  'tear-AGENT'  derived from tear, shortened from mirawari (kept)
+I         hu      'I'           root (basic)
+equation  aljabr  'algebra'     shared with algebra
+```
+
+A kept `Word` is a meaning and a form, and the list may be in any order. The meaning gets exactly
+that form, in NFC, and its entry has `is_kept`. It's never clipped, replaced or traded, and never
+gives way, so the rules below on choosing a word and on roots speak only of the other words. The form
+needn't be one of your roots, but if it is, that root is in use. A kept meaning counts as connected,
+as a basic one does.
+
+The other meanings get their words from the roots that are left, and build on kept words or share
+them like any others. If you keep all of a dictionary's words, with the same sketch and options, you
+get the same words and the same unreachable meanings.
+
+A kept word's history is worked out from its form:
+- It's built if a recipe that its links offer spells it from other kept words. That may be whole or,
+  if the whole is over the limit, any form that shortening passes through. Whole comes before
+  clipped, and recipes otherwise go in the usual order.
+- If none does, it's a root whose reason is `:kept`, and it records no replacement.
+- Kept meanings with one form have one word, which all but one of them share.
+- Where kept words could only come from one another, the first listed of those is the root. In any
+  other circle, one word may have to go first, and it chooses from the words that there are by then.
+
+**A form can't always tell how it first came about.** A root that happens to be spelled like one of
+its recipes counts as built, and a word that two recipes spell may be given the other one. A built
+word becomes a root if you don't keep its sources, or raise the limit so that its whole form would
+fit. A root no longer says why it was needed, or which long word it replaced. None of that changes
+a form.
+
+Circles within circles are followed to any depth among 1,000 kept words, and 10 deep among 100,000.
+Below that, the words that still can't be built become roots in the list's order, even one that
+could have come from a later root.
+
 ## Links
 
 `Link(from, kind, to)` lets the word for `from` be made from the word for `to`.
@@ -99,8 +155,9 @@ on the whole, if the tries run out (see below), or if spare roots have changed t
 ## Too few roots
 
 Basic meanings have the first call on roots, however rare they are. Among the rest, frequency
-decides: no meaning is out of roots while a less frequent one that isn't basic holds a root that no
-other word shares or is built from. Between equal frequencies, a root stays where it went first.
+decides: no meaning is out of roots while a less frequent one that isn't basic or kept holds a root
+that no other word shares or is built from. Between equal frequencies, a root stays where it went
+first.
 
 **A rare meaning keeps a root that another word shares or is built from,** even if a far more
 frequent one then goes without.
@@ -121,8 +178,8 @@ although it could now be built.
 ## Spare roots
 
 A meaning that has no other way to get a word comes first, and handing out spare roots never costs a
-meaning its word. A built word is *free to change* if no other word is made from it, and no other
-meaning had to pass over its form.
+meaning its word. A built word is *free to change* if it isn't kept, no other word is made from it,
+and no other meaning had to pass over its form.
 
 - With `:replace`, no free word is shortened while a root within the length limit is unused.
 - With either remedy, no common meaning's free word is longer than an unused root.
@@ -146,10 +203,11 @@ That's rare in a small language and usual in a very large one, and has two effec
 
 | In a `Dictionary` | |
 |-|-|
-| `entries[meaning]` | Its `form`, literal `gloss` and `origin`, which is a recipe or the reason for a root. `length_choice()` is `:shortened(full)` or `:replaced(full)` if the limit forced a choice. |
+| `entries[meaning]` | Its `form`, literal `gloss` and `origin`, which is a recipe or the reason for a root. `length_choice()` is `:shortened(full)` or `:replaced(full)` if the limit forced a choice. `is_kept` says whether the sketch gave the form. |
 | `unreachable` | Each meaning with no word, and why: `:not_connected` or `:out_of_roots(…)`. |
 | `families()` | Each root, with all the meanings whose words come from it. |
 | `form(meaning)`, `meanings_of(form)` | Look a word up either way. |
+| `words()` | Every meaning that has a word, with its form, ready for a sketch's `kept`. |
 | `ancestors(meaning)` | The meanings that a word comes from, back to the roots. |
 | `unused_roots` | The roots that are left. |
 
@@ -162,19 +220,27 @@ default-ignorable. Nothing is trimmed. A space is allowed inside a root, and whe
 its stem. Other forms that merely look alike, such as a Latin "a" and a Cyrillic "а", count as
 different.
 
-100,000 meanings with four links each take about 3 to 12 seconds. Every modifier of a meaning is
-tried with every head, so hundreds of both on each meaning would be slow. So would a meaning with
-many thousands of links, if they lead into one long circle or to meanings that gain roots from rarer
-ones. So would a `max_length` in the thousands: compounds of compounds can double in length at each
-step, and only the limit stops them.
+The list of kept words is refused, with a problem that names the meanings, if:
+- a kept meaning isn't in the sketch, or is kept twice;
+- a kept form is empty, begins or ends with a blank letter, or is over the length limit;
+- two kept meanings have one form, and either they're confusable, or extension links among the kept
+  meanings with that form don't lead from both to one meaning.
+
+100,000 meanings with four links each take about 3 to 12 seconds, whether few or all are kept. Every
+modifier of a meaning is tried with every head, so hundreds of both on each meaning would be slow. So
+would a meaning with many thousands of links, if they lead into one long circle or to meanings that
+gain roots from rarer ones. So would a `max_length` in the thousands: compounds of compounds can
+double in length at each step, and only the limit stops them.
 
 ## What's proved
 
 For every sketch and any options, given enough memory:
 - `grow` always ends, and fails just when the sketch has one of those mistakes.
 - Every meaning gets a word or is listed as unreachable, and never both. Nothing else is listed.
-- A meaning is `:not_connected` just when no chain of links joins it to a basic one. Any other goes
-  without a word only if every root within the length limit is already some word's form.
+- Every kept meaning has just the form that you gave, in NFC, and only those entries say that they
+  were kept. Each is built from kept words alone, or is a root whose reason is `:kept`.
+- A meaning is `:not_connected` just when no chain of links joins it to a basic or a kept one. Any
+  other goes without a word only if every root within the length limit is already some word's form.
 - No word derives from itself: each entry's origin names only entries that come before it.
 - Meanings marked as confusable never have the same form.
 - No word is over the length limit.
@@ -182,9 +248,9 @@ For every sketch and any options, given enough memory:
   shortened, that goes for the full form that its entry names.
 - Each shortening or replacement is recorded. An entry that names a long word names one that its
   links gave from older words, and that's over the limit. If they gave one and the entry names none,
-  then another recipe gave a word that fits, or the meaning is basic.
-- No meaning is out of roots while a less frequent one that isn't basic has a root that no other
-  word shares or is built from.
+  then another recipe gave a word that fits, or the meaning is basic or a kept root.
+- No meaning is out of roots while a less frequent one that isn't basic or kept has a root that no
+  other word shares or is built from.
 - A meaning that gets a word in the first pass has one in the end, unless it isn't basic and a more
   frequent one got none in that pass.
 - A meaning that has a word before any spare root is spent has one in the end. If any meaning is out
@@ -195,6 +261,8 @@ For every sketch and any options, given enough memory:
 - The last step only gives roots to free words, and their entries say why.
 
 Where those proofs stop:
+- That a kept word counts as built whenever it should is only tested. So are which recipe it's given,
+  that its form is one that shortening passes through, and which member of a circle is the root.
 - What's recorded is judged by the older words as they were before the last step.
 - "Free" rests on the passes' own record of the forms that were passed over, which is only tested.
 - That basic meanings have the first call on roots is only tested. So is which of the rarer meanings
@@ -215,7 +283,8 @@ proofs. `stet prove deps` does.
 
 Which word a meaning gets, where a stem is clipped, the glosses and families, that a root is one of
 yours, that no two words sound alike by chance, the other reasons that an entry gives, who gets the
-shorter roots, and the order in which spare roots go out.
+shorter roots, and the order in which spare roots go out. So is that keeping all of a dictionary's
+words is accepted and changes none, and that a refusal names the right meanings.
 
 Besides the examples, tests/replay.stet works out every entry of what `grow` returns again, by
 itself. It does that for thousands of random languages, in ASCII and eight other alphabets, and for
@@ -223,3 +292,7 @@ large ones of up to 50,000 meanings. At 100,000 it can't tell which roots came i
 it checks each built word exactly, but not who got the spare roots, or every root's reason. Languages
 that are short of roots are replayed in full at that size too. In those, it lets a word pass over a
 root's form that a later entry has, as one does when that root has changed hands.
+
+The small random languages are also grown again with all their words kept, and the ASCII ones with
+some of them. tests/circles.tests compares the roots of tangled circles of kept words with those that
+a slow search finds.
