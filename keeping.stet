@@ -7,11 +7,17 @@ pub spec fn Sketch.keeps(self, name: Str) -> Bool {
 }
 
 pub spec fn Sketch.keeps_as(self, name: Str, form: Str) -> Bool {
-  any word in @kept { word.meaning == name and unicode.nfc(word.form) == form }
+  any word in @kept { word.meaning == name and unicode.nfc_spec(word.form) == form }
 }
 
 spec fn Sketch.are_kept_alike(self, a: Str, b: Str) -> Bool {
-  any word in @kept { word.meaning == a and @keeps_as(b, unicode.nfc(word.form)) }
+  any one in @kept {
+    any other in @kept {
+      one.meaning == a
+        and other.meaning == b
+        and unicode.nfc_spec(one.form) == unicode.nfc_spec(other.form)
+    }
+  }
 }
 
 pub spec fn Sketch.can_keep_each_word(self, options: Options) -> Bool {
@@ -85,7 +91,9 @@ fn Sketch.kept_forms(self, names: Set<Text>, options: Options) -> Map<Text, Text
       forms.has(name) == any i in 0..at { @kept[i].meaning == name }
     }
 
-    invariant every i in 0..at { forms.get(@kept[i].meaning) == unicode.nfc(@kept[i].form) }
+    invariant every i in 0..at {
+      forms.get(@kept[i].meaning) is some(known) and known == unicode.nfc_spec(@kept[i].form)
+    }
 
     form = spelling.normal(word.form)
     if not names.has(word.meaning) { fail :unknown_kept_meaning(word.meaning) }
@@ -104,8 +112,6 @@ fn Sketch.check_shared_forms(self, forms: Map<Text, Text>) fails Problem {
   proved require @has_kept_forms(forms)
   claim succeeds == @can_share_its_forms()
 
-  prove every word in @kept { @keeps_as(word.meaning, unicode.nfc(word.form)) }
-  prove every name, form in forms { @keeps_as(name, form) }
   prove every a: Text {
     every b: Text { @are_kept_alike(a, b) == are_alike(forms, a, b) }
   }

@@ -22,7 +22,10 @@ pub fn Growth.handed_over(self, rounds: Size) -> Growth {
   second = first.without(first.outranked())
 
   // A root's reason may name the meaning that has a form, and only now is it known who does.
-  second.without(Set())
+  third = second.without(Set())
+  proof giving_way_chains(self, first, second.lexicon.entries)
+  proof giving_way_chains(self, second, third.lexicon.entries)
+  third
 }
 
 // Finds the holders that have to give way, by trying it with a few more in each round, rarest

@@ -3,8 +3,8 @@
 part of sketch
 
 spec fn Sketch.has_kept_forms(self, forms: Map<Text, Text>) -> Bool {
-  every name: Text {
-    every form: Text { (forms.get(name) == form) == @keeps_as(name, form) }
+  (every name, form in forms { @keeps_as(name, form) }) and every word in @kept {
+    forms.get(word.meaning) is some(form) and form == unicode.nfc_spec(word.form)
   }
 }
 
