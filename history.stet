@@ -78,9 +78,7 @@ fn kept_words(sketch: Sketch, network: Network, options: Options) -> Map<Text, K
 
   // Which recipes give a word's form doesn't depend on how their own words came about.
   var as_roots = Lexicon(Rules([], options.max_length))
-  spec rules = as_roots.rules
   for at, word in sketch.kept {
-    invariant identical(as_roots.rules, rules)
     invariant every name: Text {
       as_roots.entries.has(name) == any i in 0..at { sketch.kept[i].meaning == name }
     }

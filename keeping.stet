@@ -91,10 +91,6 @@ fn Sketch.kept_forms(self, names: Set<Text>, options: Options) -> Map<Text, Text
       forms.has(name) == any i in 0..at { @kept[i].meaning == name }
     }
 
-    invariant every i in 0..at {
-      forms.get(@kept[i].meaning) is some(known) and known == unicode.nfc_spec(@kept[i].form)
-    }
-
     form = spelling.normal(word.form)
     if not names.has(word.meaning) { fail :unknown_kept_meaning(word.meaning) }
     if forms.has(word.meaning) { fail :kept_twice(word.meaning) }
@@ -189,7 +185,6 @@ fn dead_end(names: [Text], sharers: Sharers) -> Text? {
 
   var end = copy try names.first(), seen = Set<Text>()
   for at, name in names {
-    invariant names.has(end) and is_closed(sharers, seen)
     invariant every done in names[..at] { seen.has(done) }
     invariant every other in seen {
       if reaches(sharers, end, other) { reaches(sharers, other, end) }

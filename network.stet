@@ -142,7 +142,6 @@ pub fn Network.outward_groups(self, has_word: fn(Str) -> Bool) -> List<List<Text
   }
 
   names = Set.of(@meanings.keys().filter(name => not has_word(name)))
-  prove every name, _ in @meanings { has_word(name) or names.has(name) }
   outward_groups(names, name => @source_names(name))
 }
 

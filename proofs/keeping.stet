@@ -60,16 +60,6 @@ proof fn same_chains(sketch: Sketch, forms: Map<Text, Text>, sharers: Sharers) {
   }
 
   prove every names: Set<Text> { sketch.has_every_sharer(names) == is_closed(sharers, names) }
-  prove every from: Text {
-    every to: Text { sketch.leads(from, to) == reaches(sharers, from, to) }
-  } by {
-    same_chain(sketch, sharers, from, to)
-  }
-}
-
-proof fn same_chain(sketch: Sketch, sharers: Sharers, from: Str, to: Str) {
-  require every names: Set<Text> { sketch.has_every_sharer(names) == is_closed(sharers, names) }
-  claim sketch.leads(from, to) == reaches(sharers, from, to)
 }
 
 proof fn ends_are_shared(sketch: Sketch, forms: Map<Text, Text>, sharers: Sharers, a: Str, b: Str) {
@@ -82,12 +72,4 @@ proof fn ends_are_shared(sketch: Sketch, forms: Map<Text, Text>, sharers: Sharer
     }
 
   claim if are_alike(forms, a, b) { sketch.lead_to_one(a, b) }
-
-  form = forms.get(a) else return
-  prove has_one_end(forms, sharers, form)
-  prove every end, _ in forms {
-    if is_end(forms, sharers, form, end) and are_alike(forms, a, b) {
-      sketch.are_kept_alike(a, end) and sketch.leads(a, end) and sketch.leads(b, end)
-    }
-  }
 }

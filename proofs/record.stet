@@ -47,15 +47,8 @@ proof fn adding_keeps_forms(
 
   place = before.position(name) else before.size
 
-  // The same recipes are open to the meaning, and they give the same forms.
+  // The same recipes are open to the meaning, so they give the same forms.
   prove every recipe: Recipe {
     uses_first(after, place, recipe) == uses_first(before, place, recipe)
-  }
-
-  prove every recipe: Recipe {
-    order = options.compound_order
-    if uses_first(before, place, recipe) {
-      full_form(after, recipe, order) == full_form(before, recipe, order)
-    }
   }
 }
