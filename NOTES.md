@@ -1,5 +1,10 @@
 # Notes
 
+## Open questions
+1. Should the first listed of a circle of kept words be a root even if a later one has to be a root
+   anyway, and the first could then be built from it? Today it is, so if "a" could only come from
+   "b", and "b" from "a" and "c", and "c" from "b", both "a" and "b" are roots.
+
 ## Rules that must always hold
 1. Every meaning that I give gets a word or is listed as unreachable, and never both.
 2. No word derives from itself, however many steps lie between.
@@ -62,5 +67,7 @@
 - Kept words come first in a dictionary, a step at a time outward from their roots, and within a
   step most frequent first. The order of the kept list only matters in a circle.
 - A kept meaning that's basic counts as built, like any other, if a recipe spells its form.
-- Of the kept meanings with one form, the one that doesn't share is one that all the others' extension
-  links lead to. So a circle's root is the first listed of those that could be that one.
+- Of the kept meanings with one form, the one that doesn't share has to be one that all the others'
+  extension links lead to. A circle's root is the first listed of the members that could be that one.
+- In a circle of kept words, one whose best recipe is ready goes first. Failing that, one that can be
+  built whole does, and then one that's clipped, each time the first listed.
