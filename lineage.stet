@@ -24,8 +24,8 @@ type Lineage {
   forms: Set<Text> = Set(),
 }
 
-// Each meaning comes after the sources of its best history, unless that would make a circle. One
-// that comes before those of all its histories is to be a root. Ties keep the order of `words`.
+// Each meaning comes after the sources of its best history, unless it has to go first in a circle.
+// One that comes before those of all its histories is to be a root. Ties keep the order of `words`.
 pub fn coining_order(words: Map<Text, KeptWord>) -> Set<Text> {
   claim every name: Text { result.has(name) == words.has(name) }
 
@@ -86,7 +86,8 @@ fn Lineage.of(words: Map<Text, KeptWord>, owners: Set<Text>) -> Lineage {
   for meaning, kept in words {
     for rank, word in kept.histories {
       is_shared = word.origin is :built(:shared(_))
-      if not is_shared and not owners.has(meaning) { continue }
+      needs_itself = word.sources().any(source => words.get(source)?.form == kept.form)
+      if not is_shared and (needs_itself or not owners.has(meaning)) { continue }
 
       is_clipped = word.shortened_from is not none
       turn = Turn { is_fallback: rank > 0, is_clipped, position: kept.position }

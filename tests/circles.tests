@@ -107,6 +107,23 @@ test "a circle within a circle has its own root, and what comes from it is built
   ]
 }
 
+test "a recipe that needs the word itself makes no circle" {
+  sketch = Sketch {
+    meanings: [Meaning("a", 1), Meaning("twin", 1), Meaning("b", 1)],
+    links: [
+      Link("twin", :extension_of, "a"),
+      Link("a", :related_to, "twin"),
+      Link("a", :kind_of, "b"),
+      Link("b", :derived("KO"), "a"),
+    ],
+    affixes: [Affix.suffix("KO", "ko")],
+    kept: [Word("b", "mako"), Word("twin", "mama"), Word("a", "mama")],
+  }
+
+  expect histories(sketch, 4)
+    == ["a: root", "b: derived from a, shortened from mamako", "twin: shared with a"]
+}
+
 // Each word has one or two syllables, and the limit is two, so that many links fit the forms.
 fn knot(seed: u32) -> Sketch {
   syllables: List<Text> = ["ma", "ki", "tu"]
@@ -169,9 +186,12 @@ fn Knot.recipes(self, meaning: Str, done: Set<Text>) -> List<List<Text>> {
   if not @can_own(meaning) or done.any(other => @forms[other] == form) { return recipes }
 
   bases = if form.size == 4 { @targets(meaning, :derived(form[2..])) } else { [] }
-  for base in bases.filter(base => @forms[base][..2] == form[..2]) { recipes.push([base]) }
-  for modifier in @targets(meaning, :related_to) {
-    for head in @targets(meaning, :kind_of) {
+  for base in bases.filter(base => @forms[base] != form and @forms[base][..2] == form[..2]) {
+    recipes.push([base])
+  }
+
+  for modifier in @targets(meaning, :related_to).filter(other => @forms[other] != form) {
+    for head in @targets(meaning, :kind_of).filter(other => @forms[other] != form) {
       if @forms[modifier][..2] + @forms[head][..2] == form { recipes.push([modifier, head]) }
     }
   }
