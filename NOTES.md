@@ -68,6 +68,7 @@
   step most frequent first. The order of the kept list only matters in a circle.
 - A kept meaning that's basic counts as built, like any other, if a recipe spells its form.
 - Of the kept meanings with one form, the one that doesn't share has to be one that all the others'
-  extension links lead to. A circle's root is the first listed of the members that could be that one.
-- In a circle of kept words, one whose best recipe is ready goes first. Failing that, one that can be
-  built whole does, and then one that's clipped, each time the first listed.
+  extension links lead to. A circle's root is the first listed of the members that could be that
+  one.
+- In a circle of kept words, one whose best recipe is ready goes first. Failing that, one that can
+  be built whole does, and then one that's clipped, each time the first listed.

@@ -88,9 +88,9 @@ equation  aljabr  'algebra'     shared with algebra
 
 A kept `Word` is a meaning and a form, and the list may be in any order. The meaning gets exactly
 that form, in NFC, and its entry has `is_kept`. It's never clipped, replaced or traded, and never
-gives way, so the rules below on choosing a word and on roots speak only of the other words. The form
-needn't be one of your roots, but if it is, that root is in use. A kept meaning counts as connected,
-as a basic one does.
+gives way, so the rules below on choosing a word and on roots speak only of the other words. The
+form needn't be one of your roots, but if it is, that root is in use. A kept meaning counts as
+connected, as a basic one does.
 
 The other meanings get their words from the roots that are left, and build on kept words or share
 them like any others. If you keep all of a dictionary's words, with the same sketch and options, you
@@ -227,10 +227,10 @@ The list of kept words is refused, with a problem that names the meanings, if:
   meanings with that form don't lead from both to one meaning.
 
 100,000 meanings with four links each take about 3 to 12 seconds, whether few or all are kept. Every
-modifier of a meaning is tried with every head, so hundreds of both on each meaning would be slow. So
-would a meaning with many thousands of links, if they lead into one long circle or to meanings that
-gain roots from rarer ones. So would a `max_length` in the thousands: compounds of compounds can
-double in length at each step, and only the limit stops them.
+modifier of a meaning is tried with every head, so hundreds of both on each meaning would be slow.
+So would a meaning with many thousands of links, if they lead into one long circle or to meanings
+that gain roots from rarer ones. So would a `max_length` in the thousands: compounds of compounds
+can double in length at each step, and only the limit stops them.
 
 ## What's proved
 
@@ -261,8 +261,9 @@ For every sketch and any options, given enough memory:
 - The last step only gives roots to free words, and their entries say why.
 
 Where those proofs stop:
-- That a kept word counts as built whenever it should is only tested. So are which recipe it's given,
-  that its form is one that shortening passes through, and which member of a circle is the root.
+- That a kept word counts as built whenever it should is only tested. So are which recipe it's
+  given, that its form is one that shortening passes through, and which member of a circle is the
+  root.
 - What's recorded is judged by the older words as they were before the last step.
 - "Free" rests on the passes' own record of the forms that were passed over, which is only tested.
 - That basic meanings have the first call on roots is only tested. So is which of the rarer meanings
@@ -273,8 +274,8 @@ Where those proofs stop:
   circles, which is only tested, and is proved to be given a valid graph. The other is two sums that
   are checked at run time, and can only overflow with more words than memory holds.
 - `ancestors` checks at run time that a word's sources have entries.
-- Counting letters and NFC are left to the `unicode` package. Telling what's blank, or begins or ends
-  with a blank letter, is only tested. The claims of std, `unicode` and `graph` are assumed.
+- Counting letters and NFC are left to the `unicode` package. Telling what's blank, or begins or
+  ends with a blank letter, is only tested. The claims of std, `unicode` and `graph` are assumed.
 
 `stet add` still counts some calls of `panic` and loops that may not end, since it doesn't run the
 proofs. `stet prove deps` does.
@@ -289,10 +290,10 @@ words is accepted and changes none, and that a refusal names the right meanings.
 Besides the examples, tests/replay.stet works out every entry of what `grow` returns again, by
 itself. It does that for thousands of random languages, in ASCII and eight other alphabets, and for
 large ones of up to 50,000 meanings. At 100,000 it can't tell which roots came in the last step, so
-it checks each built word exactly, but not who got the spare roots, or every root's reason. Languages
-that are short of roots are replayed in full at that size too. In those, it lets a word pass over a
-root's form that a later entry has, as one does when that root has changed hands.
+it checks each built word exactly, but not who got the spare roots, or every root's reason.
+Languages that are short of roots are replayed in full at that size too. In those, it lets a word
+pass over a root's form that a later entry has, as one does when that root has changed hands.
 
 The small random languages are also grown again with all their words kept, and the ASCII ones with
-some of them. tests/circles.tests compares the roots of tangled circles of kept words with those that
-a slow search finds.
+some of them. tests/circles.tests compares the roots of tangled circles of kept words with those
+that a slow search finds.
