@@ -1,9 +1,9 @@
 # Notes
 
 ## Open questions
-1. Should the first listed of a circle of kept words be a root even if a later one has to be a root
-   anyway, and the first could then be built from it? Today it is, so if "a" could only come from
-   "b", and "b" from "a" and "c", and "c" from "b", both "a" and "b" are roots.
+1. What should happen if a kept word's form is banned? It can't both stay (rule 10) and go (rule
+   12), so today the sketch is refused, and the problem names the meaning. That goes even for a form
+   that was coined by hand, which is no root and which no recipe could spell.
 
 ## Rules that must always hold
 1. Every meaning that I give gets a word or is listed as unreachable, and never both.
@@ -12,7 +12,7 @@
 4. No word is over my length limit. A compound that would be is shortened or replaced with a fresh
    root, and its entry says which. A kept root records no replacement.
 5. A meaning that's linked to a basic or a kept one never goes without a word while a usable root is
-   left.
+   left. A banned root isn't usable.
 6. Handing out spare roots never costs a meaning its word.
 7. No root is listed as unused that a word which is free to change should have had. README.md says
    which words those are, and what they should have. A kept word isn't one.
@@ -23,6 +23,9 @@
     add or change, unless the sketch is refused.
 11. If I keep all the words of any dictionary, in any order, with the same sketch and options,
     they're accepted, and I get the same words and the same unreachable meanings.
+12. No word in my dictionary has a form that I've banned.
+13. Banning a form that's none of my roots, and that no recipe could spell, whole or clipped,
+    changes nothing, unless it's a kept word's form.
 
 ## Other rules
 - A meaning is unreachable if no chain of links joins it to a basic or a kept meaning, or if it
@@ -69,6 +72,9 @@
 - A kept meaning that's basic counts as built, like any other, if a recipe spells its form.
 - Of the kept meanings with one form, the one that doesn't share has to be one that all the others'
   extension links lead to. A circle's root is the first listed of the members that could be that
-  one.
+  one, even if a later member has to be a root anyway.
 - In a circle of kept words, one whose best recipe is ready goes first. Failing that, one that can
   be built whole does, and then one that's clipped, each time the first listed.
+- If several forms that fit are all banned or taken, the reason for a root is about the shortest,
+  and between those of one length, the earlier recipe's.
+- A blank root, or one with a blank letter at its edge, is refused even if it's banned (rule 8).
