@@ -42,12 +42,13 @@ pub type Obstacle =
   | too_long(Text)         // This form is over the length limit.
   | confusable_with(Text)  // This meaning has the form, and the two are marked as confusable.
   | form_taken(Text)       // By chance, the form is already the word for this other meaning.
+  | banned(Text)           // The sketch bans this form.
 
 // The meaning that has the form, if that's what stands in the way.
 internal fn Obstacle.owner(self) -> Text? {
   match self {
     :confusable_with(meaning) | :form_taken(meaning) => meaning
-    :too_long(_) => none
+    :too_long(_) | :banned(_) => none
   }
 }
 
@@ -124,6 +125,7 @@ pub RootReason is Shown {
       :blocked(:too_long(form)) => "{form} is too long"
       :blocked(:confusable_with(rival)) => "kept apart from {rival}"
       :blocked(:form_taken(owner)) => "would sound like {owner}"
+      :blocked(:banned(form)) => "{form} is banned"
     }
   }
 }

@@ -45,7 +45,7 @@ pub fn kept_lexicon(sketch: Sketch, network: Network, options: Options) -> Lexic
   }
 
   words = kept_words(sketch, network, options)
-  var lexicon = Lexicon(Rules(sketch.links, options.max_length))
+  var lexicon = Lexicon(Rules(sketch.links, options.max_length, sketch.banned_forms()))
   spec rules = lexicon.rules
   order = coining_order(words)
   for name in order {
@@ -77,7 +77,7 @@ fn kept_words(sketch: Sketch, network: Network, options: Options) -> Map<Text, K
   claim every name, word in result { sketch.keeps_as(name, word.form) }
 
   // Which recipes give a word's form doesn't depend on how their own words came about.
-  var as_roots = Lexicon(Rules([], options.max_length))
+  var as_roots = Lexicon(Rules([], options.max_length, Set()))
   for at, word in sketch.kept {
     invariant every name: Text {
       as_roots.entries.has(name) == any i in 0..at { sketch.kept[i].meaning == name }

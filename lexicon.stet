@@ -29,13 +29,16 @@ pub type Rules {
   pub readonly max_length: Int,
   // For each meaning, those that it's confusable with.
   rivals: Map<Text, List<Text>>,
+  // It's frozen because every pass copies the rules, and a small language gets hundreds of passes.
+  banned: Frozen<Set<Text>>,
 }
   claim every a: Text {
     every b: Text { @are_rivals(a, b) == @are_rivals(b, a) }
   }
 
-pub fn Rules.new(links: [Link], max_length: Int) -> Rules {
+pub fn Rules.new(links: [Link], max_length: Int, take banned: Set<Text>) -> Rules {
   claim result.max_length == max_length
+  claim every form: Text { result.bans(form) == (old banned).has(form) }
   claim every link in links {
     if link.kind is :confusable_with { result.are_rivals(link.from, link.to) }
   }
@@ -51,7 +54,7 @@ pub fn Rules.new(links: [Link], max_length: Int) -> Rules {
     }
   }
 
-  var rules = Rules { max_length, rivals: Map() }
+  var rules = Rules { max_length, rivals: Map(), banned: Frozen.of(banned) }
   for link in links {
     if link.kind is :confusable_with { rules.add_rivals(link.from, link.to) }
   }
@@ -74,6 +77,8 @@ fn Rules.add_rivals(edit self, one: Str, other: Str) {
 pub spec fn Rules.are_rivals(self, a: Str, b: Str) -> Bool {
   @rivals.get(a) is some(rivals) and any rival in rivals { rival == b }
 }
+
+pub fn Rules.bans(self, form: Str) -> Bool { @banned.has(form) }
 
 // Each word is made only from words that were coined before it, so none can derive from itself.
 pub spec fn sources_come_first(entries: Map<Text, Entry>) -> Bool {
@@ -114,6 +119,7 @@ pub fn Lexicon.obstacle(self, meaning: Str, entry: Entry) -> Obstacle? {
   claim if result is some(:too_long(form)) { form == entry.form }
 
   if spelling.length(entry.form) > @rules.max_length { return :too_long(entry.form) }
+  if @rules.bans(entry.form) { return :banned(entry.form) }
   if @rival_with_form(meaning, entry.form) is some(rival) { return :confusable_with(rival) }
   if entry.origin is :built(:shared(_)) { return none }
   :form_taken(try @first_meaning(entry.form))

@@ -1,4 +1,4 @@
-// What a caller provides: meanings, the links between them, roots, affixes and words to keep.
+// What a caller provides: meanings, their links, roots, affixes, words to keep and forms to ban.
 
 part keeping, proofs/keeping
 
@@ -14,6 +14,8 @@ pub data Sketch {
   affixes: List<Affix> = [],
   // The words that are already in use, in any order.
   kept: List<Word> = [],
+  // The forms that no whole word may have. They're compared in NFC, and case matters.
+  banned: List<Text> = [],
 }
 
 // A frequency is a count on any scale, such as uses in a million words. The vocabulary grows
@@ -188,6 +190,16 @@ spec fn Sketch.has_sound_lists(self) -> Bool {
 
 pub spec fn Sketch.lists(self, name: Str) -> Bool {
   any meaning in @meanings { meaning.name == name }
+}
+
+pub spec fn Sketch.bans(self, form: Str) -> Bool {
+  any given in @banned { unicode.nfc_spec(given) == form }
+}
+
+internal fn Sketch.banned_forms(self) -> Set<Text> {
+  claim every form: Text { result.has(form) == @bans(form) }
+
+  Set.of(@banned.map(form => spelling.normal(form)))
 }
 
 // Whether a chain of links joins a meaning to a basic or a kept one. That's so if the meaning is in

@@ -39,6 +39,10 @@ pub fn Case.keeping(self, kept: [Word]) -> Case {
   Case { ..self, sketch: Sketch { ..@sketch, kept } }
 }
 
+pub fn Case.banning(self, banned: [Text]) -> Case {
+  Case { ..self, sketch: Sketch { ..@sketch, banned } }
+}
+
 pub fn Case.grown(self) -> Dictionary { grow(@sketch, @options) }
 
 pub fn Case.keeping_all(self, dictionary: Dictionary, seed: u32) -> Case {

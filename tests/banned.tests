@@ -1,0 +1,91 @@
+// No word has a banned form.
+
+import vocabulary { Affix, Dictionary, Entry, Link, Meaning, Options, Sketch }
+import ./languages { Case, readme_case }
+
+// The entries that aren't as they are in README.md's language, with nothing banned.
+fn changed(dictionary: Dictionary) -> Map<Text, Entry> {
+  usual = readme_case().grown().entries
+  dictionary.entries.filter((meaning, entry) => usual.get(meaning) != entry)
+}
+
+fn line_of(dictionary: Dictionary, meaning: Str) -> Text {
+  lines = "{dictionary}".lines().map(line => line.words().list().join(" "))
+  lines.first_where(line => line.starts_with("{meaning} ")) else panic("it's listed")
+}
+
+// "sight" is "see" with an accent.
+fn tone_case() -> Case {
+  sketch = Sketch {
+    meanings: [Meaning.basic("see", 9), Meaning("sight", 1)],
+    links: [Link("sight", :derived("THING"), "see")],
+    roots: ["ka", "lomi"],
+    affixes: [Affix.suffix("THING", "\u{301}")],
+  }
+
+  Case { sketch, options: Options {} }
+}
+
+test "a meaning whose only word is banned calls for a root, and says why" {
+  dictionary = readme_case().banning(["mirawa"]).grown()
+  expect changed(dictionary).keys() == ["tear", "weeper"] and dictionary.entries.size == 6
+  expect dictionary.entries["tear"].origin == :root(:blocked(:banned("mirawa")))
+  expect dictionary.entries["tear"].length_choice() is none
+  expect line_of(dictionary, "tear") == "tear tokon 'tear' root (mirawa is banned)"
+  expect dictionary.form("weeper") == "tokori"
+  expect dictionary.entries["weeper"].shortened_from == "tokonri"
+  expect dictionary.unreachable["dialect"] == :out_of_roots(:blocked(:confusable_with("language")))
+}
+
+test "the next recipe is tried" {
+  var case = readme_case()
+  case.sketch.links.push(Link("tear", :derived("THING"), "eye"))
+  case.sketch.affixes.push(Affix.suffix("THING", "ma"))
+  expect case.grown().form("tear") == "mirama"
+  expect case.banning(["mirama"]).grown() == readme_case().grown()
+}
+
+test "shortening goes on to its next cut" {
+  dictionary = readme_case().banning(["mirari"]).grown()
+  expect changed(dictionary).keys() == ["weeper"] and dictionary.entries.size == 7
+  expect dictionary.form("weeper") == "miri"
+  expect dictionary.entries["weeper"].length_choice() == :shortened("mirawari")
+}
+
+test "if every cut is banned, a root replaces the word that's too long" {
+  var case = readme_case().banning(["mirari", "miri"])
+  case.sketch.roots.push("pelun")
+  if each(false, true) { case.sketch.banned.push("mirawari") }
+  dictionary = case.grown()
+  expect changed(dictionary).keys() == ["weeper"] and dictionary.entries.size == 7
+  expect dictionary.entries["weeper"].length_choice() == :replaced("mirawari")
+  expect line_of(dictionary, "weeper") == "weeper pelun 'weeper' root (mirawari is too long)"
+}
+
+test "a word that's too long is named ahead of a shorter one that's banned" {
+  var case = readme_case().banning(["wari", "mirari", "miri"])
+  case.sketch.links.push(Link("weeper", :derived("AGENT"), "water"))
+  expect case.grown().unreachable["weeper"] == :out_of_roots(:blocked(:too_long("mirawari")))
+}
+
+test "between a banned form and a taken one, the shorter is named, and then the earlier recipe's" {
+  (suffix, reason) = each(("t", "wat is banned"), ("ti", "kept apart from language"))
+  var case = readme_case().banning(["wat", "wati"])
+  case.sketch.roots = ["wa", "mir", "lisa", "tokon"]
+  case.sketch.links.push(Link("dialect", :derived("SMALL"), "water"))
+  case.sketch.affixes.push(Affix.suffix("SMALL", suffix))
+  expect case.grown().entries["dialect"].history() == "root ({reason})"
+}
+
+test "a ban is on a whole word, in its own case, and may be repeated or impossible" {
+  banned: List<Text> = ["ra", "Mira", "mirawari", "", "zz", "zz"]
+  expect readme_case().banning(banned).grown() == readme_case().grown()
+}
+
+test "forms are compared in NFC" {
+  expect tone_case().grown().form("sight") == "k\u{e1}"
+
+  dictionary = tone_case().banning([each("k\u{e1}", "ka\u{301}")]).grown()
+  expect dictionary.form("see") == "ka" and dictionary.form("sight") == "lomi"
+  expect dictionary.entries["sight"].origin == :root(:blocked(:banned("k\u{e1}")))
+}
