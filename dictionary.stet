@@ -11,7 +11,7 @@ pub type Dictionary {
   pub readonly entries: Map<Text, Entry>,
   // The meanings that have no word, in the sketch's order.
   pub readonly unreachable: Map<Text, Unreachable>,
-  // The roots whose form no word has, shortest first.
+  // The roots that aren't banned and whose form no word has, shortest first.
   pub readonly unused_roots: List<Text>,
 }
 

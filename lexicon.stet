@@ -108,7 +108,7 @@ pub fn Lexicon.first_meaning(self, form: Str) -> Str? { (try @meanings.get(form)
 
 // Whether a form could be a new root.
 pub fn Lexicon.is_fresh(self, form: Str) -> Bool {
-  not @has_form(form) and spelling.length(form) <= @rules.max_length
+  not @has_form(form) and spelling.length(form) <= @rules.max_length and not @rules.bans(form)
 }
 
 // Returns what stands in the way of giving this entry to a meaning, if anything does.

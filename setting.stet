@@ -12,7 +12,7 @@ import ./spelling
 
 pub type Setting {
   pub readonly network: Network,
-  // Each different root that's within the length limit and no kept word's form, shortest first.
+  // Each different root that's within the length limit, and not banned or kept, shortest first.
   pub readonly roots: List<Text>,
   // The words that every pass begins with, and the rules for adding others.
   pub readonly kept: Lexicon,
@@ -52,6 +52,7 @@ pub fn Setting.of(sketch: Sketch, options: Options) -> Frozen<Setting> {
 
   claim every root in sketch.roots {
     spelling.length(spelling.normal(root)) > options.max_length
+      or sketch.bans(spelling.normal(root))
       or result.kept.has_form(spelling.normal(root))
       or result.roots.has(spelling.normal(root))
   }

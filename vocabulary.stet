@@ -106,11 +106,12 @@ pub fn grow(sketch: Sketch, options: Options = Options {}) -> Dictionary fails P
     }
   }
 
-  // A connected meaning only goes without a word if every root within the limit is some word's
-  // form.
+  // A connected meaning only goes without a word if every root within the limit is banned or is
+  // some word's form.
   claim if succeeds and any _, reason in result.unreachable { reason is :out_of_roots(_) } {
     every root in sketch.roots {
       unicode.grapheme_count(unicode.nfc(root)) > options.max_length
+        or sketch.bans(unicode.nfc(root))
         or any _, word in result.entries { word.form == unicode.nfc(root) }
     }
   }
@@ -150,11 +151,12 @@ pub fn grow(sketch: Sketch, options: Options = Options {}) -> Dictionary fails P
     every _, word in result.entries { word.origin is not :root(:common) }
   }
 
-  // The unused roots are just those whose form no word has.
+  // The unused roots are just those that aren't banned, and whose form no word has.
   claim if succeeds {
     every root: Text {
       result.unused_roots.has(root)
         == ((any given in sketch.roots { unicode.nfc(given) == root })
+          and not sketch.bans(root)
           and every _, word in result.entries { word.form != root })
     }
   }
@@ -219,6 +221,7 @@ pub fn grow(sketch: Sketch, options: Options = Options {}) -> Dictionary fails P
   prove every root in sketch.roots {
     form = unicode.nfc(root)
     unicode.grapheme_count(form) > options.max_length
+      or sketch.bans(form)
       or words.has_form(form)
       or setting.roots.has(form)
   } by {
@@ -267,12 +270,15 @@ fn without_words(sketch: Sketch, growth: Growth) -> Map<Text, Unreachable> {
 
 fn unused_roots(sketch: Sketch, words: Lexicon) -> List<Text> {
   claim every root in result {
-    not words.has_form(root) and any given in sketch.roots { root == unicode.nfc(given) }
+    not words.has_form(root)
+      and not words.rules.bans(root)
+      and any given in sketch.roots { root == unicode.nfc(given) }
   }
 
   claim every root in sketch.roots {
-    words.has_form(unicode.nfc(root)) or result.has(unicode.nfc(root))
+    form = unicode.nfc(root)
+    words.has_form(form) or words.rules.bans(form) or result.has(form)
   }
 
-  sorted_roots(sketch.roots).filter(root => not words.has_form(root))
+  sorted_roots(sketch.roots).filter(root => not words.has_form(root) and not words.rules.bans(root))
 }

@@ -89,3 +89,46 @@ test "forms are compared in NFC" {
   expect dictionary.form("see") == "ka" and dictionary.form("sight") == "lomi"
   expect dictionary.entries["sight"].origin == :root(:blocked(:banned("k\u{e1}")))
 }
+
+test "a banned root counts as left out" {
+  var case = readme_case()
+  case.sketch.roots.push("pelun")
+  dictionary = case.banning(["wa"]).grown()
+  expect dictionary.words().map(word => "{word.meaning} {word.form}").sorted().join(", ")
+    == "dialect pelun, eye lisa, language tokon, tear limira, tongue tokon, water mira, "
+      + "weeper limiri"
+
+  expect dictionary.unused_roots.is_empty()
+
+  case.sketch.roots.retain(root => root != "wa")
+  expect dictionary == case.grown()
+}
+
+test "a banned root isn't spare, and isn't listed as unused even if it's over the limit" {
+  root = each("o", "tokorono")
+  var case = readme_case().banning([root])
+  case.sketch.roots.push(root)
+  case.options.remedy = :replace
+  dictionary = case.grown()
+  expect dictionary == readme_case().grown() and dictionary.unused_roots.is_empty()
+  expect dictionary.entries["weeper"].length_choice() == :shortened("mirawari")
+}
+
+test "a root is banned however it's encoded" {
+  var case = readme_case().banning([each("\u{e9}", "e\u{301}")])
+  case.sketch.roots.push(each("\u{e9}", "e\u{301}"))
+  expect case.grown() == readme_case().grown()
+}
+
+test "a meaning that's out of roots names the form that's banned" {
+  dictionary = tone_case().banning([each("k\u{e1}", "ka\u{301}"), "lomi"]).grown()
+  expect dictionary.form("see") == "ka" and dictionary.unused_roots.is_empty()
+  expect dictionary.unreachable["sight"] == :out_of_roots(:blocked(:banned("k\u{e1}")))
+  expect line_of(dictionary, "sight") == "sight - - unreachable: no root left (k\u{e1} is banned)"
+}
+
+test "a root with a stray space is refused even if it's banned" {
+  var case = readme_case().banning(["pelun "])
+  case.sketch.roots.push("pelun ")
+  expect case.grown() fails :root_ends_blank(4)
+}
