@@ -24,7 +24,8 @@ pub spec fn Sketch.can_keep_each_word(self, options: Options) -> Bool {
   opaque
 
   (every word in @kept {
-    @lists(word.meaning) and is_usable(unicode.nfc(word.form), options)
+    form = unicode.nfc(word.form)
+    @lists(word.meaning) and is_usable(form, options) and not @bans(form)
   })
     and every i in 0..@kept.size {
       every j in 0..i { @kept[i].meaning != @kept[j].meaning }
@@ -85,6 +86,7 @@ fn Sketch.kept_forms(self, names: Set<Text>, options: Options) -> Map<Text, Text
   claim succeeds == @can_keep_each_word(options)
   claim if succeeds { @has_kept_forms(result) }
 
+  banned = @banned_forms()
   var forms = Map<Text, Text>()
   for at, word in @kept {
     invariant every name: Text {
@@ -98,6 +100,7 @@ fn Sketch.kept_forms(self, names: Set<Text>, options: Options) -> Map<Text, Text
     if spelling.begins_blank(form) { fail :kept_form_begins_blank(word.meaning) }
     if spelling.ends_blank(form) { fail :kept_form_ends_blank(word.meaning) }
     if spelling.length(form) > options.max_length { fail :kept_form_too_long(word.meaning) }
+    if banned.has(form) { fail :kept_form_banned(word.meaning) }
     forms[word.meaning] = form
   }
 

@@ -74,6 +74,7 @@ pub type Problem =
   | kept_form_begins_blank(Text)
   | kept_form_ends_blank(Text)
   | kept_form_too_long(Text)
+  | kept_form_banned(Text)
   // These two meanings are kept with one form, and can't share a word.
   | kept_alike_but_confusable(Text, Text)
   | kept_alike_but_unrelated(Text, Text)
@@ -99,6 +100,7 @@ Problem is Shown {
       :kept_form_begins_blank(name) => "the kept form of \"{name}\" begins with {stray}"
       :kept_form_ends_blank(name) => "the kept form of \"{name}\" ends with {stray}"
       :kept_form_too_long(name) => "the kept form of \"{name}\" is over the length limit"
+      :kept_form_banned(name) => "the kept form of \"{name}\" is banned"
       :kept_alike_but_confusable(a, b) =>
         "\"{a}\" and \"{b}\" are kept with one form, but are confusable"
       :kept_alike_but_unrelated(a, b) =>

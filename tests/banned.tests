@@ -1,6 +1,6 @@
 // No word has a banned form.
 
-import vocabulary { Affix, Dictionary, Entry, Link, Meaning, Options, Sketch }
+import vocabulary { Affix, Dictionary, Entry, Link, Meaning, Options, Problem, Sketch, Word }
 import ./languages { Case, readme_case }
 
 // The entries that aren't as they are in README.md's language, with nothing banned.
@@ -131,4 +131,35 @@ test "a root with a stray space is refused even if it's banned" {
   var case = readme_case().banning(["pelun "])
   case.sketch.roots.push("pelun ")
   expect case.grown() fails :root_ends_blank(4)
+}
+
+test "a form can't be both kept and banned, whether it was built, a root or coined by hand" {
+  (word, ban) = each(
+    (Word("tear", "mirawa"), "mirawa"),
+    (Word("water", "wa"), "wa"),
+    (Word("algebra", "aljabr"), "aljabr"),
+    (Word("water", "e\u{301}"), "\u{e9}"),
+    (Word("water", "\u{e9}"), "e\u{301}"),
+  )
+
+  case = readme_case().keeping([Word("eye", "mira"), word]).banning([ban])
+  expect case.grown() fails :kept_form_banned(word.meaning)
+}
+
+expect "{Problem.kept_form_banned("tear")}" == "the kept form of \"tear\" is banned"
+
+test "keeping the other words lets a ban change just one" {
+  kept = readme_case().grown().words().filter(word => word.form != "mirawa")
+  var case = readme_case().keeping(kept).banning(["mirawa"])
+  case.sketch.roots.push("pelun")
+  dictionary = case.grown()
+  expect Set.of(dictionary.words()) == Set.of(kept + [Word("tear", "pelun")])
+  expect dictionary.entries["tear"].origin == :root(:blocked(:banned("mirawa")))
+}
+
+test "a kept word keeps its history if its full form or an earlier cut is banned" {
+  words = readme_case().banning(["mirari"]).grown().words()
+  dictionary = readme_case().keeping(words).banning(["mirari", "mirawari"]).grown()
+  expect line_of(dictionary, "weeper")
+    == "weeper miri 'tear-AGENT' derived from tear, shortened from mirawari (kept)"
 }
