@@ -112,6 +112,15 @@ test "a language with blank letters inside its roots replays, and no word ends i
   }
 }
 
+test "a language replays in any alphabet with some forms banned, though they aren't in NFC" {
+  set_time_limit(120s)
+  alphabet = each(separate + fusing + spaced)
+  for seed in 0..500 {
+    case = alphabet.case(u32(seed)).with_bans(u32(seed))
+    expect replayed(case.banning(case.sketch.banned.map(form => unicode.nfd(form)))) == case.grown()
+  }
+}
+
 test "any language replays in any alphabet" (seed: u32) {
   expect replayed(each(separate + fusing + spaced).case(seed)) succeeds
 }

@@ -69,6 +69,22 @@ pub fn Case.next_round(self, seed: u32) -> Case {
   case
 }
 
+// Bans some of a language's words, and then some of those that it has instead, but no kept one. A
+// few of the forms that were too long are banned as well.
+pub fn Case.with_bans(self, seed: u32) -> Case {
+  var rng = random.new(seed), case = copy self
+  for _ in 0..=rng.below(3) {
+    for _, entry in case.grown().entries {
+      if @sketch.kept.any(word => word.form == entry.form) { continue }
+      odds = if entry.origin is :root(_) { 12 } else { 3 }
+      if rng.below(odds) == 0 { case.sketch.banned.push(entry.form) }
+      if entry.shortened_from is some(full) and rng.below(3) == 0 { case.sketch.banned.push(full) }
+    }
+  }
+
+  case
+}
+
 // There are few letters, so that forms often collide. They're ASCII, so a size is a length.
 pub fn random_case(seed: u32) -> Case {
   var rng = random.new(seed), sketch = Sketch { meanings: [] }

@@ -49,6 +49,7 @@ type Model {
   links: Map<Text, List<Link>>,
   rivals: Map<Text, List<Text>>,
   roots: Set<Text>,
+  banned: Set<Text>,
   kept: Map<Text, Text>,
   reached: Set<Text>,
   common: Set<Text>,
@@ -91,7 +92,8 @@ fn Model.of(sketch: Sketch, options: Options, dictionary: Dictionary) -> Model {
     none => each.frequency * counted.size > total
   })
 
-  roots = Set.of(sketch.roots.map(root => unicode.nfc(root)))
+  banned = Set.of(sketch.banned.map(form => unicode.nfc(form)))
+  roots = Set.of(sketch.roots.map(root => unicode.nfc(root)).filter(root => not banned.has(root)))
   has_run_out = dictionary.unreachable.any((_, reason) => reason is :out_of_roots(_))
   heirs = dictionary.entries.keys()
     .group_by(meaning => dictionary.entries[meaning].form)
@@ -104,6 +106,7 @@ fn Model.of(sketch: Sketch, options: Options, dictionary: Dictionary) -> Model {
     links: sketch.links.group_by(link => link.from),
     rivals,
     roots,
+    banned,
     kept,
     reached,
     common: Set.of(common.map(each => each.name)),
@@ -193,7 +196,9 @@ fn Model.choose(self, meaning: Str) -> Choice {
   var obstacles = List<Obstacle>(), passed_over = List<Text>()
   for word in tries.filter(word => letters(word.form) <= @options.max_length) {
     rivals = @rivals.get(meaning) else []
-    if rivals.first_where(rival => @words.get(rival)?.form == word.form) is some(rival) {
+    if @banned.has(word.form) {
+      obstacles.push(:banned(word.form))
+    } else if rivals.first_where(rival => @words.get(rival)?.form == word.form) is some(rival) {
       obstacles.push(:confusable_with(rival))
       passed_over.push(rival)
     } else if @owners.get(word.form) is some(owner) and word.origin is not :built(:shared(_)) {
@@ -292,6 +297,7 @@ fn Model.longest_root(self, meaning: Str, word: Entry) -> Int {
 
 fn Model.check_coverage(self, dictionary: Dictionary) {
   forms = Set.of(dictionary.entries.map((_, entry) => entry.form))
+  must(not forms.any(form => @banned.has(unicode.nfc(form))), "", "no word has a banned form")
   unused = @roots.keys().filter(root => not forms.has(root)).sorted_by(root => letters(root))
   must(dictionary.unused_roots == unused, "", "the unused roots are listed, shortest first")
   missing = @meanings.keys().filter(meaning => not dictionary.entries.has(meaning))

@@ -50,10 +50,15 @@ fn usable_forms(case: Case, meaning: Str, older: Map<Text, Text>) -> List<Text> 
     .filter(((recipe, form)) => {
       owners = older.filter((_, other) => other == form).keys()
       form.size <= case.options.max_length
+        and not case.sketch.banned.has(form)
         and (recipe is :shared(_) or owners.is_empty())
         and not owners.any(owner => are_confusable(case.sketch, meaning, owner))
     })
     .map(((_, form)) => form)
+}
+
+fn unbanned_roots(case: Case) -> List<Text> {
+  case.sketch.roots.filter(root => not case.sketch.banned.has(root))
 }
 
 fn are_confusable(sketch: Sketch, a: Str, b: Str) -> Bool {
@@ -75,6 +80,7 @@ fn check_entries(case: Case, entries: Entries) {
     usable = usable_forms(case, meaning, older)
     overlong = possible.map(((_, form)) => form).filter(form => form.size > case.options.max_length)
     expect 1 <= entry.form.size <= case.options.max_length
+    expect not case.sketch.banned.has(entry.form)
     expect older.values().has(entry.form) == (entry.origin is :built(:shared(_)))
     expect not older.any(
       (other, form) => form == entry.form and are_confusable(case.sketch, meaning, other)
@@ -93,6 +99,9 @@ fn check_entries(case: Case, entries: Entries) {
         if reason is :common { expect usable.all(form => form.size > entry.form.size) }
         if reason is :no_sources { expect possible.is_empty() }
         if reason is :blocked(_) { expect usable.is_empty() }
+        if reason is :blocked(:banned(named)) {
+          expect case.sketch.banned.has(named) and possible.any(((_, form)) => form == named)
+        }
       }
     }
 
@@ -133,7 +142,7 @@ fn check_coverage(case: Case, dictionary: Dictionary) {
   expect dictionary.entries.size + dictionary.unreachable.size == case.sketch.meanings.size
   linked = connected(case.sketch)
   forms = Map.of_pairs(dictionary.entries.map((meaning, entry) => (meaning, entry.form)))
-  unused = case.sketch.roots.filter(root => not forms.values().has(root))
+  unused = unbanned_roots(case).filter(root => not forms.values().has(root))
   expect Set.of(dictionary.unused_roots) == Set.of(unused)
   for meaning in case.sketch.meanings {
     reason = dictionary.unreachable.get(meaning.name)
@@ -225,7 +234,7 @@ fn calls_for(case: Case, word: Entry, is_common: Bool, root: Str) -> Bool {
 fn check_unused_roots(case: Case, coined: Entries, entries: Entries) {
   common = common_meanings(case)
   forms = Set.of(entries.map((_, entry) => entry.form))
-  unused = case.sketch.roots.filter(root => not forms.has(root))
+  unused = unbanned_roots(case).filter(root => not forms.has(root))
   for meaning, word in free_words(case, coined, entries) {
     expect not unused.any(root => calls_for(case, word, common.has(meaning), root))
   }
@@ -244,6 +253,7 @@ fn has_spare_root(case: Case, entries: Entries, meaning: Str) -> Bool {
   possible_words(case, meaning, clipped).any(((recipe, form)) => {
     drafts.any(((other, full)) => other == recipe and full.size > case.options.max_length)
       and form.size <= case.options.max_length
+      and not case.sketch.banned.has(form)
       and not whole.values().has(form)
       and not handed_over(case).values().has(form)
   })
@@ -367,6 +377,33 @@ test "larger languages keep the rules in a later round, with enough roots or too
   for seed in 0..25 {
     check_rules(everyday_case(u32(seed)).next_round(u32(seed)))
     check_rules(scarce_case(u32(seed)).next_round(u32(seed)))
+  }
+}
+
+test "any language keeps the rules with some forms banned" (seed: u32) {
+  check_rules(random_case(seed).with_bans(seed))
+  check_rules(random_case(seed).next_round(seed).with_bans(seed))
+}
+
+test "the same two thousand keep the rules with some forms banned, in either round" {
+  set_time_limit(120s)
+  is_later = each(false, true)
+  var banned_reasons = 0
+  for seed in List.filled_by(2000, n => u32(n)) {
+    first = random_case(seed)
+    case = (if is_later { first.next_round(seed) } else { first }).with_bans(seed)
+    check_rules(case)
+    banned_reasons += "{case.grown()}".count("is banned")
+  }
+
+  expect banned_reasons > 100
+}
+
+test "larger languages keep the rules with some forms banned, with enough roots or too few" {
+  set_time_limit(120s)
+  for seed in 0..25 {
+    check_rules(everyday_case(u32(seed)).with_bans(u32(seed)))
+    check_rules(scarce_case(u32(seed)).with_bans(u32(seed)))
   }
 }
 
