@@ -86,7 +86,14 @@ pub fn Growth.run(setting: Frozen<Setting>, plan: Plan) -> Growth {
     growth.give_root(name, :no_sources)
   }
 
-  for group in setting.network.outward_groups(name => growth.has_word(name)) {
+  groups = setting.network.outward_groups(name => growth.has_word(name))
+  spec founded = growth
+  for at, group in groups {
+    invariant growth.follows(founded)
+    invariant every done in groups[..at] {
+      every name in done { growth.is_settled(name) }
+    }
+
     growth.settle(group)
   }
 

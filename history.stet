@@ -30,6 +30,7 @@ pub fn kept_lexicon(sketch: Sketch, network: Network, options: Options) -> Lexic
     identical(network.sketch, sketch),
     every word in sketch.kept { network.meanings.has(word.meaning) }
   claim result.rules.max_length == options.max_length
+  claim every form: Text { result.rules.bans(form) == sketch.bans(form) }
   claim every link in sketch.links {
     if link.kind is :confusable_with { result.rules.are_rivals(link.from, link.to) }
   }

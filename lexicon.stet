@@ -18,6 +18,7 @@ pub type Lexicon {
     names.size > 0 and every name in names { @entries.has(name) and @entries[name].form == form }
   }
   claim every _, entry in @entries { spelling.length(entry.form) <= @rules.max_length }
+  claim every _, entry in @entries { not @rules.bans(entry.form) }
   claim sources_come_first(@entries)
   claim every a, first in @entries {
     every b, second in @entries {
@@ -117,6 +118,7 @@ pub fn Lexicon.obstacle(self, meaning: Str, entry: Entry) -> Obstacle? {
   claim if result is some(:confusable_with(owner) | :form_taken(owner)) { @entries.has(owner) }
   claim (result is some(:too_long(_))) == (spelling.length(entry.form) > @rules.max_length)
   claim if result is some(:too_long(form)) { form == entry.form }
+  claim if result is some(:banned(form)) { form == entry.form and @rules.bans(form) }
 
   if spelling.length(entry.form) > @rules.max_length { return :too_long(entry.form) }
   if @rules.bans(entry.form) { return :banned(entry.form) }
@@ -137,7 +139,9 @@ fn Lexicon.rival_with_form(self, meaning: Str, form: Str) -> Text? {
 }
 
 pub spec fn Lexicon.permits(self, meaning: Str, form: Str) -> Bool {
-  spelling.length(form) <= @rules.max_length and @no_rival_has(meaning, form)
+  spelling.length(form) <= @rules.max_length
+    and not @rules.bans(form)
+    and @no_rival_has(meaning, form)
 }
 
 spec fn Lexicon.no_rival_has(self, meaning: Str, form: Str) -> Bool {

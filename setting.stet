@@ -20,6 +20,7 @@ pub type Setting {
   pub readonly options: Options,
 }
   claim @kept.rules.max_length == @options.max_length and identical(@demand.options, @options)
+  claim every form: Text { @kept.rules.bans(form) == @network.sketch.bans(form) }
   claim every name, entry in @kept.entries {
     @network.meanings.has(name)
       and is_kept_entry(@network.sketch, @options, @kept.entries, name, entry)
@@ -33,6 +34,7 @@ pub type Setting {
     }
   }
   claim every root in @roots { spelling.length(root) <= @options.max_length }
+  claim every root in @roots { not @kept.rules.bans(root) }
 
 pub fn Setting.of(sketch: Sketch, options: Options) -> Frozen<Setting> {
   proved require sketch.is_sound(options)

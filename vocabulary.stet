@@ -196,6 +196,13 @@ pub fn grow(sketch: Sketch, options: Options = Options {}) -> Dictionary fails P
     }
   }
 
+  // No word has a banned form.
+  claim if succeeds {
+    every _, word in result.entries {
+      every form in sketch.banned { word.form != unicode.nfc_spec(form) }
+    }
+  }
+
   // No word is over the length limit.
   claim if succeeds {
     every _, word in result.entries { unicode.grapheme_count(word.form) <= options.max_length }
@@ -229,6 +236,8 @@ pub fn grow(sketch: Sketch, options: Options = Options {}) -> Dictionary fails P
   }
 
   prove every _, word in words.entries { unicode.grapheme_count(word.form) <= options.max_length }
+  prove every form: Text { words.rules.bans(form) == sketch.bans(form) }
+  prove every _, word in words.entries { not sketch.bans(word.form) }
   prove every link in sketch.links {
     if link.kind is :confusable_with {
       link.from != link.to and words.rules.are_rivals(link.from, link.to)
@@ -242,7 +251,12 @@ pub fn grow(sketch: Sketch, options: Options = Options {}) -> Dictionary fails P
 
   proof leftovers.last_step_keeps_truth(growth, words.entries)
   proof leftovers.kept_words_stay(growth, words.entries)
-  Dictionary(words.entries, without_words(sketch, growth), unused_roots(sketch, words))
+  unused = unused_roots(sketch, words)
+  prove every root in unused {
+    unicode.grapheme_count(root) > options.max_length or setting.roots.has(root)
+  }
+
+  Dictionary(words.entries, without_words(sketch, growth), unused)
 }
 
 fn without_words(sketch: Sketch, growth: Growth) -> Map<Text, Unreachable> {
