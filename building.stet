@@ -66,7 +66,7 @@ pub fn why_not(
   options: Options,
 ) -> RootReason {
   proved require lexicon.rules.max_length == options.max_length,
-    finished.rules.max_length == options.max_length,
+    identical(finished.rules, lexicon.rules),
     every recipe in recipes { recipe.is_ready(source => lexicon.entries.has(source)) }
   claim explains(lexicon, recipes, options, result)
 
@@ -112,7 +112,8 @@ pub fn words_with_form(
   words
 }
 
-// A reason for a root names a word that's over the limit just when the recipes give one.
+// A reason for a root names a word that's over the limit just when the recipes give one. A form
+// that it calls banned is, and the recipes give it.
 pub spec fn explains(
   lexicon: Lexicon,
   recipes: [Recipe],
@@ -124,13 +125,18 @@ pub spec fn explains(
     :blocked(:too_long(full)) => not fits(full, options) and any recipe in recipes {
       full == full_form(lexicon.entries, recipe, options.compound_order)
     }
-    :blocked(_) | :no_sources => every recipe in recipes {
+    :blocked(_) | :no_sources => (every recipe in recipes {
       every form: Text {
         if form == full_form(lexicon.entries, recipe, options.compound_order) {
           fits(form, options)
         }
       }
-    }
+    })
+      and if reason is :blocked(:banned(form)) {
+        lexicon.rules.bans(form) and any recipe in recipes {
+          form == full_form(lexicon.entries, recipe, options.compound_order)
+        }
+      }
   }
 }
 

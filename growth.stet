@@ -27,6 +27,9 @@ pub type Growth {
   claim identical(@lexicon.rules, @setting.kept.rules)
   claim every name, _ in @lexicon.entries { @setting.network.meanings.has(name) }
   claim every name, _ in @wanting { @setting.network.meanings.has(name) }
+  claim every _, reason in @wanting {
+    if reason is :blocked(:banned(form)) { @lexicon.rules.bans(form) }
+  }
   claim every name in @spared { @lexicon.entries.has(name) }
   claim every _, owners in @passed_over {
     every owner in owners { @lexicon.entries.has(owner) }

@@ -183,7 +183,11 @@ pub fn Leftovers.overtaken(self, growth: Growth) -> Set<Text> {
   network = growth.setting.network
   var found = Set<Text>()
   for longest, ranks in @waiting {
-    takers = growth.spared.filter(name => spelling.length(@lexicon.entries[name].form) <= longest)
+    takers = growth.spared.filter(name => {
+      prove @lexicon.entries.has(name)
+      spelling.length(@lexicon.entries[name].form) <= longest
+    })
+
     last = takers.map(name => network.rank(name)).max() else continue
     prove last < network.meanings.size
     for rank in ranks.unordered() {

@@ -33,7 +33,8 @@ pub spec fn is_spelled(
     and (entry.shortened_from else entry.form) == full_form(entries, recipe, options.compound_order)
 }
 
-// An entry names a long word if the limit forced a choice, and what it names is true.
+// An entry names a long word if the limit forced a choice, and what it names is true. That goes for
+// a banned form too.
 pub spec fn is_recorded(
   sketch: Sketch,
   options: Options,
@@ -53,9 +54,12 @@ pub spec fn is_recorded(
     (none, :root(:common)) => any form: Text {
       could_be(sketch, options, entries, name, form) and fits(form, options)
     }
-    (none, :root(_)) => every form: Text {
+    (none, :root(reason)) => (every form: Text {
       if could_be(sketch, options, entries, name, form) { fits(form, options) }
-    }
+    })
+      and if reason is :blocked(:banned(form)) {
+        sketch.bans(form) and could_be(sketch, options, entries, name, form)
+      }
   }
 }
 

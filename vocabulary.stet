@@ -203,6 +203,13 @@ pub fn grow(sketch: Sketch, options: Options = Options {}) -> Dictionary fails P
     }
   }
 
+  // A meaning is only said to be out of roots for a ban that the sketch has.
+  claim if succeeds {
+    every _, reason in result.unreachable {
+      if reason is :out_of_roots(:blocked(:banned(form))) { sketch.bans(form) }
+    }
+  }
+
   // No word is over the length limit.
   claim if succeeds {
     every _, word in result.entries { unicode.grapheme_count(word.form) <= options.max_length }
@@ -213,8 +220,8 @@ pub fn grow(sketch: Sketch, options: Options = Options {}) -> Dictionary fails P
     every name, word in result.entries { is_spelled(sketch, options, result.entries, name, word) }
   }
 
-  // Each shortening or replacement is recorded. It's judged by the older words as they were when
-  // the choice was made, which is before the last step.
+  // Each shortening or replacement is recorded, and a ban that's named is true. It's judged by the
+  // older words as they were when the choice was made, which is before the last step.
   claim if succeeds {
     spec coined = best_growth(Setting.of(sketch, options)).lexicon.entries
     every name, word in result.entries { is_recorded(sketch, options, coined, name, word) }
@@ -267,6 +274,10 @@ fn without_words(sketch: Sketch, growth: Growth) -> Map<Text, Unreachable> {
 
   claim every name, reason in result {
     (reason is :out_of_roots(_)) == growth.setting.network.meanings.has(name)
+  }
+
+  claim every name, reason in result {
+    if reason is :out_of_roots(why) { growth.wanting.get(name) == why }
   }
 
   var unreachable = Map<Text, Unreachable>()

@@ -15,9 +15,12 @@ spec fn Growth.calls_for_root(self, meaning: Str, reason: RootReason) -> Bool {
     :basic | :kept | :common => false
     :blocked(:too_long(full)) =>
       could_have(@setting, @lexicon.entries, meaning, full) and not fits(full, @setting.options)
-    :blocked(_) | :no_sources => every form: Text {
+    :blocked(_) | :no_sources => (every form: Text {
       if could_have(@setting, @lexicon.entries, meaning, form) { fits(form, @setting.options) }
-    }
+    })
+      and if reason is :blocked(:banned(form)) {
+        @lexicon.rules.bans(form) and could_have(@setting, @lexicon.entries, meaning, form)
+      }
   }
 }
 
