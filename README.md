@@ -115,6 +115,38 @@ Circles within circles are followed to any depth among 1,000 kept words, and 10 
 Below that, the words that still can't be built become roots in the list's order, even one that
 could have come from a later root.
 
+## Banning a form
+
+If a word comes out rude, or as a brand name, add it to the sketch's `banned`. This too goes at the
+end of `main`.
+
+```stet
+  banning = Sketch { ..sketch, banned: ["mirawa"] }
+  Console.print("{grow(banning, Options { max_length: 6 })}")
+```
+
+```text
+water     wa      'water'       root (basic)
+eye       mira    'eye'         root (basic)
+tongue    lisa    'tongue'      root (basic)
+language  lisa    'tongue'      shared with tongue
+tear      tokon   'tear'        root (mirawa is banned)
+weeper    tokori  'tear-AGENT'  derived from tear, shortened from tokonri
+dialect   -       -             unreachable: no root left (kept apart from language)
+algebra   -       -             unreachable: not linked to a basic meaning
+```
+
+- A ban is on a whole word, so a longer word may contain the form. Forms are compared in NFC, and
+  case matters. Listing one twice, or one that no word could have, does no harm.
+- A banned form is passed over, like one that would sound like another word. The next recipe is
+  tried, and shortening goes on to its next cut. A meaning with no other way calls for a root, and
+  its reason is `:blocked(:banned(form))`, unless there's a word that was too long to name first.
+- A banned root counts as left out of your roots, so it isn't listed as unused.
+
+As here, a ban can change other words too. To stop that, keep them. **A sketch that keeps a word
+whose form it bans is refused,** so leave that word out:
+`kept: dictionary.words().filter(word => word.form != "mirawa")`.
+
 ## Links
 
 `Link(from, kind, to)` lets the word for `from` be made from the word for `to`.
@@ -131,9 +163,9 @@ could have come from a later root.
 
 1. Basic meanings get roots, and so do those with nothing to build on. The more frequent get the
    shorter ones.
-2. Any other meaning gets the shortest word that its links allow. It can't have a confusable
-   meaning's form, or by chance sound like another word. Where links go in a circle, some meaning
-   has to go first, and it chooses from the words that there are by then.
+2. Any other meaning gets the shortest word that its links allow. It can't have a banned form or a
+   confusable meaning's, or by chance sound like another word. Where links go in a circle, some
+   meaning has to go first, and it chooses from the words that there are by then.
 3. If only words over the length limit are left, one is shortened by clipping its stems after a
    vowel. If no word can be built, the meaning gets a fresh root.
 4. Roots that are still spare go to common meanings whose words they would make shorter, and with
@@ -196,7 +228,7 @@ A trade for a shorter root may be passed over for the same reasons, and has as m
 Any free word that's still waiting then gets its root in a last step, which changes no other entry.
 That's rare in a small language and usual in a very large one, and has two effects:
 - Another entry stays as it was chosen, so it may miss a shorter word that the new root would allow,
-  or name a long word that was spelled with the old form.
+  or name a long or banned word that was spelled with the old form.
 - A word that only becomes free in this step can't take back a root that the step has given out.
 
 ## What you get
@@ -209,7 +241,7 @@ That's rare in a small language and usual in a very large one, and has two effec
 | `form(meaning)`, `meanings_of(form)` | Look a word up either way. |
 | `words()` | Every meaning that has a word, with its form, ready for a sketch's `kept`. |
 | `ancestors(meaning)` | The meanings that a word comes from, back to the roots. |
-| `unused_roots` | The roots that are left. |
+| `unused_roots` | The roots that are left, apart from any that are banned. |
 
 `grow` fails with a `Problem` if a name, role, root or affix is blank, a meaning is listed twice or
 has a negative frequency, or a link names an unknown meaning or joins one to itself.
@@ -222,15 +254,16 @@ different.
 
 The list of kept words is refused, with a problem that names the meanings, if:
 - a kept meaning isn't in the sketch, or is kept twice;
-- a kept form is empty, begins or ends with a blank letter, or is over the length limit;
+- a kept form is empty, begins or ends with a blank letter, is over the length limit, or is banned;
 - two kept meanings have one form, and either they're confusable, or extension links among the kept
   meanings with that form don't lead from both to one meaning.
 
-100,000 meanings with four links each take about 3 to 12 seconds, whether few or all are kept. Every
-modifier of a meaning is tried with every head, so hundreds of both on each meaning would be slow.
-So would a meaning with many thousands of links, if they lead into one long circle or to meanings
-that gain roots from rarer ones. So would a `max_length` in the thousands: compounds of compounds
-can double in length at each step, and only the limit stops them.
+100,000 meanings with four links each take about 3 to 12 seconds, whether few or all are kept, even
+with 100,000 banned forms. Every modifier of a meaning is tried with every head, so
+hundreds of both on each meaning would be slow. So would a meaning with many thousands of links, if
+they lead into one long circle or to meanings that gain roots from rarer ones. So would a
+`max_length` in the thousands: compounds of compounds can double in length at each step, and only
+the limit stops them.
 
 ## What's proved
 
@@ -240,10 +273,13 @@ For every sketch and any options, given enough memory:
 - Every kept meaning has just the form that you gave, in NFC, and only those entries say that they
   were kept. Each is built from kept words alone, or is a root whose reason is `:kept`.
 - A meaning is `:not_connected` just when no chain of links joins it to a basic or a kept one. Any
-  other goes without a word only if every root within the length limit is already some word's form.
+  other goes without a word only if every root within the length limit is banned or is already some
+  word's form.
 - No word derives from itself: each entry's origin names only entries that come before it.
 - Meanings marked as confusable never have the same form.
 - No word is over the length limit.
+- No word's form is the NFC of one that you banned. A reason that calls a form banned names one that
+  you did ban, and in an entry, one that the meaning's links gave from older words.
 - A built word follows a recipe that its links offer, and is spelled as that recipe says. If it was
   shortened, that goes for the full form that its entry names.
 - Each shortening or replacement is recorded. An entry that names a long word names one that its
@@ -255,15 +291,18 @@ For every sketch and any options, given enough memory:
   frequent one got none in that pass.
 - A meaning that has a word before any spare root is spent has one in the end. If any meaning is out
   of roots, none has a root just for being common.
-- `unused_roots` has just the roots whose form no word has. With `:replace`, no free word is
-  shortened while one of them is within the limit, and with either remedy, no common meaning's free
-  word is longer than one of them.
+- `unused_roots` has just the roots that aren't banned and whose form no word has. With `:replace`,
+  no free word is shortened while one of them is within the limit, and with either remedy, no common
+  meaning's free word is longer than one of them.
 - The last step only gives roots to free words, and their entries say why.
 
 Where those proofs stop:
 - That a kept word counts as built whenever it should is only tested. So are which recipe it's
   given, that its form is one that shortening passes through, and which member of a circle is the
   root.
+- That every word's own form is in NFC is only tested. So is that a reason names a ban whenever it
+  should, and that banning a form which is no root, no kept word and nothing that a recipe could
+  spell changes nothing.
 - What's recorded is judged by the older words as they were before the last step.
 - "Free" rests on the passes' own record of the forms that were passed over, which is only tested.
 - That basic meanings have the first call on roots is only tested. So is which of the rarer meanings
@@ -295,5 +334,6 @@ Languages that are short of roots are replayed in full at that size too. In thos
 pass over a root's form that a later entry has, as one does when that root has changed hands.
 
 The small random languages are also grown again with all their words kept, and the ASCII ones with
-some of them. tests/circles.tests compares the roots of tangled circles of kept words with those
-that a slow search finds.
+some of them. They're grown with some of their words banned too, in every alphabet.
+tests/circles.tests compares the roots of tangled circles of kept words with those that a slow
+search finds.
