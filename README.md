@@ -194,8 +194,9 @@ first.
 **A rare meaning keeps a root that another word shares or is built from,** even if a far more
 frequent one then goes without.
 
-**Frequency alone decides who gets the last root.** It goes to "speech" (900) and not to "say"
-(800), even if speech is derived from say, so that both could have had a word.
+**Frequency alone decides who gets a root that's given up.** It goes to "speech" (900) and not to
+"say" (800), even if speech is derived from say, so that both could have had a word. But if no other
+meaning takes that root first, say gets it, and speech is built.
 
 Whatever can be built from a meaning that gains a root gets its word. One that loses its root is
 built if it can be, and is otherwise listed as out of roots.
@@ -267,52 +268,70 @@ the limit stops them.
 
 ## What's proved
 
-For every sketch and any options, given enough memory:
-- `grow` always ends, and fails just when the sketch has one of those mistakes.
+These hold for every sketch and any options, given enough memory.
+
+Who gets a word:
+- `grow` always ends, and fails just when the sketch has one of the mistakes above.
 - Every meaning gets a word or is listed as unreachable, and never both. Nothing else is listed.
-- Every kept meaning has just the form that you gave, in NFC, and only those entries say that they
-  were kept. Each is built from kept words alone, or is a root whose reason is `:kept`.
 - A meaning is `:not_connected` just when no chain of links joins it to a basic or a kept one. Any
   other goes without a word only if every root within the length limit is banned or is already some
   word's form.
-- No word derives from itself: each entry's origin names only entries that come before it.
-- Meanings marked as confusable never have the same form.
-- No word is over the length limit.
-- No word's form is the NFC of one that you banned. A reason that calls a form banned names one that
-  you did ban, and in an entry, one that the meaning's links gave from older words.
-- A built word follows a recipe that its links offer, and is spelled as that recipe says. If it was
-  shortened, that goes for the full form that its entry names.
-- Each shortening or replacement is recorded. An entry that names a long word names one that its
-  links gave from older words, and that's over the limit. If they gave one and the entry names none,
-  then another recipe gave a word that fits, or the meaning is basic or a kept root.
 - No meaning is out of roots while a less frequent one that isn't basic or kept has a root that no
   other word shares or is built from.
-- A meaning that gets a word in the first pass has one in the end, unless it isn't basic and a more
-  frequent one got none in that pass.
-- A meaning that has a word before any spare root is spent has one in the end. If any meaning is out
-  of roots, none has a root just for being common.
-- `unused_roots` has just the roots that aren't banned and whose form no word has. With `:replace`,
-  no free word is shortened while one of them is within the limit, and with either remedy, no common
-  meaning's free word is longer than one of them.
-- The last step only gives roots to free words, and their entries say why.
+- Moving scarce roots only costs a meaning its word if it isn't basic or kept, and a more frequent
+  one had no word before the move.
+- Handing out spare roots never costs a meaning its word. If any meaning is out of roots, none has a
+  root just for being common.
+
+The words:
+- No word derives from itself: each entry's origin names only entries that come before it.
+- Meanings marked as confusable never have the same form.
+- No word has a form that you banned.
+- No word is over the length limit.
+- Every kept meaning has just the form that you gave, in NFC, and only those entries say that they
+  were kept. Each is built from kept words alone, or is a root whose reason is `:kept`.
+- A built word follows a recipe that its links offer, and is spelled as that recipe says. For a
+  shortened word, this is proved only of the full form that its entry names.
+
+What an entry records:
+- A shortened word names its full form. If a meaning's links gave only words that are too long, its
+  root names one of them, unless the meaning is basic or kept.
+- A word that an entry calls too long is over the limit, and one that it calls banned is one that
+  you banned. Either way, the meaning's links gave that word from older words.
+- If a meaning is out of roots because of a ban, the form that it names is one that you banned.
+
+Unused roots:
+- `unused_roots` has just the roots that aren't banned and whose form no word has.
+- With `:replace`, no word that's free to change is shortened while an unused root is within the
+  limit. With either remedy, no common meaning's free word is longer than an unused root.
+- The last step (see "Spare roots") changes only free words, and only into roots.
 
 Where those proofs stop:
-- That a kept word counts as built whenever it should is only tested. So are which recipe it's
-  given, that its form is one that shortening passes through, and which member of a circle is the
-  root.
-- That every word's own form is in NFC is only tested. So is that a reason names a ban whenever it
-  should, and that banning a form which is no root, no kept word and nothing that a recipe could
-  spell changes nothing.
-- What's recorded is judged by the older words as they were before the last step.
-- "Free" rests on the passes' own record of the forms that were passed over, which is only tested.
-- That basic meanings have the first call on roots is only tested. So is which of the rarer meanings
-  gives way, and that one keeps a root that another word comes from.
-- That the first pass gives a root only where no word can be built is only tested. So is that a
-  meaning which could be built isn't listed as out of roots.
-- That `grow` doesn't panic is proved apart from two places. One is the `graph` package's search for
+- Forms are compared exactly, and it's only tested that every word is in NFC. So the proofs alone
+  don't rule out a banned or a confusable form whose accents are encoded another way.
+- It's only tested that a shortened word is a clipping of its full form, and that a root which isn't
+  kept is one of yours.
+- An entry's record is proved true of the older words as they were before the last step, which may
+  since have changed some.
+- If one of a meaning's words fits the limit but is banned or taken, it's only tested that its root
+  gives the right reason. So is that a root which says "common" is for a common meaning, and is
+  shorter than the word that it replaced.
+- Which words are free to change depends on which forms were passed over. Tracking those is only
+  tested.
+- When roots run short, it's only tested that basic meanings have the first call, which of the rarer
+  meanings gives way, and that one keeps a root that another word comes from.
+- It's only tested that a word is built where one can be, before any spare root is spent, and that
+  a meaning which could be built is never listed as out of roots.
+- For a kept word, it's only tested that it counts as built whenever it should, which recipe it's
+  given, and which member of a circle is the root.
+- It's only tested that banning a form changes nothing if it's no root, no kept word and nothing
+  that a recipe could spell.
+- `grow` is proved not to panic, apart from two places. One is the `graph` package's search for
   circles, which is only tested, and is proved to be given a valid graph. The other is two sums that
   are checked at run time, and can only overflow with more words than memory holds.
-- `ancestors` checks at run time that a word's sources have entries.
+- The proofs are about `entries`, `unreachable` and `unused_roots`. What a `Dictionary`'s methods
+  return and its printed table are only tested. `ancestors` checks at run time that a word's sources
+  have entries.
 - Counting letters and NFC are left to the `unicode` package. Telling what's blank, or begins or
   ends with a blank letter, is only tested. The claims of std, `unicode` and `graph` are assumed.
 
@@ -321,10 +340,12 @@ proofs. `stet prove deps` does.
 
 ## What's only tested
 
-Which word a meaning gets, where a stem is clipped, the glosses and families, that a root is one of
-yours, that no two words sound alike by chance, the other reasons that an entry gives, who gets the
-shorter roots, and the order in which spare roots go out. So is that keeping all of a dictionary's
-words is accepted and changes none, and that a refusal names the right meanings.
+Besides the gaps above, these are only tested:
+- which word a meaning gets, its gloss, and that no two words sound alike by chance;
+- the other reasons that an entry gives;
+- who gets the shorter roots, and the order in which spare roots go out;
+- that keeping all of a dictionary's words is accepted and changes none;
+- that a refusal names the right meanings.
 
 Besides the examples, tests/replay.stet works out every entry of what `grow` returns again, by
 itself. It does that for thousands of random languages, in ASCII and eight other alphabets, and for
