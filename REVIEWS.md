@@ -66,3 +66,106 @@ Each of these is allowed by README.md or NOTES.md, and could still hurt a user.
 - README.md's three examples, from another project by `stet add`, and the demo.
 - An empty sketch, every root banned, a kept form that's banned, a mistyped role, odd names, and
   limits of 1 and the largest Int.
+
+## 2027-01-09, a second look
+
+Three small bugs. No code has changed since the review above, so its bug stands too. That review
+leaned on tests/replay.stet, so this one tried what the replay doesn't check, or does just as the
+code does. No panic was found, and nothing that's proved was contradicted.
+
+### Bug: a vowel sign that's listed in `vowels` is ignored
+
+Input: a language in Devanagari, with its vowel letters and vowel signs listed.
+
+```stet
+sketch = Sketch {
+  meanings: [Meaning.basic("eye", 9), Meaning.basic("water", 8), Meaning("tear", 1)],
+  links: [Link("tear", :kind_of, "water"), Link("tear", :related_to, "eye")],
+  roots: ["आकाशी", "पानी"],  // ā-kā-śī and pā-nī
+}
+
+dictionary = grow(sketch, Options { max_length: 4, vowels: "अआइईउऊएऐओऔािीुूेैोौ" })
+```
+
+Right: tear is "पानीआका" (pā-nī-ā-kā). A stem is cut just after one of `vowels` until the word fits,
+"का" ends in the listed U+093E, and that cut gives four letters. In Latin letters, with a limit of
+7, the program does give "pānīākā".
+
+The program gave "पानीआ" (pā-nī-ā), which loses a syllable that would fit. It can also cut where no
+listed vowel is. With "किताबघर" for "आकाशी" and a limit of 6, tear is "पानीकिताबघ", just as with no
+vowels listed, and not "पानीकिता". In Thai, with the roots "ดีนก" and "มี", U+0E35 as the vowel and
+a limit of 3, it's "มีดีน" and not "มีดี". There's no warning.
+
+### Bug: a basic meaning gets a longer root than a rarer one that has nothing to build on
+
+Input, with the default options:
+
+```stet
+sketch = Sketch {
+  meanings: [
+    Meaning.basic("mouth", 68), Meaning.basic("go", 60), Meaning.basic("sun", 51),
+    Meaning("speech", 96), Meaning("say", 83), Meaning("road", 52),
+    Meaning("foot", 48), Meaning("lip", 44),
+  ],
+  links: [
+    Link("say", :extension_of, "mouth"), Link("say", :confusable_with, "mouth"),
+    Link("speech", :extension_of, "say"), Link("road", :derived("PLACE"), "go"),
+    Link("foot", :related_to, "go"), Link("lip", :related_to, "mouth"),
+  ],
+  roots: ["o", "ni", "sul", "nike", "tokoro"],
+  affixes: [Affix.suffix("PLACE", "ke")],
+}
+```
+
+Right: sun (51) is "nike" and foot (48) is "tokoro". README.md's step 1 says that among such
+meanings the more frequent get the shorter roots. Its exception is for one that has just got a root,
+and a basic one has had its root all along. Nothing is built on either word, so no other would
+change. With "pelu" in place of "nike", the program does put them in order.
+
+The program made sun "tokoro" and foot "nike". This is rare: a basic meaning lost out like that in 2
+of about 2.7 million random languages, and in none whose roots went around at the first try.
+
+### Bug: a link with a blank role is accepted
+
+Input: the basic meanings "eye" and "water", "tear" with `Link("tear", :derived(""), "eye")` and the
+same with the role " ", and the roots "mi", "wa" and "to".
+
+Right: a `Problem`. README.md says that `grow` fails if a role is blank, and no affix can ever have
+that role. Or else README.md should say that it means only an affix's role.
+
+The program accepted it, and spent "to" on tear, as "root (nothing to build on)". It also accepts a
+meaning whose name is only U+200B, which README.md calls a blank letter.
+
+### For the owner to decide
+
+README.md allows each of these. The numbers go on from the list above.
+
+5. **Should adding a root be able to cost meanings their words?** "water" (50) is basic, and "stone"
+   (90) is only related to it. "river" (30) is water and the suffix "gon", "boat" (20) is river and
+   "li", and "sailor" (10) is boat and "ri". With a limit of 6 and the root "wa", only stone has no
+   word. Add "stran" for it, and stone takes "wa", water gets "stran", and the other three are out
+   of roots. If stone had "stran", all five would have words, as they do if you keep it. One more
+   long root meant fewer words in 74 of 8,000 languages of up to 250 meanings. More rarely, one more
+   short root costs a word where every meaning had one and a root was unused, which rule 6 seems to
+   forbid.
+6. **Should a needed root be as short as it can be, if it can't be as short as it earns?** "a" (45)
+   and "b" (16) are basic. "c" (22) is "a" with the prefix "a", and "d" (22) is an extension of c.
+   "e" (1) is "a" with the suffix "ka", and "f" (58) is an extension of e and confusable with it.
+   With a limit of 6 and the roots "so", "supi" and "etosa", the most frequent meaning, f, gets the
+   longest, since giving it "so" would make speech longer. But it could trade with b, and change
+   nothing else.
+7. **Is it all right that tens of links can take over a minute?** README.md warns of hundreds. 5,000
+   meanings, each with 10 heads and 20 modifiers among the earlier ones, took 98 s with a limit of
+   4, `:replace`, every meaning common and 50,000 roots, of which 2,550 fit. With a limit of 6, it
+   took 11 s.
+
+### What was tried
+
+- About 2.7 million random languages of up to 250 meanings, some with kept words and bans, held to
+  rules that the replay leaves out: who has the shorter roots, whether a harmless trade was missed,
+  who loses a word when roots change hands, and what adding one root does. Some of each kind that
+  stood out were shrunk and read by hand.
+- About 3,700 timings of 300 to 9,000 meanings, which get far more tries than 100,000 do. They had
+  up to 35 links each, 10 affixes for one role, and every run of syllables as a root, up to 350,000.
+  Many were short of roots. Only the one in question 7 took over a minute.
+- Clipping in Devanagari, Thai and Hangul, and the printed table with a tab and a newline in a name.
