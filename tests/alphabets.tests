@@ -14,6 +14,7 @@ const separate: List<Alphabet> = [
   Alphabet { letters: ["c\u{30c}", "ŋ\u{30a}", "A\u{301}", "ɔ\u{303}"] },
   Alphabet { letters: ["к", "Т", "Я", "е\u{308}"], vowels: "яЕ" },
   Alphabet { letters: ["눈", "물", "🇫🇮", "👩‍🔬"], vowels: "🇫👩" },
+  Alphabet { letters: ["ज़", "टं", "का", "पिं"], vowels: "अ\u{93e}\u{93f}" },
 ]
 
 // These run together, so a word may have fewer letters than its parts, or other ones.

@@ -269,10 +269,14 @@ fn Model.clippings(self, whole: [Piece]) -> List<Text> {
   }
 }
 
+// The only ones that the replayed languages have.
+const vowel_signs: List<Text> = ["\u{93e}", "\u{93f}"]
+
 // The longest beginning of a stem that ends in a vowel, or in any letter if the stem has no vowel,
 // without the blank letters at its end.
 fn Model.cut(self, stem: Str) -> Text? {
   vowels = unicode.nfd(unicode.lower(@options.vowels)).char_list()
+  signs = vowel_signs.filter(sign => @options.vowels.contains(sign))
   var start = "", after_letter: Text? = none, after_vowel: Text? = none, has_vowel = false
   var trimmed = ""
   for letter in unicode.graphemes(stem) {
@@ -282,6 +286,7 @@ fn Model.cut(self, stem: Str) -> Text? {
     }
 
     is_vowel = vowels.has(unicode.nfd(unicode.lower(letter)).char_list()[0])
+      or signs.any(sign => letter.contains(sign))
     has_vowel = has_vowel or is_vowel
     if start != stem { after_letter = trimmed }
     if start != stem and is_vowel { after_vowel = trimmed }
