@@ -26,6 +26,8 @@
 12. No word in my dictionary has a form that I've banned.
 13. Banning a form that's none of my roots, and that no recipe could spell, whole or clipped,
     changes nothing, unless it's a kept word's form.
+14. A stem that has a vowel which I've listed, as a letter or as a sign, is only ever cut just after
+    one.
 
 ## Other rules
 - A meaning is unreachable if no chain of links joins it to a basic or a kept meaning, or if it
@@ -54,6 +56,8 @@
   stem keeps its first vowel, one with no known vowel loses a letter at a time, and an affix stays
   whole. Any blank letters that a cut leaves at the end of a stem go with it. A derived word that's
   too long is treated as a compound is.
+- A vowel sign that's written in two parts carries both, so listing U+0BBE makes "கொ" a vowel. But
+  listing the whole sign, or a letter such as "ஔ" or "أ", doesn't list the signs inside it.
 - A spare root is dealt by frequency along with the needed ones, so a basic meaning may get a longer
   root than a common one. Where that won't do, it comes from the roots that are left over.
 - If a basic meaning, or one whose links offer nothing, can't trade its root for a shorter one, no

@@ -184,6 +184,13 @@ on the whole, if the tries run out (see below), or if spare roots have changed t
 | `common_frequency` | above the average | The least frequency that counts as common. |
 | `compound_order` | `:head_last` | "eye-water", or with `:head_first`, "water-eye". |
 
+A letter counts as a vowel if it's in `vowels`, whatever its case or accents, or if it carries a
+vowel sign that's there, as "का" carries U+093E. **A vowel sign is a character that clings to the
+letter before it and that Unicode classes as alphabetic.** An accent, a tone mark or a virama isn't
+alphabetic, so listing "á" doesn't make "ń" a vowel. The rule's limit is that it knows nothing of
+sound. A few other marks are alphabetic too, such as the anusvara in "अं", so if you list one, any
+letter that carries it is a vowel. A vowel that isn't written, like the "a" in "क", isn't seen.
+
 ## Too few roots
 
 Basic meanings have the first call on roots, however rare they are. Among the rest, frequency

@@ -33,8 +33,8 @@ pub fn clip(form: Str, vowels: Str) -> Text? {
   letters = unicode.graphemes(form).list()
   if letters.size <= 1 { return none }
 
-  known = base_chars(vowels)
-  is_vowel = letters.map(letter => base_chars(letter).first() is some(base) and known.has(base))
+  known = Vowels(vowels)
+  is_vowel = letters.map(letter => known.has(letter))
   cut_after = if is_vowel.has(true) {
     try is_vowel[..letters.size - 1].find_last_where(it_is => it_is)
   } else {
@@ -45,6 +45,32 @@ pub fn clip(form: Str, vowels: Str) -> Text? {
   dropped = letters[last_kept + 1..]
   prove dropped.size > 0 and dropped[0].size > 0
   form.first_bytes(form.size - dropped.join("").size)
+}
+
+// The caller's vowels, taken apart as the letters that they're compared with are.
+type Vowels { chars: List<Char>, signs: List<List<Char>> }
+
+// The signs are picked out as they're written. Normalizing the list first would merge two that
+// stand together, or find one inside a listed letter.
+fn Vowels.new(listed: Str) -> Vowels {
+  signs = listed.char_list().filter(char => is_vowel_sign(char))
+  Vowels { chars: base_chars(listed), signs: signs.map(sign => base_chars("{sign}")) }
+}
+
+// Whether a letter is a listed one, whatever its case or accents, or carries a listed sign.
+fn Vowels.has(self, letter: Str) -> Bool {
+  parts = base_chars(letter)
+  (parts.first() is some(base) and @chars.has(base))
+    or @signs.any(sign => sign.all(char => parts.has(char)))
+}
+
+// The first and last code point of each range.
+const alphabetic: List<Int> = unicode.property_ranges("Alphabetic") else panic("it's a property")
+
+// A vowel sign clings to the letter before it, as an accent does, but Unicode calls it alphabetic.
+fn is_vowel_sign(char: Char) -> Bool {
+  length("a{char}") == 1
+    and alphabetic.chunks(2).any(range => range is [first, last] and first <= Int(char) <= last)
 }
 
 // Puts each letter's accents after it, so that its first character is the same for "a" and "Á".
