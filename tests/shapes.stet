@@ -70,6 +70,22 @@ fn rivals(size: Size) -> Sketch {
   sketch
 }
 
+// Languages in which every word is a compound, so that the words grow until the limit stops them.
+pub type Compounds = layers | chain
+
+pub fn Compounds.sketch(self, size: Size) -> Sketch {
+  var rng = random.new(1), sketch = unlinked(size)
+  basics = if self is :chain { 2 } else { 200 }
+  for n, edit meaning in sketch.meanings {
+    meaning.is_basic = n < basics
+    if meaning.is_basic { continue }
+    (head, modifier) = if self is :chain { (n - 1, n - 2) } else { (rng.below(n), rng.below(n)) }
+    sketch.links += [Link("m{n}", :kind_of, "m{head}"), Link("m{n}", :related_to, "m{modifier}")]
+  }
+
+  sketch
+}
+
 // Languages whose words are all kept, and could all come from one another.
 pub type Circle = two_way_chain | ring | knot
 
