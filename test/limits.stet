@@ -1,17 +1,18 @@
 // Grows compounds of compounds under a length limit in the hundreds, and times that.
 
-import vocabulary { Dictionary, Options, Sketch, grow }
-import ../tests/shapes { Compounds }
+import vocabulary { Dictionary, Length, Options, Sketch, grow }
+import ../tests/shapes { Compounds, Shape }
 
 data TooSlow { label: Text }
 
-// These take a few seconds. They'd take minutes if a word cost the square of its length.
+// The time allowed is over ten times what's needed, and too little if a word costs the square of
+// its length.
 fn timed(label: Str, sketch: Sketch, options: Options) -> Dictionary {
   start = Clock.monotonic()
   dictionary = grow(sketch, options)
   took = Clock.monotonic() - start
   Console.print("{label}, limit {options.max_length}: {dictionary.entries.size} words in {took}")
-  if took > 60s { fail TooSlow { label } }
+  if took > if sketch.meanings.size < 10_000 { 15s } else { 90s } { fail TooSlow { label } }
   dictionary
 }
 
@@ -27,7 +28,31 @@ fn checksum(dictionary: Dictionary) -> u64 {
   sum
 }
 
+// Long words are clipped when they're built, and again when they're kept. If the stems are kept in
+// another order, no clipping is the word, and all have to be ruled out.
+fn time_clipping(label: Str, sketch: Sketch, options: Options) {
+  kept = Sketch { ..sketch, kept: timed(label, sketch, options).words() }
+  _ = timed("{label}, kept", kept, options)
+  _ = timed("{label}, kept as roots", kept, Options { ..options, compound_order: :head_first })
+}
+
 fn main() -> u8 {
+  for shape in Shape.all {
+    time_clipping("{shape}", shape.sketch(2000), Options { ..shape.options(), max_length: 1000 })
+  }
+
+  // The vowels are letters, or signs, or there are none.
+  for (vowel, vowels) in [("a", "aeiou"), ("\u{93e}", "\u{93e}"), ("a", "")] {
+    var sketch = Compounds.chain.sketch(2000)
+    for edit root in sketch.roots { root = root.replace("a", vowel) }
+    for max_length in [30, 300, 1000] {
+      time_clipping("chain with vowels \"{vowels}\"", sketch, Options {
+        max_length: Length(max_length),
+        vowels,
+      })
+    }
+  }
+
   options = Options { max_length: 999 }
   chain = timed("chain", Compounds.chain.sketch(10_000), options)
   layers = timed("layers", Compounds.layers.sketch(100_000), options)

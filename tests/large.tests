@@ -2,7 +2,7 @@
 
 import vocabulary { Options, Sketch, grow }
 import ./replay { replay }
-import ./shapes { Circle, Shape, Shortage }
+import ./shapes { Circle, Compounds, Shape, Shortage }
 import ../stages { late_meanings }
 
 // Returns how many roots the last step gave out.
@@ -55,4 +55,16 @@ test "a language replays that's large enough to leave the last step much to do" 
   set_time_limit(300s)
   (shape, size) = each((Shape.layers_with_few_roots, 50_000), (Shape.chain_with_many_roots, 35_000))
   expect replayed(shape, size) > 100
+}
+
+test "compounds of compounds replay under a long limit, and so do their words when they're kept" {
+  set_time_limit(120s)
+  sketch = Compounds.chain.sketch(150)
+  options = Options { max_length: each(25, 60, 101), vowels: each("aeiou", "a", "") }
+  dictionary = grow(sketch, options)
+  expect dictionary.entries.count((_, word) => word.shortened_from is not none) > 50
+  replay(sketch, options, dictionary, late_meanings(sketch, options, dictionary.entries))
+
+  kept = Sketch { ..sketch, kept: dictionary.words() }
+  replay(kept, options, grow(kept, options), Set())
 }
