@@ -267,11 +267,13 @@ The list of kept words is refused, with a problem that names the meanings, if:
   meanings with that form don't lead from both to one meaning.
 
 100,000 meanings with four links each take about 3 to 12 seconds, whether few or all are kept, even
-with 100,000 banned forms. Every modifier of a meaning is tried with every head, so
-hundreds of both on each meaning would be slow. So would a meaning with many thousands of links, if
-they lead into one long circle or to meanings that gain roots from rarer ones. So would a
-`max_length` in the thousands: compounds of compounds can double in length at each step, and only
-the limit stops them.
+with 100,000 banned forms. Every modifier of a meaning is tried with every head, so hundreds of both
+on each meaning would be slow. So would a meaning with many thousands of links, if they lead into
+one long circle or to meanings that gain roots from rarer ones.
+
+A `max_length` of up to 1,000 takes seconds too. Time and memory grow with the words' letters,
+though, so a far higher one can be slow: compounds of compounds can double in length at each step,
+and only the limit stops them.
 
 ## What's proved
 

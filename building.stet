@@ -4,7 +4,7 @@ import ./entry { Entry, Obstacle, Recipe, RootReason }
 import ./lexicon { Lexicon }
 import ./options { CompoundOrder, Options }
 import ./record { fits, full_form, normalized }
-import ./spelling
+import ./spelling { Stem, Vowels, most_fused }
 
 // What came of trying to build a word: one that can be used, or else why a root is called for.
 pub type Attempt = built(Entry) | failed(RootReason)
@@ -187,11 +187,11 @@ fn shorten(
 
   claim every owner in passed_over { (old passed_over).has(owner) or lexicon.entries.has(owner) }
 
-  var parts = copy full.parts
-  while clip_longest_stem(edit parts, vowels) {
-    decreases parts.sum(part => part.form.size)
+  var clipping = Clipping(full.parts, vowels)
+  while clipping.next_within(lexicon.rules.max_length) is some(form) {
+    decreases clipping.letters()
 
-    word = Entry { ..full.word, form: spell(parts), shortened_from: full.word.form }
+    word = Entry { ..full.word, form, shortened_from: full.word.form }
     obstacle = lexicon.obstacle(meaning, word) else return word
     if obstacle.owner() is some(owner) { passed_over.push(owner) }
   }
@@ -201,26 +201,54 @@ fn shorten(
 
 // Whether shortening passes through a form. It goes on past one that fits, if that one is taken.
 fn is_clipped_to(form: Str, full: Draft, vowels: Str) -> Bool {
-  var parts = copy full.parts
-  while clip_longest_stem(edit parts, vowels) {
-    decreases parts.sum(part => part.form.size)
+  length = spelling.length(form)
+  var clipping = Clipping(full.parts, vowels)
+  while clipping.next_within(length) is some(clipped) {
+    decreases clipping.letters()
 
-    if spell(parts) == form { return true }
+    if clipped == form { return true }
+    if clipping.letters() < length { break }
   }
 
   false
 }
 
-// Returns false if no stem can be cut any further. An affix is always kept whole.
-fn clip_longest_stem(edit parts: [Part], vowels: Str) -> Bool {
-  claim if result {
-    parts.sum(part => part.form.size) < (old parts).sum(part => part.form.size)
+// A word's parts, as far as they've been clipped.
+type Clipping { pieces: List<Piece>, vowels: Vowels }
+data Piece { stem: Stem, is_affix: Bool }
+
+fn Clipping.new(parts: [Part], listed: Str) -> Clipping {
+  vowels = Vowels(listed)
+  pieces = parts.map(part => Piece { stem: Stem(part.form, vowels), is_affix: part.is_affix })
+  Clipping { pieces, vowels }
+}
+
+// The letters of the parts, each counted by itself.
+fn Clipping.letters(self) -> i128 { @pieces.sum(piece => i128(piece.stem.letters.size)) }
+
+// The next form that may have no more than this many letters. Those that are sure to have more
+// aren't spelled out, since a long word passes through hundreds.
+fn Clipping.next_within(edit self, length: Int) -> Text? {
+  claim if result is not none { @letters() < (old self).letters() }
+
+  while @clip_longest_stem() {
+    decreases @letters()
+
+    if @letters() - most_fused <= length {
+      return spelling.join(@pieces.map(piece => piece.stem.form()))
+    }
   }
 
-  positions = List.filled_by(parts.size, at => at).filter(at => not parts[at].is_affix)
-  for at in positions.sorted_by(at => -spelling.length(parts[at].form)) {
-    parts[at].form = spelling.clip(parts[at].form, vowels) else continue
-    return true
+  none
+}
+
+// Returns false if no stem can be cut any further. An affix is always kept whole.
+fn Clipping.clip_longest_stem(edit self) -> Bool {
+  claim if result { @letters() < (old self).letters() }
+
+  positions = List.filled_by(@pieces.size, at => at).filter(at => not @pieces[at].is_affix)
+  for at in positions.sorted_by(at => -@pieces[at].stem.letters.size) {
+    if @pieces[at].stem.clip(@vowels) { return true }
   }
 
   false

@@ -23,36 +23,48 @@ fn is_blank(letter: Str) -> Bool {
 // The result is normalized again, since a part may begin with an accent, as a tone suffix does.
 pub fn join(parts: [Text]) -> Text { normal(parts.join("")) }
 
+// The most letters that two forms can lose by being joined. The second may begin with an accent,
+// and that may be a virama or a joiner, which ties the next letter on as well.
+pub const most_fused = 2
+
+// A form that's being clipped. It's split into letters once, however often it's cut.
+pub type Stem { pub readonly letters: List<Str>, first_vowel: Int? }
+
+pub fn Stem.new(form: Str, vowels: Vowels) -> Stem {
+  letters = unicode.graphemes(form).list()
+  Stem { first_vowel: letters.find_where(letter => vowels.has(letter)), letters }
+}
+
+pub fn Stem.form(self) -> Text { @letters.join("") }
+
 // Cuts a form back to just after an earlier vowel, so "tokoro" gives "toko" and "selun" gives
 // "selu". Cutting there never splits a pair such as "sh", or runs two stems' consonants together.
 // A form with no known vowel loses one letter. Any blank letters that would be left at the end go
-// too. Returns none if there's nothing more to cut.
-pub fn clip(form: Str, vowels: Str) -> Text? {
-  claim if result is some(clipped) { clipped.size < form.size }
+// too. Returns false if there's nothing more to cut.
+pub fn Stem.clip(edit self, vowels: Vowels) -> Bool {
+  claim if result { @letters.size < old @letters.size } else { @letters.size == old @letters.size }
 
-  letters = unicode.graphemes(form).list()
-  if letters.size <= 1 { return none }
+  last = @letters.size - 1
+  if last <= 0 or @first_vowel == last { return false }
 
-  known = Vowels(vowels)
-  is_vowel = letters.map(letter => known.has(letter))
-  cut_after = if is_vowel.has(true) {
-    try is_vowel[..letters.size - 1].find_last_where(it_is => it_is)
+  cut_after = if @first_vowel is some(at) and at < last {
+    @letters[..last].find_last_where(letter => vowels.has(letter)) else return false
   } else {
-    letters.size - 2
+    last - 1
   }
 
-  last_kept = try letters[..cut_after + 1].find_last_where(letter => not is_blank(letter))
-  dropped = letters[last_kept + 1..]
-  prove dropped.size > 0 and dropped[0].size > 0
-  form.first_bytes(form.size - dropped.join("").size)
+  last_kept =
+    @letters[..cut_after + 1].find_last_where(letter => not is_blank(letter)) else return false
+  @letters.truncate(last_kept + 1)
+  true
 }
 
 // The caller's vowels, taken apart as the letters that they're compared with are.
-type Vowels { chars: List<Char>, signs: List<List<Char>> }
+pub type Vowels { chars: List<Char>, signs: List<List<Char>> }
 
 // The signs are picked out as they're written. Normalizing the list first would merge two that
 // stand together, or find one inside a listed letter.
-fn Vowels.new(listed: Str) -> Vowels {
+pub fn Vowels.new(listed: Str) -> Vowels {
   signs = listed.char_list().filter(char => is_vowel_sign(char))
   Vowels { chars: base_chars(listed), signs: signs.map(sign => base_chars("{sign}")) }
 }
