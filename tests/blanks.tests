@@ -1,4 +1,4 @@
-// Spaces and invisible letters in roots and affixes.
+// Spaces and invisible letters in roots, affixes and bans.
 
 import unicode
 import vocabulary { Affix, CompoundOrder, Entry, Link, Meaning, Options, Sketch, grow }
@@ -43,6 +43,34 @@ test "a space is allowed inside a root and beside a stem, and so is an accent al
   })
 
   expect dictionary.form("hunt") == "ta ki" and dictionary.form("hunter") == "ta ki ri"
+}
+
+// With no ban, a road is "nike".
+fn roads(banned: [Text]) -> Sketch {
+  Sketch {
+    meanings: [Meaning.basic("go", 9), Meaning("road", 1)],
+    links: [Link("road", :derived("PLACE"), "go")],
+    roots: ["ni", "tokon"],
+    affixes: [Affix.suffix("PLACE", "ke")],
+    banned,
+  }
+}
+
+test "a ban with a blank letter at either end is refused" {
+  (ban, edge) =
+    each(("nike\r", "ends"), ("nike ", "ends"), ("\u{feff}nike", "begins"), (" ", "begins"))
+
+  expect refusal(roads(["zz", ban])) == "banned[1] {edge} with a space or an invisible letter"
+}
+
+test "a ban may be empty, or have a space inside it" {
+  expect grow(roads(["", "ni ke"])).form("road") == "nike"
+  expect grow(roads(["", "ni ke", "nike"])).form("road") == "tokon"
+}
+
+test "an invisible character that clings to a letter is accepted, and makes a different form" {
+  expect grow(roads(["nike\u{200c}"])).form("road") == "nike"
+  expect grow(sun_and_moon(["wa", "wa\u{200c}"])).form("moon") == "wa\u{200c}"
 }
 
 test "a name or a role may have spaces around it" {
