@@ -163,10 +163,19 @@ fn Sketch.checked_names(self) -> Set<Text> fails Problem {
 }
 
 pub spec fn Sketch.is_sound(self, options: Options) -> Bool {
-  @has_sound_lists() and @can_keep_each_word(options) and @can_share_its_forms()
+  @has_sound_lists()
+    and @can_keep_each_word(options)
+    and @can_share_its_forms()
+    and @has_sound_bans()
 }
 
-// Apart from the list of kept words.
+spec fn Sketch.has_sound_bans(self) -> Bool {
+  opaque
+
+  every form in @banned { not spelling.begins_blank(form) and not spelling.ends_blank(form) }
+}
+
+// Apart from the kept words and the bans.
 spec fn Sketch.has_sound_lists(self) -> Bool {
   opaque
 

@@ -82,9 +82,10 @@ test "a name or a role may have spaces around it" {
   expect refusal(sketch) is none
 }
 
-// Holds a form to the rule in each of its three uses.
+// Holds a form to the rule in each of its uses.
 fn check_form(form: Str, begins_blank: Bool, ends_blank: Bool) {
   expect (refusal(sun_and_moon([form])) is none) == not (begins_blank or ends_blank)
+  expect (refusal(roads([form])) is none) == not (begins_blank or ends_blank)
 
   // An affix that's only white space is refused on either side.
   is_empty = form.char_list().all(char => char.is_space())
