@@ -1,10 +1,5 @@
 # Notes
 
-## Open questions
-1. What should happen if a kept word's form is banned? It can't both stay (rule 10) and go (rule
-   12), so today the sketch is refused, and the problem names the meaning. That goes even for a form
-   that was coined by hand, which is no root and which no recipe could spell.
-
 ## Rules that must always hold
 1. Every meaning that I give gets a word or is listed as unreachable, and never both.
 2. No word derives from itself, however many steps lie between.
@@ -16,16 +11,17 @@
 6. Handing out spare roots never costs a meaning its word.
 7. No root is listed as unused that a word which is free to change should have had. README.md says
    which words those are, and what they should have. A kept word isn't one.
-8. A root or an affix with a stray space or invisible letter at its outer edge is refused.
+8. A root, an affix or a ban with a blank letter at its outer edge is refused.
 9. No meaning goes without a word while a rarer one that isn't basic or kept holds a root that no
    other word comes from.
 10. A word that I keep is in the dictionary with just the form that I gave, in NFC, whatever else I
     add or change, unless the sketch is refused.
 11. If I keep all the words of any dictionary, in any order, with the same sketch and options,
     they're accepted, and I get the same words and the same unreachable meanings.
-12. No word in my dictionary has a form that I've banned.
-13. Banning a form that's none of my roots, and that no recipe could spell, whole or clipped,
-    changes nothing, unless it's a kept word's form.
+12. No word in my dictionary has a form that I've banned. A sketch that keeps a word whose form it
+    bans is refused, even if I coined the form.
+13. A ban that's accepted changes nothing if it's none of my roots, and no recipe could spell it,
+    whole or clipped.
 14. A stem that has a vowel which I've listed, as a letter or as a sign, is only ever cut just after
     one.
 

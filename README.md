@@ -137,7 +137,8 @@ algebra   -       -             unreachable: not linked to a basic meaning
 ```
 
 - A ban is on a whole word, so a longer word may contain the form. Forms are compared in NFC, and
-  case matters. Listing one twice, or one that no word could have, does no harm.
+  case matters. Listing one twice, or one that no word could have, does no harm. But one that
+  begins or ends with a blank letter, such as a carriage return, is refused.
 - A banned form is passed over, like one that would sound like another word. The next recipe is
   tried, and shortening goes on to its next cut. A meaning with no other way calls for a root, and
   its reason is `:blocked(:banned(form))`, unless there's a word that was too long to name first.
@@ -254,11 +255,12 @@ That's rare in a small language and usual in a very large one, and has two effec
 `grow` fails with a `Problem` if a name, role, root or affix is blank, a meaning is listed twice or
 has a negative frequency, or a link names an unknown meaning or joins one to itself.
 
-It also fails if a root begins or ends with a blank letter, a prefix begins with one or a suffix
-ends with one. A letter is blank if Unicode classes all of its characters as white space or as
-default-ignorable. Nothing is trimmed. A space is allowed inside a root, and where an affix meets
-its stem. Other forms that merely look alike, such as a Latin "a" and a Cyrillic "а", count as
-different.
+It also fails if a root or a ban begins or ends with a blank letter, a prefix begins with one or a
+suffix ends with one. A letter is blank if Unicode classes all of its characters as white space or
+as default-ignorable. Nothing is trimmed. A space is allowed inside a root or a ban, and where an
+affix meets its stem, and a ban may be empty. An invisible character that clings to a letter, such
+as U+200C, is part of that letter. It's accepted, and makes a different form. Other forms that
+merely look alike, such as a Latin "a" and a Cyrillic "а", count as different too.
 
 The list of kept words is refused, with a problem that names the meanings, if:
 - a kept meaning isn't in the sketch, or is kept twice;
@@ -333,8 +335,8 @@ Where those proofs stop:
   a meaning which could be built is never listed as out of roots.
 - For a kept word, it's only tested that it counts as built whenever it should, which recipe it's
   given, and which member of a circle is the root.
-- It's only tested that banning a form changes nothing if it's no root, no kept word and nothing
-  that a recipe could spell.
+- It's only tested that a ban which is accepted changes nothing if it's no root, no kept word and
+  nothing that a recipe could spell.
 - `grow` is proved not to panic, apart from two places. One is the `graph` package's search for
   circles, which is only tested, and is proved to be given a valid graph. The other is two sums that
   are checked at run time, and can only overflow with more words than memory holds.

@@ -67,6 +67,9 @@ pub type Problem =
   | root_ends_blank(Int)
   | prefix_begins_blank(Int)
   | suffix_ends_blank(Int)
+  // In a ban, it would leave the form that was meant free to be used.
+  | ban_begins_blank(Int)
+  | ban_ends_blank(Int)
   // Each of these names the meaning of a kept word.
   | unknown_kept_meaning(Text)
   | kept_twice(Text)
@@ -94,6 +97,8 @@ Problem is Shown {
       :root_ends_blank(at) => "roots[{at}] ends with {stray}"
       :prefix_begins_blank(at) => "affixes[{at}] is a prefix that begins with {stray}"
       :suffix_ends_blank(at) => "affixes[{at}] is a suffix that ends with {stray}"
+      :ban_begins_blank(at) => "banned[{at}] begins with {stray}"
+      :ban_ends_blank(at) => "banned[{at}] ends with {stray}"
       :unknown_kept_meaning(name) => "\"{name}\" is kept, but isn't among the meanings"
       :kept_twice(name) => "the meaning \"{name}\" is kept twice"
       :kept_form_empty(name) => "the kept form of \"{name}\" is empty"
@@ -116,9 +121,19 @@ pub fn Sketch.check(self, options: Options = Options {}) fails Problem {
 
   names = @checked_names()
   @check_shared_forms(@kept_forms(names, options))
+  @check_bans()
 }
 
-// Checks every list but the kept words, and returns the meanings' names.
+fn Sketch.check_bans(self) fails Problem {
+  claim succeeds == @has_sound_bans()
+
+  for at, form in @banned {
+    if spelling.begins_blank(form) { fail :ban_begins_blank(at) }
+    if spelling.ends_blank(form) { fail :ban_ends_blank(at) }
+  }
+}
+
+// Checks every list but the kept words and the bans, and returns the meanings' names.
 fn Sketch.checked_names(self) -> Set<Text> fails Problem {
   claim succeeds == @has_sound_lists()
   claim if succeeds {
@@ -172,7 +187,9 @@ pub spec fn Sketch.is_sound(self, options: Options) -> Bool {
 spec fn Sketch.has_sound_bans(self) -> Bool {
   opaque
 
-  every form in @banned { not spelling.begins_blank(form) and not spelling.ends_blank(form) }
+  every form in @banned {
+    not spelling.begins_blank(form) and not spelling.ends_blank(form)
+  }
 }
 
 // Apart from the kept words and the bans.

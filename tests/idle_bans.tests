@@ -22,7 +22,7 @@ fn near_misses(case: Case) -> List<Text> {
   given = taken + case.sketch.affixes.map(affix => affix.form)
   var forms: List<Text> = [""]
   for form in given + case.grown().words().map(word => word.form) {
-    forms += [form.upper_ascii(), "{form} ", "{form}z", "i{form}"]
+    forms += [form.upper_ascii(), "{form} {form}", "{form}z", "i{form}"]
     for cut in 0..form.size { forms += [copy form[..cut], copy form[cut..]] }
   }
 
