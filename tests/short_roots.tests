@@ -1,6 +1,6 @@
 // Who gets the shorter roots.
 
-import vocabulary { Dictionary, Link, Meaning, Options, Sketch, grow }
+import vocabulary { Affix, Dictionary, Link, Meaning, Options, Sketch, grow }
 import ./languages { Case, roomy_case, scarce_case }
 
 test "a short root that was set aside and not taken goes to a meaning that has a longer one" {
@@ -163,4 +163,35 @@ test "meanings that are basic or have nothing to build on stay in order when roo
 
 test "needed roots go by frequency in any such language" (seed: u32) {
   check_frequent_have_shorter(roomy_case(seed))
+}
+
+test "a root that comes free doesn't put a rare meaning ahead of a basic one" {
+  // Road is "nike" until say takes the shortest root. That frees "nike" for foot, which had none.
+  dictionary = grow(Sketch {
+    meanings: [
+      Meaning.basic("mouth", 68),
+      Meaning.basic("go", 60),
+      Meaning.basic("sun", 51),
+      Meaning("speech", 96),
+      Meaning("say", 83),
+      Meaning("road", 52),
+      Meaning("foot", 48),
+      Meaning("lip", 44),
+    ],
+    links: [
+      Link("say", :extension_of, "mouth"),
+      Link("say", :confusable_with, "mouth"),
+      Link("speech", :extension_of, "say"),
+      Link("road", :derived("PLACE"), "go"),
+      Link("foot", :related_to, "go"),
+      Link("lip", :related_to, "mouth"),
+    ],
+    roots: ["o", "ni", "sul", "nike", "tokoro"],
+    affixes: [Affix.suffix("PLACE", "ke")],
+  })
+
+  expect dictionary.form("sun") == "nike" and dictionary.form("foot") == "tokoro"
+  expect dictionary.meanings_of("o") == ["say", "speech"] and dictionary.form("mouth") == "ni"
+  expect dictionary.form("go") == "sul" and dictionary.form("road") == "sulke"
+  expect dictionary.unreachable == Map.of_pairs([("lip", :out_of_roots(:no_sources))])
 }
