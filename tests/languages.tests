@@ -210,3 +210,32 @@ pub fn roomy_case(seed: u32) -> Case {
 
   Case { sketch, options }
 }
+
+// There are too few roots, and a derived word is often spelled like one of them. So a root may come
+// free whenever others change hands.
+pub fn crowded_case(seed: u32) -> Case {
+  var rng = random.new(seed)
+  var sketch = Sketch { meanings: [], affixes: [Affix.suffix("A", "a"), Affix.suffix("B", "ka")] }
+  count = 6 + rng.below(14)
+  basics = 1 + rng.below(4)
+  for n in 0..count {
+    name = "m{n}"
+    sketch.meanings.push(Meaning { name, frequency: rng.below(100), is_basic: n < basics })
+    if n < basics { continue }
+
+    older = "m{rng.below(n)}"
+    sketch.links += match rng.below(9) {
+      0 | 1 => [Link(name, :derived("A"), older)]
+      2 => [Link(name, :derived("B"), older)]
+      3 => [Link(name, :extension_of, older)]
+      4 | 5 => [Link(name, :extension_of, older), Link(name, :confusable_with, older)]
+      else => [Link(name, :related_to, older)]
+    }
+  }
+
+  for _ in 0..basics + 1 + rng.below(count / 2) {
+    sketch.roots.push(["k", "t"][rng.below(2)] + "a".repeat(rng.below(7)))
+  }
+
+  Case { sketch, options: Options { max_length: 6 + rng.below(3) } }
+}

@@ -15,6 +15,7 @@ pub fn replay(sketch: Sketch, options: Options, dictionary: Dictionary, late: Se
   var model = Model.of(sketch, options, dictionary)
   for meaning, entry in dictionary.entries { model.follow(meaning, entry, late.has(meaning)) }
   model.check_coverage(dictionary)
+  model.check_founders(dictionary)
   model.check_last_step(dictionary, late)
   model.check_spare_roots(dictionary, late)
 }
@@ -40,6 +41,7 @@ pub fn audit(sketch: Sketch, options: Options, dictionary: Dictionary) {
   }
 
   model.check_coverage(dictionary)
+  model.check_founders(dictionary)
 }
 
 type Model {
@@ -340,6 +342,33 @@ fn Model.check_coverage(self, dictionary: Dictionary) {
       must(@meanings[meaning].frequency <= frequency, meaning, "no rarer meaning has a lone root")
     }
   }
+}
+
+// The meanings that are basic, or whose links offer nothing, have roots in order of frequency. One
+// that got its root after a rarer one did may have a longer one, but a basic meaning may not.
+fn Model.check_founders(self, dictionary: Dictionary) {
+  founders = dictionary.entries.filter((meaning, entry) => {
+    entry.origin is :root(_)
+      and not entry.is_kept
+      and (@meanings[meaning].is_basic or not @has_recipe(meaning))
+  })
+
+  // For each length of root, the highest frequency among those that have one so far.
+  var highest = Map<Int, Int>()
+  basics = founders.keys().filter(meaning => @meanings[meaning].is_basic)
+  for meaning in basics + founders.keys() {
+    (length, frequency) = (letters(founders[meaning].form), @meanings[meaning].frequency)
+    is_in_turn = highest.all((longer, other) => longer <= length or other <= frequency)
+    must(is_in_turn, meaning, "no more frequent founder has a longer root")
+    highest[length] = max(highest.get(length) else 0, frequency)
+  }
+}
+
+fn Model.has_recipe(self, meaning: Str) -> Bool {
+  kinds = (@links.get(meaning) else []).map(link => link.kind)
+  kinds.has(:extension_of)
+    or (kinds.has(:kind_of) and kinds.has(:related_to))
+    or @sketch.affixes.any(affix => kinds.has(:derived(affix.role)))
 }
 
 fn Model.check_last_step(self, dictionary: Dictionary, late: Set<Text>) {

@@ -1,7 +1,8 @@
 // Who gets the shorter roots.
 
 import vocabulary { Affix, Dictionary, Link, Meaning, Options, Sketch, grow }
-import ./languages { Case, roomy_case, scarce_case }
+import ./languages { Case, crowded_case, roomy_case, scarce_case }
+import ./replay { audit }
 
 test "a short root that was set aside and not taken goes to a meaning that has a longer one" {
   // Grief would have gained by "wa", until the tear got a root for it to share.
@@ -194,4 +195,43 @@ test "a root that comes free doesn't put a rare meaning ahead of a basic one" {
   expect dictionary.meanings_of("o") == ["say", "speech"] and dictionary.form("mouth") == "ni"
   expect dictionary.form("go") == "sul" and dictionary.form("road") == "sulke"
   expect dictionary.unreachable == Map.of_pairs([("lip", :out_of_roots(:no_sources))])
+}
+
+fn check_crowded(seed: u32) {
+  case = crowded_case(seed)
+  audit(case.sketch, case.options, case.grown())
+}
+
+test "the founders keep their order in any language whose roots come free" (seed: u32) {
+  check_crowded(seed)
+}
+
+test "and in the same forty thousand, of which a few have to trade" {
+  set_time_limit(120s)
+  for seed in 0..40_000 { check_crowded(u32(seed)) }
+}
+
+test "the founders trade roots and no word is lost, in some rare languages" {
+  // In the first four, one that had no root picks up a long one. In the others, it picks up a short
+  // one. The last two of each have to trade in place.
+  (seed, words) = each(
+    (17067, 15),
+    (171756, 12),
+    (24110, 14),
+    (107270, 13),
+    (2385, 12),
+    (13086, 13),
+    (89181, 15),
+    (1276009, 13),
+  )
+  case = crowded_case(u32(seed))
+  check_crowded(u32(seed))
+  check_founders_in_order(case)
+  expect case.grown().entries.size == words
+}
+
+test "the founders' order comes first where a trade has to cost a word" {
+  seed: u32 = each(32852, 41042, 103611, 440588, 1008894)
+  check_crowded(seed)
+  check_founders_in_order(crowded_case(seed))
 }
