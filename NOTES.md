@@ -1,5 +1,10 @@
 # Notes
 
+## Open questions
+1. Should the order of roots (rule 15) come ahead of a meaning's word? Very rarely, the trade that
+   restores the order makes a built word clash with another, and no root is left for it. Today the
+   order wins, unless the only meanings that are out of order have just got their roots.
+
 ## Rules that must always hold
 1. Every meaning that I give gets a word or is listed as unreachable, and never both.
 2. No word derives from itself, however many steps lie between.
@@ -24,6 +29,8 @@
     whole or clipped.
 14. A stem that has a vowel which I've listed, as a letter or as a sign, is only ever cut just after
     one.
+15. Basic meanings and those whose links offer nothing get their roots in order of frequency, apart
+    from the exceptions that README.md gives.
 
 ## Other rules
 - A meaning is unreachable if no chain of links joins it to a basic or a kept meaning, or if it

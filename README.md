@@ -216,6 +216,10 @@ miss a shorter form that a new one would allow, and it keeps its form if a new o
 meaning that has just got a root may have a longer one than its frequency earns, or have one
 although it could now be built.
 
+With that one exception, basic meanings and those with nothing to build on end with their roots in
+order of frequency. If a root that came free has upset the order, they trade. Very rarely a word
+that's built on one of those roots then clashes with another, and its meaning goes without.
+
 ## Spare roots
 
 A meaning that has no other way to get a word comes first, and handing out spare roots never costs a

@@ -20,6 +20,11 @@ pub type Growth {
   pub readonly passed_over: Map<Text, List<Text>> = Map(),
   // The meanings that took a root although a word could be built for them.
   pub readonly spared: Set<Text> = Set(),
+  // Whether roots have changed hands since the pass.
+  pub readonly is_handed_over: Bool = false,
+  // The meanings that kept their forms through that, or else the founders that began the pass. Any
+  // other has only just got its word.
+  pub readonly incumbents: Set<Text> = Set(),
   supply: RootSupply,
   favored: Set<Text>,
   replacements_left: Size,
@@ -71,6 +76,7 @@ pub fn Growth.run(setting: Frozen<Setting>, plan: Plan) -> Growth {
   var growth = Growth {
     setting,
     lexicon: setting.kept,
+    incumbents: plan.founders,
     supply: RootSupply(setting.roots, plan.reserved),
     favored: plan.favored,
     replacements_left: plan.replacements,

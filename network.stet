@@ -117,6 +117,11 @@ spec fn are_linked(links: [Link], a: Str, b: Str) -> Bool {
   }
 }
 
+// Whether a meaning is basic, or its links offer nothing to build on.
+pub fn Network.is_founder(self, name: Str) -> Bool {
+  @meanings.get(name) is some(meaning) and (meaning.is_basic or not @sources.has(name))
+}
+
 pub fn Network.most_frequent_first(self, names: [Text]) -> List<Text> {
   proved require every name in names { @meanings.has(name) }
 

@@ -1,5 +1,5 @@
 // Moves roots from rare meanings to more frequent ones that have no word. Only a root that no other
-// word comes from is moved, so unlike another pass this changes no built word.
+// word comes from is handed over, so unlike another pass that changes no built word.
 
 part of growth
 
@@ -25,7 +25,54 @@ pub fn Growth.handed_over(self, rounds: Size) -> Growth {
   third = second.without(Set())
   proof giving_way_chains(self, first, second.lexicon.entries)
   proof giving_way_chains(self, second, third.lexicon.entries)
-  third
+  unchanged =
+    @lexicon.entries.filter((name, word) => third.lexicon.entries.get(name)?.form == word.form)
+  Growth { ..third, is_handed_over: true, incumbents: Set.of(unchanged.keys()) }
+}
+
+// Gives some founders each other's roots, and builds again only the words that come from those.
+pub fn Growth.with_trades(self, trades: Map<Text, Text>) -> Growth {
+  proved require @has_spent_no_spares()
+  claim identical(result.setting, @setting) and result.has_spent_no_spares()
+
+  var growth = Growth {
+    setting: @setting,
+    lexicon: copy @setting.kept,
+    supply: RootSupply(@setting.roots, trades),
+    favored: Set(),
+    replacements_left: 0,
+  }
+
+  for name, word in @lexicon.entries {
+    invariant growth.is_part_of(self) and growth.is_thrifty()
+
+    if growth.has_word(name) or trades.has(name) { continue }
+    if word.sources().all(source => growth.has_word(source)) { growth.keep(name, self) }
+  }
+
+  network = @setting.network
+  for name, _ in trades {
+    if network.is_founder(name) and not growth.has_word(name) {
+      proof nothing_to_build_on(@setting, growth.lexicon.entries, name)
+      growth.give_root(name, :no_sources)
+    }
+  }
+
+  growth.settle(network.meanings.keys().filter(name => not growth.has_word(name)))
+  growth
+}
+
+// Whether these entries leave out a meaning that has a word here, and that needn't give way.
+pub fn Growth.is_wronged_by(self, entries: Map<Text, Entry>) -> Bool {
+  claim result != @only_gives_way_to_needier(entries)
+
+  meanings = @setting.network.meanings
+  wordless = meanings.filter((name, _) => not @has_word(name))
+  highest = wordless.map((_, meaning) => meaning.frequency).max()
+  @lexicon.entries.any((name, entry) => {
+    is_outdone = highest is some(frequency) and meanings[name].frequency < frequency
+    not entries.has(name) and (meanings[name].is_basic or entry.is_kept or not is_outdone)
+  })
 }
 
 // Finds the holders that have to give way, by trying it with a few more in each round, rarest

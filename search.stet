@@ -9,7 +9,7 @@ import ./memory
 import ./plan { Plan }
 import ./setting { Setting }
 import ./spelling
-import ./trades { by_frequency, for_unused_roots, root_holders }
+import ./trades { by_frequency, for_unused_roots, root_holders, slighted_founders }
 
 // What all the passes have in common.
 type Search { setting: Frozen<Setting>, thrifty_plan: Plan, thrifty_effort: i128 }
@@ -25,6 +25,13 @@ pub fn best_growth(setting: Frozen<Setting>) -> Growth {
 
   thrifty = needed_growth(setting)
   if not is_complete(thrifty) { return thrifty }
+  with_spare_roots(setting, thrifty)
+}
+
+fn with_spare_roots(setting: Frozen<Setting>, thrifty: Growth) -> Growth {
+  proved require identical(thrifty.setting, setting), is_complete(thrifty), thrifty.is_thrifty()
+  claim identical(result.setting, setting)
+  claim every name, _ in setting.network.meanings { result.lexicon.entries.has(name) }
 
   search = Search { setting, thrifty_plan: Plan.thrifty(setting), thrifty_effort: effort(thrifty) }
   var passes_left = tries(setting.network.meanings.size)
@@ -43,6 +50,22 @@ pub fn needed_growth(setting: Frozen<Setting>) -> Growth {
   claim identical(result.setting, setting) and result.is_frugal() and result.has_none_outranked()
   claim thrifty_growth(setting).only_gives_way_to_needier(result.lexicon.entries)
 
+  fair = fair_growth(setting)
+  if slighted_founders(fair).is_empty() { return fair }
+
+  // Dealing the spare roots may put the founders in order by itself, which costs no word.
+  if is_complete(fair) and slighted_founders(with_spare_roots(setting, fair)).is_empty() {
+    return fair
+  }
+
+  with_founders_in_order(setting, fair)
+}
+
+// The first pass, with any scarce roots moved to the more frequent meanings.
+fn fair_growth(setting: Frozen<Setting>) -> Growth {
+  claim identical(result.setting, setting) and result.is_frugal() and result.has_none_outranked()
+  claim thrifty_growth(setting).only_gives_way_to_needier(result.lexicon.entries)
+
   var growth = thrifty_growth(setting)
   if not is_complete(growth) { growth = in_order(growth) }
   if growth.is_fair() { return growth }
@@ -50,6 +73,60 @@ pub fn needed_growth(setting: Frozen<Setting>) -> Growth {
   fair = in_order(made_fair(growth), stays_fair: true)
   proof giving_way_chains(thrifty_growth(setting), growth, fair.lexicon.entries)
   fair
+}
+
+// A founder that had no root may get one that came free, which can be of any length. The founders
+// then have to trade theirs, and that may free another.
+fn with_founders_in_order(setting: Frozen<Setting>, take start: Growth) -> Growth {
+  proved require identical(start.setting, setting), start.is_frugal(), start.has_none_outranked()
+  claim identical(result.setting, setting) and result.is_frugal() and result.has_none_outranked()
+  claim identical(result, old start)
+    or thrifty_growth(setting).only_gives_way_to_needier(result.lexicon.entries)
+
+  rounds = tries(setting.network.meanings.size)
+  spec given = start
+  var growth = start
+  for _ in 0..=rounds {
+    invariant identical(growth.setting, setting)
+      and growth.is_frugal()
+      and growth.has_none_outranked()
+    invariant identical(growth, given)
+      or thrifty_growth(setting).only_gives_way_to_needier(growth.lexicon.entries)
+
+    // One that has just got its root keeps it rather than cost a word. After a handover, a pass
+    // for it has been tried already.
+    slighted = slighted_founders(growth)
+    are_all_new = not slighted.any(name => growth.incumbents.has(name))
+    if slighted.is_empty() or (are_all_new and growth.is_handed_over) { return growth }
+
+    next = after_founders_trade(growth, rounds)
+    if are_all_new and not keeps_every_word(next, growth) { return growth }
+    if thrifty_growth(setting).is_wronged_by(next.lexicon.entries) { break }
+    growth = next
+  }
+
+  // In the first pass the founders have the shortest roots, so any of those that's given up goes
+  // back to a founder ahead of all the rarer ones.
+  thrifty_growth(setting).handed_over(rounds)
+}
+
+// Runs the pass again with the founders' roots in order. If that costs a meaning its word, leaving
+// the other words as they are may not. If both do, the order comes first.
+fn after_founders_trade(growth: Growth, rounds: Size) -> Growth {
+  proved require growth.is_frugal()
+  claim identical(result.setting, growth.setting)
+    and result.is_frugal()
+    and result.has_none_outranked()
+
+  setting = growth.setting
+  trades = by_frequency(growth, name => setting.network.is_founder(name))
+  next = Growth.run(setting, Plan.thrifty(setting).traded(growth.lexicon.entries, Set(), trades))
+  if not keeps_every_word(next, growth) {
+    in_place = growth.with_trades(trades).handed_over(rounds)
+    if keeps_every_word(in_place, growth) { return in_place }
+  }
+
+  if next.is_fair() and wastes_no_root(next) { next } else { next.handed_over(rounds) }
 }
 
 // A root that's handed over comes after the other words, which might have been built on it. So this
@@ -139,7 +216,7 @@ spec fn Search.accepts(self, growth: Growth) -> Bool {
 
 // Deals all the roots again, with the spare ones among them. It tries smaller and smaller budgets,
 // and falls back on the thrifty pass.
-fn Search.generous(self, take thrifty: Growth) -> Growth {
+fn Search.generous(self, thrifty: Growth) -> Growth {
   proved require @accepts(thrifty), thrifty.is_thrifty()
   claim @accepts(result)
 
@@ -154,7 +231,10 @@ fn Search.generous(self, take thrifty: Growth) -> Growth {
     generous = Growth.run(@setting, plan)
     if @is_affordable(generous) {
       found = overtaken_in(generous)
-      if found.is_empty() { return generous }
+
+      // If too few roots are left to deal, a rare founder may pick up a short one that was left
+      // out.
+      if found.is_empty() and slighted_founders(generous).is_empty() { return generous }
       overtaken.add_all(found)
 
       // If one of them had a root set aside, an earlier word came to be spelled like that root.

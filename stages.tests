@@ -4,6 +4,7 @@ import ./vocabulary { Entry, Options, Sketch }
 import ./leftovers { Leftovers }
 import ./search { best_growth, thrifty_growth }
 import ./setting { Setting }
+import ./trades { slighted_founders }
 
 fn setting_of(sketch: Sketch, options: Options) -> Frozen<Setting> {
   sketch.check(options)
@@ -35,4 +36,11 @@ pub fn heirs(sketch: Sketch, options: Options) -> Map<Text, Entry> {
 pub fn thrifty_stages(sketch: Sketch, options: Options) -> (Map<Text, Entry>, Map<Text, Entry>) {
   growth = thrifty_growth(setting_of(sketch, options))
   (growth.lexicon.entries, Leftovers.hand_out(growth).lexicon.entries)
+}
+
+// The founders that are out of order, and haven't just got their roots, if the first pass only has
+// its roots handed over. That's what `grow` falls back on.
+pub fn slighted_in_fallback(sketch: Sketch, options: Options) -> List<Text> {
+  growth = thrifty_growth(setting_of(sketch, options)).handed_over(100)
+  slighted_founders(growth).filter(name => growth.incumbents.has(name))
 }

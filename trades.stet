@@ -41,6 +41,22 @@ pub fn by_frequency(growth: Growth, may_trade: fn(Str) -> Bool) -> Map<Text, Tex
   trades
 }
 
+// The founders that have a longer root than a less frequent one has.
+pub fn slighted_founders(growth: Growth) -> List<Text> {
+  network = growth.setting.network
+  held = holdings(growth).filter(holding => network.is_founder(holding.meaning)).reversed()
+  var slighted = List<Text>(), shortest = Int.max_value()
+  for alike in held.chunks_by(holding => network.meanings.get(holding.meaning)?.frequency) {
+    for holding in alike {
+      if spelling.length(holding.root) > shortest { slighted.push(holding.meaning) }
+    }
+
+    for holding in alike { shortest = min(shortest, spelling.length(holding.root)) }
+  }
+
+  slighted
+}
+
 pub fn root_holders(growth: Growth) -> List<Text> {
   holdings(growth).map(holding => holding.meaning)
 }

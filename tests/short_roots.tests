@@ -3,6 +3,7 @@
 import vocabulary { Affix, Dictionary, Link, Meaning, Options, Sketch, grow }
 import ./languages { Case, crowded_case, roomy_case, scarce_case }
 import ./replay { audit }
+import ../stages { slighted_in_fallback }
 
 test "a short root that was set aside and not taken goes to a meaning that has a longer one" {
   // Grief would have gained by "wa", until the tear got a root for it to share.
@@ -200,6 +201,7 @@ test "a root that comes free doesn't put a rare meaning ahead of a basic one" {
 fn check_crowded(seed: u32) {
   case = crowded_case(seed)
   audit(case.sketch, case.options, case.grown())
+  expect slighted_in_fallback(case.sketch, case.options).is_empty()
 }
 
 test "the founders keep their order in any language whose roots come free" (seed: u32) {
@@ -234,4 +236,10 @@ test "the founders' order comes first where a trade has to cost a word" {
   seed: u32 = each(32852, 41042, 103611, 440588, 1008894)
   check_crowded(seed)
   check_founders_in_order(crowded_case(seed))
+}
+
+test "but one that has just got a long root keeps it, rather than cost a word" {
+  (seed, words) = each((7829, 8), (25270, 12), (25584, 13))
+  check_crowded(u32(seed))
+  expect crowded_case(u32(seed)).grown().entries.size == words
 }
