@@ -1,4 +1,4 @@
-// Spaces and invisible letters in roots, affixes and bans.
+// Spaces and invisible letters in forms, names and roles.
 
 import unicode
 import vocabulary { Affix, CompoundOrder, Entry, Link, Meaning, Options, Sketch, grow }
@@ -71,6 +71,24 @@ test "a ban may be empty, or have a space inside it" {
 test "an invisible character that clings to a letter is accepted, and makes a different form" {
   expect grow(roads(["nike\u{200c}"])).form("road") == "nike"
   expect grow(sun_and_moon(["wa", "wa\u{200c}"])).form("moon") == "wa\u{200c}"
+}
+
+fn tears(role: Str) -> Sketch {
+  Sketch {
+    meanings: [Meaning.basic("eye", 9), Meaning.basic("water", 8), Meaning("tear", 1)],
+    links: [Link("tear", :derived(role), "eye")],
+    roots: ["mi", "wa", "to"],
+  }
+}
+
+test "a link with a blank role is refused, but one whose role no affix has isn't" {
+  expect refusal(tears(each("", " ", "\u{200b}"))) == "links[0] has a blank role"
+  expect grow(tears("THING")).form("tear") == "to"
+}
+
+test "a name or an affix's role that's only an invisible letter is refused" {
+  expect grow(Sketch { meanings: [Meaning.basic("\u{200b}", 1)] }) fails :blank_meaning(0)
+  expect grow(sun_and_moon([], [Affix.suffix("\u{200b}", "ri")])) fails :blank_affix(0)
 }
 
 test "a name or a role may have spaces around it" {
