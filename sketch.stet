@@ -196,15 +196,16 @@ spec fn Sketch.has_sound_bans(self) -> Bool {
 spec fn Sketch.has_sound_lists(self) -> Bool {
   opaque
 
-  (every meaning in @meanings { not is_blank(meaning.name) and meaning.frequency >= 0 })
+  (every meaning in @meanings { not spelling.is_blank(meaning.name) and meaning.frequency >= 0 })
     and (every i in 0..@meanings.size {
       every j in 0..i { @meanings[i].name != @meanings[j].name }
     })
     and (every link in @links {
       @lists(link.from) and @lists(link.to) and link.from != link.to
     })
+    and (every link in @links { if link.kind is :derived(role) { not spelling.is_blank(role) } })
     and (every root in @roots { not is_blank(root) })
-    and (every affix in @affixes { not is_blank(affix.role) and not is_blank(affix.form) })
+    and (every affix in @affixes { not spelling.is_blank(affix.role) and not is_blank(affix.form) })
     and (every root in @roots {
       not spelling.begins_blank(root) and not spelling.ends_blank(root)
     })

@@ -16,8 +16,9 @@ pub fn ends_blank(form: Str) -> Bool {
   unicode.graphemes(form).last() is some(letter) and is_blank(letter)
 }
 
-fn is_blank(letter: Str) -> Bool {
-  letter.char_list().all(char => char.is_space() or unicode.is_default_ignorable(char))
+// Whether a letter is blank, or a text has only such letters. The empty text is blank too.
+pub fn is_blank(text: Str) -> Bool {
+  text.char_list().all(char => char.is_space() or unicode.is_default_ignorable(char))
 }
 
 // The result is normalized again, since a part may begin with an accent, as a tone suffix does.

@@ -113,11 +113,18 @@ fn check_form(form: Str, begins_blank: Bool, ends_blank: Bool) {
     == not (ends_blank or is_empty)
 }
 
+// Holds a text to the rule as a name, and as either kind of role.
+fn check_label(label: Str, is_blank: Bool) {
+  expect (refusal(Sketch { meanings: [Meaning.basic(label, 1)] }) is none) == not is_blank
+  expect (refusal(sun_and_moon([], [Affix.suffix(label, "ri")])) is none) == not is_blank
+  expect (refusal(tears(label)) is none) == not is_blank
+}
+
 // Some of the blank ones join the letter before them, as the accent does, or the one after.
 const blank_chars = " \t\r\n\u{a0}\u{3000}\u{ad}\u{200b}\u{200d}\u{fe0f}\u{feff}\u{115f}\u{3164}"
 const visible_chars = "a-\u{301}\u{1161}\u{2800}👩"
 
-test "a short form is refused just when the letter at an outer end is all blank" {
+test "a short form is refused just when an outer letter is blank, and a label when all are" {
   chars = (blank_chars + visible_chars).char_list().map(char => "{char}")
   for first in chars {
     for rest in chars.flat_map(second => chars.map(third => second + third) + [second]) + [""] {
@@ -125,6 +132,7 @@ test "a short form is refused just when the letter at an outer end is all blank"
       is_blank = unicode.graphemes(unicode.nfc(form))
         .map(letter => letter.char_list().all(char => blank_chars.char_list().has(char)))
       check_form(form, is_blank[0], is_blank[is_blank.size - 1])
+      check_label(form, not is_blank.has(false))
     }
   }
 }
@@ -133,7 +141,9 @@ test "every character that Unicode calls white space or default-ignorable is bla
   ranges = unicode.property_ranges(each("White_Space", "Default_Ignorable_Code_Point"))
   for range in (ranges else panic("it's a property")).chunks(2) {
     for code in range[0]..=range[1] {
-      check_form("{Char.of(u32(code)) else panic("it's a character")}", true, true)
+      text = "{Char.of(u32(code)) else panic("it's a character")}"
+      check_form(text, true, true)
+      check_label(text, true)
     }
   }
 }
