@@ -16,7 +16,8 @@
 6. Handing out spare roots never costs a meaning its word.
 7. No root is listed as unused that a word which is free to change should have had. README.md says
    which words those are, and what they should have. A kept word isn't one.
-8. A root, an affix or a ban with a blank letter at its outer edge is refused.
+8. A root, an affix or a ban with a blank letter at its outer edge is refused, and so is a blank
+   name or role.
 9. No meaning goes without a word while a rarer one that isn't basic or kept holds a root that no
    other word comes from.
 10. A word that I keep is in the dictionary with just the form that I gave, in NFC, whatever else I

@@ -60,6 +60,7 @@ pub type Problem =
   | negative_frequency(Text)
   | unknown_meaning(Text)
   | link_to_itself(Text)
+  | blank_link_role(Int)
   | blank_root(Int)
   | blank_affix(Int)
   // A letter that can't be seen at the edge of a word would make two forms look like one.
@@ -91,6 +92,7 @@ Problem is Shown {
       :negative_frequency(name) => "the meaning \"{name}\" has a negative frequency"
       :unknown_meaning(name) => "a link names \"{name}\", which isn't among the meanings"
       :link_to_itself(name) => "the meaning \"{name}\" is linked to itself"
+      :blank_link_role(at) => "links[{at}] has a blank role"
       :blank_root(at) => "roots[{at}] is blank"
       :blank_affix(at) => "affixes[{at}] has a blank role or form"
       :root_begins_blank(at) => "roots[{at}] begins with {stray}"
@@ -146,20 +148,22 @@ fn Sketch.checked_names(self) -> Set<Text> fails Problem {
       names.has(name) == any i in 0..at { @meanings[i].name == name }
     }
 
-    if is_blank(meaning.name) { fail :blank_meaning(at) }
+    if spelling.is_blank(meaning.name) { fail :blank_meaning(at) }
     if names.has(meaning.name) { fail :repeated_meaning(meaning.name) }
     if meaning.frequency < 0 { fail :negative_frequency(meaning.name) }
     names.add(meaning.name)
   }
 
-  for link in @links {
+  for at, link in @links {
     if not names.has(link.from) { fail :unknown_meaning(link.from) }
     if not names.has(link.to) { fail :unknown_meaning(link.to) }
     if link.from == link.to { fail :link_to_itself(link.from) }
+    if link.kind is :derived(role) and spelling.is_blank(role) { fail :blank_link_role(at) }
   }
 
-  if @roots.find_where(root => is_blank(root)) is some(at) { fail :blank_root(at) }
-  if @affixes.find_where(affix => is_blank(affix.role) or is_blank(affix.form)) is some(at) {
+  if @roots.find_where(root => is_white_space(root)) is some(at) { fail :blank_root(at) }
+  if @affixes.find_where(affix => spelling.is_blank(affix.role) or is_white_space(affix.form))
+      is some(at) {
     fail :blank_affix(at)
   }
 
@@ -196,16 +200,22 @@ spec fn Sketch.has_sound_bans(self) -> Bool {
 spec fn Sketch.has_sound_lists(self) -> Bool {
   opaque
 
-  (every meaning in @meanings { not spelling.is_blank(meaning.name) and meaning.frequency >= 0 })
+  (every meaning in @meanings {
+    not spelling.is_blank(meaning.name) and meaning.frequency >= 0
+  })
     and (every i in 0..@meanings.size {
       every j in 0..i { @meanings[i].name != @meanings[j].name }
     })
     and (every link in @links {
       @lists(link.from) and @lists(link.to) and link.from != link.to
     })
-    and (every link in @links { if link.kind is :derived(role) { not spelling.is_blank(role) } })
-    and (every root in @roots { not is_blank(root) })
-    and (every affix in @affixes { not spelling.is_blank(affix.role) and not is_blank(affix.form) })
+    and (every link in @links {
+      if link.kind is :derived(role) { not spelling.is_blank(role) }
+    })
+    and (every root in @roots { not is_white_space(root) })
+    and (every affix in @affixes {
+      not spelling.is_blank(affix.role) and not is_white_space(affix.form)
+    })
     and (every root in @roots {
       not spelling.begins_blank(root) and not spelling.ends_blank(root)
     })
@@ -252,4 +262,5 @@ pub spec fn Sketch.is_closed(self, names: Set<Text>) -> Bool {
     }
 }
 
-fn is_blank(text: Str) -> Bool { unicode.trim(text).is_empty() }
+// A form that's blank in any other way is refused for the letter at its edge.
+fn is_white_space(text: Str) -> Bool { unicode.trim(text).is_empty() }

@@ -93,7 +93,7 @@ test "a name or an affix's role that's only an invisible letter is refused" {
 
 test "a name or a role may have spaces around it" {
   sketch = Sketch {
-    meanings: [Meaning.basic("sun", 2), Meaning.basic("sun ", 1), Meaning.basic("\u{200b}", 1)],
+    meanings: [Meaning.basic("sun", 2), Meaning.basic("sun ", 1), Meaning.basic("\u{200b}sun", 1)],
     affixes: [Affix.suffix(" AGENT\u{200b}", "ri")],
   }
 

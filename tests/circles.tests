@@ -153,7 +153,9 @@ fn knot(seed: u32) -> Sketch {
       }
 
       if rng.below(2) == 0 and end == start { sketch.links.push(Link(from, :kind_of, to)) }
-      if rng.below(12) == 0 { sketch.links.push(Link(from, :derived(end), to)) }
+
+      role = if end.is_empty() { "NO AFFIX" } else { end }
+      if rng.below(12) == 0 { sketch.links.push(Link(from, :derived(role), to)) }
     }
   }
 
