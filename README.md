@@ -61,8 +61,9 @@ demo/main.stet grows a larger language. Build it with `stet build demo/main.stet
 
 ## Keeping words
 
-A small change to a sketch can change most of its words. To grow a language in rounds, keep the
-words that you have. This goes at the end of `main` above, with `Word` added to the import.
+A small change to a sketch can change most of its words. Adding a root or a meaning can even cost
+other meanings their words, and keeping those words stops that. So to grow a language in rounds,
+keep the words that you have. This goes at the end of `main` above, with `Word` added to the import.
 
 ```stet
   var next = Sketch { ..sketch, kept: dictionary.words() }
@@ -274,9 +275,9 @@ The list of kept words is refused, with a problem that names the meanings, if:
   meanings with that form don't lead from both to one meaning.
 
 100,000 meanings with four links each take about 3 to 12 seconds, whether few or all are kept, even
-with 100,000 banned forms. Every modifier of a meaning is tried with every head, so hundreds of both
-on each meaning would be slow. So would a meaning with many thousands of links, if they lead into
-one long circle or to meanings that gain roots from rarer ones.
+with 100,000 banned forms. Every modifier of a meaning is tried with every head, so tens of heads
+and modifiers on every meaning can already be slow. So can a meaning with many thousands of links,
+if they lead into one long circle or to meanings that gain roots from rarer ones.
 
 A `max_length` of up to 1,000 takes seconds too. Time and memory grow with the words' letters,
 though, so a far higher one can be slow: compounds of compounds can double in length at each step,
@@ -359,12 +360,13 @@ proofs. `stet prove deps` does.
 Besides the gaps above, these are only tested:
 - which word a meaning gets, its gloss, and that no two words sound alike by chance;
 - the other reasons that an entry gives;
+- which letters are vowels, where a stem is cut, and that shortening skips no form that would fit;
 - who gets the shorter roots, and the order in which spare roots go out;
 - that keeping all of a dictionary's words is accepted and changes none;
 - that a refusal names the right meanings.
 
 Besides the examples, tests/replay.stet works out every entry of what `grow` returns again, by
-itself. It does that for thousands of random languages, in ASCII and eight other alphabets, and for
+itself. It does that for thousands of random languages, in ASCII and nine other alphabets, and for
 large ones of up to 50,000 meanings. At 100,000 it can't tell which roots came in the last step, so
 it checks each built word exactly, but not who got the spare roots, or every root's reason.
 Languages that are short of roots are replayed in full at that size too. In those, it lets a word
@@ -373,4 +375,5 @@ pass over a root's form that a later entry has, as one does when that root has c
 The small random languages are also grown again with all their words kept, and the ASCII ones with
 some of them. They're grown with some of their words banned too, in every alphabet.
 tests/circles.tests compares the roots of tangled circles of kept words with those that a slow
-search finds.
+search finds. tests/vowels.tests cuts stems in several scripts whose vowels it knows beforehand, and
+test/limits.stet times length limits of up to 1,000.
