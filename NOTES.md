@@ -60,6 +60,8 @@
   stem keeps its first vowel, one with no known vowel loses a letter at a time, and an affix stays
   whole. Any blank letters that a cut leaves at the end of a stem go with it. A derived word that's
   too long is treated as a compound is.
+- Every character in `vowels` is listed, even a space. So with "a e i o u", a stem may be cut at a
+  space inside it.
 - A vowel sign that's written in two parts carries both, so listing U+0BBE makes "கொ" a vowel. But
   listing the whole sign, or a letter such as "ஔ" or "أ", doesn't list the signs inside it.
 - A spare root is dealt by frequency along with the needed ones, so a basic meaning may get a longer
