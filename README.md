@@ -257,9 +257,9 @@ That's rare in a small language and usual in a very large one, and has two effec
 | `ancestors(meaning)` | The meanings that a word comes from, back to the roots. |
 | `unused_roots` | The roots that are left, apart from any that are banned. |
 
-`grow` fails with a `Problem` if a name, a root, an affix or the role of an affix or a link is blank,
-which means that it's empty or has only blank letters. So it does if a meaning is listed twice or
-has a negative frequency, or a link names an unknown meaning or joins one to itself.
+`grow` fails with a `Problem` if a name, a root, an affix or the role of an affix or a link is
+blank, which means that it's empty or has only blank letters. So it does if a meaning is listed
+twice or has a negative frequency, or a link names an unknown meaning or joins one to itself.
 
 It also fails if a root or a ban begins or ends with a blank letter, a prefix begins with one or a
 suffix ends with one. A letter is blank if Unicode classes all of its characters as white space or
