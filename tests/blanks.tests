@@ -2,6 +2,7 @@
 
 import unicode
 import vocabulary { Affix, CompoundOrder, Entry, Link, Meaning, Options, Sketch, grow }
+import ./samples { refusal, tears }
 
 fn sun_and_moon(roots: [Text], affixes: [Affix] = []) -> Sketch {
   Sketch {
@@ -10,12 +11,6 @@ fn sun_and_moon(roots: [Text], affixes: [Affix] = []) -> Sketch {
     roots,
     affixes,
   }
-}
-
-// Returns none if the sketch is accepted.
-fn refusal(sketch: Sketch) -> Text? {
-  _ = grow(sketch) catch problem { return "{problem}" }
-  none
 }
 
 test "a root with a blank letter at either end is refused" {
@@ -73,17 +68,13 @@ test "an invisible character that clings to a letter is accepted, and makes a di
   expect grow(sun_and_moon(["wa", "wa\u{200c}"])).form("moon") == "wa\u{200c}"
 }
 
-fn tears(role: Str) -> Sketch {
-  Sketch {
-    meanings: [Meaning.basic("eye", 9), Meaning.basic("water", 8), Meaning("tear", 1)],
-    links: [Link("tear", :derived(role), "eye")],
-    roots: ["mi", "wa", "to"],
-  }
+fn with_link_role(role: Str) -> Sketch {
+  Sketch { ..tears(["mi", "wa", "to"]), links: [Link("tear", :derived(role), "eye")] }
 }
 
 test "a link with a blank role is refused, but one whose role no affix has isn't" {
-  expect refusal(tears(each("", " ", "\u{200b}"))) == "links[0] has a blank role"
-  expect grow(tears("THING")).form("tear") == "to"
+  expect refusal(with_link_role(each("", " ", "\u{200b}"))) == "links[0] has a blank role"
+  expect grow(with_link_role("THING")).form("tear") == "to"
 }
 
 test "a name or an affix's role that's only an invisible letter is refused" {
@@ -117,7 +108,7 @@ fn check_form(form: Str, begins_blank: Bool, ends_blank: Bool) {
 fn check_label(label: Str, is_blank: Bool) {
   expect (refusal(Sketch { meanings: [Meaning.basic(label, 1)] }) is none) == not is_blank
   expect (refusal(sun_and_moon([], [Affix.suffix(label, "ri")])) is none) == not is_blank
-  expect (refusal(tears(label)) is none) == not is_blank
+  expect (refusal(with_link_role(label)) is none) == not is_blank
 }
 
 // Some of the blank ones join the letter before them, as the accent does, or the one after.
@@ -149,12 +140,7 @@ test "every character that Unicode calls white space or default-ignorable is bla
 }
 
 test "clipping drops a space that it leaves at the end of a stem" {
-  sketch = Sketch {
-    meanings: [Meaning.basic("eye", 9), Meaning.basic("water", 8), Meaning("tear", 1)],
-    links: [Link("tear", :kind_of, "water"), Link("tear", :related_to, "eye")],
-    roots: ["на", "ти ка"],
-  }
-
+  sketch = tears(["на", "ти ка"])
   (compound_order, form, full) = each(
     (CompoundOrder.head_last, "нати", "нати ка"),
     (CompoundOrder.head_first, "тина", "ти кана"),

@@ -1,27 +1,17 @@
 import vocabulary { Affix, Entry, Link, Meaning, Options, Sketch, grow }
+import ./samples { adding, compound, tears }
 
 // Gives "wa" to water, "mi" to eye and "sol" to salt, and leaves "kotan" free.
-fn tears(links: [Link], affixes: [Affix] = []) -> Sketch {
-  Sketch {
-    meanings: [
-      Meaning.basic("water", 90),
-      Meaning.basic("eye", 80),
-      Meaning.basic("salt", 70),
-      Meaning("tear", 3),
-      Meaning("grief", 2),
-      Meaning("dirge", 1),
-    ],
-    links: [Link("tear", :kind_of, "water"), Link("tear", :related_to, "eye")] + links,
-    roots: ["wa", "mi", "sol", "kotan"],
-    affixes,
-  }
+fn griefs(links: [Link], affixes: [Affix] = []) -> Sketch {
+  others = [Meaning.basic("salt", 70), Meaning("grief", 2), Meaning("dirge", 1)]
+  adding(tears(["wa", "mi", "sol", "kotan"], eye: 80, water: 90, tear: 3), others, links, affixes)
 }
 
 test "a tear is eye-water, or water-eye" {
-  expect grow(tears([])).entries["tear"]
+  expect grow(griefs([])).entries["tear"]
     == Entry { form: "miwa", gloss: "eye-water", origin: :built(:compound("eye", "water")) }
 
-  expect grow(tears([]), Options { compound_order: :head_first }).entries["tear"]
+  expect grow(griefs([]), Options { compound_order: :head_first }).entries["tear"]
     == Entry { form: "wami", gloss: "water-eye", origin: :built(:compound("eye", "water")) }
 }
 
@@ -32,18 +22,18 @@ test "an affix goes on its own side of a word, even a compound" {
     (Affix.suffix("STATE", "\u{301}"), "miw\u{e1}", "tear-STATE"),
   )
 
-  expect grow(tears([Link("grief", :derived("STATE"), "tear")], [affix])).entries["grief"]
+  expect grow(griefs([Link("grief", :derived("STATE"), "tear")], [affix])).entries["grief"]
     == Entry { form, gloss, origin: :built(:derived("tear", affix)) }
 }
 
 test "a role with no affix, or half of a compound, leaves a meaning to a root" {
   link = Link("grief", each(:derived("STATE"), :kind_of, :related_to), "tear")
-  expect grow(tears([link])).entries["grief"].origin == :root(:no_sources)
+  expect grow(griefs([link])).entries["grief"].origin == :root(:no_sources)
 }
 
 test "a stretched word keeps its gloss, and as a stem is glossed by its first meaning" {
   links = [Link("grief", :extension_of, "tear"), Link("dirge", :derived("SONG"), "grief")]
-  dictionary = grow(tears(links, [Affix.suffix("SONG", "la")]))
+  dictionary = grow(griefs(links, [Affix.suffix("SONG", "la")]))
   expect dictionary.entries["grief"].gloss == "eye-water"
   expect dictionary.entries["dirge"].gloss == "tear-SONG"
 }
@@ -56,29 +46,29 @@ test "the shortest word wins, and a tie goes to the affix before the compound" {
     Link("grief", :derived("STATE"), "eye"),
   ]
 
-  expect grow(tears(links, [Affix.suffix("STATE", "nes")])).form("grief") == "wami"
-  expect grow(tears(links, [Affix.suffix("STATE", "ne")])).form("grief") == "mine"
+  expect grow(griefs(links, [Affix.suffix("STATE", "nes")])).form("grief") == "wami"
+  expect grow(griefs(links, [Affix.suffix("STATE", "ne")])).form("grief") == "mine"
 }
 
 test "a form that's taken is passed over, for the next recipe or for a root" {
-  links = [Link("grief", :kind_of, "water"), Link("grief", :related_to, "eye")]
-  expect grow(tears(links)).entries["grief"].origin == :root(:blocked(:form_taken("tear")))
-  expect grow(tears(links + [Link("grief", :related_to, "salt")])).form("grief") == "solwa"
+  links = compound("grief", "eye", "water")
+  expect grow(griefs(links)).entries["grief"].origin == :root(:blocked(:form_taken("tear")))
+  expect grow(griefs(links + [Link("grief", :related_to, "salt")])).form("grief") == "solwa"
 }
 
 test "confusable meanings don't get one form by chance" {
   links = [Link("grief", :derived("STATE"), "eye"), Link("tear", :confusable_with, "grief")]
-  expect grow(tears(links, [Affix.suffix("STATE", "wa")])).entries["grief"].origin
+  expect grow(griefs(links, [Affix.suffix("STATE", "wa")])).entries["grief"].origin
     == :root(:blocked(:confusable_with("tear")))
 }
 
 test "a root is passed over if a compound has come to be spelled like it" {
-  var sketch = tears([Link("grief", :kind_of, "water"), Link("grief", :related_to, "eye")])
+  var sketch = griefs(compound("grief", "eye", "water"))
   sketch.roots.push("miwa")
   expect grow(sketch).form("tear") == "miwa" and grow(sketch).form("grief") == "kotan"
 }
 
 test "a word can be doubled" {
-  links = [Link("grief", :kind_of, "tear"), Link("grief", :related_to, "tear")]
-  expect grow(tears(links)).form("grief") == "miwamiwa"
+  links = compound("grief", "tear", "tear")
+  expect grow(griefs(links)).form("grief") == "miwamiwa"
 }

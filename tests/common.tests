@@ -1,23 +1,10 @@
 import vocabulary { Link, Meaning, Options, Sketch, grow }
+import ./samples { adding, compound, kept_apart, tears }
 
 // The average frequency is 34, so "drink" is common. Both it and "tear" can be compounds.
 fn drinks(roots: [Text]) -> Sketch {
-  Sketch {
-    meanings: [
-      Meaning("drink", 90),
-      Meaning.basic("water", 40),
-      Meaning.basic("mouth", 20),
-      Meaning.basic("eye", 15),
-      Meaning("tear", 5),
-    ],
-    links: [
-      Link("drink", :kind_of, "water"),
-      Link("drink", :related_to, "mouth"),
-      Link("tear", :kind_of, "water"),
-      Link("tear", :related_to, "eye"),
-    ],
-    roots,
-  }
+  others = [Meaning("drink", 90), Meaning.basic("mouth", 20)]
+  adding(tears(roots, eye: 15, water: 40, tear: 5), others, compound("drink", "mouth", "water"))
 }
 
 test "a common meaning gets a spare root, as short as its frequency earns" {
@@ -40,7 +27,7 @@ test "with one root to spare, the more frequent meaning gets it" {
 
 test "a root that another meaning needs isn't spare" {
   var sketch = drinks(["u", "wa", "bo", "mi"])
-  sketch.links += [Link("sob", :extension_of, "tear"), Link("sob", :confusable_with, "tear")]
+  sketch.links += kept_apart("sob", "tear")
   sketch.meanings.push(Meaning("sob", 1))
   expect grow(sketch).form("drink") == "wau" and grow(sketch).form("sob") == "mi"
 
@@ -76,13 +63,14 @@ test "a common meaning's root is recorded as a replacement if its compound was t
 
 test "a meaning that turns out to need a root gets one as short as its frequency earns" {
   var sketch = drinks(["u", "wa", "bo", "mika"])
-  sketch.links[0] = Link("drink", :extension_of, "water")
-  sketch.links.push(Link("drink", :confusable_with, "water"))
+  sketch.links.retain(link => link != Link("drink", :kind_of, "water"))
+  sketch.links += kept_apart("drink", "water")
   expect grow(sketch).form("drink") == "u"
 }
 
 test "the largest frequencies don't overflow" {
   var sketch = drinks(["u", "wa", "bo", "mi"])
+  sketch.meanings.sort_by(meaning => -meaning.frequency)
   for at in 0..3 { sketch.meanings[at].frequency = Int.max_value() }
   expect grow(sketch).form("drink") == "u"
 }

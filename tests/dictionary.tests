@@ -1,11 +1,10 @@
-import vocabulary { Affix, Dictionary, Family, Link, Meaning, Options, Sketch, grow }
+import vocabulary { Affix, Dictionary, Family, Link, Meaning, Options, grow }
+import ./samples { adding, tears }
 
 fn sample() -> Dictionary {
-  sketch = Sketch {
+  sketch = adding(
+    tears(["wa", "mi", "sé"], eye: 80, water: 90, tear: 5),
     meanings: [
-      Meaning.basic("water", 90),
-      Meaning.basic("eye", 80),
-      Meaning("tear", 5),
       Meaning("grief", 4),
       Meaning("mourner", 3),
       Meaning("sight", 2),
@@ -13,17 +12,14 @@ fn sample() -> Dictionary {
       Meaning("quark", 1),
     ],
     links: [
-      Link("tear", :kind_of, "water"),
-      Link("tear", :related_to, "eye"),
       Link("grief", :extension_of, "tear"),
       Link("mourner", :derived("AGENT"), "grief"),
       Link("sight", :extension_of, "eye"),
       Link("sight", :confusable_with, "eye"),
       Link("vision", :kind_of, "sight"),
     ],
-    roots: ["wa", "mi", "sé"],
     affixes: [Affix.suffix("AGENT", "ri")],
-  }
+  )
 
   grow(sketch, Options { max_length: 5 })
 }

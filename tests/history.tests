@@ -1,7 +1,8 @@
 // How a kept word is said to have come about.
 
-import vocabulary { Affix, Entry, Link, Meaning, Options, Sketch, Word, grow }
+import vocabulary { Affix, Entry, Link, Meaning, Options, Word, grow }
 import ./languages { Case, readme_case }
+import ./samples { adding, tears }
 
 fn all_seven_kept() -> Case {
   readme_case().keeping(readme_case().grown().words().sorted_by(word => word.meaning))
@@ -58,15 +59,11 @@ test "a new word doesn't share a kept one that it's confusable with" {
   expect entries["language"].origin == :root(:blocked(:confusable_with("dialect")))
 }
 
-// The entry for tear, which is "mikanwatero" in full.
-fn kept_tear(form: Str, max_length: Int, more: [Link] = []) -> Entry {
-  sketch = Sketch {
-    meanings: [Meaning.basic("eye", 90), Meaning.basic("water", 80), Meaning.basic("tear", 3)],
-    links: [Link("tear", :kind_of, "water"), Link("tear", :related_to, "eye")] + more,
-    affixes: [Affix.suffix("A", "wa")],
-    kept: [Word("tear", form), Word("water", "watero"), Word("eye", "mikan")],
-  }
-
+// The entry for tear, which is "mikanwatero" in full, and is basic too.
+fn kept_tear(form: Str, max_length: Int, links: [Link] = []) -> Entry {
+  var sketch = adding(tears([]), [], links, [Affix.suffix("A", "wa")])
+  for edit meaning in sketch.meanings { meaning.is_basic = true }
+  sketch.kept = [Word("tear", form), Word("water", "watero"), Word("eye", "mikan")]
   grow(sketch, Options { max_length }).entries["tear"]
 }
 
@@ -92,17 +89,19 @@ test "of two recipes that are clipped to a form, the shorter comes first, and th
 }
 
 test "a whole compound comes before a clipped affix" {
-  sketch = Sketch {
-    meanings: [Meaning("tear", 9), Meaning("eye", 2), Meaning("water", 1), Meaning("sad", 3)],
-    links: [
-      Link("tear", :derived("WET"), "sad"),
-      Link("tear", :kind_of, "water"),
-      Link("tear", :related_to, "eye"),
-    ],
+  var sketch = adding(
+    tears([], eye: 2, water: 1, tear: 9),
+    meanings: [Meaning("sad", 3)],
+    links: [Link("tear", :derived("WET"), "sad")],
     affixes: [Affix.suffix("WET", "wa")],
-    kept: [Word("sad", "miraku"), Word("tear", "mirawa"), Word("eye", "mira"), Word("water", "wa")],
-  }
+  )
 
+  sketch.kept = [
+    Word("sad", "miraku"),
+    Word("tear", "mirawa"),
+    Word("eye", "mira"),
+    Word("water", "wa"),
+  ]
   expect grow(sketch, Options { max_length: 6 }).entries["tear"].gloss == "eye-water"
 }
 

@@ -3,16 +3,16 @@
 import random
 import vocabulary { Link, LinkKind, Meaning, Options, Sketch, Word, grow }
 import ./languages { readme_case }
+import ./samples { refusal }
 
-// Returns none if the list is accepted.
-fn refusal(kept: [Word]) -> Text? {
-  _ = readme_case().keeping(kept).grown() catch problem { return "{problem}" }
-  none
+fn refusal_to_keep(kept: [Word]) -> Text? {
+  case = readme_case().keeping(kept)
+  refusal(case.sketch, case.options)
 }
 
 test "a kept meaning has to be in the sketch, and be kept once" {
-  expect refusal([Word("wine", "vi")]) == "\"wine\" is kept, but isn't among the meanings"
-  expect refusal([Word("water", "wa"), Word("water", each("wa", "akwa"))])
+  expect refusal_to_keep([Word("wine", "vi")]) == "\"wine\" is kept, but isn't among the meanings"
+  expect refusal_to_keep([Word("water", "wa"), Word("water", each("wa", "akwa"))])
     == "the meaning \"water\" is kept twice"
 }
 
@@ -26,20 +26,23 @@ test "a kept form can't be empty, blank at either end or over the limit" {
     ("tokoron", "is over the length limit"),
   )
 
-  expect refusal([Word("water", form)]) == "the kept form of \"water\" {fault}"
+  expect refusal_to_keep([Word("water", form)]) == "the kept form of \"water\" {fault}"
 }
 
 test "a kept form may just fit, or have a space inside" {
-  expect refusal([Word("water", each("tokoro", "wa ta", "e\u{301}".repeat(6)))]) is none
+  expect refusal_to_keep([Word("water", each("tokoro", "wa ta", "e\u{301}".repeat(6)))]) is none
 }
 
 test "confusable meanings can't be kept with one form" {
-  expect refusal([Word("tongue", "lisa"), Word("language", "lisa"), Word("dialect", "lisa")])
-    == "\"dialect\" and \"language\" are kept with one form, but are confusable"
+  expect refusal_to_keep([
+    Word("tongue", "lisa"),
+    Word("language", "lisa"),
+    Word("dialect", "lisa"),
+  ]) == "\"dialect\" and \"language\" are kept with one form, but are confusable"
 }
 
 test "unrelated meanings can't be kept with one form, however it's encoded" {
-  expect refusal([Word("water", "\u{e9}"), Word("eye", "e\u{301}")])
+  expect refusal_to_keep([Word("water", "\u{e9}"), Word("eye", "e\u{301}")])
     == "\"water\" and \"eye\" are kept with one form, but extension links among the meanings that "
       + "are kept with it don't lead from both to one meaning"
 }

@@ -1,22 +1,21 @@
 import vocabulary { Affix, Entry, Link, Meaning, Options, Sketch, grow }
+import ./samples { tears }
 
-// In full, a tear is "mikanwatero".
-fn tears() -> Sketch {
-  Sketch {
-    meanings: [Meaning.basic("eye", 90), Meaning.basic("water", 80), Meaning("tear", 3)],
-    links: [Link("tear", :kind_of, "water"), Link("tear", :related_to, "eye")],
-    roots: ["mikan", "watero", "lakrim"],
-  }
-}
+// With these, a tear is "mikanwatero" in full.
+const long_roots: List<Text> = ["mikan", "watero", "lakrim"]
 
 test "a compound that just fits is left alone" {
-  tear = grow(tears(), Options { max_length: 11, remedy: each(:shorten, :replace) }).entries["tear"]
+  tear = grow(tears(long_roots), Options {
+    max_length: 11,
+    remedy: each(:shorten, :replace),
+  }).entries["tear"]
+
   expect tear.form == "mikanwatero" and tear.length_choice() is none
 }
 
 test "a compound that's too long loses the end of its longest stem, until it fits" {
   (max_length, form) = each((10, "mikanwate"), (8, "mikawate"), (7, "miwate"))
-  tear = grow(tears(), Options { max_length }).entries["tear"]
+  tear = grow(tears(long_roots), Options { max_length }).entries["tear"]
   expect tear.form == form and tear.gloss == "eye-water"
   expect tear.origin == :built(:compound("eye", "water"))
   expect tear.length_choice() == :shortened("mikanwatero")
@@ -24,25 +23,25 @@ test "a compound that's too long loses the end of its longest stem, until it fit
 
 test "the caller can prefer a fresh root, and then it's shortened only if none is left" {
   options = Options { remedy: :replace }
-  tear = grow(tears(), options).entries["tear"]
+  tear = grow(tears(long_roots), options).entries["tear"]
   expect tear.form == "lakrim" and tear.length_choice() == :replaced("mikanwatero")
 
-  scarce = Sketch { ..tears(), roots: ["mikan", "watero"] }
+  scarce = tears(["mikan", "watero"])
   expect grow(scarce, options).entries["tear"].length_choice() == :shortened("mikanwatero")
 }
 
 test "a compound that can't be cut enough is replaced, or else listed as unreachable" {
   options = Options { max_length: 4 }
-  tear = grow(Sketch { ..tears(), roots: ["mi", "stra", "lakr"] }, options).entries["tear"]
+  tear = grow(tears(["mi", "stra", "lakr"]), options).entries["tear"]
   expect tear == Entry { form: "lakr", gloss: "tear", origin: :root(:blocked(:too_long("mistra"))) }
   expect tear.length_choice() == :replaced("mistra")
 
-  expect grow(Sketch { ..tears(), roots: ["mi", "stra"] }, options).unreachable["tear"]
+  expect grow(tears(["mi", "stra"]), options).unreachable["tear"]
     == :out_of_roots(:blocked(:too_long("mistra")))
 }
 
 test "shortening goes on past a form that a confusable meaning has" {
-  var sketch = tears()
+  var sketch = tears(long_roots)
   sketch.meanings.push(Meaning("eye drops", 1))
   sketch.links += [
     Link("eye drops", :kind_of, "water"),
@@ -55,7 +54,7 @@ test "shortening goes on past a form that a confusable meaning has" {
 
 test "an affix is kept whole" {
   sketch = Sketch {
-    ..tears(),
+    ..tears(long_roots),
     links: [Link("tear", :derived("SMALL"), "eye")],
     affixes: [Affix.suffix("SMALL", "kinetto")],
   }
@@ -64,7 +63,7 @@ test "an affix is kept whole" {
 }
 
 test "a recipe that fits is used before another is shortened" {
-  var sketch = tears()
+  var sketch = tears(long_roots)
   sketch.links.push(Link("tear", :derived("SMALL"), "water"))
   sketch.affixes.push(Affix.suffix("SMALL", "kine"))
   tear = grow(sketch).entries["tear"]
@@ -72,14 +71,14 @@ test "a recipe that fits is used before another is shortened" {
 }
 
 test "a replaced compound is recorded even if a shorter word was passed over too" {
-  var sketch = Sketch { ..tears(), roots: ["mi", "stra", "lakr"] }
+  var sketch = tears(["mi", "stra", "lakr"])
   sketch.links += [Link("tear", :extension_of, "eye"), Link("tear", :confusable_with, "eye")]
   tear = grow(sketch, Options { max_length: 4 }).entries["tear"]
   expect tear.length_choice() == :replaced("mistra")
 }
 
 test "a stem is cut after one of IPA's vowels, and doesn't lose it" {
-  sketch = Sketch { ..tears(), roots: ["mi", "stʏrɘk"] }
+  sketch = tears(["mi", "stʏrɘk"])
   expect grow(sketch, Options { max_length: 7 }).form("tear") == "mistʏrɘ"
   expect grow(sketch, Options { max_length: 6 }).form("tear") == "mistʏ"
 }
@@ -89,12 +88,12 @@ const ipa_vowels: List<Text> = ["iyɨʉɯu", "ɪʏʊ", "eøɘɵɤo", "ə", "ɛœ
 
 test "every vowel on IPA's chart is known, apart from y, which many spellings use as a consonant" {
   vowel = each(ipa_vowels.join("").char_list())
-  dictionary = grow(Sketch { ..tears(), roots: ["mi", "t{vowel}rk"] }, Options { max_length: 5 })
+  dictionary = grow(tears(["mi", "t{vowel}rk"]), Options { max_length: 5 })
   expect dictionary.form("tear") == if vowel == 'y' { "mityr" } else { "mit{vowel}" }
 }
 
 test "a word isn't shortened if it can share one with a meaning that's linked to it both ways" {
-  var sketch = Sketch { ..tears(), roots: ["mikan", "watero"] }
+  var sketch = tears(["mikan", "watero"])
   sketch.meanings.push(Meaning("drop", each(2, 4)))
   sketch.links += [
     Link("drop", :extension_of, "water"),

@@ -1,6 +1,7 @@
 // Who goes without when the roots run short.
 
 import vocabulary { Affix, Link, Meaning, Sketch, grow }
+import ./samples { kept_apart }
 
 // A uvula has nothing to be built from, and "say" can't share the word for "mouth".
 fn mouths() -> Sketch {
@@ -9,10 +10,6 @@ fn mouths() -> Sketch {
     links: [Link("uvula", :related_to, "mouth")] + kept_apart("say", "mouth"),
     roots: ["wa", "tokoro"],
   }
-}
-
-fn kept_apart(meaning: Str, source: Str) -> List<Link> {
-  [Link(meaning, :extension_of, source), Link(meaning, :confusable_with, source)]
 }
 
 test "a frequent meaning whose word is blocked gets the last root ahead of a rare one" {

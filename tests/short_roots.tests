@@ -3,24 +3,16 @@
 import vocabulary { Affix, Dictionary, Link, Meaning, Options, Sketch, grow }
 import ./languages { Case, crowded_case, roomy_case, scarce_case }
 import ./replay { audit }
+import ./samples { adding, tears }
 import ../stages { slighted_in_fallback }
 
 test "a short root that was set aside and not taken goes to a meaning that has a longer one" {
   // Grief would have gained by "wa", until the tear got a root for it to share.
-  sketch = Sketch {
-    meanings: [
-      Meaning("tear", 200),
-      Meaning("grief", 190),
-      Meaning.basic("water", 80),
-      Meaning.basic("eye", 70),
-    ],
-    links: [
-      Link("tear", :kind_of, "water"),
-      Link("tear", :related_to, "eye"),
-      Link("grief", :extension_of, "tear"),
-    ],
-    roots: ["u", "wa", "mil", "tokoro"],
-  }
+  sketch = adding(
+    tears(["u", "wa", "mil", "tokoro"], eye: 70, water: 80, tear: 200),
+    meanings: [Meaning("grief", 190)],
+    links: [Link("grief", :extension_of, "tear")],
+  )
 
   dictionary = grow(sketch, Options { common_frequency: 10, remedy: each(:shorten, :replace) })
   expect dictionary.meanings_of("u") == ["tear", "grief"]

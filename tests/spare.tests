@@ -1,37 +1,33 @@
 // Who gets the roots that no meaning needs.
 
 import vocabulary { Affix, Dictionary, Entry, Family, Link, Meaning, Options, Sketch, grow }
+import ./samples { adding, compound, kept_apart, tears }
 
 const replacing = Options { max_length: 6, remedy: :replace }
 
-fn compound(meaning: Str, modifier: Str, head: Str) -> List<Link> {
-  [Link(meaning, :related_to, modifier), Link(meaning, :kind_of, head)]
-}
-
-// A tear is eye-water, and rain is sky-water.
-fn waters(others: [Meaning], links: [Link], roots: [Text]) -> Sketch {
-  basic = [Meaning.basic("water", 600), Meaning.basic("eye", 250), Meaning.basic("sky", 140)]
-  Sketch {
-    meanings: basic + others,
-    links: compound("tear", "eye", "water") + compound("rain", "sky", "water") + links,
-    roots,
-    affixes: [Affix.suffix("AGENT", "ri")],
-  }
+// A tear is eye-water, and rain is sky-water. The numbers are their frequencies.
+fn waters(roots: [Text], tear: Int, rain: Int) -> Sketch {
+  adding(
+    tears(roots, eye: 250, water: 600, tear: tear),
+    meanings: [Meaning.basic("sky", 140), Meaning("rain", rain)],
+    links: compound("rain", "sky", "water"),
+  )
 }
 
 fn weepers(others: [Meaning] = [], links: [Link] = []) -> Sketch {
-  waters(
-    [Meaning("tear", 25), Meaning("weeper", 10), Meaning("rain", 5)] + others,
-    [Link("weeper", :derived("AGENT"), "tear")] + links,
-    ["wata", "mira", "soli", "lumo", "keni"],
+  adding(
+    waters(["wata", "mira", "soli", "lumo", "keni"], tear: 25, rain: 5),
+    meanings: [Meaning("weeper", 10)] + others,
+    links: [Link("weeper", :derived("AGENT"), "tear")] + links,
+    affixes: [Affix.suffix("AGENT", "ri")],
   )
 }
 
 fn griefs(last_root: Str) -> Dictionary {
-  sketch = waters(
-    [Meaning("tear", 50), Meaning("grief", 40), Meaning("rain", 30)],
-    [Link("grief", :extension_of, "tear")],
-    ["wa", "mi", "so", "lu", last_root],
+  sketch = adding(
+    waters(["wa", "mi", "so", "lu", last_root], tear: 50, rain: 30),
+    meanings: [Meaning("grief", 40)],
+    links: [Link("grief", :extension_of, "tear")],
   )
 
   grow(sketch, Options { common_frequency: 10 })
@@ -79,8 +75,7 @@ test "of two long words, the more frequent is replaced" {
 }
 
 test "a meaning with no other way to get a word comes before a long word" {
-  links = [Link("sob", :extension_of, "tear"), Link("sob", :confusable_with, "tear")]
-  dictionary = grow(weepers([Meaning("sob", 1)], links), replacing)
+  dictionary = grow(weepers([Meaning("sob", 1)], kept_apart("sob", "tear")), replacing)
   expect histories(dictionary) == Set.of(
     with_tear_replaced + [
       "sob: keni, root (kept apart from tear)",
@@ -203,17 +198,12 @@ test "a common meaning isn't left with a longer word so that a less frequent one
 
 test "a word isn't left shortened so that a less frequent one can be replaced" {
   // If rain took "mir", the eye would be "lumo", and a tear too long.
-  sketch = Sketch {
-    meanings: [
-      Meaning.basic("water", 600),
-      Meaning("tear", 25),
-      Meaning("rain", 20),
-      Meaning.basic("eye", 10),
-    ],
-    links: compound("tear", "eye", "water") + [Link("rain", :derived("FALLING"), "water")],
-    roots: ["wat", "mir", "lumo"],
+  sketch = adding(
+    tears(["wat", "mir", "lumo"], eye: 10, water: 600, tear: 25),
+    meanings: [Meaning("rain", 20)],
+    links: [Link("rain", :derived("FALLING"), "water")],
     affixes: [Affix.suffix("FALLING", "kini")],
-  }
+  )
 
   dictionary = grow(sketch, replacing)
   expect dictionary.form("tear") == "mirwat" and dictionary.form("rain") == "lumo"

@@ -3,19 +3,12 @@
 import random
 import unicode
 import vocabulary { Affix, Entry, Link, Meaning, Options, Sketch, grow }
+import ./samples { tears }
 
 const devanagari = "अआइईउऊएऐओऔािीुूेैोौ"
 
 // The shorter root goes to "eye", which comes first in the compound.
-fn tear(roots: [Text], options: Options) -> Entry {
-  sketch = Sketch {
-    meanings: [Meaning.basic("eye", 9), Meaning.basic("water", 8), Meaning("tear", 1)],
-    links: [Link("tear", :kind_of, "water"), Link("tear", :related_to, "eye")],
-    roots,
-  }
-
-  grow(sketch, options).entries["tear"]
-}
+fn tear(roots: [Text], options: Options) -> Entry { grow(tears(roots), options).entries["tear"] }
 
 test "a stem keeps a syllable that ends in a listed vowel sign, if it fits" {
   word = tear(["आकाशी", "पानी"], Options { max_length: 4, vowels: devanagari })
