@@ -1,7 +1,7 @@
 // Spaces and invisible letters in forms, names and roles.
 
 import unicode
-import vocabulary { Affix, CompoundOrder, Entry, Link, Meaning, Options, Sketch, grow }
+import vocabulary { Affix, CompoundOrder, Entry, Link, Meaning, Options, Sketch, Word, grow }
 import ./samples { refusal, tears }
 
 fn sun_and_moon(roots: [Text], affixes: [Affix] = []) -> Sketch {
@@ -27,6 +27,28 @@ test "an affix with a blank letter at its outer end is refused" {
 
   expect refusal(sun_and_moon(["wa", "mi"], [Affix.prefix("AGENT", "\u{200b}")]))
     == "affixes[0] is a prefix that begins with a space or an invisible letter"
+}
+
+test "a root or an affix that's blank altogether is reported ahead of an earlier blank edge" {
+  expect refusal(sun_and_moon(["wa ", ""])) == "roots[1] is blank"
+  expect refusal(sun_and_moon(["wa "], [Affix.suffix("", "ri")]))
+    == "affixes[0] has a blank role or form"
+}
+
+test "an affix's blank edge is reported ahead of a kept word's mistake, and that ahead of a ban's" {
+  var sketch = Sketch {
+    meanings: [Meaning.basic("sun", 9)],
+    roots: ["wa"],
+    affixes: [Affix.suffix("AGENT", "ri ")],
+    kept: [Word("moon", "mi")],
+    banned: ["mi "],
+  }
+
+  expect grow(sketch) fails :suffix_ends_blank(0)
+  sketch.affixes = []
+  expect grow(sketch) fails :unknown_kept_meaning("moon")
+  sketch.kept = []
+  expect grow(sketch) fails :ban_ends_blank(0)
 }
 
 test "a space is allowed inside a root and beside a stem, and so is an accent alone" {

@@ -72,3 +72,26 @@ test "a word can be doubled" {
   links = compound("grief", "tear", "tear")
   expect grow(griefs(links)).form("grief") == "miwamiwa"
 }
+
+test "of a role's affixes the shortest goes first, and of two alike the earlier" {
+  (banned, hunter, hound) = each(
+    ("", "moka 'AGENT-hunt'", "kari 'hunt-AGENT'"),
+    ("moka", "kari 'hunt-AGENT'", "karin 'hunt-AGENT'"),
+  )
+
+  dictionary = grow(Sketch {
+    meanings: [Meaning.basic("hunt", 9), Meaning("hunter", 2), Meaning("hound", 1)],
+    links: [Link("hunter", :derived("AGENT"), "hunt"), Link("hound", :derived("AGENT"), "hunt")],
+    roots: ["ka", "tokon"],
+    affixes: [
+      Affix.suffix("AGENT", "rin"),
+      Affix.prefix("AGENT", "mo"),
+      Affix.suffix("AGENT", "ri"),
+    ],
+    banned: [banned],
+  })
+
+  words = dictionary.entries.map((_, entry) => "{entry.form} '{entry.gloss}'")
+  expect words == ["ka 'hunt'", hunter, hound] and dictionary.unused_roots == ["tokon"]
+  expect dictionary.entries.keys() == ["hunt", "hunter", "hound"]
+}

@@ -1,5 +1,5 @@
-import vocabulary { Affix, Dictionary, Family, Link, Meaning, Options, grow }
-import ./samples { adding, tears }
+import vocabulary { Affix, Dictionary, Family, Link, Meaning, Options, Sketch, grow }
+import ./samples { adding, compound, tears }
 
 fn sample() -> Dictionary {
   sketch = adding(
@@ -35,6 +35,18 @@ test "a compound and all that comes from it are in the families of both its root
 test "a word's ancestors go back to its roots" {
   expect sample().ancestors("mourner") == some(["grief", "tear", "eye", "water"])
   expect sample().ancestors("eye") == some([]) and sample().ancestors("quark") is none
+}
+
+test "a doubled word has its source once as an ancestor, and is once in its family" {
+  dictionary = grow(Sketch {
+    meanings: [Meaning.basic("tree", 9), Meaning("forest", 1)],
+    links: compound("forest", "tree", "tree") + [Link("forest", :kind_of, "tree")],
+    roots: ["mo"],
+  })
+
+  expect dictionary.form("forest") == "momo" and dictionary.entries["forest"].gloss == "tree-tree"
+  expect dictionary.ancestors("forest") == some(["tree"])
+  expect dictionary.families() == [Family { root: "mo", members: ["tree", "forest"] }]
 }
 
 test "a word can be looked up by its form" {

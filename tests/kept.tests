@@ -1,6 +1,6 @@
 // Kept words stay, and new words grow around them.
 
-import vocabulary { Dictionary, Entry, Family, Link, Meaning, Word }
+import vocabulary { Dictionary, Entry, Family, Link, Meaning, Sketch, Word, grow }
 import ./languages { readme_case }
 
 // Each meaning and its form, in alphabetical order.
@@ -37,6 +37,26 @@ test "a kept meaning is connected, uses up its root, and never gives way" {
 
   expect larger.entries.filter((meaning, _) => meaning != "equation") == dictionary.entries
   expect larger.unreachable == dictionary.unreachable
+}
+
+test "with no basic meaning, only what's linked to a kept word gets one" {
+  sketch = Sketch {
+    meanings: [Meaning("sun", 9), Meaning("day", 5), Meaning("moon", 1)],
+    links: [Link("day", :extension_of, "sun")],
+    roots: ["tokon", "wa"],
+  }
+
+  empty = grow(sketch)
+  expect empty.entries.is_empty() and empty.families().is_empty()
+  expect empty.unused_roots == ["wa", "tokon"]
+
+  dictionary = grow(Sketch { ..sketch, kept: [Word("day", "ke")] })
+  expect dictionary.unused_roots == ["tokon"]
+  expect "{dictionary}".lines() == [
+    "day   ke  'day'  root (kept)",
+    "sun   wa  'sun'  root (nothing to build on)",
+    "moon  -   -      unreachable: not linked to a basic meaning",
+  ]
 }
 
 test "no new word sounds like a kept one by chance" {

@@ -3,7 +3,7 @@
 import vocabulary { Affix, Dictionary, Link, Meaning, Options, Sketch, grow }
 import ./languages { Case, crowded_case, roomy_case, scarce_case }
 import ./replay { audit }
-import ./samples { adding, tears }
+import ./samples { adding, kept_apart, tears }
 import ../stages { slighted_in_fallback }
 
 test "a short root that was set aside and not taken goes to a meaning that has a longer one" {
@@ -188,6 +188,61 @@ test "a root that comes free doesn't put a rare meaning ahead of a basic one" {
   expect dictionary.meanings_of("o") == ["say", "speech"] and dictionary.form("mouth") == "ni"
   expect dictionary.form("go") == "sul" and dictionary.form("road") == "sulke"
   expect dictionary.unreachable == Map.of_pairs([("lip", :out_of_roots(:no_sources))])
+}
+
+test "the founders' order comes first, even if their trade costs a meaning its word" {
+  // Every meaning has a word while smoke is "ta" and water is "taa", but water is more frequent.
+  // Once they trade, a river would be "taa" like smoke, and the one free root goes to road.
+  dictionary = grow(Sketch {
+    meanings: [
+      Meaning.basic("water", 82),
+      Meaning.basic("fire", 3),
+      Meaning("river", 13),
+      Meaning("smoke", 10),
+      Meaning("road", 14),
+      Meaning("cloud", 88),
+    ],
+    links: [
+      Link("river", :derived("BIG"), "water"),
+      Link("smoke", :related_to, "fire"),
+      Link("road", :extension_of, "river"),
+      Link("cloud", :derived("BIG"), "smoke"),
+    ],
+    roots: ["t", "ta", "taa", "kaaaaa"],
+    affixes: [Affix.suffix("BIG", "a")],
+  })
+
+  expect dictionary.words().map(word => "{word.meaning} {word.form}")
+    == ["water ta", "smoke taa", "fire kaaaaa", "cloud taaa", "road t"]
+  expect dictionary.unreachable
+    == Map.of_pairs([("river", :out_of_roots(:blocked(:form_taken("smoke"))))])
+}
+
+test "a founder that has just got a long root keeps it, if a trade would cost a word" {
+  // Kiss loses "ka" to say, and then takes "taaaa" from lip. If it traded with water, a river would
+  // be "taaaaa" like mouth.
+  dictionary = grow(Sketch {
+    meanings: [
+      Meaning.basic("water", 64),
+      Meaning.basic("mouth", 17),
+      Meaning("river", 35),
+      Meaning("say", 77),
+      Meaning("lip", 54),
+      Meaning("shout", 74),
+      Meaning("kiss", 71),
+    ],
+    links: kept_apart("say", "mouth") + [
+      Link("river", :derived("BIG"), "water"),
+      Link("lip", :related_to, "mouth"),
+      Link("shout", :derived("BIG"), "say"),
+      Link("kiss", :related_to, "lip"),
+    ],
+    roots: ["ka", "ta", "taaaa", "taaaaa"],
+    affixes: [Affix.suffix("BIG", "a")],
+  })
+
+  expect dictionary.form("kiss") == "taaaa" and dictionary.form("water") == "ta"
+  expect dictionary.form("river") == "taa" and dictionary.unreachable.keys() == ["lip"]
 }
 
 fn check_crowded(seed: u32) {

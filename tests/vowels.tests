@@ -29,6 +29,18 @@ test "an accent isn't a vowel sign" {
   expect tear(["mi", "tańke"], Options { max_length: 5, vowels: "aeiouáɛ\u{301}" }).form == "mita"
 }
 
+test "the anusvara is a vowel sign if it's listed" {
+  (vowels, form) = each(("\u{93e}", "पाका"), ("\u{93e}\u{902}", "पाकाकं"))
+  word = tear(["पा", "काकंतम"], Options { max_length: 4, vowels })
+  expect word.form == form and word.shortened_from == "पाकाकंतम"
+}
+
+test "a space among the vowels counts as one" {
+  (vowels, form) = each(("aeiou", "miti"), ("a e i o u", "mitik"))
+  word = tear(["mi", "tik ka"], Options { max_length: 6, vowels })
+  expect word.form == form and word.shortened_from == "mitik ka"
+}
+
 // What a user might list, and the letters that then are vowels and aren't. Each stays one letter.
 data Script { listed: List<Text>, vowels: List<Text>, others: List<Text> }
 
