@@ -37,7 +37,7 @@ test "a meaning whose only word is banned calls for a root, and says why" {
   expect dictionary.unreachable["dialect"] == :out_of_roots(:blocked(:confusable_with("language")))
 }
 
-test "the next recipe is tried" {
+test "if a word is banned, the next recipe is tried" {
   var case = readme_case()
   case.sketch.links.push(Link("tear", :derived("THING"), "eye"))
   case.sketch.affixes.push(Affix.suffix("THING", "ma"))
@@ -45,7 +45,7 @@ test "the next recipe is tried" {
   expect case.banning(["mirama"]).grown() == readme_case().grown()
 }
 
-test "shortening goes on to its next cut" {
+test "if a clipping is banned, shortening goes on to its next cut" {
   dictionary = readme_case().banning(["mirari"]).grown()
   expect changed(dictionary).keys() == ["weeper"] and dictionary.entries.size == 7
   expect dictionary.form("weeper") == "miri"

@@ -246,7 +246,7 @@ test "any knot of kept words has the roots that a slow search finds" (seed: u32)
   expect check_knot(seed) succeeds
 }
 
-test "so do the same three thousand, many of which have several circles" {
+test "three thousand knots, many with several circles, have the roots that a slow search finds" {
   set_time_limit(120s)
   expect List.filled_by(3000, seed => check_knot(u32(seed))).count(circles => circles > 1) > 300
 }

@@ -72,7 +72,7 @@ test "a kept word may be any form that shortening passes through, even a basic m
   expect tear.gloss == "eye-water" and tear.length_choice() == :shortened("mikanwatero")
 }
 
-test "it's a root if the whole would fit, or it's clipped another way, and records no replacement" {
+test "a kept word is a plain root if the whole would fit, or if it's clipped another way" {
   (form, max_length) = each(("mikanwate", 11), ("mikawa", 10), ("lakrim", 10))
   expect kept_tear(form, max_length)
     == Entry { form, gloss: "tear", origin: :root(:kept), is_kept: true }

@@ -51,7 +51,7 @@ test "banning what could never be a word changes nothing in any language" (seed:
   check_idle_bans(each(case, case.with_bans(seed), case.next_round(seed).with_bans(seed)))
 }
 
-test "nor in the same two thousand, or in larger ones" {
+test "banning what could never be a word changes nothing in thousands of fixed languages" {
   set_time_limit(120s)
   for seed in List.filled_by(2000, n => u32(n)) {
     check_idle_bans(random_case(seed))

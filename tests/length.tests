@@ -21,7 +21,7 @@ test "a compound that's too long loses the end of its longest stem, until it fit
   expect tear.length_choice() == :shortened("mikanwatero")
 }
 
-test "the caller can prefer a fresh root, and then it's shortened only if none is left" {
+test "if the caller prefers a fresh root, a long word is shortened only when none is left" {
   options = Options { remedy: :replace }
   tear = grow(tears(long_roots), options).entries["tear"]
   expect tear.form == "lakrim" and tear.length_choice() == :replaced("mikanwatero")

@@ -348,7 +348,7 @@ fn check_rules(case: Case) {
 
 test "any language keeps the rules" (seed: u32) { check_rules(random_case(seed)) }
 
-test "the same two thousand languages keep the rules" {
+test "two thousand fixed languages keep the rules" {
   set_time_limit(120s)
   for seed in 0..2000 { check_rules(random_case(u32(seed))) }
 }
@@ -367,7 +367,7 @@ test "any language keeps the rules in a later round" (seed: u32) {
   check_rules(random_case(seed).next_round(seed))
 }
 
-test "the same two thousand keep the rules in a later round" {
+test "two thousand fixed languages keep the rules in a later round" {
   set_time_limit(120s)
   for seed in 0..2000 { check_rules(random_case(u32(seed)).next_round(u32(seed))) }
 }
@@ -385,7 +385,7 @@ test "any language keeps the rules with some forms banned" (seed: u32) {
   check_rules(random_case(seed).next_round(seed).with_bans(seed))
 }
 
-test "the same two thousand keep the rules with some forms banned, in either round" {
+test "two thousand fixed languages keep the rules with some forms banned, in either round" {
   set_time_limit(120s)
   is_later = each(false, true)
   var banned_reasons = 0
@@ -407,7 +407,7 @@ test "larger languages keep the rules with some forms banned, with enough roots 
   }
 }
 
-test "the two thousand leave the last step nothing to do, so their entries replay as they stand" {
+test "two thousand fixed languages leave the last step nothing to do" {
   set_time_limit(120s)
   for seed in 0..2000 {
     case = random_case(u32(seed))

@@ -19,7 +19,7 @@ test "a frequent meaning whose word is blocked gets the last root ahead of a rar
   expect dictionary.unreachable == Map.of_pairs([("uvula", :out_of_roots(:no_sources))])
 }
 
-test "so does one in a circle, and the rest of the circle is built from it" {
+test "a frequent meaning in a circle gets the last root, and the circle is built from it" {
   var sketch = Sketch { ..mouths(), affixes: [Affix.suffix("THING", "ma")] }
   sketch.meanings.push(Meaning("word", 300))
   sketch.links = [

@@ -155,7 +155,7 @@ test "meanings that are basic or have nothing to build on stay in order when roo
   for seed in [491, 2708, 3836] { check_founders_in_order(scarce_case(u32(seed))) }
 }
 
-test "needed roots go by frequency in any such language" (seed: u32) {
+test "needed roots go by frequency in any language where no words can clash" (seed: u32) {
   check_frequent_have_shorter(roomy_case(seed))
 }
 
@@ -255,38 +255,52 @@ test "the founders keep their order in any language whose roots come free" (seed
   check_crowded(seed)
 }
 
-test "and in the same forty thousand, of which a few have to trade" {
+test "the founders keep their order in forty thousand languages whose roots come free" {
   set_time_limit(120s)
   for seed in 0..40_000 { check_crowded(u32(seed)) }
 }
 
+// The founders' order is seldom upset, so the seeds below were found by a search. `words` is how
+// many meanings have a word before any trade, and should still have one in the end.
+data Upset { seed: u32, words: Int }
+
 test "the founders trade roots and no word is lost, in some rare languages" {
-  // In the first four, one that had no root picks up a long one. In the others, it picks up a short
-  // one. The last two of each have to trade in place.
-  (seed, words) = each(
-    (17067, 15),
-    (171756, 12),
-    (24110, 14),
-    (107270, 13),
-    (2385, 12),
-    (13086, 13),
-    (89181, 15),
-    (1276009, 13),
+  upset = each(
+    // One that had no root picks up a long one, and another pass makes the trade.
+    Upset { seed: 17067, words: 15 },
+    Upset { seed: 171756, words: 12 },
+    // It picks up a long one, and a pass would cost a word, so they trade in place.
+    Upset { seed: 24110, words: 14 },
+    Upset { seed: 107270, words: 13 },
+    // It picks up a short one, and another pass makes the trade.
+    Upset { seed: 2385, words: 12 },
+    Upset { seed: 13086, words: 13 },
+    // It picks up a short one, and they trade in place.
+    Upset { seed: 89181, words: 15 },
+    Upset { seed: 1276009, words: 13 },
   )
-  case = crowded_case(u32(seed))
-  check_crowded(u32(seed))
+
+  case = crowded_case(upset.seed)
+  check_crowded(upset.seed)
   check_founders_in_order(case)
-  expect case.grown().entries.size == words
+  expect case.grown().entries.size == upset.words
 }
 
-test "the founders' order comes first where a trade has to cost a word" {
+// These are larger languages like the one with smoke and water above.
+test "the founders end in order, in some rare languages where their trade has to cost a word" {
   seed: u32 = each(32852, 41042, 103611, 440588, 1008894)
   check_crowded(seed)
   check_founders_in_order(crowded_case(seed))
 }
 
-test "but one that has just got a long root keeps it, rather than cost a word" {
-  (seed, words) = each((7829, 8), (25270, 12), (25584, 13))
-  check_crowded(u32(seed))
-  expect crowded_case(u32(seed)).grown().entries.size == words
+// These are like the one with kiss and water.
+test "a founder keeps a long new root and no word is lost, in some rare languages" {
+  upset = each(
+    Upset { seed: 7829, words: 8 },
+    Upset { seed: 25270, words: 12 },
+    Upset { seed: 25584, words: 13 },
+  )
+
+  check_crowded(upset.seed)
+  expect crowded_case(upset.seed).grown().entries.size == upset.words
 }

@@ -84,7 +84,7 @@ test "a meaning with no other way to get a word comes before a long word" {
   )
 }
 
-test "a rare word stays shortened if the caller prefers that" {
+test "a rare word stays shortened beside a spare root, unless the caller prefers roots" {
   dictionary = grow(weepers(), Options { max_length: 6 })
   expect histories(dictionary).has_all(Set.of([
     "tear: miwata, compound of eye and water, shortened from mirawata",
