@@ -4,13 +4,12 @@ import random
 import vocabulary { Dictionary, Options, Sketch, grow }
 import ../tests/replay { audit }
 import ../tests/shapes { Circle, Shape, Shortage }
+import ../tests/timing { timed }
 
 const size = 100_000
 
-fn timed(label: Str, sketch: Sketch, options: Options) -> Dictionary {
-  start = Clock.monotonic()
-  dictionary = grow(sketch, options)
-  Console.print("{label}, {sketch.kept.size} kept: {Clock.monotonic() - start}")
+fn audited(label: Str, sketch: Sketch, options: Options) -> Dictionary {
+  dictionary = timed(label, sketch, options)
   audit(sketch, options, dictionary)
   dictionary
 }
@@ -19,17 +18,17 @@ fn timed(label: Str, sketch: Sketch, options: Options) -> Dictionary {
 fn keeps_its_words(label: Str, sketch: Sketch, options: Options) -> Bool {
   dictionary = grow(sketch, options)
   var rng = random.new(1), kept = dictionary.words()
-  _ = timed(label, Sketch { ..sketch, kept: kept[..1000] }, options)
+  _ = audited(label, Sketch { ..sketch, kept: kept[..1000] }, options)
 
   rng.shuffle(edit kept)
-  again = timed(label, Sketch { ..sketch, kept }, options)
+  again = audited(label, Sketch { ..sketch, kept }, options)
   Set.of(again.words()) == Set.of(kept)
     and again.unreachable.keys() == dictionary.unreachable.keys()
 }
 
 fn main() -> u8 {
   for circle in Circle.all {
-    dictionary = timed("{circle}", circle.sketch(size), Options {})
+    dictionary = audited("{circle}", circle.sketch(size), Options {})
     roots = dictionary.entries.count((_, entry) => entry.origin is :root(_))
     if roots > (if circle is :knot { size * 2 / 3 } else { 1 }) { return 1 }
   }

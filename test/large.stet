@@ -1,8 +1,9 @@
 // Grows a dictionary of 100,000 meanings in each shape, times that, and checks every entry.
 
-import vocabulary { Dictionary, Sketch, grow }
+import vocabulary { Dictionary, Sketch }
 import ../tests/replay { audit }
 import ../tests/shapes { Shape }
+import ../tests/timing { timed }
 
 const size = 100_000
 
@@ -24,9 +25,7 @@ fn spends_its_roots(shape: Shape, sketch: Sketch, dictionary: Dictionary) -> Boo
 fn main() -> u8 {
   for shape in Shape.all {
     sketch = shape.sketch(size)
-    start = Clock.monotonic()
-    dictionary = grow(sketch, shape.options())
-    Console.print("{shape}: {dictionary.entries.size} words in {Clock.monotonic() - start}")
+    dictionary = timed("{shape}", sketch, shape.options())
     audit(sketch, shape.options(), dictionary)
     if dictionary.entries.size != size or not spends_its_roots(shape, sketch, dictionary) {
       return 1

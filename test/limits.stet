@@ -1,19 +1,13 @@
 // Grows compounds of compounds under a length limit in the hundreds, and times that.
 
-import vocabulary { Dictionary, Length, Options, Sketch, grow }
+import vocabulary { Dictionary, Length, Options, Sketch }
 import ../tests/shapes { Compounds, Shape }
-
-data TooSlow { label: Text }
+import ../tests/timing { timed }
 
 // The time allowed is over ten times what's needed, and too little if a word costs the square of
 // its length.
-fn timed(label: Str, sketch: Sketch, options: Options) -> Dictionary {
-  start = Clock.monotonic()
-  dictionary = grow(sketch, options)
-  took = Clock.monotonic() - start
-  Console.print("{label}, limit {options.max_length}: {dictionary.entries.size} words in {took}")
-  if took > if sketch.meanings.size < 10_000 { 15s } else { 90s } { fail TooSlow { label } }
-  dictionary
+fn in_time(label: Str, sketch: Sketch, options: Options) -> Dictionary {
+  timed(label, sketch, options, allowed: if sketch.meanings.size < 10_000 { 15s } else { 90s })
 }
 
 // tests/replay.stet spells out every clipping, so it's too slow to check these.
@@ -31,9 +25,9 @@ fn checksum(dictionary: Dictionary) -> u64 {
 // Long words are clipped when they're built, and again when they're kept. If the stems are kept in
 // another order, no clipping is the word, and all have to be ruled out.
 fn time_clipping(label: Str, sketch: Sketch, options: Options) {
-  kept = Sketch { ..sketch, kept: timed(label, sketch, options).words() }
-  _ = timed("{label}, kept", kept, options)
-  _ = timed("{label}, kept as roots", kept, Options { ..options, compound_order: :head_first })
+  kept = Sketch { ..sketch, kept: in_time(label, sketch, options).words() }
+  _ = in_time(label, kept, options)
+  _ = in_time("{label}, as roots", kept, Options { ..options, compound_order: :head_first })
 }
 
 fn main() -> u8 {
@@ -54,8 +48,8 @@ fn main() -> u8 {
   }
 
   options = Options { max_length: 999 }
-  chain = timed("chain", Compounds.chain.sketch(10_000), options)
-  layers = timed("layers", Compounds.layers.sketch(100_000), options)
+  chain = in_time("chain", Compounds.chain.sketch(10_000), options)
+  layers = in_time("layers", Compounds.layers.sketch(100_000), options)
   if checksum(chain) != 8_434_200_081_456_267_616 { return 1 }
   if checksum(layers) != 12_255_527_019_505_773_281 { return 1 }
 

@@ -4,7 +4,7 @@ import unicode
 import vocabulary { Dictionary, grow }
 import ./languages { Case, random_case }
 import ./replay { audit, replay }
-import ../stages { late_meanings }
+import ./replaying { replayed }
 
 // What stands for each of "k", "t", "a" and "i".
 data Alphabet { letters: List<Text>, vowels: Text = "aeiouɔ" }
@@ -60,10 +60,9 @@ fn is_visible(letter: Str) -> Bool {
   letter.char_list().any(char => char is not ' ' | '\u{200b}' | '\u{200d}')
 }
 
-fn replayed(case: Case) -> Dictionary {
-  dictionary = grow(case.sketch, case.options)
-  late = late_meanings(case.sketch, case.options, dictionary.entries)
-  replay(case.sketch, case.options, dictionary, late)
+// Replays a language, and again with all its words kept.
+fn checked(case: Case) -> Dictionary {
+  dictionary = replayed(case.sketch, case.options).dictionary
   audit(case.sketch, case.options, dictionary)
 
   kept = case.keeping_all(dictionary, 1)
@@ -91,7 +90,7 @@ test "a language in another alphabet grows the same words, letter for letter" {
   alphabet = each(separate)
   for seed in 0..1000 {
     plain = random_case(u32(seed))
-    expect spellings(replayed(alphabet.case(u32(seed))), form => form)
+    expect spellings(checked(alphabet.case(u32(seed))), form => form)
       == spellings(grow(plain.sketch, plain.options), form => unicode.nfc(alphabet.write(form)))
   }
 }
@@ -99,7 +98,7 @@ test "a language in another alphabet grows the same words, letter for letter" {
 test "a language whose letters run together replays" {
   set_time_limit(120s)
   alphabet = each(fusing)
-  dictionaries = List.filled_by(3000, seed => replayed(alphabet.case(u32(seed))))
+  dictionaries = List.filled_by(3000, seed => checked(alphabet.case(u32(seed))))
   expect dictionaries.sum(it => it.entries.count((_, word) => word.shortened_from is not none)) > 50
 }
 
@@ -107,7 +106,7 @@ test "a language with blank letters inside its roots replays, and no word ends i
   set_time_limit(120s)
   alphabet = each(spaced)
   for seed in 0..3000 {
-    for _, word in replayed(alphabet.case(u32(seed))).entries {
+    for _, word in checked(alphabet.case(u32(seed))).entries {
       expect unicode.graphemes(word.form).last() is some(letter) and is_visible(letter)
     }
   }
@@ -118,10 +117,10 @@ test "a language replays in any alphabet with some forms banned, though they are
   alphabet = each(separate + fusing + spaced)
   for seed in 0..500 {
     case = alphabet.case(u32(seed)).with_bans(u32(seed))
-    expect replayed(case.banning(case.sketch.banned.map(form => unicode.nfd(form)))) == case.grown()
+    expect checked(case.banning(case.sketch.banned.map(form => unicode.nfd(form)))) == case.grown()
   }
 }
 
 test "any language replays in any alphabet" (seed: u32) {
-  expect replayed(each(separate + fusing + spaced).case(seed)) succeeds
+  expect checked(each(separate + fusing + spaced).case(seed)) succeeds
 }

@@ -2,21 +2,13 @@
 
 import vocabulary { Options, Sketch, grow }
 import ./replay { replay }
+import ./replaying { replayed }
 import ./shapes { Circle, Compounds, Shape, Shortage }
-import ../stages { late_meanings }
-
-// Returns how many roots the last step gave out.
-fn replayed(shape: Shape, size: Size) -> Int {
-  sketch = shape.sketch(size)
-  dictionary = grow(sketch, shape.options())
-  late = late_meanings(sketch, shape.options(), dictionary.entries)
-  replay(sketch, shape.options(), dictionary, late)
-  late.size
-}
 
 test "a language of each shape replays" {
   set_time_limit(120s)
-  expect replayed(each(Shape.all), 3000) succeeds
+  shape = each(Shape.all)
+  expect replayed(shape.sketch(3000), shape.options()) succeeds
 }
 
 test "a language of each shape replays when it's short of roots" {
@@ -34,14 +26,8 @@ test "a language of each shape replays with its older words kept, and with all o
   words = grow(shape.sketch(3000), shape.options()).words()
   for count in [300, 3000] {
     sketch = Sketch { ..shape.sketch(3000), kept: words[..count].reversed() }
-    dictionary = grow(sketch, shape.options())
+    dictionary = replayed(sketch, shape.options()).dictionary
     expect dictionary.entries.count((_, word) => word.is_kept) == count
-    replay(
-      sketch,
-      shape.options(),
-      dictionary,
-      late_meanings(sketch, shape.options(), dictionary.entries),
-    )
   }
 }
 
@@ -54,16 +40,15 @@ test "a long circle of kept words replays" {
 test "a language replays that's large enough to leave the last step much to do" {
   set_time_limit(300s)
   (shape, size) = each((Shape.layers_with_few_roots, 50_000), (Shape.chain_with_many_roots, 35_000))
-  expect replayed(shape, size) > 100
+  expect replayed(shape.sketch(size), shape.options()).late.size > 100
 }
 
 test "compounds of compounds replay under a long limit, and so do their words when they're kept" {
   set_time_limit(120s)
   sketch = Compounds.chain.sketch(150)
   options = Options { max_length: each(25, 60, 101), vowels: each("aeiou", "a", "") }
-  dictionary = grow(sketch, options)
+  dictionary = replayed(sketch, options).dictionary
   expect dictionary.entries.count((_, word) => word.shortened_from is not none) > 50
-  replay(sketch, options, dictionary, late_meanings(sketch, options, dictionary.entries))
 
   kept = Sketch { ..sketch, kept: dictionary.words() }
   replay(kept, options, grow(kept, options), Set())

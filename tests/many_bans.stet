@@ -2,6 +2,7 @@
 
 import vocabulary { Dictionary, Options, Sketch, grow }
 import ./replay { audit }
+import ./timing { timed }
 
 const size = 100_000
 
@@ -22,8 +23,5 @@ fn bans_for(dictionary: Dictionary) -> List<Text> {
 
 pub fn check_with_bans(label: Str, plain: Sketch, options: Options) {
   sketch = Sketch { ..plain, banned: bans_for(grow(plain, options)) }
-  start = Clock.monotonic()
-  dictionary = grow(sketch, options)
-  Console.print("{label}: {dictionary.entries.size} words in {Clock.monotonic() - start}")
-  audit(sketch, options, dictionary)
+  audit(sketch, options, timed(label, sketch, options))
 }

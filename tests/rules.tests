@@ -3,8 +3,9 @@
 
 import vocabulary { Dictionary, Entry, Link, Options, Recipe, Sketch, grow }
 import ./languages { Case, everyday_case, random_case, scarce_case }
-import ./replay { audit, replay }
-import ../stages { coined_entries, heirs, late_meanings, thrifty_stages }
+import ./replay { audit }
+import ./replaying { replayed }
+import ../stages { coined_entries, heirs, thrifty_stages }
 
 type Entries = Map<Text, Entry>
 
@@ -329,9 +330,7 @@ fn check_keeping(case: Case, dictionary: Dictionary) {
 }
 
 fn check_rules(case: Case) {
-  dictionary = grow(case.sketch, case.options)
-  late = late_meanings(case.sketch, case.options, dictionary.entries)
-  replay(case.sketch, case.options, dictionary, late)
+  dictionary = replayed(case.sketch, case.options).dictionary
   audit(case.sketch, case.options, dictionary)
 
   coined = coined_entries(case.sketch, case.options)
