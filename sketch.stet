@@ -117,27 +117,26 @@ Problem is Shown {
   }
 }
 
-// Fails with the first mistake that it finds. The options give the length limit for kept words.
+// Fails with the first mistake that it finds, so the order of these checks decides which of several
+// is reported. The options give the length limit for kept words.
 pub fn Sketch.check(self, options: Options = Options {}) fails Problem {
   claim succeeds == @is_sound(options)
 
-  names = @checked_names()
+  names = @meaning_names()
+  @check_links(names)
+
+  // The roots and affixes are gone through twice, so that a missing one is reported ahead of any
+  // blank edge, even in an earlier one.
+  @check_for_missing_forms()
+  @check_edges()
+
   @check_shared_forms(@kept_forms(names, options))
   @check_bans()
 }
 
-fn Sketch.check_bans(self) fails Problem {
-  claim succeeds == @has_sound_bans()
-
-  for at, form in @banned {
-    if spelling.begins_blank(form) { fail :ban_begins_blank(at) }
-    if spelling.ends_blank(form) { fail :ban_ends_blank(at) }
-  }
-}
-
-// Checks every list but the kept words and the bans, and returns the meanings' names.
-fn Sketch.checked_names(self) -> Set<Text> fails Problem {
-  claim succeeds == @has_sound_lists()
+// Checks the meanings, and returns their names.
+fn Sketch.meaning_names(self) -> Set<Text> fails Problem {
+  claim succeeds == @has_sound_meanings()
   claim if succeeds {
     every name: Text { result.has(name) == @lists(name) }
   }
@@ -154,18 +153,39 @@ fn Sketch.checked_names(self) -> Set<Text> fails Problem {
     names.add(meaning.name)
   }
 
+  names
+}
+
+fn Sketch.check_links(self, names: Set<Text>) fails Problem {
+  proved require every name: Text { names.has(name) == @lists(name) }
+  claim succeeds == @has_sound_links()
+
   for at, link in @links {
     if not names.has(link.from) { fail :unknown_meaning(link.from) }
     if not names.has(link.to) { fail :unknown_meaning(link.to) }
     if link.from == link.to { fail :link_to_itself(link.from) }
     if link.kind is :derived(role) and spelling.is_blank(role) { fail :blank_link_role(at) }
   }
+}
 
-  if @roots.find_where(root => is_white_space(root)) is some(at) { fail :blank_root(at) }
-  if @affixes.find_where(affix => spelling.is_blank(affix.role) or is_white_space(affix.form))
+// An affix with a blank role counts as missing too.
+fn Sketch.check_for_missing_forms(self) fails Problem {
+  claim succeeds == @has_no_missing_form()
+
+  if @roots.find_where(root => is_missing(root)) is some(at) { fail :blank_root(at) }
+  if @affixes.find_where(affix => spelling.is_blank(affix.role) or is_missing(affix.form))
       is some(at) {
     fail :blank_affix(at)
   }
+}
+
+// Whether a root or an affix is empty or only white space. `spelling.is_blank` would take in the
+// invisible letters too. A form of those is still refused, but for its edge, so the difference only
+// decides which problem is reported.
+fn is_missing(form: Str) -> Bool { unicode.trim(form).is_empty() }
+
+fn Sketch.check_edges(self) fails Problem {
+  claim succeeds == @has_sound_edges()
 
   for at, root in @roots {
     if spelling.begins_blank(root) { fail :root_begins_blank(at) }
@@ -177,15 +197,69 @@ fn Sketch.checked_names(self) -> Set<Text> fails Problem {
     if affix.side is :prefix and spelling.begins_blank(affix.form) { fail :prefix_begins_blank(at) }
     if affix.side is :suffix and spelling.ends_blank(affix.form) { fail :suffix_ends_blank(at) }
   }
+}
 
-  names
+fn Sketch.check_bans(self) fails Problem {
+  claim succeeds == @has_sound_bans()
+
+  for at, form in @banned {
+    if spelling.begins_blank(form) { fail :ban_begins_blank(at) }
+    if spelling.ends_blank(form) { fail :ban_ends_blank(at) }
+  }
 }
 
 pub spec fn Sketch.is_sound(self, options: Options) -> Bool {
-  @has_sound_lists()
+  @has_sound_meanings()
+    and @has_sound_links()
+    and @has_no_missing_form()
+    and @has_sound_edges()
     and @can_keep_each_word(options)
     and @can_share_its_forms()
     and @has_sound_bans()
+}
+
+spec fn Sketch.has_sound_meanings(self) -> Bool {
+  opaque
+
+  (every meaning in @meanings {
+    not spelling.is_blank(meaning.name) and meaning.frequency >= 0
+  })
+    and every i in 0..@meanings.size {
+      every j in 0..i { @meanings[i].name != @meanings[j].name }
+    }
+}
+
+spec fn Sketch.has_sound_links(self) -> Bool {
+  opaque
+
+  (every link in @links {
+    @lists(link.from) and @lists(link.to) and link.from != link.to
+  })
+    and every link in @links {
+      if link.kind is :derived(role) { not spelling.is_blank(role) }
+    }
+}
+
+spec fn Sketch.has_no_missing_form(self) -> Bool {
+  opaque
+
+  (every root in @roots { not is_missing(root) }) and every affix in @affixes {
+    not spelling.is_blank(affix.role) and not is_missing(affix.form)
+  }
+}
+
+spec fn Sketch.has_sound_edges(self) -> Bool {
+  opaque
+
+  (every root in @roots {
+    not spelling.begins_blank(root) and not spelling.ends_blank(root)
+  })
+    and every affix in @affixes {
+      match affix.side {
+        :prefix => not spelling.begins_blank(affix.form)
+        :suffix => not spelling.ends_blank(affix.form)
+      }
+    }
 }
 
 spec fn Sketch.has_sound_bans(self) -> Bool {
@@ -194,37 +268,6 @@ spec fn Sketch.has_sound_bans(self) -> Bool {
   every form in @banned {
     not spelling.begins_blank(form) and not spelling.ends_blank(form)
   }
-}
-
-// Apart from the kept words and the bans.
-spec fn Sketch.has_sound_lists(self) -> Bool {
-  opaque
-
-  (every meaning in @meanings {
-    not spelling.is_blank(meaning.name) and meaning.frequency >= 0
-  })
-    and (every i in 0..@meanings.size {
-      every j in 0..i { @meanings[i].name != @meanings[j].name }
-    })
-    and (every link in @links {
-      @lists(link.from) and @lists(link.to) and link.from != link.to
-    })
-    and (every link in @links {
-      if link.kind is :derived(role) { not spelling.is_blank(role) }
-    })
-    and (every root in @roots { not is_white_space(root) })
-    and (every affix in @affixes {
-      not spelling.is_blank(affix.role) and not is_white_space(affix.form)
-    })
-    and (every root in @roots {
-      not spelling.begins_blank(root) and not spelling.ends_blank(root)
-    })
-    and every affix in @affixes {
-      match affix.side {
-        :prefix => not spelling.begins_blank(affix.form)
-        :suffix => not spelling.ends_blank(affix.form)
-      }
-    }
 }
 
 pub spec fn Sketch.lists(self, name: Str) -> Bool {
@@ -261,6 +304,3 @@ pub spec fn Sketch.is_closed(self, names: Set<Text>) -> Bool {
       link.kind is :confusable_with or names.has(link.from) == names.has(link.to)
     }
 }
-
-// A form that's blank in any other way is refused for the letter at its edge.
-fn is_white_space(text: Str) -> Bool { unicode.trim(text).is_empty() }
