@@ -2,6 +2,7 @@
 
 import unicode
 import ./entry { Entry, Unreachable }
+import ./memory
 import ./sketch { Word }
 import ./spelling
 
@@ -75,8 +76,7 @@ fn Dictionary.sources_of(self, source: Str) -> List<Text> {
 fn walk(starts: [Text], next: fn(Str) -> List<Text>) -> List<Text> {
   var found = Set.of(starts), done = 0
   while done < found.size {
-    // Each step moves past one more of a Set's keys, and a Set can only hold so many.
-    decreases (1 << 56) - done
+    decreases memory.max_size - done
 
     found.extend(next(found.key_at(done)))
     done += 1

@@ -211,8 +211,7 @@ fn add_with_sharers(edit names: Set<Text>, meaning: Str, sharers: Sharers) {
 
   var pending: List<Text> = [meaning]
   while pending.pop() is some(name) {
-    // A Set can only hold so many keys.
-    decreases ((1 << 56) - names.size, pending.size)
+    decreases (memory.max_size - names.size, pending.size)
     invariant names.has(meaning) or pending.has(meaning)
     invariant every found in old names { names.has(found) }
     invariant every found in names { (old names).has(found) or reaches(sharers, found, meaning) }

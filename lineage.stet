@@ -1,6 +1,7 @@
 // Puts the kept words in an order in which they could have been coined.
 
 import ./entry { Entry }
+import ./memory
 import ./network { outward_groups }
 
 // A kept word, with its position in the sketch's list and each history that fits it, best first.
@@ -33,7 +34,7 @@ pub fn coining_order(words: Map<Text, KeptWord>) -> Set<Text> {
   var lineage = Lineage.of(words, owners)
   var pending = lineage.circles(words.keys(), splits(words.size))
   while pending.pop() is some(circle) {
-    decreases ((1 << 56) - lineage.done.size, pending.size)
+    decreases (memory.max_size - lineage.done.size, pending.size)
     invariant every name in lineage.done { words.has(name) }
     invariant every waiting in pending {
       every name in waiting.members { words.has(name) }
@@ -142,7 +143,7 @@ fn Lineage.spread(edit self, members: Set<Text>, first: [Way]) {
 
   var ready = Heap.of(@ready_among(first), goes_before)
   while ready.pop(goes_before) is some(way) {
-    decreases ((1 << 56) - @done.size, ready.size)
+    decreases (memory.max_size - @done.size, ready.size)
 
     if @done.has(way.meaning) or not members.has(way.meaning) { continue }
     if @forms.has(way.form) and not way.is_shared { continue }

@@ -224,7 +224,9 @@ fn Search.generous(self, thrifty: Growth) -> Growth {
   var overtaken = Set<Text>(), to_deal = copy @setting.roots
   loop {
     decreases budget
-    invariant budget == 0 or cut < 1 << 56
+
+    // A cut that leaves some budget is smaller than a list of roots, so it's safe to double.
+    invariant budget == 0 or cut < memory.max_size
 
     entries = thrifty.lexicon.entries
     plan = @thrifty_plan.generous(@setting, entries, to_deal, budget, overtaken)

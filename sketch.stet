@@ -3,6 +3,7 @@
 part keeping, proofs/keeping
 
 import unicode
+import ./memory
 import ./options { Options }
 import ./spelling
 
