@@ -34,9 +34,7 @@ pub fn attempt(
   claim if result is :failed(reason) { explains(lexicon, recipes, options, reason) }
   claim every owner in passed_over { (old passed_over).has(owner) or lexicon.entries.has(owner) }
 
-  var drafts = recipes.map(recipe => draft(lexicon, recipe, options.compound_order))
-  drafts.sort_by_int(candidate => spelling.length(candidate.word.form))
-
+  drafts = drafts_of(lexicon, recipes, options.compound_order)
   var obstacles = List<Obstacle>()
   for done, candidate in drafts {
     invariant obstacles.size == done
@@ -70,11 +68,11 @@ pub fn why_not(
     every recipe in recipes { recipe.is_ready(source => lexicon.entries.has(source)) }
   claim explains(lexicon, recipes, options, result)
 
-  var words = recipes.map(recipe => draft(lexicon, recipe, options.compound_order).word)
-  words.sort_by_int(word => spelling.length(word.form))
-  reason_among(
-    words.filter_map(word => lexicon.obstacle(meaning, word) else finished.obstacle(meaning, word))
-  )
+  obstacles = drafts_of(lexicon, recipes, options.compound_order).filter_map(candidate => {
+    lexicon.obstacle(meaning, candidate.word) else finished.obstacle(meaning, candidate.word)
+  })
+
+  reason_among(obstacles)
 }
 
 // The words of these recipes that have this form, whole or clipped, in the order that `attempt`
@@ -95,11 +93,8 @@ pub fn words_with_form(
       and if word.shortened_from is some(full) { not fits(full, options) }
   }
 
-  var drafts = recipes.map(recipe => draft(lexicon, recipe, options.compound_order))
-  drafts.sort_by_int(candidate => spelling.length(candidate.word.form))
-
   var words = List<Entry>()
-  for candidate in drafts {
+  for candidate in drafts_of(lexicon, recipes, options.compound_order) {
     full = candidate.word
     if full.form == form {
       words.push(full)
@@ -149,6 +144,15 @@ fn reason_among(obstacles: [Obstacle]) -> RootReason {
 // A word in full, and its parts in the order that they're written.
 data Draft { word: Entry, parts: List<Part> }
 data Part { form: Text, gloss: Text, is_affix: Bool = false }
+
+// The recipes' words in the order that they're preferred: the shortest, and then the earliest.
+fn drafts_of(lexicon: Lexicon, recipes: [Recipe], order: CompoundOrder) -> List<Draft> {
+  proved require every recipe in recipes { recipe.is_ready(source => lexicon.entries.has(source)) }
+
+  var drafts = recipes.map(recipe => draft(lexicon, recipe, order))
+  drafts.sort_by_int(candidate => spelling.length(candidate.word.form))
+  drafts
+}
 
 fn draft(lexicon: Lexicon, recipe: Recipe, order: CompoundOrder) -> Draft {
   proved require recipe.is_ready(source => lexicon.entries.has(source))
