@@ -1,10 +1,11 @@
 // Makes a word out of older ones.
 
+import ./clipping { Clipping }
 import ./entry { Entry, Obstacle, Recipe, RootReason }
 import ./lexicon { Lexicon }
 import ./options { CompoundOrder, Options }
 import ./record { fits, full_form, normalized }
-import ./spelling { Stem, Vowels, most_fused }
+import ./spelling { Part }
 
 // What came of trying to build a word: one that can be used, or else why a root is called for.
 pub type Attempt = built(Entry) | failed(RootReason)
@@ -99,7 +100,7 @@ pub fn words_with_form(
     if full.form == form {
       words.push(full)
     } else if spelling.length(full.form) > options.max_length
-        and is_clipped_to(form, candidate, options.vowels) {
+        and Clipping(candidate.parts, options.vowels).passes_through(form) {
       words.push(Entry { ..full, form, shortened_from: full.form })
     }
   }
@@ -143,7 +144,6 @@ fn reason_among(obstacles: [Obstacle]) -> RootReason {
 
 // A word in full, and its parts in the order that they're written.
 data Draft { word: Entry, parts: List<Part> }
-data Part { form: Text, gloss: Text, is_affix: Bool = false }
 
 // The recipes' words in the order that they're preferred: the shortest, and then the earliest.
 fn drafts_of(lexicon: Lexicon, recipes: [Recipe], order: CompoundOrder) -> List<Draft> {
@@ -193,7 +193,7 @@ fn shorten(
 
   var clipping = Clipping(full.parts, vowels)
   while clipping.next_within(lexicon.rules.max_length) is some(form) {
-    decreases clipping.letters()
+    decreases clipping.stem_letters()
 
     word = Entry { ..full.word, form, shortened_from: full.word.form }
     obstacle = lexicon.obstacle(meaning, word) else return word
@@ -201,61 +201,6 @@ fn shorten(
   }
 
   none
-}
-
-// Whether shortening passes through a form. It goes on past one that fits, if that one is taken.
-fn is_clipped_to(form: Str, full: Draft, vowels: Str) -> Bool {
-  length = spelling.length(form)
-  var clipping = Clipping(full.parts, vowels)
-  while clipping.next_within(length) is some(clipped) {
-    decreases clipping.letters()
-
-    if clipped == form { return true }
-    if clipping.letters() < length { break }
-  }
-
-  false
-}
-
-// A word's parts, as far as they've been clipped.
-type Clipping { pieces: List<Piece>, vowels: Vowels }
-data Piece { stem: Stem, is_affix: Bool }
-
-fn Clipping.new(parts: [Part], listed: Str) -> Clipping {
-  vowels = Vowels(listed)
-  pieces = parts.map(part => Piece { stem: Stem(part.form, vowels), is_affix: part.is_affix })
-  Clipping { pieces, vowels }
-}
-
-// The letters of the parts, each counted by itself.
-fn Clipping.letters(self) -> i128 { @pieces.sum(piece => i128(piece.stem.letters.size)) }
-
-// The next form that may have no more than this many letters. Those that are sure to have more
-// aren't spelled out, since a long word passes through hundreds.
-fn Clipping.next_within(edit self, length: Int) -> Text? {
-  claim if result is not none { @letters() < (old self).letters() }
-
-  while @clip_longest_stem() {
-    decreases @letters()
-
-    if @letters() - most_fused <= length {
-      return spelling.join(@pieces.map(piece => piece.stem.form()))
-    }
-  }
-
-  none
-}
-
-// Returns false if no stem can be cut any further. An affix is always kept whole.
-fn Clipping.clip_longest_stem(edit self) -> Bool {
-  claim if result { @letters() < (old self).letters() }
-
-  positions = List.filled_by(@pieces.size, at => at).filter(at => not @pieces[at].is_affix)
-  for at in positions.sorted_by(at => -@pieces[at].stem.letters.size) {
-    if @pieces[at].stem.clip(@vowels) { return true }
-  }
-
-  false
 }
 
 fn parts_of(lexicon: Lexicon, recipe: Recipe, order: CompoundOrder) -> List<Part> {
