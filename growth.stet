@@ -56,7 +56,7 @@ pub spec fn is_true(setting: Setting, entries: Map<Text, Entry>, name: Str, entr
 spec fn Growth.follows(self, earlier: Growth) -> Bool {
   identical(@setting, earlier.setting)
     and identical(@supply.reserved, earlier.supply.reserved)
-    and (not earlier.is_thrifty() or @is_thrifty())
+    and (not earlier.uses_only_needed_roots() or @uses_only_needed_roots())
     and (every name: Text {
       if earlier.is_settled(name) { @is_settled(name) }
     })
@@ -69,26 +69,30 @@ spec fn Growth.follows(self, earlier: Growth) -> Bool {
 pub fn Growth.run(setting: Frozen<Setting>, plan: Plan) -> Growth {
   proved require plan.suits(setting)
   claim identical(result.setting, setting)
-  claim every name, _ in setting.network.meanings { result.is_settled(name) }
-  claim if plan.spends_no_spares() { result.is_thrifty() }
-  claim if plan.is_thrifty() { result.wanting.is_empty() or result.has_used_every_root() }
+  claim result.has_settled_all()
+  claim if plan.offers_no_spares() { result.uses_only_needed_roots() }
+  claim if plan.offers_no_spares() and plan.reserves_only_for_served_first() {
+    result.wanting.is_empty() or result.has_used_every_root()
+  }
 
   var growth = Growth {
     setting,
     lexicon: setting.kept,
-    incumbents: plan.founders,
+    incumbents: plan.served_first,
     supply: RootSupply(setting.roots, plan.reserved),
     favored: plan.favored,
     replacements_left: plan.replacements,
   }
 
-  for name in plan.founders {
+  for name in plan.served_first {
     invariant every later: Text {
       if _rest.has(later) { not growth.has_word(later) }
     }
 
     invariant every holder, root in plan.reserved {
-      if plan.founders.has(holder) and not _rest.has(holder) { not growth.lexicon.is_fresh(root) }
+      if plan.served_first.has(holder) and not _rest.has(holder) {
+        not growth.lexicon.is_fresh(root)
+      }
     }
 
     proof nothing_to_build_on(setting, growth.lexicon.entries, name)
@@ -113,16 +117,30 @@ pub spec fn Growth.is_settled(self, meaning: Str) -> Bool {
   @lexicon.entries.has(meaning) or @wanting.has(meaning)
 }
 
+// Every meaning has had its turn, though some may have no word.
+pub spec fn Growth.has_settled_all(self) -> Bool {
+  every name, _ in @setting.network.meanings { @is_settled(name) }
+}
+
 pub spec fn Growth.has_used_every_root(self) -> Bool {
   every root in @setting.roots { @lexicon.has_form(root) }
 }
 
 // No spare root has been spent, and none may be.
-pub spec fn Growth.is_thrifty(self) -> Bool {
+pub spec fn Growth.uses_only_needed_roots(self) -> Bool {
   @spared.is_empty()
     and @favored.is_empty()
     and @replacements_left == 0
     and every _, entry in @lexicon.entries { entry.origin is not :root(:common) }
+}
+
+// What each stage hands to the next, until the spare roots are spent. It has used only the roots
+// that it needs, and left none unused while a meaning goes without.
+pub spec fn Growth.is_baseline(self) -> Bool {
+  @has_settled_all()
+    and @uses_only_needed_roots()
+    and (@has_used_every_root()
+      or every name, _ in @setting.network.meanings { @lexicon.entries.has(name) })
 }
 
 spec fn Growth.needs_word(self, meaning: Str) -> Bool {
@@ -148,7 +166,7 @@ fn Growth.take_turn(edit self, name: Str, members: Set<Text>) {
     every member in members { @setting.network.meanings.has(member) }
   claim @is_settled(name)
   claim every other: Text {
-    if @has_root(other) and not (old self).has_root(other) and (old self).is_thrifty() {
+    if @has_root(other) and not (old self).has_root(other) and (old self).uses_only_needed_roots() {
       other == name and ((old @wanting).is_empty() or @supply.reserved.has(name))
     }
   }

@@ -227,7 +227,7 @@ fn count_holds(growth: Growth) -> Map<Text, Size> {
 // The meanings whose words can't change for as long as this one keeps its word.
 fn held_by(growth: Growth, meaning: Str) -> List<Text> {
   proved require growth.lexicon.entries.has(meaning)
-  claim result == holdings(growth, meaning)
+  claim result == held_by_spec(growth, meaning)
   claim every name in result { growth.lexicon.entries.has(name) }
 
   growth.lexicon.entries[meaning].sources() + (growth.passed_over.get(meaning) else [])

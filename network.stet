@@ -117,7 +117,8 @@ spec fn are_linked(links: [Link], a: Str, b: Str) -> Bool {
   }
 }
 
-// Whether a meaning is basic, or its links offer nothing to build on.
+// A founder is a meaning that's basic, or whose links offer nothing to build on. So it's known to
+// call for a root before any word is built, unless it's kept.
 pub fn Network.is_founder(self, name: Str) -> Bool {
   @meanings.get(name) is some(meaning) and (meaning.is_basic or not @sources.has(name))
 }

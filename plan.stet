@@ -4,9 +4,10 @@ import ./entry { Entry }
 import ./setting { Setting }
 
 pub data Plan {
-  // They get their roots before any word is built.
-  founders: Set<Text>,
-  // The root that's set aside for each holder in case it takes one. The founders are among them.
+  // The founders that get their roots before any word is built. That's all of those that aren't
+  // kept, unless there are too few roots.
+  served_first: Set<Text>,
+  // The root that's set aside for each holder in case it takes one. Those served first have one.
   reserved: Map<Text, Text>,
   // The holders that take their root whenever it's better than the word they could build.
   favored: Set<Text> = Set(),
@@ -17,40 +18,34 @@ pub data Plan {
 }
 
 pub spec fn Plan.suits(self, setting: Setting) -> Bool {
-  every name in @founders {
-    setting.network.meanings.get(name) is some(meaning)
-      and not setting.keeps(name)
-      and (meaning.is_basic or not setting.network.sources.has(name))
-  }
+  every name in @served_first { setting.network.is_founder(name) and not setting.keeps(name) }
 }
 
-pub spec fn Plan.spends_no_spares(self) -> Bool { @favored.is_empty() and @replacements == 0 }
+pub spec fn Plan.offers_no_spares(self) -> Bool { @favored.is_empty() and @replacements == 0 }
 
-// It sets no root aside for a meaning that may not take it, and spends no spare ones.
-pub spec fn Plan.is_thrifty(self) -> Bool {
-  @spends_no_spares() and every holder, _ in @reserved { @founders.has(holder) }
+// So every root that it sets aside is sure to be taken.
+pub spec fn Plan.reserves_only_for_served_first(self) -> Bool {
+  every holder, _ in @reserved { @served_first.has(holder) }
 }
 
-// Uses a root only where nothing else will do. The basic meanings have the first call on them, and
-// then any others that have nothing to be built from.
-pub fn Plan.thrifty(setting: Setting) -> Plan {
-  claim result.suits(setting) and result.is_thrifty()
+// The plan of the first pass, which uses a root only where nothing else will do. The basic meanings
+// have the first call on them, and then the other founders.
+pub fn Plan.first(setting: Setting) -> Plan {
+  claim result.suits(setting)
+    and result.offers_no_spares()
+    and result.reserves_only_for_served_first()
 
   network = setting.network
-  roots = setting.roots
-  meanings = network.meanings.values().filter(meaning => not setting.keeps(meaning.name))
-  needy = meanings.filter(meaning => meaning.is_basic or not network.sources.has(meaning.name))
-  by_need = needy.sorted_by(meaning => not meaning.is_basic)
-  chosen = Set.of(by_need.first_items(roots.size).map(meaning => meaning.name))
-  prove every meaning in needy {
-    network.meanings.get(meaning.name) == meaning and not setting.keeps(meaning.name)
-  }
-
-  holders = needy.map(meaning => meaning.name).filter(name => chosen.has(name))
-  Plan { founders: Set.of(holders), reserved: reserve(holders, roots) }
+  founders = network.meanings
+    .filter((name, _) => network.is_founder(name) and not setting.keeps(name))
+    .values()
+  by_need = founders.sorted_by(meaning => not meaning.is_basic)
+  chosen = Set.of(by_need.first_items(setting.roots.size).map(meaning => meaning.name))
+  holders = founders.map(meaning => meaning.name).filter(name => chosen.has(name))
+  Plan { served_first: Set.of(holders), reserved: reserve(holders, setting.roots) }
 }
 
-// Improves on a thrifty plan, given the entries that it led to, which have to cover the network.
+// Improves on the first plan, given the entries that it led to, which have to cover the network.
 // Up to `budget` more roots go to the most frequent of the meanings that would gain by one. The
 // `overtaken` count among those, since dealing the roots afresh has made their words worse before.
 pub fn Plan.generous(
@@ -62,7 +57,7 @@ pub fn Plan.generous(
   overtaken: Set<Text>,
 ) -> Plan {
   proved require every name, _ in setting.network.meanings { entries.has(name) }
-  claim identical(result.founders, @founders) and result.extra_roots <= budget
+  claim identical(result.served_first, @served_first) and result.extra_roots <= budget
 
   var holders = List<Text>(), favored = Set<Text>(), left = budget
   for name, _ in setting.network.meanings {
@@ -94,14 +89,14 @@ pub fn Plan.topped_up(
   spared: Set<Text>,
   offers: Map<Text, Text>,
 ) -> Plan {
-  claim identical(result.founders, @founders)
+  claim identical(result.served_first, @served_first)
 
   var reserved = copy offers
   for name, entry in entries {
     if entry.origin is :root(_) and not entry.is_kept { reserved[name] = entry.form }
   }
 
-  Plan { founders: @founders, reserved, favored: Set.of(offers.keys()).union(spared) }
+  Plan { served_first: @served_first, reserved, favored: Set.of(offers.keys()).union(spared) }
 }
 
 // Leaves each root that these entries have with its meaning, unless it's traded for another. A
@@ -112,11 +107,11 @@ pub fn Plan.traded(
   spared: Set<Text>,
   trades: Map<Text, Text>,
 ) -> Plan {
-  claim every name in result.founders { @founders.has(name) }
-  claim if spared.is_empty() { result.spends_no_spares() }
+  claim every name in result.served_first { @served_first.has(name) }
+  claim if spared.is_empty() { result.offers_no_spares() }
 
   var plan = @topped_up(entries, spared, Map())
-  plan.founders.retain(name => entries.has(name))
+  plan.served_first.retain(name => entries.has(name))
   for holder, root in trades { plan.reserved[holder] = root }
   plan
 }

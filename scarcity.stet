@@ -12,8 +12,8 @@ pub fn Growth.is_fair(self) -> Bool {
 
 // Hands those roots, and any that are unused, to the most frequent meanings that need one.
 pub fn Growth.handed_over(self, rounds: Size) -> Growth {
-  proved require @has_spent_no_spares()
-  claim identical(result.setting, @setting) and result.is_frugal() and result.has_none_outranked()
+  proved require @has_settled_all(), @uses_only_needed_roots()
+  claim identical(result.setting, @setting) and result.is_baseline() and result.has_none_outranked()
   claim @only_gives_way_to_needier(result.lexicon.entries)
 
   first = @without(@losers(rounds))
@@ -32,8 +32,10 @@ pub fn Growth.handed_over(self, rounds: Size) -> Growth {
 
 // Gives some founders each other's roots, and builds again only the words that come from those.
 pub fn Growth.with_trades(self, trades: Map<Text, Text>) -> Growth {
-  proved require @has_spent_no_spares()
-  claim identical(result.setting, @setting) and result.has_spent_no_spares()
+  proved require @has_settled_all(), @uses_only_needed_roots()
+  claim identical(result.setting, @setting)
+    and result.has_settled_all()
+    and result.uses_only_needed_roots()
 
   var growth = Growth {
     setting: @setting,
@@ -44,7 +46,7 @@ pub fn Growth.with_trades(self, trades: Map<Text, Text>) -> Growth {
   }
 
   for name, word in @lexicon.entries {
-    invariant growth.is_part_of(self) and growth.is_thrifty()
+    invariant growth.is_part_of(self) and growth.uses_only_needed_roots()
 
     if growth.has_word(name) or trades.has(name) { continue }
     if word.sources().all(source => growth.has_word(source)) { growth.keep(name, self) }
@@ -78,12 +80,12 @@ pub fn Growth.is_wronged_by(self, entries: Map<Text, Entry>) -> Bool {
 // Finds the holders that have to give way, by trying it with a few more in each round, rarest
 // first. What's built from one gain may need no root, or give a holder a reason to keep its own.
 fn Growth.losers(self, rounds: Size) -> Set<Text> {
-  proved require @has_spent_no_spares()
+  proved require @has_settled_all(), @uses_only_needed_roots()
   claim every name in result { @is_outranked(name) }
 
   var trial = copy self
   for done in 0..rounds {
-    invariant trial.has_spent_no_spares()
+    invariant trial.has_settled_all() and trial.uses_only_needed_roots()
 
     holders = trial.outranked()
     unserved = trial.line_for_roots(holders)[holders.size..].filter(name => holders.has(name))
@@ -144,8 +146,10 @@ fn Growth.line_for_roots(self, holders: Set<Text>) -> List<Text> {
 
 // Keeps every word but those of the losers, who line up again with the meanings that have none.
 fn Growth.without(self, losers: Set<Text>) -> Growth {
-  proved require @has_spent_no_spares(), every name in losers { @is_outranked(name) }
-  claim identical(result.setting, @setting) and result.is_frugal()
+  proved require @has_settled_all(),
+    @uses_only_needed_roots(),
+    every name in losers { @is_outranked(name) }
+  claim identical(result.setting, @setting) and result.is_baseline()
   claim every name, _ in @lexicon.entries { losers.has(name) or result.has_word(name) }
   claim every name, _ in result.lexicon.entries {
     if result.is_outranked(name) { @is_outranked(name) and not losers.has(name) }
@@ -160,7 +164,9 @@ fn Growth.without(self, losers: Set<Text>) -> Growth {
   }
 
   for name, word in @lexicon.entries {
-    invariant growth.is_part_of(self) and growth.is_thrifty() and growth.wanting.is_empty()
+    invariant growth.is_part_of(self)
+      and growth.uses_only_needed_roots()
+      and growth.wanting.is_empty()
     invariant growth.supply.reserved.is_empty()
     invariant every other: Text {
       growth.has_word(other)
@@ -212,7 +218,7 @@ fn Growth.without(self, losers: Set<Text>) -> Growth {
 // stood in its way may be gone.
 fn Growth.keep(edit self, meaning: Str, earlier: Growth) {
   proved require @is_part_of(earlier),
-    earlier.is_thrifty(),
+    earlier.uses_only_needed_roots(),
     not @has_word(meaning),
     earlier.has_word(meaning),
     @lexicon.has_sources(earlier.lexicon.entries[meaning])

@@ -12,43 +12,45 @@ import ./spelling
 import ./trades { by_frequency, for_unused_roots, root_holders, slighted_founders }
 
 // What all the passes have in common.
-type Search { setting: Frozen<Setting>, thrifty_plan: Plan, thrifty_effort: i128 }
-  claim @thrifty_plan.suits(@setting)
+type Search { setting: Frozen<Setting>, first_plan: Plan, baseline_effort: i128 }
+  claim @first_plan.suits(@setting)
 
 pub fn best_growth(setting: Frozen<Setting>) -> Growth {
   claim identical(result.setting, setting)
-  claim every name, _ in setting.network.meanings { result.is_settled(name) }
-  claim is_complete(result) or (result.has_used_every_root() and result.is_thrifty())
+  claim result.has_settled_all()
+  claim is_complete(result) or (result.has_used_every_root() and result.uses_only_needed_roots())
   claim result.has_none_outranked()
-  claim thrifty_growth(setting).only_gives_way_to_needier(result.lexicon.entries)
+  claim first_pass(setting).only_gives_way_to_needier(result.lexicon.entries)
   claim every name, _ in needed_growth(setting).lexicon.entries { result.lexicon.entries.has(name) }
 
-  thrifty = needed_growth(setting)
-  if not is_complete(thrifty) { return thrifty }
-  with_spare_roots(setting, thrifty)
+  baseline = needed_growth(setting)
+  if not is_complete(baseline) { return baseline }
+  with_spare_roots(setting, baseline)
 }
 
-fn with_spare_roots(setting: Frozen<Setting>, thrifty: Growth) -> Growth {
-  proved require identical(thrifty.setting, setting), is_complete(thrifty), thrifty.is_thrifty()
+fn with_spare_roots(setting: Frozen<Setting>, baseline: Growth) -> Growth {
+  proved require identical(baseline.setting, setting),
+    is_complete(baseline),
+    baseline.uses_only_needed_roots()
   claim identical(result.setting, setting)
   claim every name, _ in setting.network.meanings { result.lexicon.entries.has(name) }
 
-  search = Search { setting, thrifty_plan: Plan.thrifty(setting), thrifty_effort: effort(thrifty) }
+  search = Search { setting, first_plan: Plan.first(setting), baseline_effort: effort(baseline) }
   var passes_left = tries(setting.network.meanings.size)
-  search.tighten(search.top_up(search.generous(thrifty), edit passes_left))
+  search.tighten(search.top_up(search.generous(baseline), edit passes_left))
 }
 
 // The first pass, which spends no spare root.
-pub fn thrifty_growth(setting: Frozen<Setting>) -> Growth {
-  claim identical(result.setting, setting) and result.is_frugal()
+pub fn first_pass(setting: Frozen<Setting>) -> Growth {
+  claim identical(result.setting, setting) and result.is_baseline()
 
-  Growth.run(setting, Plan.thrifty(setting))
+  Growth.run(setting, Plan.first(setting))
 }
 
 // Spends no spare root either, but if the roots run short, it settles who goes without.
 pub fn needed_growth(setting: Frozen<Setting>) -> Growth {
-  claim identical(result.setting, setting) and result.is_frugal() and result.has_none_outranked()
-  claim thrifty_growth(setting).only_gives_way_to_needier(result.lexicon.entries)
+  claim identical(result.setting, setting) and result.is_baseline() and result.has_none_outranked()
+  claim first_pass(setting).only_gives_way_to_needier(result.lexicon.entries)
 
   fair = fair_growth(setting)
   if slighted_founders(fair).is_empty() { return fair }
@@ -63,35 +65,35 @@ pub fn needed_growth(setting: Frozen<Setting>) -> Growth {
 
 // The first pass, with any scarce roots moved to the more frequent meanings.
 fn fair_growth(setting: Frozen<Setting>) -> Growth {
-  claim identical(result.setting, setting) and result.is_frugal() and result.has_none_outranked()
-  claim thrifty_growth(setting).only_gives_way_to_needier(result.lexicon.entries)
+  claim identical(result.setting, setting) and result.is_baseline() and result.has_none_outranked()
+  claim first_pass(setting).only_gives_way_to_needier(result.lexicon.entries)
 
-  var growth = thrifty_growth(setting)
+  var growth = first_pass(setting)
   if not is_complete(growth) { growth = in_order(growth) }
   if growth.is_fair() { return growth }
 
   fair = in_order(made_fair(growth), stays_fair: true)
-  proof giving_way_chains(thrifty_growth(setting), growth, fair.lexicon.entries)
+  proof giving_way_chains(first_pass(setting), growth, fair.lexicon.entries)
   fair
 }
 
 // A founder that had no root may get one that came free, which can be of any length. The founders
 // then have to trade theirs, and that may free another.
 fn with_founders_in_order(setting: Frozen<Setting>, take start: Growth) -> Growth {
-  proved require identical(start.setting, setting), start.is_frugal(), start.has_none_outranked()
-  claim identical(result.setting, setting) and result.is_frugal() and result.has_none_outranked()
+  proved require identical(start.setting, setting), start.is_baseline(), start.has_none_outranked()
+  claim identical(result.setting, setting) and result.is_baseline() and result.has_none_outranked()
   claim identical(result, old start)
-    or thrifty_growth(setting).only_gives_way_to_needier(result.lexicon.entries)
+    or first_pass(setting).only_gives_way_to_needier(result.lexicon.entries)
 
   rounds = tries(setting.network.meanings.size)
   spec given = start
   var growth = start
   for _ in 0..=rounds {
     invariant identical(growth.setting, setting)
-      and growth.is_frugal()
+      and growth.is_baseline()
       and growth.has_none_outranked()
     invariant identical(growth, given)
-      or thrifty_growth(setting).only_gives_way_to_needier(growth.lexicon.entries)
+      or first_pass(setting).only_gives_way_to_needier(growth.lexicon.entries)
 
     // One that has just got its root keeps it rather than cost a word. After a handover, a pass
     // for it has been tried already.
@@ -101,26 +103,26 @@ fn with_founders_in_order(setting: Frozen<Setting>, take start: Growth) -> Growt
 
     next = after_founders_trade(growth, rounds)
     if are_all_new and not keeps_every_word(next, growth) { return growth }
-    if thrifty_growth(setting).is_wronged_by(next.lexicon.entries) { break }
+    if first_pass(setting).is_wronged_by(next.lexicon.entries) { break }
     growth = next
   }
 
   // In the first pass the founders have the shortest roots, so any of those that's given up goes
   // back to a founder ahead of all the rarer ones.
-  thrifty_growth(setting).handed_over(rounds)
+  first_pass(setting).handed_over(rounds)
 }
 
 // Runs the pass again with the founders' roots in order. If that costs a meaning its word, leaving
 // the other words as they are may not. If both do, the order comes first.
 fn after_founders_trade(growth: Growth, rounds: Size) -> Growth {
-  proved require growth.is_frugal()
+  proved require growth.is_baseline()
   claim identical(result.setting, growth.setting)
-    and result.is_frugal()
+    and result.is_baseline()
     and result.has_none_outranked()
 
   setting = growth.setting
   trades = by_frequency(growth, name => setting.network.is_founder(name))
-  next = Growth.run(setting, Plan.thrifty(setting).traded(growth.lexicon.entries, Set(), trades))
+  next = Growth.run(setting, Plan.first(setting).traded(growth.lexicon.entries, Set(), trades))
   if not keeps_every_word(next, growth) {
     in_place = growth.with_trades(trades).handed_over(rounds)
     if keeps_every_word(in_place, growth) { return in_place }
@@ -132,21 +134,21 @@ fn after_founders_trade(growth: Growth, rounds: Size) -> Growth {
 // A root that's handed over comes after the other words, which might have been built on it. So this
 // runs the pass again with the roots where they now are, unless that costs a meaning its word.
 fn made_fair(start: Growth) -> Growth {
-  proved require start.is_frugal()
-  claim identical(result.setting, start.setting) and result.is_frugal()
+  proved require start.is_baseline()
+  claim identical(result.setting, start.setting) and result.is_baseline()
   claim result.has_none_outranked() and start.only_gives_way_to_needier(result.lexicon.entries)
 
   setting = start.setting
-  plan = Plan.thrifty(setting)
+  plan = Plan.first(setting)
   rounds = tries(setting.network.meanings.size)
   var growth = start.handed_over(rounds)
   for _ in 0..rounds {
-    invariant identical(growth.setting, setting) and growth.is_frugal()
+    invariant identical(growth.setting, setting) and growth.is_baseline()
     invariant growth.has_none_outranked()
       and start.only_gives_way_to_needier(growth.lexicon.entries)
 
     // A founder that got a root back may have another's, and theirs have to stay in order.
-    trades = by_frequency(growth, name => plan.founders.has(name))
+    trades = by_frequency(growth, name => plan.served_first.has(name))
     next = Growth.run(setting, plan.traded(growth.lexicon.entries, Set(), trades))
     if not keeps_every_word(next, growth) { break }
     if next.is_fair() and wastes_no_root(next) { return next }
@@ -159,16 +161,16 @@ fn made_fair(start: Growth) -> Growth {
 
 // The first pass only learns on the way who else needs a root, and gives them what the founders
 // left. This deals them in by frequency, a batch at a time, and leaves out any that won't go.
-fn in_order(take thrifty: Growth, stays_fair: Bool = false) -> Growth {
-  proved require thrifty.is_frugal()
-  claim identical(result.setting, (old thrifty).setting) and result.is_frugal()
-  claim every name, _ in (old thrifty).lexicon.entries { result.lexicon.entries.has(name) }
-  claim if stays_fair and (old thrifty).has_none_outranked() { result.has_none_outranked() }
+fn in_order(take baseline: Growth, stays_fair: Bool = false) -> Growth {
+  proved require baseline.is_baseline()
+  claim identical(result.setting, (old baseline).setting) and result.is_baseline()
+  claim every name, _ in (old baseline).lexicon.entries { result.lexicon.entries.has(name) }
+  claim if stays_fair and (old baseline).has_none_outranked() { result.has_none_outranked() }
 
-  setting = copy thrifty.setting
-  plan = Plan.thrifty(setting)
-  var waiting = root_holders(thrifty).filter(name => not plan.founders.has(name))
-  var growth = thrifty, placed = copy plan.founders
+  setting = copy baseline.setting
+  plan = Plan.first(setting)
+  var waiting = root_holders(baseline).filter(name => not plan.served_first.has(name))
+  var growth = baseline, placed = copy plan.served_first
   var passes_left = tries(setting.network.meanings.size), most = passes_left
   while passes_left > 0 and not waiting.is_empty() {
     decreases (passes_left, waiting.size)
@@ -215,12 +217,12 @@ spec fn Search.accepts(self, growth: Growth) -> Bool {
 }
 
 // Deals all the roots again, with the spare ones among them. It tries smaller and smaller budgets,
-// and falls back on the thrifty pass.
-fn Search.generous(self, thrifty: Growth) -> Growth {
-  proved require @accepts(thrifty), thrifty.is_thrifty()
+// and falls back on the baseline.
+fn Search.generous(self, baseline: Growth) -> Growth {
+  proved require @accepts(baseline), baseline.uses_only_needed_roots()
   claim @accepts(result)
 
-  var budget = min(@unused_roots(thrifty).size, @setting.network.meanings.size), cut = 0
+  var budget = min(@unused_roots(baseline).size, @setting.network.meanings.size), cut = 0
   var overtaken = Set<Text>(), to_deal = copy @setting.roots
   loop {
     decreases budget
@@ -228,8 +230,8 @@ fn Search.generous(self, thrifty: Growth) -> Growth {
     // A cut that leaves some budget is smaller than a list of roots, so it's safe to double.
     invariant budget == 0 or cut < memory.max_size
 
-    entries = thrifty.lexicon.entries
-    plan = @thrifty_plan.generous(@setting, entries, to_deal, budget, overtaken)
+    entries = baseline.lexicon.entries
+    plan = @first_plan.generous(@setting, entries, to_deal, budget, overtaken)
     generous = Growth.run(@setting, plan)
     if @is_affordable(generous) {
       found = overtaken_in(generous)
@@ -244,7 +246,7 @@ fn Search.generous(self, thrifty: Growth) -> Growth {
       to_deal.retain(root => not spoiled.has(root))
     }
 
-    if plan.extra_roots == 0 { return in_order(thrifty) }
+    if plan.extra_roots == 0 { return in_order(baseline) }
 
     // The cut starts small and doubles, so there are at most six of these passes.
     cut = max(2 * cut, plan.extra_roots.ceil_div(16))
@@ -291,7 +293,7 @@ fn Search.after_offers(
   claim passes_left <= max(old passes_left - Int(not offers.is_empty()), 0)
 
   var offered = copy offers
-  var plan = @thrifty_plan.topped_up(growth.lexicon.entries, growth.spared, offered)
+  var plan = @first_plan.topped_up(growth.lexicon.entries, growth.spared, offered)
   while not offered.is_empty() and passes_left > 0 {
     decreases passes_left
 
@@ -301,7 +303,7 @@ fn Search.after_offers(
     if overtaken_in(next).is_empty() { return next }
 
     offered = @offers(next, refused, @setting.roots.size)
-    plan = @thrifty_plan.topped_up(next.lexicon.entries, next.spared, offered)
+    plan = @first_plan.topped_up(next.lexicon.entries, next.spared, offered)
   }
 
   none
@@ -322,16 +324,16 @@ fn Search.tighten(self, take start: Growth) -> Growth {
     if trades.is_empty() { break }
 
     passes_left -= 1
-    next = Growth.run(@setting, @thrifty_plan.traded(growth.lexicon.entries, growth.spared, trades))
+    next = Growth.run(@setting, @first_plan.traded(growth.lexicon.entries, growth.spared, trades))
     if @is_affordable(next) and overtaken_in(next).is_empty() {
       // The words that were built again may want roots of their own.
       growth = @top_up(next, edit passes_left)
       most = 2 * trades.size
     } else if trades.size > 1 {
       most = trades.size / 2
-    } else if @thrifty_plan.founders.has(trades.key_at(0)) {
+    } else if @first_plan.served_first.has(trades.key_at(0)) {
       // The founders' roots always stay in order of frequency.
-      refused.add_all(@thrifty_plan.founders)
+      refused.add_all(@first_plan.served_first)
     } else {
       refused.extend(trades.keys())
     }
@@ -365,7 +367,8 @@ fn Search.unused_roots(self, growth: Growth) -> List<Text> {
 
 // A caller who prefers roots to shortened words has accepted that those may be longer.
 fn Search.is_affordable(self, growth: Growth) -> Bool {
-  is_complete(growth) and (@setting.options.remedy is :replace or effort(growth) <= @thrifty_effort)
+  is_complete(growth)
+    and (@setting.options.remedy is :replace or effort(growth) <= @baseline_effort)
 }
 
 // The free words that would lose a root to a less frequent meaning, if this pass were the last.

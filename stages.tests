@@ -2,7 +2,7 @@
 
 import ./vocabulary { Entry, Options, Sketch }
 import ./leftovers { Leftovers }
-import ./search { best_growth, thrifty_growth }
+import ./search { best_growth, first_pass }
 import ./setting { Setting }
 import ./trades { slighted_founders }
 
@@ -24,7 +24,7 @@ pub fn late_meanings(sketch: Sketch, options: Options, entries: Map<Text, Entry>
 
 // The entries that have a root's form, for the meanings that had no word in the first pass.
 pub fn heirs(sketch: Sketch, options: Options) -> Map<Text, Entry> {
-  first = thrifty_growth(setting_of(sketch, options))
+  first = first_pass(setting_of(sketch, options))
   coined_entries(sketch, options).filter((meaning, entry) => {
     not first.lexicon.entries.has(meaning)
       and entry.origin is not :built(:shared(_))
@@ -32,15 +32,15 @@ pub fn heirs(sketch: Sketch, options: Options) -> Map<Text, Entry> {
   })
 }
 
-// The entries of a pass that spends no spare root, before the last step and after it.
-pub fn thrifty_stages(sketch: Sketch, options: Options) -> (Map<Text, Entry>, Map<Text, Entry>) {
-  growth = thrifty_growth(setting_of(sketch, options))
+// The entries of the first pass, before the last step and after it.
+pub fn first_pass_stages(sketch: Sketch, options: Options) -> (Map<Text, Entry>, Map<Text, Entry>) {
+  growth = first_pass(setting_of(sketch, options))
   (growth.lexicon.entries, Leftovers.hand_out(growth).lexicon.entries)
 }
 
 // The founders that are out of order, and haven't just got their roots, if the first pass only has
 // its roots handed over. That's what `grow` falls back on.
 pub fn slighted_in_fallback(sketch: Sketch, options: Options) -> List<Text> {
-  growth = thrifty_growth(setting_of(sketch, options)).handed_over(100)
+  growth = first_pass(setting_of(sketch, options)).handed_over(100)
   slighted_founders(growth).filter(name => growth.incumbents.has(name))
 }

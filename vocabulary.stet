@@ -17,7 +17,7 @@ import ./memory
 import ./options
 import ./record { is_recorded, is_spelled }
 import ./roots { sorted_roots }
-import ./search { best_growth, needed_growth, thrifty_growth }
+import ./search { best_growth, needed_growth, first_pass }
 import ./setting { Setting }
 import ./sketch
 
@@ -136,7 +136,7 @@ pub fn grow(sketch: Sketch, options: Options = Options {}) -> Dictionary fails P
   // A meaning that has a word in the first pass only loses it if it isn't basic or kept, and a more
   // frequent one had none.
   claim if succeeds {
-    thrifty_growth(Setting.of(sketch, options)).only_gives_way_to_needier(result.entries)
+    first_pass(Setting.of(sketch, options)).only_gives_way_to_needier(result.entries)
   }
 
   // Spare roots cost no meaning its word, and while one is out of roots, none has a root just for
@@ -267,7 +267,7 @@ pub fn grow(sketch: Sketch, options: Options = Options {}) -> Dictionary fails P
 }
 
 fn without_words(sketch: Sketch, growth: Growth) -> Map<Text, Unreachable> {
-  proved require every name, _ in growth.setting.network.meanings { growth.is_settled(name) }
+  proved require growth.has_settled_all()
   claim every name: Text {
     result.has(name) == (sketch.lists(name) and not growth.lexicon.entries.has(name))
   }

@@ -41,7 +41,8 @@ spec fn Leftovers.longest_due(self, setting: Setting, name: Str) -> Int {
 
 spec fn Leftovers.hold_count(self, name: Str) -> Int { @holds.get(name) else 0 }
 
-spec fn holdings(growth: Growth, holder: Str) -> [Text] {
+// The words that an entry holds in place: its sources, and those whose forms it passed over.
+spec fn held_by_spec(growth: Growth, holder: Str) -> [Text] {
   word = growth.lexicon.entries.get(holder) else return []
   sources: [Text] = match word.origin {
     :root(_) => []
@@ -73,7 +74,7 @@ spec fn times_held_by_first(
 
 spec fn times_held_by(growth: Growth, entries: Map<Text, Entry>, holder: Str, name: Str) -> Int {
   is_unchanged = entries.get(holder) == growth.lexicon.entries.get(holder)
-  if is_unchanged { holdings(growth, holder).count_of(name) } else { 0 }
+  if is_unchanged { held_by_spec(growth, holder).count_of(name) } else { 0 }
 }
 
 proof fn free_means_unheld(growth: Growth, entries: Map<Text, Entry>) {
@@ -102,7 +103,7 @@ proof fn giving_up_releases(
   require changes_one(growth, before, after, holder)
   claim every name: Text {
     times_held(growth, after, name)
-      == times_held(growth, before, name) - holdings(growth, holder).count_of(name)
+      == times_held(growth, before, name) - held_by_spec(growth, holder).count_of(name)
   } by {
     released_by_first(growth, before, after, holder, name, growth.lexicon.entries.size)
   }
@@ -120,7 +121,7 @@ proof fn released_by_first(
   claim times_held_by_first(growth, before, name, count)
       - times_held_by_first(growth, after, name, count)
     == if growth.lexicon.entries.position(holder) is some(at) and at < count {
-      holdings(growth, holder).count_of(name)
+      held_by_spec(growth, holder).count_of(name)
     } else {
       0
     }

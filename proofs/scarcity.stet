@@ -34,24 +34,13 @@ spec fn Growth.has_root(self, name: Str) -> Bool {
 
 // A pass that may spend no spare root only gives one to a meaning that calls for it.
 spec fn Growth.adds_no_root_to(self, earlier: Growth) -> Bool {
-  not earlier.is_thrifty()
-    or (@is_thrifty() and every name: Text { @has_root(name) == earlier.has_root(name) })
+  not earlier.uses_only_needed_roots()
+    or (@uses_only_needed_roots()
+      and every name: Text { @has_root(name) == earlier.has_root(name) })
 }
 
 spec fn Growth.frequency(self, name: Str) -> Int {
   @setting.network.meanings.get(name)?.frequency else 0
-}
-
-// Every meaning has had its turn, and no spare root was spent.
-pub spec fn Growth.has_spent_no_spares(self) -> Bool {
-  @is_thrifty() and every name, _ in @setting.network.meanings { @is_settled(name) }
-}
-
-// Nor is a root left while a meaning goes without.
-pub spec fn Growth.is_frugal(self) -> Bool {
-  @has_spent_no_spares()
-    and (@has_used_every_root()
-      or every name, _ in @setting.network.meanings { @lexicon.entries.has(name) })
 }
 
 // Each word is one of the earlier growth's, with the same form and from the same sources.

@@ -5,7 +5,7 @@ import vocabulary { Dictionary, Entry, Link, Options, Recipe, Sketch, grow }
 import ./languages { Case, everyday_case, random_case, scarce_case }
 import ./replay { audit }
 import ./replaying { replayed }
-import ../stages { coined_entries, heirs, thrifty_stages }
+import ../stages { coined_entries, heirs, first_pass_stages }
 
 type Entries = Map<Text, Entry>
 
@@ -419,7 +419,7 @@ test "the last step keeps the rules by itself" {
   set_time_limit(120s)
   for case in List.filled_by(2000, n => random_case(u32(n)))
       + List.filled_by(10, n => everyday_case(u32(n))) {
-    (coined, entries) = thrifty_stages(case.sketch, case.options)
+    (coined, entries) = first_pass_stages(case.sketch, case.options)
     check_last_step(case, coined, entries)
     check_unused_roots(case, coined, entries)
     check_turns(case, coined, entries)
