@@ -66,6 +66,18 @@ spec fn Growth.follows(self, earlier: Growth) -> Bool {
     }
 }
 
+// It has only the kept words so far.
+fn Growth.new(setting: Frozen<Setting>, plan: Plan) -> Growth {
+  Growth {
+    setting,
+    lexicon: copy setting.kept,
+    incumbents: plan.served_first,
+    supply: RootSupply(setting.roots, plan.reserved),
+    favored: plan.favored,
+    replacements_left: plan.replacements,
+  }
+}
+
 pub fn Growth.run(setting: Frozen<Setting>, plan: Plan) -> Growth {
   proved require plan.suits(setting)
   claim identical(result.setting, setting)
@@ -75,15 +87,7 @@ pub fn Growth.run(setting: Frozen<Setting>, plan: Plan) -> Growth {
     result.wanting.is_empty() or result.has_used_every_root()
   }
 
-  var growth = Growth {
-    setting,
-    lexicon: setting.kept,
-    incumbents: plan.served_first,
-    supply: RootSupply(setting.roots, plan.reserved),
-    favored: plan.favored,
-    replacements_left: plan.replacements,
-  }
-
+  var growth = Growth(setting, plan)
   for name in plan.served_first {
     invariant every later: Text {
       if _rest.has(later) { not growth.has_word(later) }

@@ -1,5 +1,9 @@
-// Moves roots from rare meanings to more frequent ones that have no word. Only a root that no other
-// word comes from is handed over, so unlike another pass that changes no built word.
+// Changes who has which root in a finished growth, without running another pass. Most words are
+// carried over as they are, so this is less likely than a pass to cost a meaning its word.
+//
+// A handover moves roots from rare meanings to more frequent ones that have no word. It only takes
+// a root that no other word comes from, so every built word stays. A trade does change the words
+// that come from the traded roots, and builds those again.
 
 part of growth
 
@@ -20,9 +24,7 @@ pub fn Growth.handed_over(self, rounds: Size) -> Growth {
 
   // Those are too few if a new word came to be spelled like one of those roots.
   second = first.without(first.outranked())
-
-  // A root's reason may name the meaning that has a form, and only now is it known who does.
-  third = second.without(Set())
+  third = second.with_final_reasons()
   proof giving_way_chains(self, first, second.lexicon.entries)
   proof giving_way_chains(self, second, third.lexicon.entries)
   unchanged =
@@ -37,21 +39,7 @@ pub fn Growth.with_trades(self, trades: Map<Text, Text>) -> Growth {
     and result.has_settled_all()
     and result.uses_only_needed_roots()
 
-  var growth = Growth {
-    setting: @setting,
-    lexicon: copy @setting.kept,
-    supply: RootSupply(@setting.roots, trades),
-    favored: Set(),
-    replacements_left: 0,
-  }
-
-  for name, word in @lexicon.entries {
-    invariant growth.is_part_of(self) and growth.uses_only_needed_roots()
-
-    if growth.has_word(name) or trades.has(name) { continue }
-    if word.sources().all(source => growth.has_word(source)) { growth.keep(name, self) }
-  }
-
+  var growth = @carried_over(Set.of(trades.keys()), reserved: trades)
   network = @setting.network
   for name, _ in trades {
     if network.is_founder(name) and not growth.has_word(name) {
@@ -69,8 +57,7 @@ pub fn Growth.is_wronged_by(self, entries: Map<Text, Entry>) -> Bool {
   claim result != @only_gives_way_to_needier(entries)
 
   meanings = @setting.network.meanings
-  wordless = meanings.filter((name, _) => not @has_word(name))
-  highest = wordless.map((_, meaning) => meaning.frequency).max()
+  highest = @highest_wordless_frequency()
   @lexicon.entries.any((name, entry) => {
     is_outdone = highest is some(frequency) and meanings[name].frequency < frequency
     not entries.has(name) and (meanings[name].is_basic or entry.is_kept or not is_outdone)
@@ -102,8 +89,7 @@ fn Growth.outranked(self) -> Set<Text> {
   claim every name: Text { result.has(name) == @is_outranked(name) }
 
   meanings = @setting.network.meanings
-  wordless = meanings.filter((name, _) => not @has_word(name))
-  highest = wordless.map((_, meaning) => meaning.frequency).max() else return Set()
+  highest = @highest_wordless_frequency() else return Set()
   stems = Set.of(@lexicon.entries.values().flat_map(entry => entry.sources()))
   holders = @lexicon.entries.filter((name, entry) => {
     entry.origin is :root(_)
@@ -113,16 +99,25 @@ fn Growth.outranked(self) -> Set<Text> {
       and meanings[name].frequency < highest
   })
 
-  prove every name, meaning in meanings {
-    @may_give_way(name)
-      == (not meaning.is_basic and not @setting.keeps(name) and meaning.frequency < highest)
-  }
-
   prove every name: Text {
     stems.has(name) == any _, other in @lexicon.entries { other.is_made_from(name) }
   }
 
   Set.of(holders.keys())
+}
+
+// Returns none if every meaning has a word.
+fn Growth.highest_wordless_frequency(self) -> Int? {
+  claim every name, meaning in @setting.network.meanings {
+    @may_give_way(name)
+      == (not meaning.is_basic
+        and not @setting.keeps(name)
+        and result is some(highest)
+        and meaning.frequency < highest)
+  }
+
+  wordless = @setting.network.meanings.filter((name, _) => not @has_word(name))
+  wordless.map((_, meaning) => meaning.frequency).max()
 }
 
 // These holders and the meanings with no word, most frequent first. Ties go by the order in which
@@ -155,28 +150,7 @@ fn Growth.without(self, losers: Set<Text>) -> Growth {
     if result.is_outranked(name) { @is_outranked(name) and not losers.has(name) }
   }
 
-  var growth = Growth {
-    setting: @setting,
-    lexicon: copy @setting.kept,
-    supply: RootSupply(@setting.roots, Map()),
-    favored: Set(),
-    replacements_left: 0,
-  }
-
-  for name, word in @lexicon.entries {
-    invariant growth.is_part_of(self)
-      and growth.uses_only_needed_roots()
-      and growth.wanting.is_empty()
-    invariant growth.supply.reserved.is_empty()
-    invariant every other: Text {
-      growth.has_word(other)
-        == (@setting.keeps(other)
-          or (@has_word(other) and not _rest.has(other) and not losers.has(other)))
-    }
-
-    if not losers.has(name) and not word.is_kept { growth.keep(name, self) }
-  }
-
+  var growth = @carried_over(losers)
   line = @line_for_roots(losers)
   members = Set.of(line)
   spec kept = growth
@@ -214,9 +188,71 @@ fn Growth.without(self, losers: Set<Text>) -> Growth {
   growth
 }
 
+// A reason for a root may name the meaning that has a form, and who that is isn't known until the
+// roots have stopped moving. This works out each reason again, and changes no form.
+fn Growth.with_final_reasons(self) -> Growth {
+  proved require @is_baseline(), @has_none_outranked()
+  claim identical(result.setting, @setting) and result.is_baseline() and result.has_none_outranked()
+  claim every name: Text { result.has_word(name) == @has_word(name) }
+
+  carried = @carried_over()
+  proof same_words_same_standing(self, carried)
+
+  var wanting = Map<Text, RootReason>()
+  for name, reason in @wanting {
+    invariant every done, _ in @wanting { _rest.has(done) or @has_word(done) or wanting.has(done) }
+
+    if @has_word(name) { continue }
+    wanting[name] = if reason is :basic { :basic } else { carried.why_not_built(name, self) }
+  }
+
+  prove every name, _ in @setting.network.meanings { carried.has_word(name) or wanting.has(name) }
+  Growth { ..carried, wanting, supply: @supply }
+}
+
+// Starts afresh with the words that there are, apart from those that are left out and any that come
+// from them. The meanings that have no word have yet to call for a root.
+fn Growth.carried_over(
+  self,
+  left_out: Set<Text> = Set(),
+  reserved: Map<Text, Text> = Map(),
+) -> Growth {
+  proved require @uses_only_needed_roots()
+  claim result.is_part_of(self) and result.uses_only_needed_roots() and result.wanting.is_empty()
+  claim identical(result.supply.reserved, reserved)
+  claim if @builds_nothing_on(left_out) {
+    every name: Text {
+      result.has_word(name)
+        == (@setting.keeps(name) or (@has_word(name) and not left_out.has(name)))
+    }
+  }
+
+  var growth = Growth(@setting, Plan { served_first: Set(), reserved })
+  for name, word in @lexicon.entries {
+    invariant growth.is_part_of(self) and growth.uses_only_needed_roots()
+    invariant growth.wanting.is_empty() and identical(growth.supply.reserved, reserved)
+    invariant every other: Text {
+      if growth.has_word(other) { @setting.keeps(other) or not _rest.has(other) }
+    }
+
+    invariant if @builds_nothing_on(left_out) {
+      every other: Text {
+        growth.has_word(other)
+          == (@setting.keeps(other)
+            or (@has_word(other) and not _rest.has(other) and not left_out.has(other)))
+      }
+    }
+
+    if word.is_kept or left_out.has(name) { continue }
+    if word.sources().all(source => growth.has_word(source)) { growth.carry(name, self) }
+  }
+
+  growth
+}
+
 // Gives a meaning the word that it had. A root's reason is worked out again, since the word that
 // stood in its way may be gone.
-fn Growth.keep(edit self, meaning: Str, earlier: Growth) {
+fn Growth.carry(edit self, meaning: Str, earlier: Growth) {
   proved require @is_part_of(earlier),
     earlier.uses_only_needed_roots(),
     not @has_word(meaning),
@@ -229,11 +265,7 @@ fn Growth.keep(edit self, meaning: Str, earlier: Growth) {
 
   var word = copy earlier.lexicon.entries[meaning]
   if word.origin is :root(old_reason) and old_reason is not :basic {
-    offered = @setting.network.sources.get(meaning)
-    recipes = offered.map(sources => sources.recipes(name => @has_word(name))) else []
-    proof recipes_give_every_form(@setting, @lexicon.entries, meaning, recipes)
-    reason = building.why_not(@lexicon, earlier.lexicon, meaning, recipes, @setting.options)
-    word = Entry.root(meaning, word.form, reason)
+    word = Entry.root(meaning, word.form, @why_not_built(meaning, earlier))
   }
 
   if earlier.passed_over.get(meaning) is some(owners) {
@@ -246,4 +278,15 @@ fn Growth.keep(edit self, meaning: Str, earlier: Growth) {
   proof adding_keeps_truth(
     @setting.network.sketch, @setting.options, before, @lexicon.entries, meaning,
   )
+}
+
+// Why a meaning calls for a root. A form that's free so far may be taken in the `finished` growth.
+fn Growth.why_not_built(self, meaning: Str, finished: Growth) -> RootReason {
+  proved require @needs_word(meaning), identical(finished.setting, @setting)
+  claim @calls_for_root(meaning, result)
+
+  offered = @setting.network.sources.get(meaning)
+  recipes = offered.map(sources => sources.recipes(name => @has_word(name))) else []
+  proof recipes_give_every_form(@setting, @lexicon.entries, meaning, recipes)
+  building.why_not(@lexicon, finished.lexicon, meaning, recipes, @setting.options)
 }

@@ -32,6 +32,12 @@ spec fn Growth.has_root(self, name: Str) -> Bool {
   @lexicon.entries.get(name) is some(entry) and entry.origin is :root(_)
 }
 
+spec fn Growth.builds_nothing_on(self, names: Set<Text>) -> Bool {
+  every name in names {
+    every _, entry in @lexicon.entries { not entry.is_made_from(name) }
+  }
+}
+
 // A pass that may spend no spare root only gives one to a meaning that calls for it.
 spec fn Growth.adds_no_root_to(self, earlier: Growth) -> Bool {
   not earlier.uses_only_needed_roots()
@@ -76,4 +82,25 @@ proof fn keeping_outranks_no_more(earlier: Growth, later: Growth, name: Str) {
   claim if later.is_outranked(name) and earlier.has_root(name) { earlier.is_outranked(name) }
 
   prove if later.may_give_way(name) { earlier.may_give_way(name) }
+}
+
+// If only the reasons differ, the same forms are in use, and nobody has come to be outranked.
+proof fn same_words_same_standing(earlier: Growth, later: Growth) {
+  require later.is_part_of(earlier),
+    every name: Text { later.has_word(name) == earlier.has_word(name) }
+  claim every root in earlier.setting.roots {
+    if earlier.lexicon.has_form(root) { later.lexicon.has_form(root) }
+  }
+
+  claim every name: Text {
+    if later.is_outranked(name) { earlier.is_outranked(name) }
+  } by {
+    keeping_outranks_no_more(earlier, later, name)
+  }
+
+  prove every name, word in earlier.lexicon.entries {
+    later.lexicon.entries.get(name) is some(entry)
+      and entry.form == word.form
+      and (word.origin is :root(_) or entry == word)
+  }
 }
