@@ -22,9 +22,8 @@ pub type Growth {
   pub readonly spared: Set<Text> = Set(),
   // Whether roots have changed hands since the pass.
   pub readonly is_handed_over: Bool = false,
-  // The meanings that kept their forms through that, or else the founders that began the pass. Any
-  // other has only just got its word.
-  pub readonly incumbents: Set<Text> = Set(),
+  // The founders that have only just got their roots, from whatever was left or came free.
+  pub readonly newcomers: Set<Text> = Set(),
   supply: RootSupply,
   favored: Set<Text>,
   replacements_left: Size,
@@ -71,7 +70,6 @@ fn Growth.new(setting: Frozen<Setting>, plan: Plan) -> Growth {
   Growth {
     setting,
     lexicon: copy setting.kept,
-    incumbents: plan.served_first,
     supply: RootSupply(setting.roots, plan.reserved),
     favored: plan.favored,
     replacements_left: plan.replacements,
@@ -178,7 +176,10 @@ fn Growth.take_turn(edit self, name: Str, members: Set<Text>) {
   if @has_word(name) { return }
   match @attempt(name) {
     :built(word) => @adopt(name, word)
-    :failed(reason) => @give_root(name, reason)
+    :failed(reason) => {
+      @give_root(name, reason)
+      if @setting.network.is_founder(name) and @has_word(name) { @newcomers.add(name) }
+    }
   }
 
   if @has_word(name) { @build_outward(members, @waiting_on(members, [name])) }

@@ -27,9 +27,13 @@ pub fn Growth.handed_over(self, rounds: Size) -> Growth {
   third = second.with_final_reasons()
   proof giving_way_chains(self, first, second.lexicon.entries)
   proof giving_way_chains(self, second, third.lexicon.entries)
-  unchanged =
-    @lexicon.entries.filter((name, word) => third.lexicon.entries.get(name)?.form == word.form)
-  Growth { ..third, is_handed_over: true, incumbents: Set.of(unchanged.keys()) }
+
+  // One that lined up again and got its own root back is no newcomer.
+  changed = third.lexicon.entries.filter((name, word) => {
+    @setting.network.is_founder(name) and @lexicon.entries.get(name)?.form != word.form
+  })
+
+  Growth { ..third, is_handed_over: true, newcomers: Set.of(changed.keys()) }
 }
 
 // Gives some founders each other's roots, and builds again only the words that come from those.

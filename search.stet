@@ -98,7 +98,7 @@ fn with_founders_in_order(setting: Frozen<Setting>, take start: Growth) -> Growt
     // One that has just got its root keeps it rather than cost a word. After a handover, a pass
     // for it has been tried already.
     slighted = slighted_founders(growth)
-    are_all_new = not slighted.any(name => growth.incumbents.has(name))
+    are_all_new = slighted.all(name => growth.newcomers.has(name))
     if slighted.is_empty() or (are_all_new and growth.is_handed_over) { return growth }
 
     next = after_founders_trade(growth, rounds)

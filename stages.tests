@@ -42,5 +42,5 @@ pub fn first_pass_stages(sketch: Sketch, options: Options) -> (Map<Text, Entry>,
 // its roots handed over. That's what `grow` falls back on.
 pub fn slighted_in_fallback(sketch: Sketch, options: Options) -> List<Text> {
   growth = first_pass(setting_of(sketch, options)).handed_over(100)
-  slighted_founders(growth).filter(name => growth.incumbents.has(name))
+  slighted_founders(growth).filter(name => not growth.newcomers.has(name))
 }
