@@ -15,12 +15,12 @@ pub fn Growth.is_fair(self) -> Bool {
 }
 
 // Hands those roots, and any that are unused, to the most frequent meanings that need one.
-pub fn Growth.handed_over(self, rounds: Size) -> Growth {
+pub fn Growth.handed_over(self) -> Growth {
   proved require @has_settled_all(), @uses_only_needed_roots()
   claim identical(result.setting, @setting) and result.is_baseline() and result.has_none_outranked()
   claim @only_gives_way_to_needier(result.lexicon.entries)
 
-  first = @without(@losers(rounds))
+  first = @without(@losers())
 
   // Those are too few if a new word came to be spelled like one of those roots.
   second = first.without(first.outranked())
@@ -70,10 +70,11 @@ pub fn Growth.is_wronged_by(self, entries: Map<Text, Entry>) -> Bool {
 
 // Finds the holders that have to give way, by trying it with a few more in each round, rarest
 // first. What's built from one gain may need no root, or give a holder a reason to keep its own.
-fn Growth.losers(self, rounds: Size) -> Set<Text> {
+fn Growth.losers(self) -> Set<Text> {
   proved require @has_settled_all(), @uses_only_needed_roots()
   claim every name in result { @is_outranked(name) }
 
+  rounds = @setting.tries()
   var trial = copy self
   for done in 0..rounds {
     invariant trial.has_settled_all() and trial.uses_only_needed_roots()

@@ -6,9 +6,9 @@
 import ./growth { Growth, giving_way_chains }
 import ./leftovers { Leftovers }
 import ./memory
+import ./passes { after_trades, effort, first_pass, is_complete, keeps_every_word, wastes_no_root }
 import ./plan { Plan }
 import ./setting { Setting }
-import ./spelling
 import ./trades { by_frequency, for_unused_roots, root_holders, slighted_founders }
 
 // What all the passes have in common.
@@ -36,15 +36,8 @@ fn with_spare_roots(setting: Frozen<Setting>, baseline: Growth) -> Growth {
   claim every name, _ in setting.network.meanings { result.lexicon.entries.has(name) }
 
   search = Search { setting, first_plan: Plan.first(setting), baseline_effort: effort(baseline) }
-  var passes_left = tries(setting.network.meanings.size)
+  var passes_left = setting.tries()
   search.tighten(search.top_up(search.generous(baseline), edit passes_left))
-}
-
-// The first pass, which spends no spare root.
-pub fn first_pass(setting: Frozen<Setting>) -> Growth {
-  claim identical(result.setting, setting) and result.is_baseline()
-
-  Growth.run(setting, Plan.first(setting))
 }
 
 // Spends no spare root either, but if the roots run short, it settles who goes without.
@@ -85,10 +78,9 @@ fn with_founders_in_order(setting: Frozen<Setting>, take start: Growth) -> Growt
   claim identical(result, old start)
     or first_pass(setting).only_gives_way_to_needier(result.lexicon.entries)
 
-  rounds = tries(setting.network.meanings.size)
   spec given = start
   var growth = start
-  for _ in 0..=rounds {
+  for _ in 0..=setting.tries() {
     invariant identical(growth.setting, setting)
       and growth.is_baseline()
       and growth.has_none_outranked()
@@ -101,7 +93,7 @@ fn with_founders_in_order(setting: Frozen<Setting>, take start: Growth) -> Growt
     are_all_new = slighted.all(name => growth.newcomers.has(name))
     if slighted.is_empty() or (are_all_new and growth.is_handed_over) { return growth }
 
-    next = after_founders_trade(growth, rounds)
+    next = after_founders_trade(growth)
     if are_all_new and not keeps_every_word(next, growth) { return growth }
     if first_pass(setting).is_wronged_by(next.lexicon.entries) { break }
     growth = next
@@ -109,12 +101,12 @@ fn with_founders_in_order(setting: Frozen<Setting>, take start: Growth) -> Growt
 
   // In the first pass the founders have the shortest roots, so any of those that's given up goes
   // back to a founder ahead of all the rarer ones.
-  first_pass(setting).handed_over(rounds)
+  first_pass(setting).handed_over()
 }
 
 // Runs the pass again with the founders' roots in order. If that costs a meaning its word, leaving
 // the other words as they are may not. If both do, the order comes first.
-fn after_founders_trade(growth: Growth, rounds: Size) -> Growth {
+fn after_founders_trade(growth: Growth) -> Growth {
   proved require growth.is_baseline()
   claim identical(result.setting, growth.setting)
     and result.is_baseline()
@@ -122,13 +114,13 @@ fn after_founders_trade(growth: Growth, rounds: Size) -> Growth {
 
   setting = growth.setting
   trades = by_frequency(growth, name => setting.network.is_founder(name))
-  next = Growth.run(setting, Plan.first(setting).traded(growth.lexicon.entries, Set(), trades))
+  next = after_trades(growth, Plan.first(setting), trades)
   if not keeps_every_word(next, growth) {
-    in_place = growth.with_trades(trades).handed_over(rounds)
+    in_place = growth.with_trades(trades).handed_over()
     if keeps_every_word(in_place, growth) { return in_place }
   }
 
-  if next.is_fair() and wastes_no_root(next) { next } else { next.handed_over(rounds) }
+  with_any_handover(next)
 }
 
 // A root that's handed over comes after the other words, which might have been built on it. So this
@@ -140,23 +132,34 @@ fn made_fair(start: Growth) -> Growth {
 
   setting = start.setting
   plan = Plan.first(setting)
-  rounds = tries(setting.network.meanings.size)
-  var growth = start.handed_over(rounds)
-  for _ in 0..rounds {
+  var growth = start.handed_over()
+  for _ in 0..setting.tries() {
     invariant identical(growth.setting, setting) and growth.is_baseline()
     invariant growth.has_none_outranked()
       and start.only_gives_way_to_needier(growth.lexicon.entries)
 
     // A founder that got a root back may have another's, and theirs have to stay in order.
     trades = by_frequency(growth, name => plan.served_first.has(name))
-    next = Growth.run(setting, plan.traded(growth.lexicon.entries, Set(), trades))
+    next = after_trades(growth, plan, trades)
     if not keeps_every_word(next, growth) { break }
-    if next.is_fair() and wastes_no_root(next) { return next }
-    growth = next.handed_over(rounds)
-    proof giving_way_chains(start, next, growth.lexicon.entries)
+
+    spec passed = next
+    growth = with_any_handover(next)
+    proof giving_way_chains(start, passed, growth.lexicon.entries)
+    if not growth.is_handed_over { break }
   }
 
   growth
+}
+
+// Hands roots over after a pass, unless they're all with the right meanings already.
+pub fn with_any_handover(take passed: Growth) -> Growth {
+  proved require passed.has_settled_all(), passed.uses_only_needed_roots()
+  claim identical(result.setting, (old passed).setting)
+  claim result.is_baseline() and result.has_none_outranked()
+  claim (old passed).only_gives_way_to_needier(result.lexicon.entries)
+
+  if passed.is_fair() and wastes_no_root(passed) { passed } else { passed.handed_over() }
 }
 
 // The first pass only learns on the way who else needs a root, and gives them what the founders
@@ -171,7 +174,7 @@ fn in_order(take baseline: Growth, stays_fair: Bool = false) -> Growth {
   plan = Plan.first(setting)
   var waiting = root_holders(baseline).filter(name => not plan.served_first.has(name))
   var growth = baseline, placed = copy plan.served_first
-  var passes_left = tries(setting.network.meanings.size), most = passes_left
+  var passes_left = setting.tries(), most = passes_left
   while passes_left > 0 and not waiting.is_empty() {
     decreases (passes_left, waiting.size)
 
@@ -180,7 +183,7 @@ fn in_order(take baseline: Growth, stays_fair: Bool = false) -> Growth {
     trades = by_frequency(growth, name => placed.has(name) or batch.has(name))
     if not trades.is_empty() {
       passes_left -= 1
-      next = Growth.run(setting, plan.traded(growth.lexicon.entries, Set(), trades))
+      next = after_trades(growth, plan, trades)
       if not is_no_worse(next, growth) or (stays_fair and not next.is_fair()) {
         if count > 1 { most = count / 2 } else { waiting.remove(0) }
         continue
@@ -199,15 +202,6 @@ fn in_order(take baseline: Growth, stays_fair: Bool = false) -> Growth {
 
 fn is_no_worse(next: Growth, growth: Growth) -> Bool {
   keeps_every_word(next, growth) and wastes_no_root(next) and effort(next) <= effort(growth)
-}
-
-fn keeps_every_word(next: Growth, growth: Growth) -> Bool {
-  growth.lexicon.entries.all((name, _) => next.lexicon.entries.has(name))
-}
-
-// No meaning goes without a word beside an unused root.
-fn wastes_no_root(growth: Growth) -> Bool {
-  is_complete(growth) or growth.setting.roots.all(root => growth.lexicon.has_form(root))
 }
 
 // The search only ever keeps a pass that gave every meaning a word.
@@ -316,7 +310,7 @@ fn Search.tighten(self, take start: Growth) -> Growth {
   claim @accepts(result)
 
   var growth = start, refused = Set<Text>(), most = @setting.roots.size
-  var passes_left = tries(@setting.network.meanings.size)
+  var passes_left = @setting.tries()
   while passes_left > 0 {
     decreases passes_left
 
@@ -324,7 +318,7 @@ fn Search.tighten(self, take start: Growth) -> Growth {
     if trades.is_empty() { break }
 
     passes_left -= 1
-    next = Growth.run(@setting, @first_plan.traded(growth.lexicon.entries, growth.spared, trades))
+    next = after_trades(growth, @first_plan, trades)
     if @is_affordable(next) and overtaken_in(next).is_empty() {
       // The words that were built again may want roots of their own.
       growth = @top_up(next, edit passes_left)
@@ -341,9 +335,6 @@ fn Search.tighten(self, take start: Growth) -> Growth {
 
   growth
 }
-
-// A pass takes time in proportion to the network, so a large one gets fewer.
-fn tries(meaning_count: Size) -> Size { min(100_000 / (meaning_count + 1), 100) + 1 }
 
 // Pairs the unused roots, shortest first, with the most frequent meanings that would gain by them.
 fn Search.offers(self, growth: Growth, refused: Set<Text>, most: Int) -> Map<Text, Text> {
@@ -373,20 +364,3 @@ fn Search.is_affordable(self, growth: Growth) -> Bool {
 
 // The free words that would lose a root to a less frequent meaning, if this pass were the last.
 fn overtaken_in(growth: Growth) -> Set<Text> { Leftovers.hand_out(growth).overtaken(growth) }
-
-fn is_complete(growth: Growth) -> Bool {
-  growth.setting.network.meanings.all((name, _) => growth.lexicon.entries.has(name))
-}
-
-// The letters that it takes to say every meaning as often as it occurs.
-fn effort(growth: Growth) -> i128 {
-  var letters: i128 = 0
-  for name, entry in growth.lexicon.entries {
-    spoken = i128(growth.setting.network.meanings[name].frequency) * spelling.length(entry.form)
-
-    // A frequency has 63 bits, so this only overflows if the words have 2^64 letters in all.
-    letters = letters.checked_add(spoken) else memory.exceeded()
-  }
-
-  letters
-}

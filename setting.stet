@@ -67,3 +67,7 @@ pub fn Setting.of(sketch: Sketch, options: Options) -> Frozen<Setting> {
 }
 
 pub fn Setting.keeps(self, meaning: Str) -> Bool { @kept.entries.has(meaning) }
+
+// How often a stage may try again. Each try takes time in proportion to the network, so a large one
+// gets fewer.
+pub fn Setting.tries(self) -> Size { min(100_000 / (@network.meanings.size + 1), 100) + 1 }

@@ -2,7 +2,8 @@
 
 import ./vocabulary { Entry, Options, Sketch }
 import ./leftovers { Leftovers }
-import ./search { best_growth, first_pass }
+import ./passes { first_pass }
+import ./search { best_growth }
 import ./setting { Setting }
 import ./trades { slighted_founders }
 
@@ -41,6 +42,6 @@ pub fn first_pass_stages(sketch: Sketch, options: Options) -> (Map<Text, Entry>,
 // The founders that are out of order, and haven't just got their roots, if the first pass only has
 // its roots handed over. That's what `grow` falls back on.
 pub fn slighted_in_fallback(sketch: Sketch, options: Options) -> List<Text> {
-  growth = first_pass(setting_of(sketch, options)).handed_over(100)
+  growth = first_pass(setting_of(sketch, options)).handed_over()
   slighted_founders(growth).filter(name => not growth.newcomers.has(name))
 }

@@ -15,9 +15,10 @@ import ./leftovers { Leftovers, changes_only_free_words, is_free }
 import ./lexicon { Lexicon }
 import ./memory
 import ./options
+import ./passes { first_pass }
 import ./record { is_recorded, is_spelled }
 import ./roots { sorted_roots }
-import ./search { best_growth, needed_growth, first_pass }
+import ./search { best_growth, needed_growth }
 import ./setting { Setting }
 import ./sketch
 
