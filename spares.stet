@@ -7,7 +7,7 @@ import ./memory
 import ./passes { after_trades, effort, is_complete }
 import ./plan { Plan }
 import ./setting { Setting }
-import ./trades { for_unused_roots, slighted_founders }
+import ./trades { are_founders_in_order, for_unused_roots }
 
 // What all the passes have in common.
 type Search { setting: Frozen<Setting>, first_plan: Plan, baseline_effort: i128 }
@@ -53,7 +53,7 @@ fn Search.generous(self, baseline: Growth) -> Growth {
 
       // If too few roots are left to deal, a rare founder may pick up a short one that was left
       // out.
-      if found.is_empty() and slighted_founders(generous).is_empty() { return generous }
+      if found.is_empty() and are_founders_in_order(generous) { return generous }
       overtaken.add_all(found)
 
       // If one of them had a root set aside, an earlier word came to be spelled like that root.

@@ -57,6 +57,8 @@ pub fn slighted_founders(growth: Growth) -> List<Text> {
   slighted
 }
 
+pub fn are_founders_in_order(growth: Growth) -> Bool { slighted_founders(growth).is_empty() }
+
 pub fn root_holders(growth: Growth) -> List<Text> {
   holdings(growth).map(holding => holding.meaning)
 }

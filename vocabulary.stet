@@ -10,17 +10,21 @@ import unicode
 import ./demand { is_common }
 import ./dictionary
 import ./entry
+import ./founders { with_founders_in_order }
 import ./growth { Growth }
 import ./leftovers { Leftovers, changes_only_free_words, is_free }
 import ./lexicon { Lexicon }
 import ./memory
 import ./options
-import ./passes { first_pass }
+import ./passes { first_pass, is_complete }
 import ./record { is_recorded, is_spelled }
 import ./roots { sorted_roots }
-import ./search { best_growth, needed_growth }
 import ./setting { Setting }
+import ./shortage { with_shortage_settled }
 import ./sketch
+import ./spares { with_spare_roots }
+import ./stages { best_growth }
+import ./trades { are_founders_in_order }
 
 pub type Sketch = sketch.Sketch
 pub type Meaning = sketch.Meaning
@@ -140,14 +144,17 @@ pub fn grow(sketch: Sketch, options: Options = Options {}) -> Dictionary fails P
     first_pass(Setting.of(sketch, options)).only_gives_way_to_needier(result.entries)
   }
 
-  // Spare roots cost no meaning its word, and while one is out of roots, none has a root just for
-  // being common.
+  // Spare roots cost no meaning its word. The baseline is what they're spent on, which comes after
+  // the founders' trade if they need one.
   claim if succeeds {
-    every name, _ in needed_growth(Setting.of(sketch, options)).lexicon.entries {
-      result.entries.has(name)
-    }
+    spec settled = with_shortage_settled(first_pass(Setting.of(sketch, options)))
+    spec needs_no_trade = are_founders_in_order(settled)
+      or (is_complete(settled) and are_founders_in_order(with_spare_roots(settled)))
+    spec baseline = if needs_no_trade { settled } else { with_founders_in_order(settled) }
+    every name, _ in baseline.lexicon.entries { result.entries.has(name) }
   }
 
+  // While a meaning is out of roots, none has a root just for being common.
   claim if succeeds and any _, reason in result.unreachable { reason is :out_of_roots(_) } {
     every _, word in result.entries { word.origin is not :root(:common) }
   }

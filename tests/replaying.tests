@@ -2,7 +2,7 @@
 
 import vocabulary { Dictionary, Options, Sketch, grow }
 import ./replay { replay }
-import ../stages { late_meanings }
+import ../probes { late_meanings }
 
 // The `late` meanings got their roots in the last step.
 pub data Replayed { dictionary: Dictionary, late: Set<Text> }

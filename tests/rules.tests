@@ -5,7 +5,7 @@ import vocabulary { Dictionary, Entry, Link, Options, Recipe, Sketch, grow }
 import ./languages { Case, everyday_case, random_case, scarce_case }
 import ./replay { audit }
 import ./replaying { replayed }
-import ../stages { coined_entries, heirs, first_pass_stages }
+import ../probes { coined_entries, heirs, first_pass_stages }
 
 type Entries = Map<Text, Entry>
 

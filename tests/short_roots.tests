@@ -4,7 +4,7 @@ import vocabulary { Affix, Dictionary, Link, Meaning, Options, Sketch, grow }
 import ./languages { Case, crowded_case, roomy_case, scarce_case }
 import ./replay { audit }
 import ./samples { adding, kept_apart, tears }
-import ../stages { slighted_in_fallback }
+import ../probes { slighted_in_fallback }
 
 test "a short root that was set aside and not taken goes to a meaning that has a longer one" {
   // Grief would have gained by "wa", until the tear got a root for it to share.

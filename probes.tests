@@ -3,8 +3,8 @@
 import ./vocabulary { Entry, Options, Sketch }
 import ./leftovers { Leftovers }
 import ./passes { first_pass }
-import ./search { best_growth }
 import ./setting { Setting }
+import ./stages { best_growth }
 import ./trades { slighted_founders }
 
 fn setting_of(sketch: Sketch, options: Options) -> Frozen<Setting> {
