@@ -25,7 +25,7 @@ pub fn Clipping.new(parts: [Part], listed_vowels: Str) -> Clipping {
     stems.push(Stem { first_vowel: letters.find_where(letter => vowels.has(letter)), letters })
   }
 
-  prefix: Str = if parts is [first, _, ..] and first.is_affix { first.form } else { "" }
+  prefix: Str = if parts is [first, ..] and first.is_affix { first.form } else { "" }
   suffix: Str = if parts is [.., last] and last.is_affix { last.form } else { "" }
   affix_letters = spelling.length(prefix) + spelling.length(suffix)
   Clipping { prefix, stems, suffix, affix_letters, vowels }

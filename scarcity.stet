@@ -30,7 +30,7 @@ pub fn Growth.handed_over(self) -> Growth {
 
   // One that lined up again and got its own root back is no newcomer.
   changed = third.lexicon.entries.filter((name, word) => {
-    @setting.network.is_founder(name) and @lexicon.entries.get(name)?.form != word.form
+    @lexicon.entries.get(name)?.form != word.form and @setting.network.is_founder(name)
   })
 
   Growth { ..third, is_handed_over: true, newcomers: Set.of(changed.keys()) }
@@ -121,8 +121,9 @@ fn Growth.highest_wordless_frequency(self) -> Int? {
         and meaning.frequency < highest)
   }
 
-  wordless = @setting.network.meanings.filter((name, _) => not @has_word(name))
-  wordless.map((_, meaning) => meaning.frequency).max()
+  @setting.network.meanings
+    .filter_map((name, meaning) => if @has_word(name) { none } else { some(meaning.frequency) })
+    .max()
 }
 
 // These holders and the meanings with no word, most frequent first. Ties go by the order in which
