@@ -16,8 +16,8 @@
    if that costs another meaning its word. Only one that has just got its root may be out of order,
    as README.md says.
 8. A word that I keep has just the form that I gave, in NFC, whatever else I add or change, unless
-   the sketch is refused. If I keep all the words of a dictionary, in any order, with the same sketch
-   and options, they're accepted, and I get the same words and the same unreachable meanings.
+   the sketch is refused. If I keep all the words of any dictionary, in any order, with the same
+   sketch and options, they're accepted, and I get the same words and the same unreachable meanings.
 9. No word has a form that I've banned, so a sketch that keeps such a word is refused, even if I
    coined it. A ban that's accepted changes nothing if it's none of my roots, and no recipe could
    spell it, whole or clipped.
