@@ -16,15 +16,8 @@ pub fn with_founders_in_order(take start: Growth) -> Growth {
     or first_pass(result.setting).only_gives_way_to_needier(result.lexicon.entries)
 
   setting = copy start.setting
-  spec given = start
   var growth = start
   for _ in 0..=setting.tries() {
-    invariant identical(growth.setting, setting)
-      and growth.is_baseline()
-      and growth.has_none_outranked()
-    invariant identical(growth, given)
-      or first_pass(setting).only_gives_way_to_needier(growth.lexicon.entries)
-
     // One that has just got its root keeps it rather than cost a word. After a handover, a pass
     // for it has been tried already.
     slighted = slighted_founders(growth)

@@ -39,8 +39,6 @@ fn made_fair(start: Growth) -> Growth {
   var growth = start.handed_over()
   for _ in 0..setting.tries() {
     invariant identical(growth.setting, setting) and growth.is_baseline()
-    invariant growth.has_none_outranked()
-      and start.only_gives_way_to_needier(growth.lexicon.entries)
 
     // A founder that got a root back may have another's, and theirs have to stay in order.
     trades = by_frequency(growth, name => plan.served_first.has(name))
