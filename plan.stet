@@ -17,8 +17,13 @@ pub data Plan {
   extra_roots: Size = 0,
 }
 
+// This says for itself what a founder is, so that it checks `Network.is_founder` too.
 pub spec fn Plan.suits(self, setting: Setting) -> Bool {
-  every name in @served_first { setting.network.is_founder(name) and not setting.keeps(name) }
+  every name in @served_first {
+    setting.network.meanings.get(name) is some(meaning)
+      and not setting.keeps(name)
+      and (meaning.is_basic or not setting.network.sources.has(name))
+  }
 }
 
 pub spec fn Plan.offers_no_spares(self) -> Bool { @favored.is_empty() and @replacements == 0 }
