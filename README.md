@@ -1,15 +1,14 @@
 # vocabulary
 
 This Stet package grows a dictionary for an invented language from a few roots. Real languages make
-a word for "tear" out of "eye" and "water", and use one word for both "tongue" and "language". This
-package does the same with the meanings, roots and affixes that you give it. It keeps common words
-short and confusable ones distinct, and it tells you how each word came about.
+"tear" out of "eye" and "water", and use one word for both "tongue" and "language". The package does
+the same with your meanings, roots and affixes. It keeps common words short and confusable ones
+distinct.
 
 ## Growing a dictionary
 
 Add the package to your program with `stet add PATH/TO/THIS/FOLDER lang/vocabulary`. Then describe
-your language in a `Sketch`, and pass that to `grow`. The number beside each meaning is its
-frequency, on any scale that you like.
+your language in a `Sketch`, and pass that to `grow`. Each number is a frequency, on any scale.
 
 ```stet
 import lang/vocabulary { Affix, Link, Meaning, Options, Sketch, grow }
@@ -121,8 +120,7 @@ meaning's links offer is called a *recipe*.
 - `words()` returns every meaning that has a word, with its form, ready to be kept.
 - `unused_roots` lists the roots that are left, apart from any that are banned.
 
-If the sketch has a mistake, such as a link to a meaning that isn't listed, `grow` fails with a
-`Problem` that says what's wrong. "Mistakes that are refused" below lists them all.
+If the sketch has a mistake, `grow` fails with a `Problem`. The fine print below lists them all.
 
 ### Keeping words
 
@@ -235,8 +233,7 @@ About unused roots:
 
 ## What's only tested
 
-The tests work out every entry again with a separate model, for thousands of random languages and
-some very large ones. These things rest on the tests alone:
+These things rest on the tests alone:
 - which word a meaning gets, its gloss, and that no two words sound alike by chance;
 - that a word is built where one can be, before any spare root is spent, and that a meaning which
   could be built is never out of roots;
@@ -409,14 +406,12 @@ shorter roots have as many again.
 
 ### What the tests cover
 
-tests/replay.stet replays thousands of random languages, in ASCII and nine other alphabets, and
-large ones of up to 50,000 meanings. At 100,000 it can't tell which roots came in the last step, so
-it checks each built word exactly, but not who got the spare roots, or every root's reason.
-Languages that are short of roots are replayed in full at that size too. In those, it lets a word
-pass over a root's form that a later entry has, as one does when that root has changed hands.
+tests/replay.stet works out every entry again by itself, for thousands of random languages in ten
+alphabets, and for large ones of up to 50,000 meanings. At 100,000 it checks each built word, but
+not who got the spare roots, or every root's reason. Languages that are short of roots are replayed
+in full at that size too. In those, it lets a word pass over a root's form that a later entry has,
+as one does when that root has changed hands.
 
-The small random languages are also grown again with all their words kept, and the ASCII ones with
-some of them. They're grown with some of their words banned too, in every alphabet.
-tests/circles.tests compares the roots of tangled circles of kept words with those that a slow
-search finds. tests/vowels.tests cuts stems in several scripts whose vowels it knows beforehand, and
+The small languages are also grown again with words kept or banned. tests/circles.tests checks
+circles of kept words against a slow search, tests/vowels.tests cuts stems in several scripts, and
 test/limits.stet times length limits of up to 1,000.
