@@ -95,7 +95,16 @@ fn Growth.outranked(self) -> Set<Text> {
 
   meanings = @setting.network.meanings
   highest = @highest_wordless_frequency() else return Set()
-  stems = Set.of(@lexicon.entries.values().flat_map(entry => entry.sources()))
+  var stems = Set<Text>()
+  for _, entry in @lexicon.entries {
+    invariant every name: Text {
+      stems.has(name)
+        == any done, other in @lexicon.entries { not _rest.has(done) and other.is_made_from(name) }
+    }
+
+    stems.extend(entry.sources())
+  }
+
   holders = @lexicon.entries.filter((name, entry) => {
     entry.origin is :root(_)
       and not entry.is_kept
@@ -103,10 +112,6 @@ fn Growth.outranked(self) -> Set<Text> {
       and not meanings[name].is_basic
       and meanings[name].frequency < highest
   })
-
-  prove every name: Text {
-    stems.has(name) == any _, other in @lexicon.entries { other.is_made_from(name) }
-  }
 
   Set.of(holders.keys())
 }

@@ -271,6 +271,13 @@ pub fn grow(sketch: Sketch, options: Options = Options {}) -> Dictionary fails P
     unicode.grapheme_count(root) > options.max_length or setting.roots.has(root)
   }
 
+  // A common meaning's free word would take any root that's shorter, so none of those is unused.
+  prove every name, word in words.entries {
+    if word.origin is :built(_) and not word.is_kept and growth.setting.demand.common.has(name) {
+      growth.setting.demand.longest_root(name, word) >= unicode.grapheme_count(word.form) - 1
+    }
+  }
+
   Dictionary(words.entries, without_words(sketch, growth), unused)
 }
 
